@@ -1,0 +1,104 @@
+// The square table that the coordinator fills in. Tasks are numbered in the order they were
+// entered, and a task's row says how much it relies on the task of each column.
+import unicode
+
+pub table Strength | digit: Char {
+  weak             | '1'
+  medium           | '2'
+  strong           | '3'
+}
+
+pub data Link { strength: Strength, can_guess: Bool = true }
+
+// How a link is written, on the screen and in a file.
+pub fn Link.mark(self) -> Text { "{@strength.digit}{if @can_guess { "" } else { "!" }}" }
+
+pub table NameProblem | message: Str {
+  blank               | "a task needs a name"
+  unprintable         | "a name can't have line breaks or control characters"
+  taken               | "another task has that name"
+}
+
+// Rows are shared between copies, so keeping a version for undo costs only the rows that changed.
+pub type Matrix {
+  pub readonly names: List<Text> = [],
+  pub readonly rows: List<Frozen<List<Link?>>> = [],
+}
+  // The table is square, and no task relies on itself.
+  claim @rows.size == @names.size
+  claim every task, row in @rows { row.size == @names.size and row[task] is none }
+
+pub fn Matrix.new() -> Matrix { Matrix {} }
+
+pub fn Matrix.size(self) -> Size { @names.size }
+
+// How much `task` relies on `source`, if it does.
+pub fn Matrix.link(self, task: Size, source: Size) -> Link? {
+  require task < @size(), source < @size()
+
+  @rows[task][source]
+}
+
+pub fn Matrix.set_link(edit self, task: Size, source: Size, link: Link?) {
+  require task < @size(), source < @size(), task != source
+  claim @names == old @names
+  claim every a in 0..@size() {
+    every b in 0..@size() {
+      @link(a, b) == if a == task and b == source { link } else { (old self).link(a, b) }
+    }
+  }
+
+  @rows[task].edit_value(row => { row[source] = link })
+}
+
+// Adds a task at the end, with no links.
+pub fn Matrix.add_task(edit self, typed: Str) fails NameProblem {
+  @names.push(@free_name(typed, owner: none))
+  @rows = @rows.map(row => Frozen.of(row.value + [none]))
+  @rows.push(Frozen.of(List<Link?>.filled(@names.size, none)))
+}
+
+pub fn Matrix.rename_task(edit self, task: Size, typed: Str) fails NameProblem {
+  require task < @size()
+  claim @rows == old @rows
+
+  @names[task] = @free_name(typed, owner: task)
+}
+
+// Returns the name without its outer spaces, if no task but `owner` has one that reads the same.
+fn Matrix.free_name(self, typed: Str, owner: Size?) -> Text fails NameProblem {
+  name = unicode.trim(typed)
+  if name.chars.all(char => char.is_space() or unicode.is_default_ignorable(char)) {
+    fail NameProblem.blank
+  }
+
+  if name.chars.any(char => char.is_unsafe_to_print()) { fail NameProblem.unprintable }
+
+  key = unicode.name_key(name)
+  for task, other in @names {
+    if owner != task and unicode.name_key(other) == key { fail NameProblem.taken }
+  }
+
+  name
+}
+
+// The table of just these tasks, with its rows and its columns both in this order.
+pub fn Matrix.select(self, tasks: [Size]) -> Matrix {
+  require tasks.all(task => task < @size())
+  claim result.size() == tasks.size
+  claim every row, task in tasks { result.names[row] == @names[task] }
+  claim every row, task in tasks {
+    every column, source in tasks { result.link(row, column) == @link(task, source) }
+  }
+
+  Matrix {
+    names: tasks.map(task => @names[task]),
+    rows: tasks.map(task => Frozen.of(tasks.map(source => @link(task, source)))),
+  }
+}
+
+pub fn Matrix.remove_task(edit self, removed: Size) {
+  self = @select(@tasks().filter(task => task != removed))
+}
+
+pub fn Matrix.tasks(self) -> List<Size> { List.filled_by(@size(), task => task) }

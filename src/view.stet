@@ -1,0 +1,14 @@
+// What the screen shows, and what each key does.
+import extra/term_ui as ui
+import ./app { App }
+
+// This runs again after every key or timer, so it changes the state only inside a handler.
+pub fn show(edit app: App) {
+  ui.panel(
+    "Who Waits for Whom",
+    height: :fill,
+    () => for name in app.matrix.names { ui.label(name) },
+  )
+  if ui.is_pressed(:char('q'), help: "quit") { ui.quit() }
+  ui.key_help()
+}

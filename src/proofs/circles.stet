@@ -2,12 +2,12 @@
 part of circles
 
 // Whether all that `task` relies on directly is in the set.
-spec fn is_expanded(needs: Needs, set: [Bool], task: Int) -> Bool {
+pub spec fn is_expanded(needs: Needs, set: [Bool], task: Int) -> Bool {
   0 <= task < needs.sources.size
     and every source in needs.sources[task] { source < set.size and set[source] }
 }
 
-spec fn is_closure(needs: Needs, reaches: [List<Bool>]) -> Bool {
+pub spec fn is_closure(needs: Needs, reaches: [List<Bool>]) -> Bool {
   reaches.size == needs.sources.size and every a in 0..reaches.size {
     reaches[a].size == reaches.size
       and every b in 0..reaches.size { reaches[a][b] == needs.depends(a, b) }
@@ -78,7 +78,7 @@ proof fn chain_stays_in(needs: Needs, set: [Bool], start: Int, end: Int, links: 
   }
 }
 
-proof fn closed_set_has_all(needs: Needs, set: [Bool], start: Int) {
+pub proof fn closed_set_has_all(needs: Needs, set: [Bool], start: Int) {
   require set.size == needs.sources.size, 0 <= start < set.size, set[start]
   require every task in 0..set.size {
     if set[task] { is_expanded(needs, set, task) }
@@ -116,7 +116,7 @@ proof fn chain_extends(needs: Needs, a: Int, b: Int, c: Int, links: Int) {
   }
 }
 
-proof fn depends_through(needs: Needs, a: Int, b: Int, c: Int) {
+pub proof fn depends_through(needs: Needs, a: Int, b: Int, c: Int) {
   claim if needs.depends(a, b) and needs.depends(b, c) { needs.depends(a, c) }
 
   if needs.depends(a, b) {

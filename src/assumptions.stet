@@ -1,0 +1,166 @@
+// Chooses the links to replace with provisional assumptions.
+part proofs/assumptions
+
+import ./circles { Needs }
+import ./links { Cell }
+import ./matrix { Link, Matrix }
+import ./sequence { Cost }
+
+// `kept` has the links that aren't assumed, and `firm` has those that are impossible to guess.
+pub data Choice { assumed: Set<Cell>, kept: Needs, firm: Needs }
+
+// Keeps every firm link, and then the others from the strongest to the weakest, assuming each one
+// that would close a circle. So whatever the search proposes, an assumption is the weakest
+// guessable link in a circle that no other assumption opens. The search only decides among equal
+// strengths.
+pub fn choose(matrix: Matrix) -> Choice {
+  claim every cell in result.assumed { is_guessable(matrix, cell) }
+  claim links.are_kept(result.kept, matrix, result.assumed) and links.are_firm(result.firm, matrix)
+  claim has_only_circles_of(result.kept, result.firm)
+
+  firm = links.firm(matrix)
+  cells = guessable_by_priority(matrix)
+  var reaches = List.filled_by(matrix.size(), task => firm.reach(task)), assumed = Set<Cell>()
+  proof closure_extends(firm, reaches)
+  for at, cell in cells {
+    invariant adds_no_circle(reaches, firm)
+    invariant every chosen in assumed { is_guessable(matrix, chosen) }
+    invariant every done in cells[..at] { assumed.has(done) or reaches[done.task][done.source] }
+
+    // This holds for any link between tasks that are worked out together, so none is assumed.
+    if reaches[cell.task][cell.source] { continue }
+    if reaches[cell.source][cell.task] {
+      assumed.add(cell)
+    } else {
+      spec before = reaches
+      keep(edit reaches, cell)
+      proof keeping_adds_no_circle(before, reaches, firm, cell)
+    }
+  }
+
+  kept = links.kept(matrix, assumed)
+  proof all_links_are_covered(matrix, cells, assumed, reaches, firm, kept)
+  proof only_firm_circles(reaches, firm, kept)
+  Choice { assumed, kept, firm }
+}
+
+pub spec fn is_guessable(matrix: Matrix, cell: Cell) -> Bool {
+  cell.task < matrix.size()
+    and cell.source < matrix.size()
+    and matrix.link(cell.task, cell.source) is some(link)
+    and link.can_guess
+}
+
+// Whether tasks that depend on each other in `kept` do so in `firm` too.
+pub spec fn has_only_circles_of(kept: Needs, firm: Needs) -> Bool {
+  every a in 0..kept.sources.size {
+    every b in 0..kept.sources.size {
+      if kept.depends(a, b) and kept.depends(b, a) { firm.depends(a, b) }
+    }
+  }
+}
+
+// Whatever reaches the cell's task now also reaches all that its source does.
+fn keep(edit reaches: List<List<Bool>>, cell: Cell) {
+  proved require is_transitive(reaches), cell.task < reaches.size, cell.source < reaches.size
+  claim has_gained(old reaches, reaches, cell)
+
+  gained = copy reaches[cell.source]
+  for task in 0..reaches.size {
+    invariant reaches.size == (old reaches).size
+    invariant every rest in task..reaches.size { reaches[rest] == (old reaches)[rest] }
+    invariant every done in 0..task { row_has_gained(old reaches, reaches[done], done, cell) }
+
+    if reaches[task][cell.task] and not reaches[task][cell.source] {
+      add_all(edit reaches[task], gained)
+    }
+  }
+}
+
+fn add_all(edit row: List<Bool>, gained: [Bool]) {
+  require row.size == gained.size
+  claim row.size == gained.size
+  claim every at in 0..row.size { row[at] == ((old row)[at] or gained[at]) }
+
+  for at, is_gained in gained { row[at] = row[at] or is_gained }
+}
+
+// Among links of one strength, those that the proposed order satisfies come first. Short ones come
+// before long ones, which they often imply, and that spares most calls of `keep`.
+fn guessable_by_priority(matrix: Matrix) -> List<Cell> {
+  claim lists_guessable(matrix, result)
+
+  places = places_in(proposed_order(matrix))
+  guessable(matrix).sorted_by(cell => {
+    link = matrix.link(cell.task, cell.source) else panic("these cells have links")
+    lead = places[cell.task] - places[cell.source]
+    (-Int(link.strength), lead < 0, lead.abs())
+  })
+}
+
+fn guessable(matrix: Matrix) -> List<Cell> {
+  claim lists_guessable(matrix, result)
+
+  var cells = List<Cell>()
+  for task in 0..matrix.size() {
+    invariant every cell in cells { is_guessable(matrix, cell) }
+    invariant every cell: Cell {
+      if is_guessable(matrix, cell) and cell.task < task { cells.has(cell) }
+    }
+
+    for source in 0..matrix.size() {
+      invariant every cell in cells { is_guessable(matrix, cell) }
+      invariant every cell: Cell {
+        if is_guessable(matrix, cell) and (cell.task, cell.source) < (task, source) {
+          cells.has(cell)
+        }
+      }
+
+      if matrix.link(task, source) is some(link) and link.can_guess {
+        cells.push(Cell { task, source })
+      }
+    }
+  }
+
+  cells
+}
+
+// Where each task is in the order.
+pub fn places_in(order: [Size]) -> List<Size> {
+  var places = List<Size>.filled(order.size, 0)
+  for place, task in order { places[task] = place }
+  places
+}
+
+// Searches each box by itself. The tasks in a circle of firm links, a knot, move as one.
+fn proposed_order(matrix: Matrix) -> List<Size> {
+  boxes = links.all(matrix).groups()
+  knots = links.firm(matrix).groups()
+  tasks = matrix.tasks().sorted_by(task => (boxes[task], knots[task]))
+  var order = List<Size>()
+  for box in tasks.chunks_by(task => boxes[task]) {
+    items = box.chunks_by(task => knots[task])
+    costs = items.map(early => items.map(late => cost_of_preceding(matrix, early, late)))
+    for item in sequence.cheap_order(costs) { order.extend(items[item]) }
+  }
+
+  order
+}
+
+fn cost_of_preceding(matrix: Matrix, early: [Size], late: [Size]) -> Cost {
+  var total = Cost(0)
+  if early == late { return total }
+  for task in early {
+    for source in late {
+      if matrix.link(task, source) is some(link) { total += cost_of(link) }
+    }
+  }
+
+  total
+}
+
+// Each level outweighs all the links of the levels below it, since a table has fewer than 2^30.
+fn cost_of(link: Link) -> Cost {
+  level = if link.can_guess { Int(link.strength) } else { 3 }
+  Cost(1) << (30 * level)
+}

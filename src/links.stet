@@ -1,0 +1,62 @@
+// Three ways to read a table as a graph: all of its links, the firm ones, and those that aren't
+// assumed. A link is firm if it's impossible to guess.
+import ./circles { Needs }
+import ./matrix { Matrix }
+
+// A cell of the table, in which `task` may rely on `source`.
+pub data Cell { task: Size, source: Size }
+
+pub spec fn are_all(needs: Needs, matrix: Matrix) -> Bool {
+  needs.size() == matrix.size() and every task in 0..matrix.size() {
+    every source in 0..matrix.size() {
+      needs.sources[task].has(source) == (matrix.link(task, source) is not none)
+    }
+  }
+}
+
+pub spec fn are_firm(needs: Needs, matrix: Matrix) -> Bool {
+  needs.size() == matrix.size() and every task in 0..matrix.size() {
+    every source in 0..matrix.size() {
+      needs.sources[task].has(source)
+        == (matrix.link(task, source) is some(link) and not link.can_guess)
+    }
+  }
+}
+
+pub spec fn are_kept(needs: Needs, matrix: Matrix, assumed: Set<Cell>) -> Bool {
+  needs.size() == matrix.size() and every task in 0..matrix.size() {
+    every source in 0..matrix.size() {
+      needs.sources[task].has(source)
+        == (matrix.link(task, source) is not none and not assumed.has(Cell { task, source }))
+    }
+  }
+}
+
+pub fn all(matrix: Matrix) -> Needs {
+  claim are_all(result, matrix)
+
+  needs_where(matrix, cell => matrix.link(cell.task, cell.source) is not none)
+}
+
+pub fn firm(matrix: Matrix) -> Needs {
+  claim are_firm(result, matrix)
+
+  needs_where(
+    matrix,
+    cell => matrix.link(cell.task, cell.source) is some(link) and not link.can_guess,
+  )
+}
+
+pub fn kept(matrix: Matrix, assumed: Set<Cell>) -> Needs {
+  claim are_kept(result, matrix, assumed)
+
+  needs_where(
+    matrix,
+    cell => matrix.link(cell.task, cell.source) is not none and not assumed.has(cell),
+  )
+}
+
+inline fn needs_where(matrix: Matrix, counts: fn(Cell) -> Bool) -> Needs {
+  tasks = matrix.tasks()
+  Needs.of(tasks.map(task => tasks.filter(source => counts(Cell { task, source }))))
+}

@@ -125,8 +125,22 @@ fn guessable(matrix: Matrix) -> List<Cell> {
   cells
 }
 
+// Whether this has each number from 0 up to its size, once.
+pub spec fn is_ordering(order: [Size]) -> Bool {
+  every task in order { task < order.size }
+    and every task in 0..order.size { order.has(task) }
+    and every place, task in order {
+      every later in place + 1..order.size { order[later] != task }
+    }
+}
+
 // Where each task is in the order.
 pub fn places_in(order: [Size]) -> List<Size> {
+  claim result.size == order.size
+  claim if is_ordering(order) {
+    every place, task in order { result[task] == place }
+  }
+
   var places = List<Size>.filled(order.size, 0)
   for place, task in order { places[task] = place }
   places

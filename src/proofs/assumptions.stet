@@ -108,10 +108,7 @@ proof fn all_links_are_covered(
     every source in kept.sources[task] { reaches[task][source] }
   } by {
     prove kept.sources[task].has(source)
-    if not is_guessable(matrix, Cell { task, source }) {
-      circles.depends_on_itself(firm, task)
-      circles.depends_one_further(firm, task, task, source)
-    }
+    if not is_guessable(matrix, Cell { task, source }) { circles.link_depends(firm, task, source) }
   }
 }
 

@@ -184,3 +184,11 @@ proof fn compare_groups(
     is_mutual(reaches, a, of_b.1) and is_mutual(reaches, b, of_a.1)
   }
 }
+
+pub proof fn link_depends(needs: Needs, task: Int, source: Size) {
+  require 0 <= task < needs.sources.size, needs.sources[task].has(source)
+  claim needs.depends(task, source)
+
+  depends_on_itself(needs, task)
+  depends_one_further(needs, task, task, source)
+}

@@ -1,0 +1,169 @@
+// All that follows from a table: its boxes, the assumptions and the working order.
+import ./assumptions
+import ./circles { Group, Needs }
+import ./links { Cell }
+import ./matrix { Matrix }
+
+// Tasks go by their numbers in `matrix`. A place is a position in the working order.
+pub type Plan {
+  pub readonly matrix: Matrix,
+  pub readonly order: List<Size>,   // the task at each place
+  pub readonly places: List<Size>,  // the place of each task
+  pub readonly reordered: Matrix,
+  pub readonly assumed: Set<Cell>,
+  needs: Needs,
+  firm: Needs,
+  kept: Needs,
+  boxes: List<Group>,
+  steps: List<Group>,      // Tasks with the same step are worked out together.
+  uses: List<List<Bool>>,  // whether one task is built on the real results of another
+}
+  claim links.are_all(@needs, @matrix) and links.are_firm(@firm, @matrix)
+  claim links.are_kept(@kept, @matrix, @assumed) and circles.is_closure(@kept, @uses)
+  claim @boxes.size == @matrix.size() and @steps.size == @matrix.size()
+
+  // The order has each task once.
+  claim @order.size == @matrix.size() and @places.size == @matrix.size()
+  claim every place, task in @order { task < @places.size and @places[task] == place }
+  claim every task, place in @places { place < @order.size and @order[place] == task }
+
+  // Two tasks share a box exactly when each depends on the other, and no other task is between
+  // them.
+  claim every a, box in @boxes {
+    every b, other in @boxes {
+      (box == other) == (@needs.depends(a, b) and @needs.depends(b, a))
+    }
+  }
+  claim every place, task in @order {
+    every later in place..@order.size { @boxes[task] <= @boxes[@order[later]] }
+  }
+
+  // Reordering never changes who depends on whom.
+  claim @reordered.size() == @matrix.size()
+  claim every task, row in @places {
+    @reordered.names[row] == @matrix.names[task] and every source, column in @places {
+      @reordered.link(row, column) == @matrix.link(task, source)
+    }
+  }
+
+  // A link that's impossible to guess is never assumed.
+  claim every cell in @assumed { assumptions.is_guessable(@matrix, cell) }
+
+  // What a task needs comes earlier, or is assumed, or is worked out together with it.
+  claim every task, place in @places {
+    every source, source_place in @places {
+      @matrix.link(task, source) is none
+        or source_place < place
+        or @assumed.has(Cell { task, source })
+        or @steps[task] == @steps[source]
+    }
+  }
+
+  // Tasks are only worked out together if links that can't be guessed tie them in a circle.
+  claim every a, step in @steps {
+    every b, other in @steps {
+      if step == other { @firm.depends(a, b) }
+    }
+  }
+
+pub fn Plan.of(matrix: Matrix) -> Plan {
+  claim result.matrix == matrix
+
+  needs = links.all(matrix)
+  assumptions.Choice { assumed, kept, firm } = assumptions.choose(matrix)
+  (boxes, steps) = (needs.groups(), kept.groups())
+  order = sorted_tasks(boxes, steps)
+  places = assumptions.places_in(order)
+  reordered = matrix.select(order)
+  uses = List.filled_by(matrix.size(), task => kept.reach(task))
+  prove every task in 0..matrix.size() {
+    every source in 0..matrix.size() {
+      if kept.sources[task].has(source) {
+        boxes[source] <= boxes[task] and steps[source] <= steps[task]
+      }
+    }
+  } by {
+    circles.link_depends(needs, task, source)
+    circles.link_depends(kept, task, source)
+  }
+
+  Plan { matrix, order, places, reordered, assumed, needs, firm, kept, boxes, steps, uses }
+}
+
+fn sorted_tasks(boxes: [Group], steps: [Group]) -> List<Size> {
+  require boxes.size == steps.size
+  claim assumptions.is_ordering(result) and result.size == boxes.size
+  claim every place, task in result {
+    every later in place..result.size {
+      (boxes[task], steps[task]) <= (boxes[result[later]], steps[result[later]])
+    }
+  }
+
+  tasks = List<Size>.filled_by(boxes.size, task => task)
+  tasks.sorted_by(task => (boxes[task], steps[task]))
+}
+
+// The places from `start` up to, but not including, `end`.
+pub data Span { start: Size, end: Size }
+
+pub fn Span.has(self, place: Int) -> Bool { @start <= place < @end }
+
+// A task that's in no circle has no box.
+pub fn Plan.box_spans(self) -> List<Span> { shared_spans(@order, @boxes) }
+
+pub fn Plan.joint_spans(self) -> List<Span> { shared_spans(@order, @steps) }
+
+fn shared_spans(order: [Size], groups: [Group]) -> List<Span> {
+  var spans = List<Span>(), start = 0
+  for members in order.chunks_by(task => groups[task]) {
+    if members.size > 1 { spans.push(Span { start, end: start + members.size }) }
+    start += members.size
+  }
+
+  spans
+}
+
+// In the order that they have to be made.
+pub fn Plan.assumptions(self) -> List<Cell> {
+  claim every cell in result { @assumed.has(cell) }
+  claim every cell in @assumed { result.has(cell) }
+
+  @assumed.keys().sorted_by(cell => (@places[cell.task], @places[cell.source]))
+}
+
+// The tasks to revisit if the assumption proves wrong, in working order: the one that made it, and
+// all that use that one's results, directly or indirectly.
+pub fn Plan.built_on(self, assumption: Cell) -> List<Size> {
+  require assumption.task < @matrix.size()
+  claim every task in 0..@matrix.size() { result.has(task) == @kept.depends(task, assumption.task) }
+
+  // Whoever is left out uses nothing from the tasks that are revisited, except by an assumption.
+  claim result.has(assumption.task)
+  claim every task in 0..@matrix.size() {
+    every source in 0..@matrix.size() {
+      if result.has(source) and @matrix.link(task, source) is not none {
+        result.has(task) or @assumed.has(Cell { task, source })
+      }
+    }
+  }
+
+  proof circles.depends_on_itself(@kept, assumption.task)
+  prove every task in 0..@matrix.size() {
+    every source in 0..@matrix.size() {
+      if @kept.sources[task].has(source) and @kept.depends(source, assumption.task) {
+        @kept.depends(task, assumption.task)
+      }
+    }
+  } by {
+    circles.link_depends(@kept, task, source)
+    circles.depends_through(@kept, task, source, assumption.task)
+  }
+
+  prove every task in 0..@matrix.size() { @order[@places[task]] == task }
+  @order.filter(task => @uses[task][assumption.task])
+}
+
+// Whether `other` is about a result that changes if `wrong` proves wrong.
+pub fn Plan.casts_doubt(self, wrong: Cell, other: Cell) -> Bool {
+  other != wrong and @uses[other.source][wrong.task]
+}

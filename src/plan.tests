@@ -1,0 +1,67 @@
+import ./samples { closure, matrix_of, random_matrix }
+
+fn names(plan: Plan, tasks: [Size]) -> Text { tasks.map(task => plan.matrix.names[task]).join("") }
+
+test "a circle is boxed after what it needs, and begins with the task that assumes" {
+  plan = Plan.of(matrix_of(4, "ab2 bc3 cb1 bd2"))
+  expect names(plan, plan.order) == "dcba"
+  expect plan.box_spans() == [Span { start: 1, end: 3 }] and plan.joint_spans().is_empty()
+  expect plan.assumptions() == [Cell { task: 2, source: 1 }]
+  expect names(plan, plan.built_on(Cell { task: 2, source: 1 })) == "cba"
+}
+
+test "tasks in a circle of firm links are worked out together, inside their box" {
+  plan = Plan.of(matrix_of(3, "ab1! ba1! ac2 cb1"))
+  expect names(plan, plan.order) == "cab"
+  expect plan.box_spans() == [Span { start: 0, end: 3 }]
+  expect plan.joint_spans() == [Span { start: 1, end: 3 }]
+}
+
+test "a task that only assumed a revisited result has that assumption checked again" {
+  plan = Plan.of(matrix_of(3, "ab1 ba3 bc1 cb3"))
+  [first, second] = plan.assumptions() else panic("expected two assumptions")
+  expect names(plan, plan.built_on(second)) == "bc"
+  expect plan.casts_doubt(second, first) and not plan.casts_doubt(second, second)
+}
+
+test "an empty table has an empty plan" {
+  plan = Plan.of(Matrix.new())
+  expect plan.order.is_empty() and plan.box_spans().is_empty() and plan.assumptions().is_empty()
+}
+
+fn share(spans: [Span], a: Size, b: Size) -> Bool { spans.any(span => span.has(a) and span.has(b)) }
+
+test "the spans and the assumptions agree with a plain model" (seed: u8) {
+  plan = Plan.of(random_matrix(seed % 11, 2 + seed % 5, seed))
+  all = closure(plan.reordered, (_, _, _) => true)
+  firm = closure(plan.reordered, (_, _, link) => not link.can_guess)
+  (boxes, joints) = (plan.box_spans(), plan.joint_spans())
+  for a, task in plan.order {
+    for b, source in plan.order {
+      if a == b { continue }
+      expect share(boxes, a, b) == (all[a][b] and all[b][a])
+      expect share(joints, a, b) == (firm[a][b] and firm[b][a])
+
+      is_awaited = plan.reordered.link(a, b) is not none and b > a and not share(joints, a, b)
+      expect plan.assumed.has(Cell { task, source }) == is_awaited
+    }
+  }
+}
+
+test "following the doubts from a wrong assumption finds all who depend on it" (seed: u8) {
+  plan = Plan.of(random_matrix(7, 3, seed))
+  all = closure(plan.matrix, (_, _, _) => true)
+  for wrong in plan.assumed {
+    var doubted: List<Cell> = [wrong], revisited = Set<Size>(), at = 0
+    while at < doubted.size {
+      revisited.extend(plan.built_on(doubted[at]))
+      for other in plan.assumed {
+        if plan.casts_doubt(doubted[at], other) { doubted.push_unique(other) }
+      }
+
+      at += 1
+    }
+
+    for task in 0..7 { expect revisited.has(task) == all[task][wrong.task] }
+  }
+}

@@ -1,17 +1,21 @@
-// whowaits
+// whowaits FILE
 //
-// Shows a screen on the terminal until the user quits.
+// Shows the table in FILE on the terminal until the user quits.
 import cli
 import io
 import screen_io { ScreenIo }
 import terminal
 import extra/term_ui as ui
 import ./app { App }
-import ./matrix { Matrix }
+import ./storage
 import ./view
 
 // Shows which design tasks wait for one another.
-data Options is cli.Cli {}
+data Options {
+  file: cli.File,  // the table, as CSV
+}
+
+Options is cli.Cli { file as "FILE" }
 
 // How long the program has to finish after a signal such as SIGTERM.
 const time_to_stop = 5s
@@ -30,8 +34,10 @@ fn run_on_screen(edit app: App) -> ui.Ending {
 }
 
 fn main() -> u8 {
-  _ = cli.read<Options>("whowaits") catch e { return cli.report(e) }
-  var app = App.new(Matrix.new())
+  options = cli.read<Options>("whowaits") catch e { return cli.report(e) }
+  path = options.file.path()
+  matrix = storage.load(path) catch e { return io.report(1, "whowaits: {e}") }
+  var app = App.new(matrix)
   ending = run_on_screen(edit app) catch e {
     return io.report(1, "whowaits: can't use the terminal: {e}")
   }

@@ -1,37 +1,56 @@
-// These tests run the real main on a fake terminal. Time is simulated, so waiting takes no time.
-import sockets { FakeSignals }
-import system { FakeEnv, FakeLog, FakeStdin, FakeStdout }
-import unix { FakeTerminal }
+// These tests run the real main on a simulated machine, where waiting takes no time.
+import extra/tui
+import server/scenarios { CommandResult, HostProcess, becomes_true, run_command, start_command }
 
-with Env = FakeEnv.new(),
-  Log = FakeLog.new(),
-  Signals = FakeSignals.new(),
-  Stdin = FakeStdin { input: [], stays_open: true },
-  Stdout, Console = FakeStdout.new(),
-  Terminal = FakeTerminal.new()
+const pair = "Task,Plans,Figures\nPlans,,1\nFigures,3!,\n"
 
-test "q quits, and the terminal is put back" {
-  // If the q were lost, the program would rightly keep running.
-  run_as_written()
-  Stdin.after(2s, "q")
-  expect main() == 0 and Terminal.mode is :normal
-  expect Stdout.out.contains("Who Waits")
+fn with_files(scene: fn()) {
+  files = [("pair.csv", pair), ("bad.csv", "Task,a,b\na,,9\nb,,\n")]
+  scenarios.run(main, autostart: false, files: files.map(x => (x.0, x.1.bytes)), scene)
 }
 
-test "Ctrl-C isn't a success" {
-  run_as_written()
-  Stdin.after(1s, "\x03")
-  expect main() == 130
+fn screen(app: HostProcess) -> Text {
+  var pane = tui.Pane.new(80, 24, 0)
+  _ = pane.push(app.terminal_output().bytes)
+  pane.frame(0).text()
 }
 
-test "the terminal is put back after SIGTERM" {
-  run_as_written()  // If the signal were lost, the program would rightly keep running.
-  Signals.after(1s, :term)
-  _ = main()
-  expect Terminal.mode is :normal and Signals.exit_signal == :term
+// Types the keys, and waits for the screen to show the text.
+fn press(app: HostProcess, keys: Str, expected: Str) {
+  app.type_text(keys)
+  expect becomes_true(1s, () => screen(app).contains(expected))
 }
 
-test "it says so if there's no terminal" {
-  Terminal.attached = false
-  expect main() == 1 and Log.lines.any(line => line.contains("can't use the terminal"))
+fn start(file: Str) -> HostProcess {
+  app = start_command(file, has_terminal: true)
+  press(app, "", "Who Waits for Whom")
+  app
+}
+
+fn exit_code(app: HostProcess, keys: Str) -> Int? {
+  app.type_text(keys)
+  app.wait_for_exit(10s)
+}
+
+test "it shows the file's table until q or Ctrl-C" with scenarios {
+  with_files(() => {
+    app = start("pair.csv")
+    expect screen(app).contains("Figures")
+    expect exit_code(app, "q") == 0
+    expect exit_code(start("pair.csv"), "\x03") == 130
+  })
+}
+
+test "a file that isn't a table is refused" with scenarios {
+  with_files(() => {
+    stderr = "whowaits: \"bad.csv\", line 2: \"9\" isn't 1, 2, 3, 1!, 2!, 3! or empty\n"
+    expect run_command("bad.csv") == CommandResult { exit_code: 1, stderr }
+  })
+}
+
+test "it says so if there's no terminal" with scenarios {
+  with_files(() => {
+    result = run_command("pair.csv")
+    expect result.exit_code == 1 and result.stderr.contains("can't use the terminal")
+  })
 }

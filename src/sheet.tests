@@ -1,0 +1,54 @@
+import ./samples { matrix_of, random_matrix }
+
+test "a table is written with its tasks along the top and down the side" {
+  expect encode(matrix_of(2, "ab3! ba1")) == "\u{feff}Task,a,b\r\na,,3!\r\nb,1,\r\n"
+}
+
+test "what's written reads back the same" (seed: u8, names: List<Text>) {
+  var sample = random_matrix(seed % 6, 2, seed)
+  for name in names {
+    sample.add_task(name) catch _ {}
+  }
+
+  expect decode(encode(sample)) == sample
+}
+
+test "names that mean something to a spreadsheet read back the same" {
+  var sample = matrix_of(1, "")
+  sample.add_task(
+    each("=A1", "'=A1", "'", "'7", "007", "-x", "a,=b", "a;b", "\"q\"", "Task", "設計")
+  )
+  expect decode(encode(sample)) == sample
+  expect not encode(sample).contains("\n=")
+}
+
+test "rows may be in another order than the columns" {
+  read = decode(",a,B,c\nc,1,0,\n,,,\na,, 2! ,\nb,,,3\n")
+  expect read == matrix_of(3, "ca1 ab2! bc3").select([2, 0, 1])
+}
+
+test "an empty file is an empty table" { expect decode(each("", "\n", "Task\n")) == Matrix.new() }
+
+fn refusal(text: Str) -> Text {
+  _ = decode(text) catch e { return "{e.line}: {e.message}" }
+  "accepted"
+}
+
+test "a mistake is reported with its line" {
+  expect refusal(",a,b\na,,4\nb,,") == "2: \"4\" isn't 1, 2, 3, 1!, 2!, 3! or empty"
+  expect refusal(",a,b\na,,\nb,{each("!", "1!!", "x", "11")},").starts_with("3: \"")
+  expect refusal(",a,b\na,,\nb,,1") == "3: a task can't rely on itself"
+  expect refusal(",a,b\na,\nb,,") == "2: expected 3 cells, as in the first row"
+  expect refusal(",a,b\na,,\nA,,") == "3: another task has that name"
+  expect refusal(",a,b\na,,") == "1: the column \"b\" has no row of its own"
+  expect refusal(",a,a\na,,\nb,,") == "1: the column \"a\" has no row of its own"
+  expect refusal(",a\na,\nb,") == "1: the task \"b\" has no column"
+  expect refusal(each("Task;a\na;", "a shopping list")).starts_with("1: expected a heading")
+  expect refusal(",a\n\"a,").starts_with("2: ")
+}
+
+test "a damaged file is read or refused, without a panic" (at: u8, replacement: Text) {
+  text = "Task,a,b\na,,3!\nb,1,\n"
+  cut = at % text.size
+  _ = refusal("{text[..cut]}{replacement}{text[cut + 1..]}")
+}

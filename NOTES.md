@@ -10,7 +10,7 @@ SPEC.md leaves these open. Each has the answer that the program gives today.
   is suggested when a circle has nothing weaker that can be guessed.
 - **How far does a wrong assumption spread?** To the task that made it, and to every task that uses
   that one's real results, directly or indirectly. A task that only *assumed* one of those results
-  isn't listed. Its own assumption is named as one to check again.
+  is listed apart, as one whose assumption has to be checked again.
 
 ## Rules that must always hold
 1. Two tasks share a box exactly when each depends on the other, directly or indirectly.

@@ -1,24 +1,29 @@
-// whowaits FILE
+// whowaits [--print] FILE
 //
-// Shows the table in FILE on the terminal until the user quits.
+// Shows the table in FILE on the terminal until the user quits, and then prints its plan.
 import cli
 import io
 import screen_io { ScreenIo }
 import terminal
 import extra/term_ui as ui
 import ./app { App }
+import ./plan { Plan }
+import ./report
 import ./storage
 import ./view
 
 // Shows which design tasks wait for one another.
 data Options {
   file: cli.File,  // the table, as CSV
+  print: Bool,     // just print the plan, without opening the table
 }
 
 Options is cli.Cli { file as "FILE" }
 
 // How long the program has to finish after a signal such as SIGTERM.
 const time_to_stop = 5s
+
+const printed_width = 80
 
 // Takes over the terminal, runs the view until it ends, and then puts the terminal back.
 fn run_on_screen(edit app: App) -> ui.Ending {
@@ -33,18 +38,30 @@ fn run_on_screen(edit app: App) -> ui.Ending {
   ending
 }
 
+fn print_plan(plan: Plan) {
+  for section in report.sections(plan) {
+    for line in report.lines(plan, section, printed_width) { Console.print(line) }
+  }
+}
+
 fn main() -> u8 {
   options = cli.read<Options>("whowaits") catch e { return cli.report(e) }
   path = options.file.path()
-  matrix = storage.load(path) catch e { return io.report(1, "whowaits: {e}") }
+  matrix = storage.load(path, must_exist: options.print) catch e {
+    return io.report(1, "whowaits: {e}")
+  }
+
+  if options.print {
+    print_plan(Plan.of(matrix))
+    return 0
+  }
+
   var app = App.new(matrix)
   ending = run_on_screen(edit app) catch e {
     return io.report(1, "whowaits: can't use the terminal: {e}")
   }
 
-  // Save the user's work however it ended, but act on what they chose only after a quit.
-  match ending {
-    :quit => 0
-    :interrupted => 130  // as a shell reports Ctrl-C
-  }
+  if ending is :interrupted { return 130 }  // as a shell reports Ctrl-C
+  print_plan(Plan.of(app.matrix))
+  0
 }

@@ -54,3 +54,16 @@ test "it says so if there's no terminal" with scenarios {
     expect result.exit_code == 1 and result.stderr.contains("can't use the terminal")
   })
 }
+
+test "the plan is printed after q, or at once with --print" with scenarios {
+  with_files(() => {
+    printed = run_command("--print pair.csv")
+    expect printed.exit_code == 0 and printed.stdout.contains("Plans (1) begins on assumptions")
+
+    app = start("pair.csv")
+    expect exit_code(app, "q") == 0 and screen(app).contains("Plans (1) begins on assumptions")
+
+    stderr = "whowaits: \"none.csv\": no such file or folder\n"
+    expect run_command("--print none.csv") == CommandResult { exit_code: 1, stderr }
+  })
+}

@@ -123,22 +123,24 @@ fn shared_spans(order: [Size], groups: [Group]) -> List<Span> {
   spans
 }
 
-// In the order that they have to be made.
-pub fn Plan.assumptions(self) -> List<Cell> {
-  claim every cell in result { @assumed.has(cell) }
-  claim every cell in @assumed { result.has(cell) }
+// The tasks whose results `task` has to assume, in working order.
+pub fn Plan.assumed_by(self, task: Size) -> List<Size> {
+  claim every source in 0..@matrix.size() {
+    result.has(source) == @assumed.has(Cell { task, source })
+  }
 
-  @assumed.keys().sorted_by(cell => (@places[cell.task], @places[cell.source]))
+  prove every source in 0..@matrix.size() { @order[@places[source]] == source }
+  @order.filter(source => @assumed.has(Cell { task, source }))
 }
 
-// The tasks to revisit if the assumption proves wrong, in working order: the one that made it, and
-// all that use that one's results, directly or indirectly.
-pub fn Plan.built_on(self, assumption: Cell) -> List<Size> {
-  require assumption.task < @matrix.size()
-  claim every task in 0..@matrix.size() { result.has(task) == @kept.depends(task, assumption.task) }
+// The tasks to revisit if an assumption of `guesser` proves wrong, in working order: that task, and
+// all that use its results, directly or indirectly.
+pub fn Plan.built_on(self, guesser: Size) -> List<Size> {
+  require guesser < @matrix.size()
+  claim every task in 0..@matrix.size() { result.has(task) == @kept.depends(task, guesser) }
 
   // Whoever is left out uses nothing from the tasks that are revisited, except by an assumption.
-  claim result.has(assumption.task)
+  claim result.has(guesser)
   claim every task in 0..@matrix.size() {
     every source in 0..@matrix.size() {
       if result.has(source) and @matrix.link(task, source) is not none {
@@ -147,23 +149,33 @@ pub fn Plan.built_on(self, assumption: Cell) -> List<Size> {
     }
   }
 
-  proof circles.depends_on_itself(@kept, assumption.task)
+  proof circles.depends_on_itself(@kept, guesser)
   prove every task in 0..@matrix.size() {
     every source in 0..@matrix.size() {
-      if @kept.sources[task].has(source) and @kept.depends(source, assumption.task) {
-        @kept.depends(task, assumption.task)
+      if @kept.sources[task].has(source) and @kept.depends(source, guesser) {
+        @kept.depends(task, guesser)
       }
     }
   } by {
     circles.link_depends(@kept, task, source)
-    circles.depends_through(@kept, task, source, assumption.task)
+    circles.depends_through(@kept, task, source, guesser)
   }
 
   prove every task in 0..@matrix.size() { @order[@places[task]] == task }
-  @order.filter(task => @uses[task][assumption.task])
+  @order.filter(task => @uses[task][guesser])
 }
 
-// Whether `other` is about a result that changes if `wrong` proves wrong.
-pub fn Plan.casts_doubt(self, wrong: Cell, other: Cell) -> Bool {
-  other != wrong and @uses[other.source][wrong.task]
+// The tasks that aren't built on `guesser`, but have assumed a result that is, in working order.
+pub fn Plan.put_in_doubt_by(self, guesser: Size) -> List<Size> {
+  require guesser < @matrix.size()
+  claim every cell in @assumed {
+    if @kept.depends(cell.source, guesser) {
+      @kept.depends(cell.task, guesser) or result.has(cell.task)
+    }
+  }
+
+  prove every task in 0..@matrix.size() { @order[@places[task]] == task }
+  @order.filter(
+    task => not @uses[task][guesser] and @needs.sources[task].any(source => @uses[source][guesser])
+  )
 }

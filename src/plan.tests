@@ -6,8 +6,8 @@ test "a circle is boxed after what it needs, and begins with the task that assum
   plan = Plan.of(matrix_of(4, "ab2 bc3 cb1 bd2"))
   expect names(plan, plan.order) == "dcba"
   expect plan.box_spans() == [Span { start: 1, end: 3 }] and plan.joint_spans().is_empty()
-  expect plan.assumptions() == [Cell { task: 2, source: 1 }]
-  expect names(plan, plan.built_on(Cell { task: 2, source: 1 })) == "cba"
+  expect plan.assumed.size == 1 and plan.assumed_by(2) == [1]
+  expect names(plan, plan.built_on(2)) == "cba"
 }
 
 test "tasks in a circle of firm links are worked out together, inside their box" {
@@ -19,14 +19,14 @@ test "tasks in a circle of firm links are worked out together, inside their box"
 
 test "a task that only assumed a revisited result has that assumption checked again" {
   plan = Plan.of(matrix_of(3, "ab1 ba3 bc1 cb3"))
-  [first, second] = plan.assumptions() else panic("expected two assumptions")
-  expect names(plan, plan.built_on(second)) == "bc"
-  expect plan.casts_doubt(second, first) and not plan.casts_doubt(second, second)
+  expect plan.assumed_by(0) == [1] and plan.assumed_by(1) == [2]
+  expect names(plan, plan.built_on(1)) == "bc" and names(plan, plan.put_in_doubt_by(1)) == "a"
+  expect names(plan, plan.built_on(0)) == "abc" and plan.put_in_doubt_by(0).is_empty()
 }
 
 test "an empty table has an empty plan" {
   plan = Plan.of(Matrix.new())
-  expect plan.order.is_empty() and plan.box_spans().is_empty() and plan.assumptions().is_empty()
+  expect plan.order.is_empty() and plan.box_spans().is_empty() and plan.assumed.is_empty()
 }
 
 fn share(spans: [Span], a: Size, b: Size) -> Bool { spans.any(span => span.has(a) and span.has(b)) }
@@ -52,13 +52,10 @@ test "following the doubts from a wrong assumption finds all who depend on it" (
   plan = Plan.of(random_matrix(7, 3, seed))
   all = closure(plan.matrix, (_, _, _) => true)
   for wrong in plan.assumed {
-    var doubted: List<Cell> = [wrong], revisited = Set<Size>(), at = 0
+    var doubted: List<Size> = [wrong.task], revisited = Set<Size>(), at = 0
     while at < doubted.size {
       revisited.extend(plan.built_on(doubted[at]))
-      for other in plan.assumed {
-        if plan.casts_doubt(doubted[at], other) { doubted.push_unique(other) }
-      }
-
+      for other in plan.put_in_doubt_by(doubted[at]) { doubted.push_unique(other) }
       at += 1
     }
 

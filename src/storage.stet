@@ -10,10 +10,10 @@ pub Unreadable is Shown {
   fn text(self) -> LogLine { @message }
 }
 
-// A file that isn't there yet holds an empty table.
-pub fn load(path: Path) -> Matrix fails Unreadable {
+// A file that isn't there yet holds an empty table, unless it `must_exist`.
+pub fn load(path: Path, must_exist: Bool) -> Matrix fails Unreadable {
   text = io.read_text(path) catch e {
-    if e.reason is :missing { return Matrix.new() }
+    if e.reason is :missing and not must_exist { return Matrix.new() }
     fail Unreadable { message: "{e}" }
   }
 

@@ -1,0 +1,105 @@
+// The plan in words. It comes in sections, so that a screen only has to word those that it shows.
+import extra/tui
+import ./plan { Plan, Span }
+
+pub type Section = heading(Text) | step(place: Size) | guesses(task: Size)
+
+pub fn sections(plan: Plan) -> List<Section> {
+  var all: List<Section> = [:heading(summary(plan))]
+  if plan.order.is_empty() { return all }
+  all += [Section.heading(""), :heading("WORKING ORDER")]
+  for place in 0..plan.order.size { all.push(:step(place)) }
+  if plan.assumed.is_empty() { return all }
+
+  all += [Section.heading(""), :heading("ASSUMPTIONS")]
+  guessers = Set.of(plan.assumed.map(cell => cell.task))
+  for task in plan.order {
+    if guessers.has(task) { all.push(:guesses(task)) }
+  }
+
+  all
+}
+
+pub fn summary(plan: Plan) -> Text {
+  tasks = plan.order.size.with_noun("task", "tasks")
+  boxes = plan.box_spans().size.with_noun("box", "boxes")
+  "{tasks}, {boxes}, {plan.assumed.size.with_noun("assumption", "assumptions")}"
+}
+
+pub fn lines(plan: Plan, section: Section, width: Size) -> List<Text> {
+  match section {
+    :heading(text) => [text]
+    :step(place) => step_lines(plan, place, width)
+    :guesses(task) => guess_lines(plan, task, width)
+  }
+}
+
+fn step_lines(plan: Plan, place: Size, width: Size) -> List<Text> {
+  task = plan.order[place]
+  var notes = List<Text>()
+  if plan.joint_spans().first_where(span => span.has(place)) is some(joint) {
+    notes.push("work out {joint.start + 1}–{joint.end} together")
+  }
+
+  assumed = plan.assumed_by(task).map(source => "{plan.places[source] + 1}")
+  if not assumed.is_empty() { notes.push("assume {assumed.join(", ")}") }
+
+  box = plan.box_spans().first_where(span => span.has(place))
+  number = "{place + 1}".pad_start("{plan.order.size}".size)
+  remark = if notes.is_empty() { "" } else { "  [{notes.join("; ")}]" }
+  hanging("{bracket(box, place)} {number}. ", "{plan.matrix.names[task]}{remark}", width)
+}
+
+fn bracket(box: Span?, place: Size) -> Str {
+  span = box else return " "
+  if place == span.start { "┌" } else if place + 1 == span.end { "└" } else { "│" }
+}
+
+fn guess_lines(plan: Plan, task: Size, width: Size) -> List<Text> {
+  var all = hanging("", "{cited(plan, task)} begins on assumptions about:", width)
+  for source in plan.assumed_by(task) {
+    link = plan.matrix.link(task, source) else panic("only a link is assumed")
+    all += hanging("  - ", "{cited(plan, source)}, a {link.strength.name} link", width)
+  }
+
+  all += hanging("  ", "If one proves wrong, revisit whichever of these have begun:", width)
+  all += task_list(plan, plan.built_on(task), width)
+  doubted = plan.put_in_doubt_by(task)
+  if not doubted.is_empty() {
+    all += hanging("  ", "Then check again what these tasks assumed about them:", width)
+    all += task_list(plan, doubted, width)
+  }
+
+  all + [Text()]
+}
+
+// The task's name, with its number in the working order.
+fn cited(plan: Plan, task: Size) -> Text { "{plan.matrix.names[task]} ({plan.places[task] + 1})" }
+
+// Breaks lines between tasks, and inside a name only if it's too long for a line of its own.
+fn task_list(plan: Plan, tasks: [Size], width: Size) -> List<Text> {
+  indent = "    "
+  var filled = List<Text>()
+  for at, task in tasks {
+    item = cited(plan, task) + if at + 1 < tasks.size { "," } else { "" }
+    if edit filled.last() is some(line) and tui.display_width("{indent}{line} {item}") <= width {
+      line.add(" {item}")
+    } else {
+      filled.push(item)
+    }
+  }
+
+  filled.flat_map(line => hanging(indent, line, width))
+}
+
+// Wraps the text after `lead`, and indents its later lines to match.
+fn hanging(lead: Str, text: Str, width: Size) -> List<Text> {
+  indent = tui.display_width(lead)
+  var wrapped = List<Text>()
+  for at, runs in tui.wrap([tui.Run { text }], max(width - indent, 1)) {
+    start = if at == 0 { Text(lead) } else { " ".repeat(indent) }
+    wrapped.push(start + runs.map(run => run.text).join("").trim_end())
+  }
+
+  wrapped
+}

@@ -62,6 +62,6 @@ fn main() -> u8 {
   }
 
   if ending is :interrupted { return 130 }  // as a shell reports Ctrl-C
-  print_plan(Plan.of(app.matrix))
+  print_plan(app.plan.value)
   0
 }

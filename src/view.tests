@@ -1,8 +1,72 @@
 // A Session runs the view with no terminal.
-import ./samples { matrix_of }
+import ./links { Cell }
+import ./matrix { Matrix }
+import ./samples { matrix_of, random_matrix }
 
-test "the screen lists the tasks" {
-  var app = App.new(matrix_of(2, "")), session = ui.Session.new((40, 10))
-  frame = session.render((edit provider) => with ui.View = edit provider { show(edit app) })
-  expect frame.text().contains("│a") and frame.text().contains("│b")
+data Trial { app: App, session: ui.Session }
+
+fn Trial.of(sample: Matrix, size: (Int, Int) = (80, 24)) -> Trial {
+  Trial { app: App.new(sample), session: ui.Session.new(size) }
+}
+
+// Returns the text on the screen after these keys are typed.
+fn Trial.press(edit self, keys: Str) -> ignorable Text {
+  @session.send_keys(keys)
+  @session.render((edit provider) => with ui.View = edit provider { show(edit @app) }).text()
+}
+
+// The lines of the table, which are those from the second to the first that's blank.
+fn table_in(screen: Str) -> Text {
+  screen.lines()[1..]
+    .split_where(line => line.is_blank())[0]
+    .map(line => line.trim_end())
+    .join("\n")
+}
+
+test "rows and columns are reordered together, and each circle is boxed" {
+  var trial = Trial.of(matrix_of(5, "ab3! ba2! ac1 cd3 dc1 de2"))
+  expect table_in(trial.press(""))
+    == """
+      |        1   2   3   4   5
+      |  1 e   ■   ·   ·   ·   ·
+      |          ┌───────┐
+      |  2 d   2 │ ■  [1]│ ·   ·
+      |  3 c   · │ 3   ■ │ ·   ·
+      |          └───────┼───────┐
+      |  4 a   ·   ·   1 │ ◆   3!│
+      |  5 b   ·   ·   · │ 2!  ◆ │
+      |                  └───────┘
+      """.replace("|", "")
+  expect table_in(trial.press("o"))
+    == """
+      |        1   2   3   4   5
+      |  1 a   ◆   3!  1   ·   ·
+      |  2 b   2!  ◆   ·   ·   ·
+      |  3 c   ·   ·   ■   3   ·
+      |  4 d   ·   ·  [1]  ■   2
+      |  5 e   ·   ·   ·   ·   ■
+      """.replace("|", "")
+}
+
+test "n goes round the assumptions, and marks the tasks to revisit" {
+  var trial = Trial.of(matrix_of(4, "ab1 ba3 bc2 cb3"))
+  expect trial.press("").count("↺") == 0
+  expect trial.press("n").count("↺") == 3 and trial.app.cursor == Cell { task: 0, source: 1 }
+  screen = trial.press("n")
+  expect screen.count("↺") == 2 and screen.contains("↺ 3 b") and screen.contains("↺ 4 c")
+  trial.press("n")
+  expect trial.app.cursor == Cell { task: 0, source: 1 }
+}
+
+test "the cursor stops at the edges, and a large table scrolls to it" {
+  var trial = Trial.of(matrix_of(26, "zy3"), (40, 12))
+  expect not trial.press("okh").contains("26 z") and trial.app.cursor == Cell { task: 0, source: 0 }
+  screen = trial.press("\x1b[6~\x1b[6~\x1b[6~\x1b[Fl")
+  expect trial.app.cursor == Cell { task: 25, source: 25 }
+  expect screen.contains(" 25  26") and screen.contains("26 z") and screen.contains(" 3   ■")
+}
+
+test "it draws on a screen of any size" (columns: u8, rows: u8, seed: u8) {
+  var trial = Trial.of(random_matrix(seed % 12, 4, seed), (columns % 90, rows % 20))
+  trial.press("njl")
 }

@@ -1,0 +1,123 @@
+// Draws the square table, with a box around each circle.
+import unicode
+import extra/tui { Frame, Style }
+import ./app { App }
+import ./links { Cell }
+import ./plan { Span }
+
+const box_style = Style { color: :cyan }
+const assumed_style = Style { color: :yellow, bold: true }
+
+// Where things are in the whole table, of which the screen may show only a part. Boundary n is
+// between positions n - 1 and n. Each boundary has a column of the screen, but only one that's the
+// edge of a box has a row.
+data Layout { boxes: List<Span>, pitch: Size, row_lines: List<Size>, height: Size }
+
+fn Layout.of(app: App) -> Layout {
+  boxes = if app.is_reordered { app.plan.box_spans() } else { [] }
+  edges = Set.of(boxes.flat_map(box => [box.start, box.end]))
+  var row_lines = List<Size>(), line = 0
+  for boundary in 0..=app.size() {
+    if edges.has(boundary) { line += 1 }
+    row_lines.push(line)
+    line += 1
+  }
+
+  Layout { boxes, pitch: max(digits(app), 3) + 1, row_lines, height: row_lines[app.size()] }
+}
+
+fn digits(app: App) -> Size { "{app.size()}".size }
+
+// The part of the table that's on the screen.
+data Window { left: Int, top: Int, rows: List<Size>, columns: List<Size> }
+
+// Keeps the cursor near the middle once the table is too large to fit, and shows whole columns.
+fn Window.of(app: App, layout: Layout, width: Size, height: Size) -> Window {
+  fitting = min(max((width - 1) / layout.pitch, 1), app.size())
+  first = (app.position_of(app.cursor.source) - fitting / 2).clamp(0, app.size() - fitting)
+  cursor_line = layout.row_lines[app.position_of(app.cursor.task)]
+  top = (cursor_line - height / 2).clamp(0, max(layout.height - height, 0))
+  positions = app.shown().tasks()
+  Window {
+    left: first * layout.pitch,
+    top,
+    rows: positions.filter(row => top <= layout.row_lines[row] < top + height),
+    columns: positions[first..first + fitting],
+  }
+}
+
+// The table must have a task.
+pub fn draw(edit frame: Frame, app: App) {
+  layout = Layout.of(app)
+  longest = app.shown().names.map(name => tui.display_width(name)).max() else 0
+  margin = digits(app) + 4
+  spare = frame.columns - (app.size() * layout.pitch + 1)
+  names_width = min(margin + longest, max(spare, frame.columns / 3))
+  height = max(frame.rows - 1, 0)
+  window = Window.of(app, layout, frame.columns - names_width, height)
+
+  var names = Frame.new((names_width, height))
+  draw_names(edit names, app, layout, window)
+  frame.put_frame(0, 1, names)
+
+  var cells = Frame.new((window.columns.size * layout.pitch + 1, height))
+  draw_cells(edit cells, app, layout, window)
+  for box in layout.boxes { draw_box(edit cells, box, layout, window) }
+  frame.put_frame(names_width, 1, cells)
+  for at, column in window.columns {
+    is_current = app.task_at(column) == app.cursor.source
+    number = "{column + 1}".pad_start(2)
+    frame.put(names_width + at * layout.pitch + 1, 0, number, Style {
+      bold: is_current,
+      dim: not is_current,
+    })
+  }
+}
+
+// On an assumption, this marks the tasks to revisit if it proves wrong.
+fn draw_names(edit frame: Frame, app: App, layout: Layout, window: Window) {
+  revisited = if app.plan.assumed.has(app.cursor) { app.plan.built_on(app.cursor.task) } else { [] }
+  for row in window.rows {
+    (task, line) = (app.task_at(row), layout.row_lines[row] - window.top)
+    label = "{"{row + 1}".pad_start(digits(app))} {app.shown().names[row]}"
+    style = Style { bold: task == app.cursor.task, underline: task == app.cursor.source }
+    if revisited.has(task) { frame.put(0, line, "↺", assumed_style) }
+    frame.put(2, line, unicode.truncate(label, frame.columns - 3), style)
+  }
+}
+
+fn draw_cells(edit frame: Frame, app: App, layout: Layout, window: Window) {
+  joints = app.plan.joint_spans()
+  for row in window.rows {
+    for column in window.columns {
+      cell = Cell { task: app.task_at(row), source: app.task_at(column) }
+      (text, style) = match app.shown().link(row, column) {
+        some(link) if app.plan.assumed.has(cell) => ("[{link.mark()}]", assumed_style)
+        some(link) =>
+          (" {link.mark()}".pad_end(3), Style { color: if link.can_guess { :usual } else { :red } })
+        none if row != column => (" · ", Style { dim: true })
+        none if joints.any(joint => joint.has(app.plan.places[cell.task])) =>
+          (" ◆ ", Style { color: :red })
+        none => (" ■ ", Style { dim: true })
+      }
+
+      (x, y) = (column * layout.pitch + 1 - window.left, layout.row_lines[row] - window.top)
+      frame.put(x, y, text, Style { ..style, reverse: cell == app.cursor })
+    }
+  }
+}
+
+// Two boxes that follow one another share a corner.
+fn draw_box(edit frame: Frame, box: Span, layout: Layout, window: Window) {
+  (left, right) = (box.start * layout.pitch - window.left, box.end * layout.pitch - window.left)
+  top = layout.row_lines[box.start] - 1 - window.top
+  bottom = layout.row_lines[box.end] - 1 - window.top
+  touches_last = layout.boxes.any(other => other.end == box.start)
+  edge = "─".repeat(right - left - 1)
+  frame.put(left, top, "{if touches_last { "┼" } else { "┌" }}{edge}┐", box_style)
+  frame.put(left, bottom, "└{edge}┘", box_style)
+  for line in top + 1..bottom {
+    frame.put(left, line, "│", box_style)
+    frame.put(right, line, "│", box_style)
+  }
+}

@@ -1,8 +1,10 @@
 // The program's state, and what each command does to it. This module knows nothing about the
 // screen.
 import ./links { Cell }
-import ./matrix { Matrix }
+import ./matrix { Link, Matrix, NameProblem, Strength }
 import ./plan { Plan }
+
+data Version { matrix: Matrix, cursor: Cell }
 
 pub type App {
   pub readonly plan: Frozen<Plan>,  // It's frozen because each key copies the App.
@@ -10,6 +12,8 @@ pub type App {
   // The cursor names tasks and not positions, so it stays on its link when the order changes.
   pub readonly cursor: Cell,
   pub readonly is_reordered: Bool,
+  past: List<Frozen<Version>> = [],
+  undone: List<Frozen<Version>> = [],
 }
 
 // An empty table starts in the order of entry, so that rows stay put while it's filled in.
@@ -61,4 +65,74 @@ pub fn App.go_to_next_assumption(edit self) {
 
 fn App.reading_position(self, cell: Cell) -> (Size, Size) {
   (@position_of(cell.task), @position_of(cell.source))
+}
+
+pub fn App.is_on_diagonal(self) -> Bool { @cursor.task == @cursor.source }
+
+pub fn App.link(self) -> Link? { @plan.matrix.link(@cursor.task, @cursor.source) }
+
+// A link that's impossible to guess stays so when its strength changes.
+pub fn App.set_strength(edit self, strength: Strength) {
+  @set_link(Link { strength, can_guess: @link()?.can_guess else true })
+}
+
+// In an empty cell, this makes a strong link.
+pub fn App.toggle_guessable(edit self) {
+  link = @link() else Link { strength: :strong }
+  @set_link(Link { ..link, can_guess: not link.can_guess })
+}
+
+pub fn App.clear_link(edit self) { @set_link(none) }
+
+fn App.set_link(edit self, link: Link?) {
+  if @is_on_diagonal() { return }
+  var matrix = @plan.matrix
+  matrix.set_link(@cursor.task, @cursor.source, link)
+  @change_to(Version { matrix, cursor: @cursor })
+}
+
+pub fn App.add_task(edit self, name: Str) fails NameProblem {
+  var matrix = @plan.matrix
+  matrix.add_task(name)
+  @change_to(Version { matrix, cursor: Cell { task: @size(), source: @cursor.source } })
+}
+
+pub fn App.rename_task(edit self, name: Str) fails NameProblem {
+  var matrix = @plan.matrix
+  matrix.rename_task(@cursor.task, name)
+  @change_to(Version { matrix, cursor: @cursor })
+}
+
+// The cursor goes to the task in the row above, or in the row below if there's none above.
+pub fn App.remove_task(edit self) {
+  removed = @cursor.task
+  row = @position_of(removed)
+  neighbor = @task_at(if row > 0 { row - 1 } else { min(1, @size() - 1) })
+  task = if neighbor > removed { neighbor - 1 } else { neighbor }
+  var matrix = @plan.matrix
+  matrix.remove_task(removed)
+  @change_to(Version { matrix, cursor: Cell { task, source: task } })
+}
+
+pub fn App.undo(edit self) {
+  earlier = @past.pop() else return
+  @undone.push(@switch_to(earlier.value))
+}
+
+pub fn App.redo(edit self) {
+  later = @undone.pop() else return
+  @past.push(@switch_to(later.value))
+}
+
+fn App.change_to(edit self, version: Version) {
+  if version.matrix == @plan.matrix { return }
+  @past.push(@switch_to(version))
+  @undone.clear()
+}
+
+// Returns the version that was current.
+fn App.switch_to(edit self, version: Version) -> Frozen<Version> {
+  replaced = Frozen.of(Version { matrix: @plan.matrix, cursor: @cursor })
+  (@plan, @cursor) = (Frozen.of(Plan.of(version.matrix)), version.cursor)
+  replaced
 }

@@ -25,12 +25,18 @@ const time_to_stop = 5s
 
 const printed_width = 80
 
+type State { app: App, mode: view.Mode = :marking }
+
 // Takes over the terminal, runs the view until it ends, and then puts the terminal back.
-fn run_on_screen(edit app: App) -> ui.Ending {
+fn run_on_screen(edit state: State) -> ui.Ending {
   (ending, received) = terminal.full_screen(time_to_stop, screen => with ScreenIo = screen.io() {
-    ui.run(edit app, (edit draft, edit provider) => with ui.View = edit provider {
-      view.show(edit draft)
-    })
+    ui.run(
+      edit state,
+      ui.Options { uses_mouse: false, uses_alt: false },
+      (edit draft, edit provider) => with ui.View = edit provider {
+        view.show(edit draft.app, edit draft.mode)
+      },
+    )
   })
 
   // If a signal stopped the program, it exits by that signal once main has returned.
@@ -56,12 +62,12 @@ fn main() -> u8 {
     return 0
   }
 
-  var app = App.new(matrix)
-  ending = run_on_screen(edit app) catch e {
+  var state = State { app: App.new(matrix) }
+  ending = run_on_screen(edit state) catch e {
     return io.report(1, "whowaits: can't use the terminal: {e}")
   }
 
   if ending is :interrupted { return 130 }  // as a shell reports Ctrl-C
-  print_plan(app.plan.value)
+  print_plan(state.app.plan.value)
   0
 }

@@ -3,24 +3,43 @@ import extra/term_ui as ui
 import extra/tui { Style }
 import ./app { App }
 import ./grid
+import ./matrix { NameProblem, Strength }
 import ./report
 
 // How far Page Up and Page Down move the cursor.
 const page_rows = 10
 
+// What's open over the table, or in its place.
+pub type Mode = marking | naming(Naming)
+
+pub data Naming { is_new_task: Bool, typed: Text = "", problem: NameProblem? = none }
+
 // This runs again after every key or timer, so it changes the state only inside a handler.
-pub fn show(edit app: App) {
+pub fn show(edit app: App, edit mode: Mode) {
+  table_screen(edit app, edit mode)
+  if edit mode is :naming(naming) and is_naming_done(edit app, edit naming) { mode = :marking }
+}
+
+fn table_screen(edit app: App, edit mode: Mode) {
   title_bar(app, if app.is_reordered { "working order" } else { "as entered" })
   if app.size() == 0 {
-    ui.column(height: :fill, padding: (2, 1), () => ui.text("There are no tasks yet."))
+    ui.column(
+      height: :fill,
+      padding: (2, 1),
+      () => ui.text("There are no tasks yet. Press a to add some."),
+    )
   } else {
     ui.canvas((edit frame) => grid.draw(edit frame, app))
     movement_keys(edit app)
+    editing_keys(edit app, edit mode)
   }
 
+  if ui.is_pressed(:char('a')) { mode = :naming(Naming { is_new_task: true }) }
+  if ui.is_pressed(:char('u')) { app.undo() }
+  if ui.is_pressed(:char('U')) { app.redo() }
   if ui.is_pressed(:char('o')) { app.toggle_order() }
   if ui.is_pressed(:char('q')) { ui.quit() }
-  ui.label("n next guess  o order  q quit", style: Style { dim: true })
+  ui.label("1 2 3 ! 0 mark  a add  n next guess  o order  q quit", style: Style { dim: true })
 }
 
 fn title_bar(app: App, mode: Str) {
@@ -41,4 +60,59 @@ fn movement_keys(edit app: App) {
   if ui.is_pressed(:home) { app.move_by(0, -app.size()) }
   if ui.is_pressed(:end) { app.move_by(0, app.size()) }
   if ui.is_pressed(:char('n')) { app.go_to_next_assumption() }
+}
+
+fn editing_keys(edit app: App, edit mode: Mode) {
+  for strength in Strength.all {
+    if ui.is_pressed(:char(strength.digit)) { app.set_strength(strength) }
+  }
+
+  if ui.is_pressed(:char('!')) { app.toggle_guessable() }
+  if ui.is_pressed(:char('0')) or ui.is_pressed(:delete) or ui.is_pressed(:backspace) {
+    app.clear_link()
+  }
+
+  if ui.is_pressed(:char('r')) {
+    mode = :naming(Naming { is_new_task: false, typed: app.plan.matrix.names[app.cursor.task] })
+  }
+
+  if ui.is_pressed(:char('D')) { app.remove_task() }
+}
+
+// Draws the dialog that asks for a name. It stays open after a new task, for the next one.
+fn is_naming_done(edit app: App, edit naming: Naming) -> Bool {
+  var is_done = false
+  ui.dialog("naming", if naming.is_new_task { "Add tasks" } else { "Rename the task" }, () => {
+    if ui.text_input("name", edit naming.typed) { is_done = submit_name(edit app, edit naming) }
+    if ui.is_pressed(:escape) { is_done = true }
+    if naming.problem is some(problem) {
+      ui.text("Sorry, {problem.message}.", style: Style { color: :red })
+    }
+
+    hint = if naming.is_new_task {
+      "Enter adds this task. Esc ends the list."
+    } else {
+      "Enter renames it. Esc cancels."
+    }
+
+    ui.label(hint, style: Style { dim: true })
+  })
+
+  is_done
+}
+
+// Returns whether the dialog should close.
+fn submit_name(edit app: App, edit naming: Naming) -> Bool {
+  if naming.is_new_task and naming.typed.is_empty() { return true }
+  (if naming.is_new_task {
+    app.add_task(naming.typed)
+  } else {
+    app.rename_task(naming.typed)
+  }) catch problem {
+    naming.problem = problem
+    return false
+  }
+
+  naming = Naming { is_new_task: naming.is_new_task }
+  not naming.is_new_task
 }

@@ -3,7 +3,7 @@ import ./links { Cell }
 import ./matrix { Matrix }
 import ./samples { matrix_of, random_matrix }
 
-data Trial { app: App, session: ui.Session }
+data Trial { app: App, session: ui.Session, mode: Mode = :marking }
 
 fn Trial.of(sample: Matrix, size: (Int, Int) = (80, 24)) -> Trial {
   Trial { app: App.new(sample), session: ui.Session.new(size) }
@@ -12,7 +12,9 @@ fn Trial.of(sample: Matrix, size: (Int, Int) = (80, 24)) -> Trial {
 // Returns the text on the screen after these keys are typed.
 fn Trial.press(edit self, keys: Str) -> ignorable Text {
   @session.send_keys(keys)
-  @session.render((edit provider) => with ui.View = edit provider { show(edit @app) }).text()
+  @session
+    .render((edit provider) => with ui.View = edit provider { show(edit @app, edit @mode) })
+    .text()
 }
 
 // The lines of the table, which are those from the second to the first that's blank.
@@ -69,4 +71,70 @@ test "the cursor stops at the edges, and a large table scrolls to it" {
 test "it draws on a screen of any size" (columns: u8, rows: u8, seed: u8) {
   var trial = Trial.of(random_matrix(seed % 12, 4, seed), (columns % 90, rows % 20))
   trial.press("njl")
+}
+
+const escape = "\x1b"
+
+test "tasks are added one after another, and then their links are marked" {
+  var trial = Trial.of(Matrix.new())
+  expect trial.press("123!rDnuUj").contains("no tasks yet")
+  trial.press("aa\rb\r\r")
+  expect trial.press("3!kl1").contains("2 tasks, 1 box, 1 assumption")
+  expect trial.app.plan.matrix == matrix_of(2, "ba3! ab1")
+}
+
+test "marking a suggestion as impossible to guess moves the assumption, but not the cursor" {
+  var trial = Trial.of(matrix_of(2, "ab1 ba3"))
+  trial.press("n!")
+  expect trial.app.plan.assumed.keys() == [Cell { task: 1, source: 0 }]
+  trial.press("2")
+  expect trial.app.plan.matrix == matrix_of(2, "ab2! ba3")
+  trial.press("0")
+  expect trial.app.plan.matrix == matrix_of(2, "ba3")
+  trial.press("!")
+  expect trial.app.plan.matrix == matrix_of(2, "ab3! ba3")
+  trial.press("!")
+  expect trial.app.plan.matrix == matrix_of(2, "ab3 ba3")
+}
+
+test "a name that's refused stays in the dialog, and typing it gives no commands" {
+  var trial = Trial.of(matrix_of(2, ""))
+  expect trial.press("r\x7fB\r").contains("another task has that name")
+  expect not trial.press("q1D\r").contains("Rename") and not trial.session.has_quit()
+  trial.press("rx{escape}")
+  expect trial.app.plan.matrix.names == ["Bq1D", "b"]
+}
+
+test "a deleted task comes back with its links, and a new change ends what can be redone" {
+  sample = matrix_of(3, "ab1 bc2! ca3")
+  var trial = Trial.of(sample)
+  trial.press("ojD")
+  expect trial.app.plan.matrix.names == ["a", "c"]
+  expect trial.press("DD").contains("no tasks yet")
+  trial.press("uuu")
+  expect trial.app.plan.matrix == sample
+  trial.press("U")
+  expect trial.app.plan.matrix.names == ["a", "c"]
+  trial.press("az\r\rU")
+  expect trial.app.plan.matrix.names == ["a", "c", "z"]
+}
+
+const key_groups: [Str] = [
+  "h", "j", "k", "l", "n", "o", "1", "2", "3", "!", "0", "D", "u", "U", "ax\r\x15\r",
+]
+
+test "whatever is pressed, moving and reordering change no mark, and undo goes all the way back" (
+  seed: u8,
+  choices: List<u8>,
+) {
+  sample = random_matrix(4, 2, seed)
+  var trial = Trial.of(sample, (40, 12))
+  for choice in choices.first_items(30) {
+    (keys, before) = (key_groups[choice % key_groups.size], trial.app.plan.matrix)
+    trial.press(keys)
+    if "hjklno".contains(keys) { expect trial.app.plan.matrix == before }
+  }
+
+  for _ in choices.first_items(30) { trial.app.undo() }
+  expect trial.app.plan.matrix == sample
 }

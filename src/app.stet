@@ -12,6 +12,7 @@ pub type App {
   // The cursor names tasks and not positions, so it stays on its link when the order changes.
   pub readonly cursor: Cell,
   pub readonly is_reordered: Bool,
+  pub readonly revision: Int = 0,  // It goes up at each change to the table, even an undo.
   past: List<Frozen<Version>> = [],
   undone: List<Frozen<Version>> = [],
 }
@@ -134,5 +135,6 @@ fn App.change_to(edit self, version: Version) {
 fn App.switch_to(edit self, version: Version) -> Frozen<Version> {
   replaced = Frozen.of(Version { matrix: @plan.matrix, cursor: @cursor })
   (@plan, @cursor) = (Frozen.of(Plan.of(version.matrix)), version.cursor)
+  @revision += 1
   replaced
 }

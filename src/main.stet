@@ -1,6 +1,7 @@
 // whowaits [--print] FILE
 //
-// Shows the table in FILE on the terminal until the user quits, and then prints its plan.
+// Shows the table in FILE on the terminal and saves each change, until the user quits. Then it
+// prints the plan.
 import cli
 import io
 import screen_io { ScreenIo }
@@ -9,12 +10,13 @@ import extra/term_ui as ui
 import ./app { App }
 import ./plan { Plan }
 import ./report
-import ./storage
+import ./sheet
+import ./storage { Storage }
 import ./view
 
-// Shows which design tasks wait for one another.
+// Shows which design tasks wait for one another, and which assumptions would let the work begin.
 data Options {
-  file: cli.File,  // the table, as CSV
+  file: cli.File,  // the table, as CSV. A new one is created when you add a task
   print: Bool,     // just print the plan, without opening the table
 }
 
@@ -23,20 +25,42 @@ Options is cli.Cli { file as "FILE" }
 // How long the program has to finish after a signal such as SIGTERM.
 const time_to_stop = 5s
 
+const save_delay = 250ms
 const printed_width = 80
 
-type State { app: App, mode: view.Mode = :marking }
+type State {
+  app: App,
+  storage: Storage,
+  mode: view.Mode = :marking,
+  saved_revision: Int = 0,
+  warning: Text? = none,
+}
+
+fn State.is_saved(self) -> Bool { @saved_revision == @app.revision }
+
+fn State.save(edit self, path: Path) {
+  if @is_saved() { return }
+  @storage.save(path, @app.plan.matrix)
+  (@saved_revision, @warning) = (@app.revision, none)
+}
+
+// After a failure the work goes on, and the save is tried again.
+fn State.autosave(edit self, path: Path) {
+  if not @is_saved() and ui.every("save", save_delay) {
+    @save(path) catch e {
+      @warning = "Not saved: {e}. If you quit, your table will be printed."
+    }
+  }
+}
 
 // Takes over the terminal, runs the view until it ends, and then puts the terminal back.
-fn run_on_screen(edit state: State) -> ui.Ending {
+fn run_on_screen(edit state: State, path: Path) -> ui.Ending {
+  options = ui.Options { uses_mouse: false, uses_alt: false }
   (ending, received) = terminal.full_screen(time_to_stop, screen => with ScreenIo = screen.io() {
-    ui.run(
-      edit state,
-      ui.Options { uses_mouse: false, uses_alt: false },
-      (edit draft, edit provider) => with ui.View = edit provider {
-        view.show(edit draft.app, edit draft.mode)
-      },
-    )
+    ui.run(edit state, options, (edit draft, edit provider) => with ui.View = edit provider {
+      view.show(edit draft.app, edit draft.mode, draft.warning)
+      draft.autosave(path)
+    })
   })
 
   // If a signal stopped the program, it exits by that signal once main has returned.
@@ -50,24 +74,39 @@ fn print_plan(plan: Plan) {
   }
 }
 
+fn edit_table(take state: State, path: Path) -> u8 {
+  ending: ui.Ending? = run_on_screen(edit state, path) catch e {
+    Log.line("whowaits: can't use the terminal: {e}")
+    none
+  }
+
+  // The work is saved however the screen ended.
+  state.save(path) catch e {
+    Console.print(sheet.encode(state.app.plan.matrix))
+    return io.report(1, "whowaits: can't save the table, so it's printed above: {e}")
+  }
+
+  match ending {
+    none => 1
+    some(:interrupted) => 130  // as a shell reports Ctrl-C
+    some(:quit) => {
+      print_plan(state.app.plan.value)
+      0
+    }
+  }
+}
+
 fn main() -> u8 {
   options = cli.read<Options>("whowaits") catch e { return cli.report(e) }
   path = options.file.path()
-  matrix = storage.load(path, must_exist: options.print) catch e {
+  (opened, matrix) = storage.open(path, must_exist: options.print) catch e {
     return io.report(1, "whowaits: {e}")
   }
 
-  if options.print {
-    print_plan(Plan.of(matrix))
-    return 0
+  if not options.print {
+    return edit_table(State { app: App.new(matrix), storage: opened }, path)
   }
 
-  var state = State { app: App.new(matrix) }
-  ending = run_on_screen(edit state) catch e {
-    return io.report(1, "whowaits: can't use the terminal: {e}")
-  }
-
-  if ending is :interrupted { return 130 }  // as a shell reports Ctrl-C
-  print_plan(state.app.plan.value)
+  print_plan(Plan.of(matrix))
   0
 }

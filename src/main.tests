@@ -1,6 +1,8 @@
 // These tests run the real main on a simulated machine, where waiting takes no time.
 import extra/tui
-import server/scenarios { CommandResult, HostProcess, becomes_true, run_command, start_command }
+import server/scenarios {
+  CommandResult, HostProcess, becomes_true, main_host, read_file, run_command, start_command,
+}
 
 const pair = "Task,Plans,Figures\nPlans,,1\nFigures,3!,\n"
 
@@ -65,5 +67,70 @@ test "the plan is printed after q, or at once with --print" with scenarios {
 
     stderr = "whowaits: \"none.csv\": no such file or folder\n"
     expect run_command("--print none.csv") == CommandResult { exit_code: 1, stderr }
+  })
+}
+
+// Returns the file without its byte-order mark and carriage returns.
+fn saved(file: Str) -> Text? { read_file(file)?.trim_prefix("\u{feff}").replace("\r", "") }
+
+const marked_pair = "Task,Plans,Figures\nPlans,,2\nFigures,3!,\n"
+
+test "a new table is saved without being asked, and opens again" with scenarios {
+  with_files(() => {
+    app = start("new.csv")
+    press(app, "aPlans\rFigures\r\r!kl2", "1 assumption")
+    expect becomes_true(1s, () => saved("new.csv") == marked_pair)
+    app.signal(:kill)
+    expect screen(start("new.csv")).contains("2 tasks, 1 box, 1 assumption")
+  })
+}
+
+test "the last mark is saved however the program ends" with scenarios {
+  with_files(() => {
+    app = start("pair.csv")
+    press(app, "n2", "[2]")
+    match each(0..4) {
+      0 => app.type_text("q")
+      1 => app.type_text("\x03")
+      2 => app.signal(:term)
+      else => app.signal(:hup)
+    }
+
+    expect app.wait_for_exit(10s) is not none and saved("pair.csv") == marked_pair
+  })
+}
+
+test "looking at a table doesn't write its file" with scenarios {
+  with_files(() => {
+    expect exit_code(start("pair.csv"), "nojoq") == 0 and read_file("pair.csv") == pair
+    expect exit_code(start("new.csv"), "q") == 0 and read_file("new.csv") is none
+  })
+}
+
+test "of two people who mark one file at once, one saves, and the other gets their table"
+    with scenarios {
+  with_files(() => {
+    (first, second) = (start("pair.csv"), start("pair.csv"))
+    first.type_text("n2")
+    second.type_text("n3")
+    expect becomes_true(2s, () => [first, second].any(app => screen(app).contains("Not saved")))
+
+    is_first_refused = screen(first).contains("Not saved")
+    (refused, accepted) = if is_first_refused { (first, second) } else { (second, first) }
+    (printed, kept) = if is_first_refused { (2, 3) } else { (3, 2) }
+    expect exit_code(accepted, "q") == 0 and exit_code(refused, "q") == 1
+    expect saved("pair.csv") == "Task,Plans,Figures\nPlans,,{kept}\nFigures,3!,\n"
+    expect screen(refused).contains("Plans,,{printed}")
+  })
+}
+
+test "a save that failed is tried again" with scenarios {
+  with_files(() => {
+    app = start("pair.csv")
+    main_host().edit_disk(disk => { disk.free_bytes = 0 })
+    press(app, "n2", "Not saved")
+    main_host().edit_disk(disk => { disk.free_bytes = 1 << 20 })
+    expect becomes_true(1s, () => not screen(app).contains("Not saved"))
+    expect saved("pair.csv") == marked_pair
   })
 }

@@ -1,4 +1,5 @@
 // The file that the table is kept in.
+import file_changes { Snapshot }
 import io
 import system
 import ./matrix { Matrix }
@@ -10,16 +11,36 @@ pub Unreadable is Shown {
   fn text(self) -> LogLine { @message }
 }
 
+// What this run last saw in the file. A save that failed may have reached the file all the same,
+// so its bytes are kept too, to tell them from someone else's.
+pub type Storage { known: Snapshot, unconfirmed: List<u8>? = none }
+
 // A file that isn't there yet holds an empty table, unless it `must_exist`.
-pub fn load(path: Path, must_exist: Bool) -> Matrix fails Unreadable {
-  text = io.read_text(path) catch e {
-    if e.reason is :missing and not must_exist { return Matrix.new() }
-    fail Unreadable { message: "{e}" }
+pub fn open(path: Path, must_exist: Bool) -> (Storage, Matrix) fails Unreadable {
+  known = file_changes.snapshot(path) catch e { fail Unreadable { message: "{e}" } }
+  if must_exist and known.bytes is none {
+    fail Unreadable { message: "{io.error(path, :missing)}" }
   }
 
-  sheet.decode(text) catch e {
-    fail Unreadable {
-      message: "{path.display()}, line {e.line}: {system.unquoted_line(e.message)}",
-    }
+  bytes = known.bytes else []
+  text = bytes.utf8() else fail Unreadable { message: "{io.error(path, :not_utf8)}" }
+  matrix = sheet.decode(text) catch e {
+    reason = system.unquoted_line(e.message)
+    fail Unreadable { message: "{path.display()}, line {e.line}: {reason}" }
   }
+
+  (Storage { known }, matrix)
+}
+
+// Fails with `changed`, and writes nothing, if someone else has changed the file.
+pub fn Storage.save(edit self, path: Path, matrix: Matrix) fails io.Error {
+  if @unconfirmed is not none {
+    current = file_changes.snapshot(path)
+    if current.bytes == @unconfirmed { @known = current }
+  }
+
+  bytes = sheet.encode(matrix).into_bytes()
+  @unconfirmed = bytes
+  @known.replace_if_unchanged(path, bytes)
+  self = Storage { known: Snapshot { bytes } }
 }

@@ -15,8 +15,9 @@ pub type Mode = marking | naming(Naming)
 pub data Naming { is_new_task: Bool, typed: Text = "", problem: NameProblem? = none }
 
 // This runs again after every key or timer, so it changes the state only inside a handler.
-pub fn show(edit app: App, edit mode: Mode) {
+pub fn show(edit app: App, edit mode: Mode, warning: Text?) {
   table_screen(edit app, edit mode)
+  if warning is some(text) { ui.text(text, style: Style { color: :red, bold: true }) }
   if edit mode is :naming(naming) and is_naming_done(edit app, edit naming) { mode = :marking }
 }
 

@@ -13,7 +13,9 @@ fn Trial.of(sample: Matrix, size: (Int, Int) = (80, 24)) -> Trial {
 fn Trial.press(edit self, keys: Str) -> ignorable Text {
   @session.send_keys(keys)
   @session
-    .render((edit provider) => with ui.View = edit provider { show(edit @app, edit @mode) })
+    .render((edit provider) => with ui.View = edit provider {
+      show(edit @app, edit @mode, warning: none)
+    })
     .text()
 }
 

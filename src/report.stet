@@ -1,5 +1,6 @@
 // The plan in words. It comes in sections, so that a screen only has to word those that it shows.
 import extra/tui
+import ./links { Cell }
 import ./plan { Plan, Span }
 
 pub type Section = heading(Text) | step(place: Size) | guesses(task: Size)
@@ -102,4 +103,35 @@ fn hanging(lead: Str, text: Str, width: Size) -> List<Text> {
   }
 
   wrapped
+}
+
+// What a cell of the table says, and then what the plan makes of it.
+pub fn describe(plan: Plan, cell: Cell) -> (Text, Text) {
+  (task, source) = (plan.matrix.names[cell.task], plan.matrix.names[cell.source])
+  (place, source_place) = (plan.places[cell.task], plan.places[cell.source])
+  if cell.task == cell.source {
+    return ("{task} is number {place + 1} in the working order.", company(plan, place))
+  }
+
+  link = plan.matrix.link(cell.task, cell.source)
+    else return ("Does {task} rely on {source}?", "If so, press 1, 2 or 3 to say how strongly.")
+  outcome = if plan.assumed.has(cell) {
+    "Assume it, to begin. If that proves wrong, revisit the tasks marked ↺."
+  } else if plan.joint_spans().any(joint => joint.has(place) and joint.has(source_place)) {
+    "No guess can open their circle, so they're worked out together."
+  } else if link.can_guess {
+    "That is done first, so nothing has to be guessed."
+  } else {
+    "It's impossible to guess, so that is done first."
+  }
+
+  ("{task} relies on {source} ({link.strength.name}).", outcome)
+}
+
+fn company(plan: Plan, place: Size) -> Text {
+  box = plan.box_spans().first_where(span => span.has(place)) else return "It's in no circle."
+  others = (box.end - box.start - 1).with_noun("other task", "other tasks")
+  joint = plan.joint_spans().first_where(span => span.has(place))
+    else return "It shares a box with {others}."
+  "It shares a box with {others}. Work out {joint.start + 1}–{joint.end} together."
 }

@@ -49,3 +49,22 @@ test "an empty table has only a summary" {
 test "long lines are wrapped and indented" {
   expect worded(3, "ac1 ba2 cb2", width: 18).contains("\n    a (1), b (2),\n    c (3)\n")
 }
+
+test "a cell is described from its row's side" {
+  plan = Plan.of(matrix_of(4, "ab1! ba2! ac1 cb3 dc3!"))
+  expect describe(plan, Cell { task: 0, source: 2 })
+    == (
+      "a relies on c (weak).",
+      "Assume it, to begin. If that proves wrong, revisit the tasks marked ↺.",
+    )
+  expect describe(plan, Cell { task: 0, source: 1 }).1.contains("worked out together")
+  expect describe(plan, Cell { task: 2, source: 1 }).1.contains("nothing has to be guessed")
+  expect describe(plan, Cell { task: 3, source: 2 }).1.contains("impossible to guess")
+  expect describe(plan, Cell { task: 2, source: 3 }).0 == "Does c rely on d?"
+  expect describe(plan, Cell { task: 1, source: 1 })
+    == (
+      "b is number 2 in the working order.",
+      "It shares a box with 2 other tasks. Work out 1–2 together.",
+    )
+  expect describe(plan, Cell { task: 3, source: 3 }).1 == "It's in no circle."
+}

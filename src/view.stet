@@ -9,14 +9,42 @@ import ./report
 // How far Page Up and Page Down move the cursor.
 const page_rows = 10
 
+const help = """
+  Each row's task relies on the tasks of the columns that are marked. In working
+  order, a mark above the diagonal is a wait for something that comes later.
+
+  [1]  a suggested assumption         ↺  revisit this if the assumption is wrong
+   3!  impossible to guess            ◆  worked out together with other tasks
+  ┌─┐  tasks that all depend on one another, in circles
+
+  arrows, h j k l   move, as do Page Up, Page Down, Home and End
+  1  2  3           mark a weak, medium or strong link
+  !                 mark the link as impossible to guess, or possible again
+  0, Delete         clear the link
+  n                 go to the next assumption
+  o                 switch between working order and the order of entry
+  p                 read the plan
+  a  r  D           add tasks, or rename or delete this row's task
+  u  U              undo, redo
+  q                 quit, and print the plan
+
+  Every change is saved as you make it.
+  """
+
 // What's open over the table, or in its place.
-pub type Mode = marking | naming(Naming)
+pub type Mode = marking | naming(Naming) | reading_plan | reading_help
 
 pub data Naming { is_new_task: Bool, typed: Text = "", problem: NameProblem? = none }
 
 // This runs again after every key or timer, so it changes the state only inside a handler.
 pub fn show(edit app: App, edit mode: Mode, warning: Text?) {
-  table_screen(edit app, edit mode)
+  match mode {
+    :marking | :naming(_) => table_screen(edit app, edit mode)
+    :reading_plan => plan_screen(app, edit mode)
+    :reading_help => help_screen(app, edit mode)
+  }
+
+  if ui.is_pressed(:char('q')) { ui.quit() }
   if warning is some(text) { ui.text(text, style: Style { color: :red, bold: true }) }
   if edit mode is :naming(naming) and is_naming_done(edit app, edit naming) { mode = :marking }
 }
@@ -31,6 +59,7 @@ fn table_screen(edit app: App, edit mode: Mode) {
     )
   } else {
     ui.canvas((edit frame) => grid.draw(edit frame, app))
+    cell_details(app)
     movement_keys(edit app)
     editing_keys(edit app, edit mode)
   }
@@ -39,15 +68,45 @@ fn table_screen(edit app: App, edit mode: Mode) {
   if ui.is_pressed(:char('u')) { app.undo() }
   if ui.is_pressed(:char('U')) { app.redo() }
   if ui.is_pressed(:char('o')) { app.toggle_order() }
-  if ui.is_pressed(:char('q')) { ui.quit() }
-  ui.label("1 2 3 ! 0 mark  a add  n next guess  o order  q quit", style: Style { dim: true })
+  if ui.is_pressed(:char('p')) { mode = :reading_plan }
+  if ui.is_pressed(:char('?')) { mode = :reading_help }
+  key_line("? help  1-3 mark  ! no guess  a add  n next guess  o order  p plan  q quit")
 }
+
+fn cell_details(app: App) {
+  (fact, outcome) = report.describe(app.plan.value, app.cursor)
+  ui.separator()
+  ui.label(" {fact}", style: Style { bold: true })
+  ui.label(" {outcome}")
+}
+
+fn plan_screen(app: App, edit mode: Mode) {
+  title_bar(app, "plan")
+  sections = report.sections(app.plan.value)
+  ui.with_size((columns, _) => ui.scroll_list("plan", sections.size, at => {
+    for line in report.lines(app.plan.value, sections[at], max(columns - 2, 0)) {
+      ui.label(" {line}")
+    }
+  }))
+
+  if ui.is_pressed(:escape) or ui.is_pressed(:char('p')) { mode = :marking }
+  key_line("↑ ↓ scroll  Esc table  q quit and print")
+}
+
+fn help_screen(app: App, edit mode: Mode) {
+  title_bar(app, "help")
+  ui.scroll("help", () => for line in help.lines() { ui.label(" {line}") })
+  if ui.is_pressed(:escape) or ui.is_pressed(:char('?')) { mode = :marking }
+  key_line("↑ ↓ scroll  Esc table  q quit")
+}
+
+fn key_line(keys: Str) { ui.label(" {keys}", style: Style { dim: true }) }
 
 fn title_bar(app: App, mode: Str) {
   style = Style { reverse: true }
   ui.row(style: style, () => {
-    ui.label(" Who Waits for Whom · {mode}", style: style, width: :fill)
-    ui.label("{report.summary(app.plan.value)} ", style: style)
+    ui.label(" Who Waits for Whom · {mode}", style: style)
+    ui.label("  {report.summary(app.plan.value)} ", style: style, align: :right, width: :fill)
   })
 }
 

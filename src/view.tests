@@ -55,8 +55,9 @@ test "rows and columns are reordered together, and each circle is boxed" {
 test "n goes round the assumptions, and marks the tasks to revisit" {
   var trial = Trial.of(matrix_of(4, "ab1 ba3 bc2 cb3"))
   expect trial.press("").count("↺") == 0
-  expect trial.press("n").count("↺") == 3 and trial.app.cursor == Cell { task: 0, source: 1 }
-  screen = trial.press("n")
+  expect table_in(trial.press("n")).count("↺") == 3
+    and trial.app.cursor == Cell { task: 0, source: 1 }
+  screen = table_in(trial.press("n"))
   expect screen.count("↺") == 2 and screen.contains("↺ 3 b") and screen.contains("↺ 4 c")
   trial.press("n")
   expect trial.app.cursor == Cell { task: 0, source: 1 }
@@ -72,7 +73,7 @@ test "the cursor stops at the edges, and a large table scrolls to it" {
 
 test "it draws on a screen of any size" (columns: u8, rows: u8, seed: u8) {
   var trial = Trial.of(random_matrix(seed % 12, 4, seed), (columns % 90, rows % 20))
-  trial.press("njl")
+  for keys in ["njl", "p", "p?", "?a"] { trial.press(keys) }
 }
 
 const escape = "\x1b"
@@ -139,4 +140,32 @@ test "whatever is pressed, moving and reordering change no mark, and undo goes a
 
   for _ in choices.first_items(30) { trial.app.undo() }
   expect trial.app.plan.matrix == sample
+}
+
+test "the cell under the cursor is put into words" {
+  expect Trial.of(matrix_of(2, "ab1 ba3")).press("n").contains("a relies on b (weak).")
+}
+
+test "the plan scrolls to its end, and takes no marks" {
+  sample = random_matrix(20, 6, 1)
+  var trial = Trial.of(sample, (60, 12))
+  expect trial.press("lp3D").contains("WORKING ORDER") and trial.app.plan.matrix == sample
+
+  plan = trial.app.plan.value
+  all_lines = report.sections(plan).flat_map(section => report.lines(plan, section, 58))
+  var seen = Set<Text>()
+  for _ in all_lines {
+    for line in trial.press("\x1b[B").lines() { seen.add(line) }
+  }
+
+  for line in all_lines[1..] { expect seen.keys().any(shown => shown.contains(line)) }
+  expect trial.press(escape).contains("working order")
+}
+
+test "the help fits a usual screen, and q quits from it" {
+  var trial = Trial.of(Matrix.new())
+  screen = trial.press("?")
+  expect help.lines().all(line => screen.contains(line))
+  trial.press("q")
+  expect trial.session.has_quit()
 }

@@ -46,6 +46,16 @@ fn Window.of(app: App, layout: Layout, width: Size, height: Size) -> Window {
   }
 }
 
+// Points to where the table goes on past the screen.
+fn hidden_parts(window: Window, size: Size) -> Text {
+  var arrows = ""
+  if not window.columns.has(0) { arrows.add("←") }
+  if not window.rows.has(0) { arrows.add("↑") }
+  if not window.rows.has(size - 1) { arrows.add("↓") }
+  if not window.columns.has(size - 1) { arrows.add("→") }
+  arrows
+}
+
 // The table must have a task.
 pub fn draw(edit frame: Frame, app: App) {
   layout = Layout.of(app)
@@ -55,6 +65,8 @@ pub fn draw(edit frame: Frame, app: App) {
   names_width = min(margin + longest, max(spare, frame.columns / 3))
   height = max(frame.rows - 1, 0)
   window = Window.of(app, layout, frame.columns - names_width, height)
+
+  frame.put(2, 0, hidden_parts(window, app.size()), box_style)
 
   var names = Frame.new((names_width, height))
   draw_names(edit names, app, layout, window)
@@ -74,14 +86,18 @@ pub fn draw(edit frame: Frame, app: App) {
   }
 }
 
-// On an assumption, this marks the tasks to revisit if it proves wrong.
+// On an assumption, this marks the tasks to revisit if it proves wrong, and those whose own
+// assumptions are then in doubt.
 fn draw_names(edit frame: Frame, app: App, layout: Layout, window: Window) {
-  revisited = if app.plan.assumed.has(app.cursor) { app.plan.built_on(app.cursor.task) } else { [] }
+  is_on_assumption = app.plan.assumed.has(app.cursor)
+  revisited = if is_on_assumption { app.plan.built_on(app.cursor.task) } else { [] }
+  doubted = if is_on_assumption { app.plan.put_in_doubt_by(app.cursor.task) } else { [] }
   for row in window.rows {
     (task, line) = (app.task_at(row), layout.row_lines[row] - window.top)
     label = "{"{row + 1}".pad_start(digits(app))} {app.shown().names[row]}"
     style = Style { bold: task == app.cursor.task, underline: task == app.cursor.source }
     if revisited.has(task) { frame.put(0, line, "↺", assumed_style) }
+    if doubted.has(task) { frame.put(0, line, "?", assumed_style) }
     frame.put(2, line, unicode.truncate(label, frame.columns - 3), style)
   }
 }

@@ -59,6 +59,7 @@ test "n goes round the assumptions, and marks the tasks to revisit" {
     and trial.app.cursor == Cell { task: 0, source: 1 }
   screen = table_in(trial.press("n"))
   expect screen.count("↺") == 2 and screen.contains("↺ 3 b") and screen.contains("↺ 4 c")
+  expect screen.count("?") == 1 and screen.contains("? 2 a")
   trial.press("n")
   expect trial.app.cursor == Cell { task: 0, source: 1 }
 }
@@ -66,9 +67,11 @@ test "n goes round the assumptions, and marks the tasks to revisit" {
 test "the cursor stops at the edges, and a large table scrolls to it" {
   var trial = Trial.of(matrix_of(26, "zy3"), (40, 12))
   expect not trial.press("okh").contains("26 z") and trial.app.cursor == Cell { task: 0, source: 0 }
+  expect trial.press("").contains(" ↓→ ")
   screen = trial.press("\x1b[6~\x1b[6~\x1b[6~\x1b[Fl")
   expect trial.app.cursor == Cell { task: 25, source: 25 }
   expect screen.contains(" 25  26") and screen.contains("26 z") and screen.contains(" 3   ■")
+  expect screen.contains(" ←↑ ")
 }
 
 test "it draws on a screen of any size" (columns: u8, rows: u8, seed: u8) {

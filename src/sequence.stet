@@ -4,7 +4,7 @@
 pub type Cost = i128
 
 // The exact search takes a few milliseconds at this size, and each further item doubles that.
-pub const max_exact_size = 16
+pub const max_exact_size = 14
 
 pub fn cheap_order(costs: [List<Cost>]) -> List<Size> {
   if costs.size <= max_exact_size { cheapest_order(costs) } else { improved_order(costs) }

@@ -1,7 +1,9 @@
-// Types into the built program, PROGRAM, on a terminal of its own, and checks what it draws.
+// Types into the built program, PROGRAM, on a terminal of its own, and checks what it draws and
+// saves.
 //
 // Keep this to starting, a key or two and quitting. Test whole screens with a ui.Session.
 import exec
+import io
 import net
 import settings
 import tasks
@@ -28,10 +30,15 @@ fn main() {
   :started(child) = exec.start("{program} new.csv", options) else panic("it didn't start")
   terminal = Exec.stream(child, :input) else panic("it has no terminal")
   var screen = tui.Pane.new(80, 24, 0)
-  wait_for(terminal, edit screen, "Who Waits")
+  wait_for(terminal, edit screen, "no tasks yet")
+  terminal.add("aPlans\rFigures\r\r!kl1".bytes)
+  wait_for(terminal, edit screen, "[1]")
   terminal.add("q".bytes)
 
   // Read to the end, since it can't end while the terminal's buffer is full.
   while tasks.limit_waits(10s, () => terminal.next()) is not none {}
   if not exec.wait_for_end(child) is :exited(0) { panic("it didn't end cleanly") }
+  if not io.read_text("new.csv").ends_with("Plans,,1\r\nFigures,3!,\r\n") {
+    panic("it didn't save")
+  }
 }

@@ -23,8 +23,8 @@ pub fn choose(matrix: Matrix) -> Choice {
   var reaches = List.filled_by(matrix.size(), task => firm.reach(task)), assumed = Set<Cell>()
   proof closure_extends(firm, reaches)
   for at, cell in cells {
+    // Keeping a link never closes a circle.
     invariant adds_no_circle(reaches, firm)
-    invariant every chosen in assumed { is_guessable(matrix, chosen) }
     invariant every done in cells[..at] { assumed.has(done) or reaches[done.task][done.source] }
 
     // This holds for any link between tasks that are worked out together, so none is assumed.
@@ -67,9 +67,7 @@ fn keep(edit reaches: List<List<Bool>>, cell: Cell) {
 
   gained = copy reaches[cell.source]
   for task in 0..reaches.size {
-    invariant reaches.size == (old reaches).size
     invariant every rest in task..reaches.size { reaches[rest] == (old reaches)[rest] }
-    invariant every done in 0..task { row_has_gained(old reaches, reaches[done], done, cell) }
 
     if reaches[task][cell.task] and not reaches[task][cell.source] {
       add_all(edit reaches[task], gained)
@@ -104,12 +102,8 @@ fn guessable(matrix: Matrix) -> List<Cell> {
   var cells = List<Cell>()
   for task in 0..matrix.size() {
     invariant every cell in cells { is_guessable(matrix, cell) }
-    invariant every cell: Cell {
-      if is_guessable(matrix, cell) and cell.task < task { cells.has(cell) }
-    }
 
     for source in 0..matrix.size() {
-      invariant every cell in cells { is_guessable(matrix, cell) }
       invariant every cell: Cell {
         if is_guessable(matrix, cell) and (cell.task, cell.source) < (task, source) {
           cells.has(cell)

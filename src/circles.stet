@@ -42,24 +42,18 @@ pub fn Needs.reach(self, start: Size) -> List<Bool> {
 
   var is_reached = List.filled(@size(), false), pending: List<Size> = [start]
   is_reached[start] = true
-  proof depends_on_itself(self, start)
   while pending.pop() is some(task) {
-    invariant is_reached.size == @size() and is_reached[start]
-    invariant every found in pending { found < @size() and is_reached[found] }
-    invariant every found in 0..@size() {
-      if is_reached[found] { @depends(start, found) }
-    }
-
+    // So when nothing is pending, no link leads out of the tasks that were reached.
     invariant every found in 0..@size() {
       if is_reached[found] and not pending.has(found) { is_expanded(self, is_reached, found) }
     }
 
+    invariant every found in 0..@size() {
+      if is_reached[found] { @depends(start, found) }
+    }
+
     for at, source in @sources[task] {
-      invariant is_reached.size == @size() and is_reached[start] and is_reached[task]
       invariant every found in pending { found < @size() and is_reached[found] }
-      invariant every found in 0..@size() {
-        if is_reached[found] { @depends(start, found) }
-      }
 
       invariant every found in 0..@size() {
         if is_reached[found] and not pending.has(found) and found != task {
@@ -101,7 +95,6 @@ pub fn Needs.groups(self) -> List<Group> {
   }
 
   reaches = List.filled_by(@size(), task => @reach(task))
-  prove is_closure(self, reaches)
   groups = List.filled_by(@size(), task => group_of(reaches, task))
   prove every a in 0..@size() {
     every b in 0..@size() {
@@ -119,11 +112,7 @@ fn group_of(reaches: [List<Bool>], task: Size) -> Group {
   claim is_group_of(reaches, task, result)
 
   var first = 0
-  while not (reaches[task][first] and reaches[first][task]) {
-    invariant every other in 0..first { not (reaches[task][other] and reaches[other][task]) }
-
-    first += 1
-  }
+  while not (reaches[task][first] and reaches[first][task]) { first += 1 }
 
   (reaches[task].count(is_reached => is_reached), first)
 }

@@ -84,7 +84,6 @@ pub fn Plan.of(matrix: Matrix) -> Plan {
     }
   } by {
     circles.link_depends(needs, task, source)
-    circles.link_depends(kept, task, source)
   }
 
   Plan { matrix, order, places, reordered, assumed, needs, firm, kept, boxes, steps, uses }
@@ -129,7 +128,6 @@ pub fn Plan.assumed_by(self, task: Size) -> List<Size> {
     result.has(source) == @assumed.has(Cell { task, source })
   }
 
-  prove every source in 0..@matrix.size() { @order[@places[source]] == source }
   @order.filter(source => @assumed.has(Cell { task, source }))
 }
 
@@ -157,11 +155,9 @@ pub fn Plan.built_on(self, guesser: Size) -> List<Size> {
       }
     }
   } by {
-    circles.link_depends(@kept, task, source)
     circles.depends_through(@kept, task, source, guesser)
   }
 
-  prove every task in 0..@matrix.size() { @order[@places[task]] == task }
   @order.filter(task => @uses[task][guesser])
 }
 
@@ -174,7 +170,6 @@ pub fn Plan.put_in_doubt_by(self, guesser: Size) -> List<Size> {
     }
   }
 
-  prove every task in 0..@matrix.size() { @order[@places[task]] == task }
   @order.filter(
     task => not @uses[task][guesser] and @needs.sources[task].any(source => @uses[source][guesser])
   )

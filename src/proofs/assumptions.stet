@@ -53,7 +53,6 @@ spec fn has_gained(before: [List<Bool>], after: [List<Bool>], cell: Cell) -> Boo
 proof fn closure_extends(firm: Needs, reaches: [List<Bool>]) {
   require circles.is_closure(firm, reaches)
   claim adds_no_circle(reaches, firm)
-  prove every a in 0..reaches.size { reaches[a][a] } by { circles.depends_on_itself(firm, a) }
   prove every a in 0..reaches.size {
     every b in 0..reaches.size {
       every c in 0..reaches.size {
@@ -81,9 +80,6 @@ proof fn keeping_adds_no_circle(
       if before[a][b] { after[a][b] }
     }
   }
-
-  prove is_square(after)
-  prove is_transitive(after)
 }
 
 spec fn covers(reaches: [List<Bool>], kept: Needs) -> Bool {
@@ -107,7 +103,6 @@ proof fn all_links_are_covered(
   prove every task in 0..reaches.size {
     every source in kept.sources[task] { reaches[task][source] }
   } by {
-    prove kept.sources[task].has(source)
     if not is_guessable(matrix, Cell { task, source }) { circles.link_depends(firm, task, source) }
   }
 }

@@ -34,11 +34,7 @@ proof fn chain_depends(needs: Needs, task: Int, source: Int, length: Length) {
   claim needs.depends(task, source)
 }
 
-pub proof fn depends_on_itself(needs: Needs, task: Int) {
-  claim needs.depends(task, task)
-
-  chain_depends(needs, task, task, Length { links: 0 })
-}
+pub proof fn depends_on_itself(needs: Needs, task: Int) { claim needs.depends(task, task) }
 
 proof fn chain_grows(needs: Needs, task: Int, last: Int, source: Size, links: Int) {
   require 0 <= last < needs.sources.size, needs.sources[last].has(source)
@@ -128,23 +124,6 @@ pub proof fn depends_through(needs: Needs, a: Int, b: Int, c: Int) {
   }
 }
 
-// A set has no fewer members than a part of it, and more if that part lacks `extra`.
-proof fn subset_count(some_of: [Bool], whole: [Bool], extra: Int) {
-  require some_of.size == whole.size,
-    every at in 0..whole.size {
-      if some_of[at] { whole[at] }
-    }
-
-  claim some_of.count(is_in => is_in) <= whole.count(is_in => is_in)
-  claim if 0 <= extra < whole.size and whole[extra] and not some_of[extra] {
-    some_of.count(is_in => is_in) < whole.count(is_in => is_in)
-  }
-
-  if whole.size > 0 {
-    subset_count(some_of[..whole.size - 1], whole[..whole.size - 1], extra)
-  }
-}
-
 proof fn source_reaches_fewer(needs: Needs, reaches: [List<Bool>], a: Int, b: Int) {
   require is_closure(needs, reaches), 0 <= a < reaches.size, 0 <= b < reaches.size
   require needs.depends(a, b)
@@ -157,7 +136,6 @@ proof fn source_reaches_fewer(needs: Needs, reaches: [List<Bool>], a: Int, b: In
   }
 
   depends_on_itself(needs, a)
-  subset_count(reaches[b], reaches[a], a)
 }
 
 proof fn compare_groups(
@@ -174,21 +152,12 @@ proof fn compare_groups(
 
   if needs.depends(a, b) { source_reaches_fewer(needs, reaches, a, b) }
   if needs.depends(b, a) { source_reaches_fewer(needs, reaches, b, a) }
-  depends_through(needs, a, of_a.1, b)
-  depends_through(needs, b, of_b.1, a)
   depends_through(needs, a, b, of_b.1)
-  depends_through(needs, of_b.1, b, a)
-  depends_through(needs, b, a, of_a.1)
-  depends_through(needs, of_a.1, a, b)
-  prove if needs.depends(a, b) and needs.depends(b, a) {
-    is_mutual(reaches, a, of_b.1) and is_mutual(reaches, b, of_a.1)
-  }
 }
 
 pub proof fn link_depends(needs: Needs, task: Int, source: Size) {
   require 0 <= task < needs.sources.size, needs.sources[task].has(source)
   claim needs.depends(task, source)
 
-  depends_on_itself(needs, task)
   depends_one_further(needs, task, task, source)
 }

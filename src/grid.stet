@@ -48,11 +48,12 @@ fn Window.of(app: App, layout: Layout, width: Size, height: Size) -> Window {
 
 // Points to where the table goes on past the screen.
 fn hidden_parts(window: Window, size: Size) -> Text {
+  last = Size(size - 1)
   var arrows = ""
   if not window.columns.has(0) { arrows.add("←") }
   if not window.rows.has(0) { arrows.add("↑") }
-  if not window.rows.has(size - 1) { arrows.add("↓") }
-  if not window.columns.has(size - 1) { arrows.add("→") }
+  if not window.rows.has(last) { arrows.add("↓") }
+  if not window.columns.has(last) { arrows.add("→") }
   arrows
 }
 

@@ -21,3 +21,26 @@ SPEC.md leaves these open. Each has the answer that the program gives today.
 5. I'm never asked to assume a link needlessly, or when weaker ones would do.
 6. When an assumption proves wrong, no task that was built on it is missing from its list.
 7. My marks aren't lost, and neither are the ones that someone else saved in the file.
+
+## Other rules
+- Tasks that depend on fewer others come first in the working order, as far as the boxes allow. Ties
+  go by the order of entry.
+- A task's number is its position in the order that's shown. The plan always uses working order.
+- The tasks to revisit include later ones that may not have begun. They're the same for all of one
+  task's assumptions, so the plan lists them once for that task.
+- A table with tasks opens in working order, and an empty one in the order of entry. The cursor stays
+  on its link when rows move.
+- A task can't rely on itself, so keys that mark do nothing on the diagonal.
+- `!` in an empty cell makes a strong link that's impossible to guess. Changing a link's strength
+  keeps its `!`.
+- A name can't be blank or have control characters, and has to differ from the others by more than
+  case.
+- Deleting a task doesn't ask first. Undo reaches back to when the file was opened.
+- The file keeps the order of entry, and isn't written until something changes. Saving puts `Task`
+  in its first cell.
+- A file's columns are matched to its rows by name, and `0` counts as an empty cell. A file with a
+  mistake is refused with its line number, and left alone.
+- If a save fails, or someone else has changed the file, a warning stays on the screen and the save
+  is tried again. If it still can't be made at the end, the table is printed in place of the plan.
+- The exit code is 1 if the file can't be read or saved or there's no terminal, 2 for a wrong
+  command line, and 130 after Ctrl-C, which saves but prints no plan.

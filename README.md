@@ -1,4 +1,71 @@
 # Who Waits for Whom
 
-A square table of information needs among design teams, which exposes circular waiting and suggests
-the assumptions that would let the work begin.
+A square table of information needs among design teams, for the terminal. You mark how strongly each
+task relies on every other. It reorders rows and columns together, boxes the tasks that wait for one
+another in circles, and suggests weak links to replace with provisional assumptions. When you quit,
+it prints a working order and the tasks to revisit if an assumption proves wrong.
+
+```
+                           1   2   3   4   5   6   7   8   9  10  11  12
+   1 Site survey           ■   ·   ·   ·   ·   ·   ·   ·   ·   ·   ·   ·
+   2 Ministry brief        ·   ■   ·   ·   ·   ·   ·   ·   ·   ·   ·   ·
+   3 Soil report           2   ·   ■   ·   ·   ·   ·   ·   ·   ·   ·   ·
+                                     ┌───────────────────────┐
+   4 Architectural plans   3   3!  · │ ◆   2!  ·  [1] [1]  · │ ·   ·   ·
+   5 Fire safety           ·   ·   · │ 3!  ◆   ·   ·   ·   · │ ·   ·   ·
+   6 Facade design         ·   ·   · │ 3   ·   ■   ·   ·   · │ ·   ·   ·
+   7 Structural figures    ·   ·   · │ 3!  ·   2   ■   ·  [1]│ ·   ·   ·
+   8 Heating and air       ·   ·   · │ 3   ·   2   ·   ■   · │ ·   ·   ·
+   9 Foundations           ·   ·   3!│ ·   ·   ·   3   ·   ■ │ ·   ·   ·
+                                     └───────────────────────┼───────┐
+  10 Cost estimate         ·   ·   ·   2   ·   ·   2   1   · │ ■  [1]│ ·
+  11 Budget approval       ·   1   ·   ·   ·   ·   ·   ·   · │ 3!  ■ │ ·
+                                                             └───────┘
+  12 Tender documents      ·   ·   ·   3   ·   ·   ·   ·   2   ·   3!  ■
+```
+
+A row relies on its marked columns. `[1]` is a suggested assumption, and `3!` is impossible to guess.
+Tasks with `◆` are in a circle that no assumption can open, and have to be worked out together.
+
+## Running it
+
+    stet build
+    cp examples/ministry.csv tmp/ministry.csv
+    tmp/main tmp/ministry.csv            # opens the table
+    tmp/main --print tmp/ministry.csv    # just prints the plan
+    tmp/main tmp/new.csv                 # starts an empty table
+
+| Key | What it does |
+|-|-|
+| arrows, `h` `j` `k` `l` | move |
+| `1` `2` `3`, `0` | mark a weak, medium or strong link, or clear it |
+| `!` | mark the link as impossible to guess, or possible again. This is how to turn down a suggestion |
+| `n` | go to the next assumption, and mark the tasks to revisit with `↺` |
+| `o` | switch between working order and the order of entry, in which rows stay put |
+| `a`, `r`, `D` | add tasks, or rename or delete this row's task |
+| `u`, `U` | undo, redo |
+| `p`, `?` | read the plan, or the help |
+| `q` | quit, and print the plan |
+
+Every change is saved as you make it. The file is comma-separated UTF-8 that a spreadsheet can open,
+with the tasks' names in its first row and first column, and marks such as `2` or `3!` in its cells.
+
+## What's proved
+For the plan that's worked out from any table:
+- Two tasks share a box exactly when each depends on the other, directly or indirectly.
+- The reordered table has every task once, with exactly the links that it had.
+- A link that's marked as impossible to guess is never among the assumptions.
+- Whatever a task needs comes earlier, or is assumed, or is worked out together with it. Tasks are
+  worked out together only if links that can't be guessed tie them in a circle.
+- The tasks to revisit are exactly the one that assumed and those that use its results, directly or
+  indirectly. Any other task that assumed one of their results is listed for a second check.
+
+## What's only tested
+- That each assumption is needed, and is the weakest guessable link of some circle.
+- That a box of up to 14 tasks gets the best set of assumptions: the fewest strong ones, then medium,
+  then weak. The tests compare small tables with every other choice. A larger box gets a good set,
+  which may not be the best.
+- Drawing the boxes, wording the plan, the keys, undo, and reading and saving the file, also with a
+  full disk, a power cut or a second person at work on it.
+
+Indexes and arithmetic that aren't proved safe are checked at run time.

@@ -1,8 +1,11 @@
-import ./samples { matrix_of }
+import ./samples { closure, matrix_of, random_matrix }
+
+fn all_lines(plan: Plan, width: Size) -> List<Text> {
+  sections(plan).flat_map(section => lines(plan, section, width))
+}
 
 fn worded(size: Size, marks: Str, width: Size = 80) -> Text {
-  plan = Plan.of(matrix_of(size, marks))
-  sections(plan).flat_map(section => lines(plan, section, width)).join("\n")
+  all_lines(Plan.of(matrix_of(size, marks)), width).join("\n")
 }
 
 test "the plan gives the order, and what to revisit for each task's assumptions" {
@@ -48,6 +51,97 @@ test "an empty table has only a summary" {
 
 test "long lines are wrapped and indented" {
   expect worded(3, "ac1 ba2 cb2", width: 18).contains("\n    a (1), b (2),\n    c (3)\n")
+}
+
+// This model and the next take just the order and the assumptions from the plan, and work out the
+// rest from the table. They leave out the layout.
+fn model_order(plan: Plan) -> Text {
+  (table, places) = (plan.reordered, plan.reordered.tasks())
+  all = closure(table, (_, _, _) => true)
+  firm = closure(table, (_, _, link) => not link.can_guess)
+  var text = "WORKING ORDER"
+  for place, name in table.names {
+    box = places.filter(other => all[place][other] and all[other][place])
+    if box.size > 1 {
+      text.add(if box.first() == place { "┌" } else if box.last() == place { "└" } else { "│" })
+    }
+
+    text.add("{place + 1}. {name}")
+
+    var notes = List<Text>()
+    joint = places.filter(other => firm[place][other] and firm[other][place])
+    if joint.size > 1 {
+      notes.push("work out {joint[0] + 1}–{joint[joint.size - 1] + 1} together")
+    }
+
+    assumed = places.filter(source => is_assumed(plan, place, source))
+    if assumed.size > 0 {
+      notes.push("assume {assumed.map(source => "{source + 1}").join(",")}")
+    }
+
+    if notes.size > 0 { text.add("[{notes.join(";")}]") }
+  }
+
+  text
+}
+
+fn model_assumptions(plan: Plan) -> Text {
+  (table, places) = (plan.reordered, plan.reordered.tasks())
+  uses = closure(table, (task, source, _) => not is_assumed(plan, task, source))
+  labels = places.map(place => "{table.names[place]} ({place + 1})")
+  var text = if plan.assumed.is_empty() { "" } else { "ASSUMPTIONS" }
+  for guesser in places {
+    if not places.any(source => is_assumed(plan, guesser, source)) { continue }
+    text.add("{labels[guesser]} begins on assumptions about:")
+    for source in places {
+      if is_assumed(plan, guesser, source) and table.link(guesser, source) is some(link) {
+        text.add("- {labels[source]}, a {link.strength.name} link")
+      }
+    }
+
+    revisited = places.filter(task => uses[task][guesser])
+    text.add("If one proves wrong, revisit whichever of these have begun:")
+    text.add(revisited.map(task => labels[task]).join(","))
+
+    doubted = places.filter(
+      task => not revisited.has(task) and revisited.any(source => is_assumed(plan, task, source))
+    )
+    if doubted.size > 0 {
+      text.add("Then check again what these tasks assumed about them:")
+      text.add(doubted.map(task => labels[task]).join(","))
+    }
+  }
+
+  text
+}
+
+fn is_assumed(plan: Plan, place: Size, source_place: Size) -> Bool {
+  plan.assumed.has(Cell { task: plan.order[place], source: plan.order[source_place] })
+}
+
+fn expect_whole_plan(plan: Plan, width: Size) {
+  // Headings name no task, and aren't wrapped.
+  for section in sections(plan).filter(section => section is not :heading(_)) {
+    expect lines(plan, section, width).filter(line => tui.display_width(line) > width) == []
+  }
+
+  expect all_lines(plan, width).join("").replace(" ", "")
+    == (summary(plan) + model_order(plan) + model_assumptions(plan)).replace(" ", "")
+}
+
+test "the words agree with a plain model, at any width" (seed: u16, width: u8) {
+  var sample = random_matrix(1 + seed % 12, 2 + seed % 7, seed)
+  sample.rename_task(0, "設計 and a name that's much too long for a narrow line")
+  expect_whole_plan(Plan.of(sample), 10 + width)
+}
+
+test "long lists of tasks are printed whole" {
+  plan = Plan.of(random_matrix(26, 2, 1))
+  expect plan.order.any(task => plan.assumed_by(task).size > 10 and plan.built_on(task).size > 20)
+  expect plan.order.any(
+    task => plan.assumed_by(task).size > 0 and plan.put_in_doubt_by(task).size > 15
+  )
+  expect_whole_plan(plan, each(12, 80, 500))
 }
 
 test "a cell is described from its row's side" {

@@ -40,23 +40,52 @@ for bracket, number, name, notes in re.findall(r"^(.) +(\d+)\. T(\d+)(.*)$", pla
 assert sorted(place.values()) == list(range(1, SIZE + 1)), "each task has a place of its own"
 
 sources = [[] for _ in range(SIZE)]
+users, guessers = [[] for _ in range(SIZE)], [[] for _ in range(SIZE)]
 for (task, source), mark in marks.items():
     sources[task].append(source)
     is_awaited = place[source] > place[task] and together[source] != together[task]
     assert is_awaited == (place[source] in assumed_places[task]), (task, source)
     assert not (is_awaited and mark.endswith("!")), (task, source)
+    (guessers if is_awaited else users)[source].append(task)
 
 
-def reach(start):
+def reach(start, links):
     found, pending = {start}, [start]
     while pending:
-        new = set(sources[pending.pop()]) - found
+        new = set(links[pending.pop()]) - found
         found |= new
         pending += new
     return found
 
 
-reaches = [reach(task) for task in range(SIZE)]
+reaches = [reach(task, sources) for task in range(SIZE)]
 for a in range(SIZE):
     for b in range(a):
         assert (box_of[a] == box_of[b]) == (b in reaches[a] and a in reaches[b]), (a, b)
+
+
+def cited(text):
+    """The tasks that the text names, each of which has to come with its own number."""
+    found = [(int(name), int(number)) for name, number in re.findall(r"T(\d+) \((\d+)\)", text)]
+    assert all(place[task] == number for task, number in found), text
+    return [task for task, _ in found]
+
+
+def in_order(tasks):
+    return sorted(tasks, key=place.get)
+
+
+listed = []
+for section in plan.partition("ASSUMPTIONS\n")[2].strip().split("\n\n"):
+    heading, _, lists = section.partition("If one proves wrong")
+    revisit, _, check = lists.partition("Then check again")
+    guesser, *assumed = cited(heading)
+    listed.append(guesser)
+
+    built_on = reach(guesser, users)
+    doubted = {task for source in built_on for task in guessers[source]} - built_on
+    assert [place[source] for source in assumed] == assumed_places[guesser], guesser
+    assert cited(revisit) == in_order(built_on), guesser
+    assert cited(check) == in_order(doubted), guesser
+
+assert listed == in_order(task for task in range(SIZE) if assumed_places[task])

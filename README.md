@@ -63,8 +63,8 @@ For the plan that's worked out from any table:
 ## What's only tested
 - That each assumption is needed, and is the weakest guessable link of some circle.
 - That a box of up to 14 tasks gets the best set of assumptions: the fewest strong ones, then medium,
-  then weak. The tests compare small tables with every other choice. A larger box gets a good set,
-  which may not be the best.
+  then weak. The tests compare tables of 5 tasks with every other choice, and boxes of up to 14 with
+  a search of their own. A larger box gets a good set, which may not be the best.
 - Drawing the boxes, wording the plan, the keys, undo, and reading and saving the file, also with a
   full disk, a power cut or a second person at work on it.
 

@@ -1,3 +1,4 @@
+import ./matrix { Strength }
 import ./samples { closure, matrix_of, random_matrix }
 
 fn chosen(size: Size, marks: Str) -> List<Text> {
@@ -43,10 +44,58 @@ fn opens_every_circle(sample: Matrix, cells: [Cell]) -> Bool {
   sample.tasks().all(a => sample.tasks().all(b => firm[a][b] or not (left[a][b] and left[b][a])))
 }
 
+// A task, or a circle of firm links, with the other tasks that it needs. Sets of tasks are bits.
+data Start { tasks: Int, firm_sources: Int = 0, guesses: List<(Int, Strength)> = [] }
+
+fn starts_in(sample: Matrix) -> List<Start> {
+  firm = closure(sample, (_, _, link) => not link.can_guess)
+  knots = sample.tasks().map(a => sample.tasks().filter(b => firm[a][b] and firm[b][a]))
+  var starts = List<Start>()
+  for knot in Set.of(knots) {
+    var start = Start { tasks: knot.sum(task => 1 << task) }
+    for task in knot {
+      for source in sample.tasks().filter(source => not knot.has(source)) {
+        link = sample.link(task, source) else continue
+        if link.can_guess {
+          start.guesses.push((1 << source, link.strength))
+        } else {
+          start.firm_sources |= 1 << source
+        }
+      }
+    }
+
+    starts.push(start)
+  }
+
+  starts
+}
+
+// The best tally there is, for tables that are too large to try each set of links. For each set of
+// tasks that are left to do, it tries every start, which has to assume what it needs of the others.
+fn least_tally(sample: Matrix) -> List<Int> {
+  starts = starts_in(sample)
+  var least = List<[Int; 3]?>.filled(1 << sample.size(), none)
+  least[0] = [0, 0, 0]
+  for left in 1..least.size {
+    for start in starts {
+      if (left & start.tasks) != start.tasks or (left & start.firm_sources) != 0 { continue }
+      var counts = least[left - start.tasks] else continue
+      for (source, strength) in start.guesses {
+        if (left & source) != 0 { counts[2 - Int(strength)] += 1 }
+      }
+
+      if least[left] is some(other) and other < counts { continue }
+      least[left] = counts
+    }
+  }
+
+  least[least.size - 1] else panic("something can always be done first")
+}
+
 test "no other set of guessable links opens the circles with weaker or fewer guesses" (seed: u16) {
   sample = random_matrix(5, 3, seed)
   assumed = choose(sample).assumed.keys()
-  expect opens_every_circle(sample, assumed)
+  expect opens_every_circle(sample, assumed) and tally(sample, assumed) == least_tally(sample)
 
   var subsets: List<List<Cell>> = [[]]
   for task in 0..5 {
@@ -61,6 +110,28 @@ test "no other set of guessable links opens the circles with weaker or fewer gue
     if tally(sample, other) < tally(sample, assumed) {
       expect not opens_every_circle(sample, other)
     }
+  }
+}
+
+// The search for larger boxes misses the best set in some of these, even among those of 14 tasks.
+test "a box of up to 14 tasks gets the best set" {
+  sample = random_matrix(each(8..=14), each(2, 3), each(0..12))
+  assumed = choose(sample).assumed.keys()
+  expect opens_every_circle(sample, assumed) and tally(sample, assumed) == least_tally(sample)
+}
+
+test "each box gets its best set, however large the table is" (seed: u16) {
+  var sample = random_matrix(26, 3, seed)
+  early = sample.tasks().filter(task => task % 13 < 7)
+  late = sample.tasks().filter(task => not early.has(task))
+  for task in early {
+    for source in late { sample.set_link(task, source, none) }
+  }
+
+  assumed = choose(sample).assumed.keys()
+  for tasks in [early, late] {
+    expect tally(sample, assumed.filter(cell => tasks.has(cell.task)))
+      == least_tally(sample.select(tasks))
   }
 }
 

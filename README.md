@@ -52,11 +52,13 @@ with the tasks' names in its first row and first column, and marks such as `2` o
 
 ## What's proved
 For the plan that's worked out from any table:
-- Two tasks share a box exactly when each depends on the other, directly or indirectly.
+- Two tasks share a box exactly when each depends on the other, directly or indirectly. This is
+  proved of the ranges of rows that are drawn and printed as boxes. They never overlap, and each has
+  at least two tasks.
 - The reordered table has every task once, with exactly the links that it had.
 - A link that's marked as impossible to guess is never among the assumptions.
 - Whatever a task needs comes earlier, or is assumed, or is worked out together with it. Tasks are
-  worked out together only if links that can't be guessed tie them in a circle.
+  shown as worked out together exactly when links that can't be guessed tie them in a circle.
 - The tasks to revisit are exactly the one that assumed and those that use its results, directly or
   indirectly. Any other task that assumed one of their results is listed for a second check.
 

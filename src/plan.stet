@@ -1,4 +1,6 @@
 // All that follows from a table: its boxes, the assumptions and the working order.
+part proofs/plan
+
 import ./assumptions
 import ./circles { Group, Needs }
 import ./links { Cell }
@@ -59,12 +61,13 @@ pub type Plan {
     }
   }
 
-  // Tasks are only worked out together if links that can't be guessed tie them in a circle.
+  // Tasks are worked out together exactly when links that can't be guessed tie them in a circle.
   claim every a, step in @steps {
     every b, other in @steps {
-      if step == other { @firm.depends(a, b) }
+      (step == other) == (@firm.depends(a, b) and @firm.depends(b, a))
     }
   }
+  claim keeps_together(@order, @steps)
 
 pub fn Plan.of(matrix: Matrix) -> Plan {
   claim result.matrix == matrix
@@ -86,6 +89,9 @@ pub fn Plan.of(matrix: Matrix) -> Plan {
     circles.link_depends(needs, task, source)
   }
 
+  proof circles.more_links_depend(firm, kept)
+  proof circles.more_links_depend(kept, needs)
+  proof steps_stay_together(order, boxes, steps)
   Plan { matrix, order, places, reordered, assumed, needs, firm, kept, boxes, steps, uses }
 }
 
@@ -107,16 +113,60 @@ pub data Span { start: Size, end: Size }
 
 pub fn Span.has(self, place: Int) -> Bool { @start <= place < @end }
 
-// A task that's in no circle has no box.
-pub fn Plan.box_spans(self) -> List<Span> { shared_spans(@order, @boxes) }
+// The boxes that are drawn and printed. A task that's in no circle has none.
+pub fn Plan.box_spans(self) -> List<Span> {
+  claim are_circles(result, @order, @needs)
 
-pub fn Plan.joint_spans(self) -> List<Span> { shared_spans(@order, @steps) }
+  shared_spans(@order, @boxes)
+}
+
+// The tasks that are drawn and printed as worked out together.
+pub fn Plan.joint_spans(self) -> List<Span> {
+  claim are_circles(result, @order, @firm)
+
+  shared_spans(@order, @steps)
+}
+
+// Two places share a span exactly when each of their tasks depends on the other.
+spec fn are_circles(spans: [Span], order: [Size], needs: Needs) -> Bool {
+  are_apart(spans, order.size) and every a, task in order {
+    every b, other in order {
+      a == b or share(spans, a, b) == (needs.depends(task, other) and needs.depends(other, task))
+    }
+  }
+}
+
+// Each span has two or more of the first `size` places, and ends before any later one starts.
+spec fn are_apart(spans: [Span], size: Int) -> Bool {
+  every at, span in spans {
+    span.start + 2 <= span.end <= size
+      and every later in at + 1..spans.size { span.end <= spans[later].start }
+  }
+}
+
+spec fn share(spans: [Span], a: Int, b: Int) -> Bool {
+  any span in spans { span.start <= a < span.end and span.start <= b < span.end }
+}
 
 fn shared_spans(order: [Size], groups: [Group]) -> List<Span> {
+  proved require keeps_together(order, groups)
+  claim are_apart(result, order.size) and are_runs(result, order, groups, order.size)
+
   var spans = List<Span>(), start = 0
-  for members in order.chunks_by(task => groups[task]) {
-    if members.size > 1 { spans.push(Span { start, end: start + members.size }) }
-    start += members.size
+  for place, task in order {
+    invariant start <= place and are_apart(spans, start) and are_runs(spans, order, groups, start)
+    invariant start == order.size
+      or every earlier in 0..start { groups[order[earlier]] != groups[order[start]] }
+    invariant if place == order.size {
+      start == place
+    } else {
+      groups[order[place]] == groups[order[start]]
+    }
+
+    end = place + 1
+    if end < order.size and groups[order[end]] == groups[task] { continue }
+    if end - start > 1 { spans.push(Span { start, end }) }
+    start = end
   }
 
   spans

@@ -29,7 +29,9 @@ test "an empty table has an empty plan" {
   expect plan.order.is_empty() and plan.box_spans().is_empty() and plan.assumed.is_empty()
 }
 
-fn share(spans: [Span], a: Size, b: Size) -> Bool { spans.any(span => span.has(a) and span.has(b)) }
+fn is_shared(spans: [Span], a: Size, b: Size) -> Bool {
+  spans.any(span => span.has(a) and span.has(b))
+}
 
 test "the spans and the assumptions agree with a plain model" (seed: u8) {
   plan = Plan.of(random_matrix(seed % 11, 2 + seed % 5, seed))
@@ -39,10 +41,10 @@ test "the spans and the assumptions agree with a plain model" (seed: u8) {
   for a, task in plan.order {
     for b, source in plan.order {
       if a == b { continue }
-      expect share(boxes, a, b) == (all[a][b] and all[b][a])
-      expect share(joints, a, b) == (firm[a][b] and firm[b][a])
+      expect is_shared(boxes, a, b) == (all[a][b] and all[b][a])
+      expect is_shared(joints, a, b) == (firm[a][b] and firm[b][a])
 
-      is_awaited = plan.reordered.link(a, b) is not none and b > a and not share(joints, a, b)
+      is_awaited = plan.reordered.link(a, b) is not none and b > a and not is_shared(joints, a, b)
       expect plan.assumed.has(Cell { task, source }) == is_awaited
     }
   }

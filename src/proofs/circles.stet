@@ -161,3 +161,44 @@ pub proof fn link_depends(needs: Needs, task: Int, source: Size) {
 
   depends_one_further(needs, task, task, source)
 }
+
+proof fn chain_has_more_links(fewer: Needs, more: Needs, a: Int, b: Int, links: Int) {
+  require has_links_of(more, fewer)
+  claim if fewer.has_chain(a, b, links) { more.has_chain(a, b, links) }
+  decreases links
+
+  if links > 0 {
+    prove every last in 0..fewer.sources.size {
+      if fewer.has_chain(a, last, links - 1) { more.has_chain(a, last, links - 1) }
+    } by {
+      chain_has_more_links(fewer, more, a, last, links - 1)
+    }
+  }
+}
+
+pub spec fn has_links_of(more: Needs, fewer: Needs) -> Bool {
+  more.sources.size == fewer.sources.size and every task in 0..fewer.sources.size {
+    every source in fewer.sources[task] { more.sources[task].has(source) }
+  }
+}
+
+pub proof fn more_links_depend(fewer: Needs, more: Needs) {
+  require has_links_of(more, fewer)
+  claim every a in 0..fewer.sources.size {
+    every b in 0..fewer.sources.size {
+      if fewer.depends(a, b) { more.depends(a, b) }
+    }
+  }
+
+  prove every a in 0..fewer.sources.size {
+    every b in 0..fewer.sources.size {
+      if fewer.depends(a, b) { more.depends(a, b) }
+    }
+  } by {
+    prove every length: Length {
+      if fewer.has_chain(a, b, length.links) { more.depends(a, b) }
+    } by {
+      chain_has_more_links(fewer, more, a, b, length.links)
+    }
+  }
+}

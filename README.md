@@ -60,7 +60,8 @@ For the plan that's worked out from any table:
 - Whatever a task needs comes earlier, or is assumed, or is worked out together with it. Tasks are
   shown as worked out together exactly when links that can't be guessed tie them in a circle.
 - The tasks to revisit are exactly the one that assumed and those that use its results, directly or
-  indirectly. Any other task that assumed one of their results is listed for a second check.
+  indirectly. The list for a second check has exactly the other tasks that assumed one of their
+  results. Both lists are in working order, with no task twice.
 
 ## What's only tested
 - That each assumption is needed, and is the weakest guessable link of some circle.

@@ -172,11 +172,20 @@ fn shared_spans(order: [Size], groups: [Group]) -> List<Span> {
   spans
 }
 
+// Whether these are tasks of the plan, each in a later place than those before it.
+spec fn Plan.is_in_working_order(self, tasks: [Size]) -> Bool {
+  every task in tasks { task < @places.size } and every at, task in tasks {
+    every later in at + 1..tasks.size { @places[task] < @places[tasks[later]] }
+  }
+}
+
 // The tasks whose results `task` has to assume, in working order.
 pub fn Plan.assumed_by(self, task: Size) -> List<Size> {
   claim every source in 0..@matrix.size() {
     result.has(source) == @assumed.has(Cell { task, source })
   }
+
+  claim @is_in_working_order(result)
 
   @order.filter(source => @assumed.has(Cell { task, source }))
 }
@@ -186,6 +195,7 @@ pub fn Plan.assumed_by(self, task: Size) -> List<Size> {
 pub fn Plan.built_on(self, guesser: Size) -> List<Size> {
   require guesser < @matrix.size()
   claim every task in 0..@matrix.size() { result.has(task) == @kept.depends(task, guesser) }
+  claim @is_in_working_order(result)
 
   // Whoever is left out uses nothing from the tasks that are revisited, except by an assumption.
   claim result.has(guesser)
@@ -198,16 +208,7 @@ pub fn Plan.built_on(self, guesser: Size) -> List<Size> {
   }
 
   proof circles.depends_on_itself(@kept, guesser)
-  prove every task in 0..@matrix.size() {
-    every source in 0..@matrix.size() {
-      if @kept.sources[task].has(source) and @kept.depends(source, guesser) {
-        @kept.depends(task, guesser)
-      }
-    }
-  } by {
-    circles.depends_through(@kept, task, source, guesser)
-  }
-
+  proof circles.users_depend(@kept, guesser)
   @order.filter(task => @uses[task][guesser])
 }
 
@@ -218,6 +219,24 @@ pub fn Plan.put_in_doubt_by(self, guesser: Size) -> List<Size> {
     if @kept.depends(cell.source, guesser) {
       @kept.depends(cell.task, guesser) or result.has(cell.task)
     }
+  }
+
+  // Nobody else is asked to check.
+  claim every task in result {
+    not @kept.depends(task, guesser) and any source in 0..@matrix.size() {
+      @assumed.has(Cell { task, source }) and @kept.depends(source, guesser)
+    }
+  }
+
+  claim @is_in_working_order(result)
+
+  // A task that isn't built on `guesser` can only have assumed a source that is.
+  prove every task in 0..@matrix.size() {
+    every source in @needs.sources[task] {
+      if @uses[source][guesser] and not @uses[task][guesser] { @assumed.has(Cell { task, source }) }
+    }
+  } by {
+    circles.users_depend(@kept, guesser)
   }
 
   @order.filter(

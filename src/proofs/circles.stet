@@ -202,3 +202,20 @@ pub proof fn more_links_depend(fewer: Needs, more: Needs) {
     }
   }
 }
+
+pub proof fn users_depend(needs: Needs, end: Int) {
+  claim every task in 0..needs.sources.size {
+    every source in needs.sources[task] {
+      if needs.depends(source, end) { needs.depends(task, end) }
+    }
+  }
+
+  prove every task in 0..needs.sources.size {
+    every source in needs.sources[task] {
+      if needs.depends(source, end) { needs.depends(task, end) }
+    }
+  } by {
+    link_depends(needs, task, source)
+    depends_through(needs, task, source, end)
+  }
+}

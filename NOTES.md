@@ -18,7 +18,11 @@ SPEC.md leaves these open. Each has the answer that the program gives today.
 3. A link that I marked as impossible to guess is never proposed as an assumption.
 4. I can follow the working order: whatever a task needs is done earlier, or is assumed, or is
    worked out together with it.
-5. I'm never asked to assume a link needlessly, or when weaker ones would do.
+5. I'm never asked to assume a link needlessly. In a box of any size, no assumption can be dropped,
+   or traded for any number of weaker ones, while the others stay: a circle would be left that an
+   assumption could open. A box of up to 14 tasks also gets the best set there is, with the fewest
+   strong assumptions, then medium, then weak. In a larger box, changing several assumptions at once
+   may give a better set, even one with fewer strong assumptions.
 6. When an assumption proves wrong, no task that was built on it is missing from its list.
 7. My marks aren't lost, and neither are the ones that someone else saved in the file.
 

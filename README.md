@@ -57,6 +57,9 @@ For the plan that's worked out from any table:
   at least two tasks.
 - The reordered table has every task once, with exactly the links that it had.
 - A link that's marked as impossible to guess is never among the assumptions.
+- Each assumption is needed, in a box of any size. Without it, a circle would be left that it could
+  have opened, even if every weaker guessable link were assumed too. It's always about a later task
+  in the same box.
 - Whatever a task needs comes earlier, or is assumed, or is worked out together with it. Tasks are
   shown as worked out together exactly when links that can't be guessed tie them in a circle.
 - The tasks to revisit are exactly the one that assumed and those that use its results, directly or
@@ -64,10 +67,12 @@ For the plan that's worked out from any table:
   results. Both lists are in working order, with no task twice.
 
 ## What's only tested
-- That each assumption is needed, and is the weakest guessable link of some circle.
 - That a box of up to 14 tasks gets the best set of assumptions: the fewest strong ones, then medium,
   then weak. The tests compare tables of 5 tasks with every other choice, and boxes of up to 14 with
-  a search of their own. A larger box gets a good set, which may not be the best.
+  a search of their own.
+- That a larger box gets a good set. It's often not the best, and may have more strong assumptions
+  than the best does. Over 24 sample tables of 15 and 16 tasks, the number of strong assumptions and
+  the number of all assumptions are each within 5% of the best sets'. No one table has such a bound.
 - Drawing the boxes, wording the plan, the keys, undo, and reading and saving the file, also with a
   full disk, a power cut or a second person at work on it.
 

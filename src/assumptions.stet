@@ -1,5 +1,5 @@
 // Chooses the links to replace with provisional assumptions.
-part proofs/assumptions
+part proofs/assumptions, proofs/needed
 
 import ./circles { Needs }
 import ./links { Cell }
@@ -17,15 +17,24 @@ pub fn choose(matrix: Matrix) -> Choice {
   claim every cell in result.assumed { is_guessable(matrix, cell) }
   claim links.are_kept(result.kept, matrix, result.assumed) and links.are_firm(result.firm, matrix)
   claim has_only_circles_of(result.kept, result.firm)
+  claim every cell in result.assumed { is_needed(matrix, result.assumed, result.firm, cell) }
 
   firm = links.firm(matrix)
   cells = guessable_by_priority(matrix)
   var reaches = List.filled_by(matrix.size(), task => firm.reach(task)), assumed = Set<Cell>()
+  spec var least = firm_level
   proof closure_extends(firm, reaches)
+  proof firm_links_justify(matrix, firm, reaches, assumed)
   for at, cell in cells {
     // Keeping a link never closes a circle.
     invariant adds_no_circle(reaches, firm)
     invariant every done in cells[..at] { assumed.has(done) or reaches[done.task][done.source] }
+
+    // Each assumption so far has a circle of links that were kept before it, and so are no weaker.
+    invariant is_justified(matrix, firm, reaches, assumed, least)
+
+    proof weaker_links_justify(matrix, firm, reaches, assumed, least, level(matrix, cell))
+    spec least = level(matrix, cell)
 
     // This holds for any link between tasks that are worked out together, so none is assumed.
     if reaches[cell.task][cell.source] { continue }
@@ -35,12 +44,14 @@ pub fn choose(matrix: Matrix) -> Choice {
       spec before = reaches
       keep(edit reaches, cell)
       proof keeping_adds_no_circle(before, reaches, firm, cell)
+      proof keeping_is_justified(matrix, firm, before, reaches, assumed, cell)
     }
   }
 
   kept = links.kept(matrix, assumed)
   proof all_links_are_covered(matrix, cells, assumed, reaches, firm, kept)
   proof only_firm_circles(reaches, firm, kept)
+  proof justified_is_needed(matrix, firm, reaches, assumed, least)
   Choice { assumed, kept, firm }
 }
 
@@ -59,6 +70,42 @@ pub spec fn has_only_circles_of(kept: Needs, firm: Needs) -> Bool {
     }
   }
 }
+
+// Whether keeping this link would close a circle that isn't one of firm links, even if every weaker
+// link that can be guessed were assumed as well.
+pub spec fn is_needed(matrix: Matrix, assumed: Set<Cell>, firm: Needs, cell: Cell) -> Bool {
+  opaque
+  not firm.depends(cell.task, cell.source) and every rest: Needs {
+    if has_kept_links(rest, matrix, assumed, level(matrix, cell)) {
+      rest.depends(cell.source, cell.task)
+    }
+  }
+}
+
+// Whether `needs` has every link of level `least` or higher that isn't assumed.
+pub spec fn has_kept_links(needs: Needs, matrix: Matrix, assumed: Set<Cell>, least: Int) -> Bool {
+  needs.size() == matrix.size() and every task in 0..matrix.size() {
+    every source in 0..matrix.size() {
+      if level(matrix, Cell { task, source }) >= least and not assumed.has(Cell { task, source }) {
+        needs.sources[task].has(source)
+      }
+    }
+  }
+}
+
+// Ranks the cells: empty, weak, medium, strong, and then firm.
+pub spec fn level(matrix: Matrix, cell: Cell) -> Int {
+  if cell.task >= matrix.size() or cell.source >= matrix.size() { return 0 }
+  link = matrix.link(cell.task, cell.source) else return 0
+  if not link.can_guess { return firm_level }
+  match link.strength {
+    :weak => 1
+    :medium => 2
+    :strong => 3
+  }
+}
+
+const firm_level = 4
 
 // Whatever reaches the cell's task now also reaches all that its source does.
 fn keep(edit reaches: List<List<Bool>>, cell: Cell) {
@@ -87,6 +134,9 @@ fn add_all(edit row: List<Bool>, gained: [Bool]) {
 // before long ones, which they often imply, and that spares most calls of `keep`.
 fn guessable_by_priority(matrix: Matrix) -> List<Cell> {
   claim lists_guessable(matrix, result)
+  claim every at, cell in result {
+    every later in at..result.size { level(matrix, result[later]) <= level(matrix, cell) }
+  }
 
   places = places_in(proposed_order(matrix))
   guessable(matrix).sorted_by(cell => {
@@ -169,6 +219,6 @@ fn cost_of_preceding(matrix: Matrix, early: [Size], late: [Size]) -> Cost {
 
 // Each level outweighs all the links of the levels below it, since a table has fewer than 2^30.
 fn cost_of(link: Link) -> Cost {
-  level = if link.can_guess { Int(link.strength) } else { 3 }
-  Cost(1) << (30 * level)
+  rank = if link.can_guess { Int(link.strength) } else { 3 }
+  Cost(1) << (30 * rank)
 }

@@ -135,8 +135,20 @@ test "each box gets its best set, however large the table is" (seed: u16) {
   }
 }
 
+test "boxes of 15 and 16 tasks come within 5% of the best sets, in strong guesses and in all" {
+  var found = List<List<Int>>(), best = List<List<Int>>()
+  for seed in 0..24 {
+    sample = random_matrix(15 + seed % 2, 3, seed / 2)
+    found.push(tally(sample, choose(sample).assumed.keys()))
+    best.push(least_tally(sample))
+  }
+
+  expect found.sum(counts => counts[0]) * 100 <= best.sum(counts => counts[0]) * 105
+  expect found.sum(counts => counts.sum()) * 100 <= best.sum(counts => counts.sum()) * 105
+}
+
 test "in a large box too, each assumption is the weakest guessable link of its own circle" {
-  sample = random_matrix(24, each(4, 8), each(0..6))
+  sample = random_matrix(each(15, 16, 24), each(3, 4, 8), each(0..6))
   assumed = choose(sample).assumed
   expect opens_every_circle(sample, assumed.keys())
   for cell in assumed {

@@ -51,6 +51,14 @@ pub type Plan {
   // A link that's impossible to guess is never assumed.
   claim every cell in @assumed { assumptions.is_guessable(@matrix, cell) }
 
+  // No assumption can be dropped, or traded for weaker ones.
+  claim every cell in @assumed { assumptions.is_needed(@matrix, @assumed, @firm, cell) }
+
+  // Nobody is asked to assume a result that's there already, or that's from another box.
+  claim every cell in @assumed {
+    @places[cell.task] < @places[cell.source] and @boxes[cell.task] == @boxes[cell.source]
+  }
+
   // What a task needs comes earlier, or is assumed, or is worked out together with it.
   claim every task, place in @places {
     every source, source_place in @places {
@@ -92,6 +100,14 @@ pub fn Plan.of(matrix: Matrix) -> Plan {
   proof circles.more_links_depend(firm, kept)
   proof circles.more_links_depend(kept, needs)
   proof steps_stay_together(order, boxes, steps)
+  prove every cell in assumed {
+    boxes[cell.task] == boxes[cell.source] and steps[cell.task] < steps[cell.source]
+  } by {
+    prove assumptions.has_kept_links(kept, matrix, assumed, assumptions.level(matrix, cell))
+    prove kept.depends(cell.source, cell.task) and not firm.depends(cell.task, cell.source)
+    circles.link_depends(needs, cell.task, cell.source)
+  }
+
   Plan { matrix, order, places, reordered, assumed, needs, firm, kept, boxes, steps, uses }
 }
 
@@ -207,7 +223,6 @@ pub fn Plan.built_on(self, guesser: Size) -> List<Size> {
     }
   }
 
-  proof circles.depends_on_itself(@kept, guesser)
   proof circles.users_depend(@kept, guesser)
   @order.filter(task => @uses[task][guesser])
 }

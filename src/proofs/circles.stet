@@ -215,7 +215,6 @@ pub proof fn users_depend(needs: Needs, end: Int) {
       if needs.depends(source, end) { needs.depends(task, end) }
     }
   } by {
-    link_depends(needs, task, source)
     depends_through(needs, task, source, end)
   }
 }

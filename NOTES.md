@@ -24,7 +24,9 @@ SPEC.md leaves these open. Each has the answer that the program gives today.
    strong assumptions, then medium, then weak. In a larger box, changing several assumptions at once
    may give a better set, even one with fewer strong assumptions.
 6. When an assumption proves wrong, no task that was built on it is missing from its list.
-7. My marks aren't lost, and neither are the ones that someone else saved in the file.
+7. My marks aren't lost, and neither are the ones that someone else saved in the file. If my table
+   can't be saved there, it's kept in a file of its own, even if the terminal hangs up. Only when no
+   such file can be written either, as on a full disk, is printing it at the end all that's left.
 
 ## Other rules
 - Tasks that depend on fewer others come first in the working order, as far as the boxes allow. Ties
@@ -46,5 +48,7 @@ SPEC.md leaves these open. Each has the answer that the program gives today.
   mistake is refused with its line number, and left alone.
 - If a save fails, or someone else has changed the file, a warning stays on the screen and the save
   is tried again. If it still can't be made at the end, the table is printed in place of the plan.
+- A copy of an unsaved table can be read only by its owner. It's removed if the same run saves the
+  table after all, unless someone has changed the copy. Later runs don't mention, merge or remove it.
 - The exit code is 1 if the file can't be read or saved or there's no terminal, 2 for a wrong
   command line, and 130 after Ctrl-C, which saves but prints no plan.

@@ -50,6 +50,11 @@ Tasks with `◆` are in a circle that no assumption can open, and have to be wor
 Every change is saved as you make it. The file is comma-separated UTF-8 that a spreadsheet can open,
 with the tasks' names in its first row and first column, and marks such as `2` or `3!` in its cells.
 
+If the file can't be saved, or someone else has changed it, it's left alone, and your changes go to
+a copy with a name such as `unsaved-ministry-3fa91c20.csv`. That's in the working folder, or in
+`~/.local/state/whowaits` if it can't be written there. A warning on the screen names it, and you
+can open it like any other table.
+
 ## What's proved
 For the plan that's worked out from any table:
 - Two tasks share a box exactly when each depends on the other, directly or indirectly. This is
@@ -66,6 +71,12 @@ For the plan that's worked out from any table:
   indirectly. The list for a second check has exactly the other tasks that assumed one of their
   results. Both lists are in working order, with no task twice.
 
+For saving:
+- The program replaces or removes a file only through the library calls that first check it for
+  someone else's change. Their check is trusted, and can miss another program's write in the instant
+  that follows it.
+- After each failed save it tries to keep a copy, and it only removes one after a save has succeeded.
+
 ## What's only tested
 - That a box of up to 14 tasks gets the best set of assumptions: the fewest strong ones, then medium,
   then weak. The tests compare tables of 5 tasks with every other choice, and boxes of up to 14 with
@@ -75,5 +86,7 @@ For the plan that's worked out from any table:
   the number of all assumptions are each within 5% of the best sets'. No one table has such a bound.
 - Drawing the boxes, wording the plan, the keys, undo, and reading and saving the file, also with a
   full disk, a power cut or a second person at work on it.
+- That the copy of an unsaved table has the last mark, however the program is stopped, short of a
+  kill or a power cut. Those can lose the last quarter of a second's changes.
 
 Indexes and arithmetic that aren't proved safe are checked at run time.

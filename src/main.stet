@@ -3,6 +3,7 @@
 // Shows the table in FILE on the terminal and saves each change, until the user quits. Then it
 // prints the plan.
 import cli
+import file_changes { Snapshot }
 import io
 import screen_io { ScreenIo }
 import terminal
@@ -10,9 +11,18 @@ import extra/term_ui as ui
 import ./app { App }
 import ./plan { Plan }
 import ./report
+import ./rescue { Rescue }
 import ./sheet
 import ./storage { Storage }
 import ./view
+
+// A file is only ever replaced or removed by a call that first checks for someone else's change.
+claim never uses files except [
+  files.read,
+  Snapshot.replace_if_unchanged,
+  Snapshot.remove_if_unchanged,
+  io.make_private_folders,
+]
 
 // Shows which design tasks wait for one another, and which assumptions would let the work begin.
 data Options {
@@ -31,24 +41,46 @@ const printed_width = 80
 type State {
   app: App,
   storage: Storage,
+  rescue: Rescue,
   mode: view.Mode = :marking,
   saved_revision: Int = 0,
+  rescued: Rescued? = none,
   warning: Text? = none,
 }
 
+// A revision of the table that couldn't be saved, and the file that it's kept in instead.
+data Rescued { revision: Int, place: Path }
+
 fn State.is_saved(self) -> Bool { @saved_revision == @app.revision }
 
+// If this fails, it has kept a copy of the table wherever it could.
 fn State.save(edit self, path: Path) {
+  claim if fails { State.keep_copy called }
+  claim before Rescue.discard(_) { last Storage.save returned _ }
+
   if @is_saved() { return }
-  @storage.save(path, @app.plan.matrix)
-  (@saved_revision, @warning) = (@app.revision, none)
+  @storage.save(path, @app.plan.matrix) catch e {
+    @keep_copy()
+    fail e
+  }
+
+  @rescue.discard()
+  (@saved_revision, @rescued, @warning) = (@app.revision, none, none)
+}
+
+fn State.keep_copy(edit self) {
+  if @rescued?.revision == @app.revision { return }
+  @rescued = @rescue.keep(@app.plan.matrix).map(place => Rescued { revision: @app.revision, place })
 }
 
 // After a failure the work goes on, and the save is tried again.
 fn State.autosave(edit self, path: Path) {
   if not @is_saved() and ui.every("save", save_delay) {
     @save(path) catch e {
-      @warning = "Not saved: {e}. If you quit, your table will be printed."
+      @warning = match @rescued {
+        some(rescued) => "Not saved: {e}. Your table is kept in {rescued.place.display()}"
+        none => "Not saved: {e}. If you quit, your table will be printed."
+      }
     }
   }
 }
@@ -83,6 +115,10 @@ fn edit_table(take state: State, path: Path) -> u8 {
   // The work is saved however the screen ended.
   state.save(path) catch e {
     Console.print(sheet.encode(state.app.plan.matrix))
+    if state.rescued is some(rescued) {
+      Log.line("whowaits: your table is kept in {rescued.place.display()}")
+    }
+
     return io.report(1, "whowaits: can't save the table, so it's printed above: {e}")
   }
 
@@ -104,7 +140,10 @@ fn main() -> u8 {
   }
 
   if not options.print {
-    return edit_table(State { app: App.new(matrix), storage: opened }, path)
+    return edit_table(
+      State { app: App.new(matrix), storage: opened, rescue: Rescue.of(path) },
+      path,
+    )
   }
 
   print_plan(Plan.of(matrix))

@@ -1,14 +1,24 @@
 // These tests run the real main on a simulated machine, where waiting takes no time.
+import file_details
+import sim
+import tasks
 import extra/tui
 import server/scenarios {
   CommandResult, HostProcess, becomes_true, main_host, read_file, run_command, start_command,
+  write_file,
 }
 
 const pair = "Task,Plans,Figures\nPlans,,1\nFigures,3!,\n"
 
 fn with_files(scene: fn()) {
   files = [("pair.csv", pair), ("bad.csv", "Task,a,b\na,,9\nb,,\n")]
-  scenarios.run(main, autostart: false, files: files.map(x => (x.0, x.1.bytes)), scene)
+  scenarios.run(
+    main,
+    autostart: false,
+    settings: ["HOME=/home/ann"],
+    files: files.map(x => (x.0, x.1.bytes)),
+    scene,
+  )
 }
 
 fn screen(app: HostProcess) -> Text {
@@ -85,18 +95,36 @@ test "a new table is saved without being asked, and opens again" with scenarios 
   })
 }
 
+fn file_name(path: Str) -> Str { path.cut_last('/').1 else path }
+
+fn copy_paths() -> List<Text> {
+  main_host()
+    .edit_disk(disk => disk.files.keys())
+    .filter(path => file_name(path).starts_with("unsaved-"))
+}
+
+// What each copy of an unsaved table holds.
+fn copies() -> List<Text> { copy_paths().filter_map(path => saved(path)) }
+
+type Stop = quit | ctrl_c | terminate | hang_up
+
+fn stop(app: HostProcess, how: Stop) {
+  match how {
+    :quit => app.type_text("q")
+    :ctrl_c => app.type_text("\x03")
+    :terminate => app.signal(:term)
+    :hang_up => app.signal(:hup)
+  }
+
+  expect app.wait_for_exit(10s) is not none
+}
+
 test "the last mark is saved however the program ends" with scenarios {
   with_files(() => {
     app = start("pair.csv")
     press(app, "n2", "[2]")
-    match each(0..4) {
-      0 => app.type_text("q")
-      1 => app.type_text("\x03")
-      2 => app.signal(:term)
-      else => app.signal(:hup)
-    }
-
-    expect app.wait_for_exit(10s) is not none and saved("pair.csv") == marked_pair
+    stop(app, each(Stop.all))
+    expect saved("pair.csv") == marked_pair and copies() == []
   })
 }
 
@@ -121,6 +149,7 @@ test "of two people who mark one file at once, one saves, and the other gets the
     expect exit_code(accepted, "q") == 0 and exit_code(refused, "q") == 1
     expect saved("pair.csv") == "Task,Plans,Figures\nPlans,,{kept}\nFigures,3!,\n"
     expect screen(refused).contains("Plans,,{printed}")
+    expect copies() == ["Task,Plans,Figures\nPlans,,{printed}\nFigures,3!,\n"]
   })
 }
 
@@ -132,5 +161,101 @@ test "a save that failed is tried again" with scenarios {
     main_host().edit_disk(disk => { disk.free_bytes = 1 << 20 })
     expect becomes_true(1s, () => not screen(app).contains("Not saved"))
     expect saved("pair.csv") == marked_pair
+  })
+}
+
+const their_pair = "Task,Plans,Figures\nPlans,,3\nFigures,1,\n"
+
+// Opens the table, which someone else then changes.
+fn start_and_lose_file() -> HostProcess {
+  app = start("pair.csv")
+  write_file("pair.csv", their_pair)
+  app
+}
+
+test "after someone else's change, the last mark is in a copy however the program ends"
+    with scenarios {
+  with_files(() => {
+    app = start_and_lose_file()
+    press(app, "n", "Assume it")
+    if each(false, true) { press(app, "3", "Not saved") }
+    press(app, "2", "(medium)")
+    stop(app, each(Stop.all))
+    expect saved("pair.csv") == their_pair and copies() == [marked_pair]
+  })
+}
+
+test "the warning names the copy, which outlasts a power cut and opens as a table" with scenarios {
+  with_files(() => {
+    app = start_and_lose_file()
+    press(app, "n2", "Not saved")
+    name = file_name(copy_paths()[0])
+    expect name.starts_with("unsaved-pair-")
+    expect screen(app).replace("\n", "").replace(" ", "").contains(name)
+
+    main_host().power_loss()
+    main_host().start()
+    expect copies() == [marked_pair] and screen(start(name)).contains("[2]")
+  })
+}
+
+test "a hang-up in the middle of a save loses nobody's marks" with scenarios {
+  with_files(() => {
+    is_changed = each(false, true)
+    app = if is_changed { start_and_lose_file() } else { start("pair.csv") }
+    press(app, "n2", "[2]")
+    operation = each(1..=60)
+    (_, hang_up) =
+      sim.pause_at_file_operation(operation, 1m, () => tasks.sleep(400ms), _ => app.signal(:hup))
+    if operation == 60 { expect hang_up is none }  // So no operation was left out.
+    if hang_up is none { app.signal(:hup) }
+
+    expect app.wait_for_exit(10s) is not none
+    expect saved("pair.csv") == if is_changed { their_pair } else { marked_pair }
+    expect copies() == if is_changed { [marked_pair] } else { [] }
+  })
+}
+
+test "each run that can't save has a copy of its own" with scenarios {
+  with_files(() => {
+    (first, second) = (start("pair.csv"), start_and_lose_file())
+    first.type_text("n2")
+    press(second, "n0", "Not saved")
+    for app in [first, second] { stop(app, :hang_up) }
+    expect copies().sorted() == ["Task,Plans,Figures\nPlans,,\nFigures,3!,\n", marked_pair]
+  })
+}
+
+test "the copy goes under the home folder if the working folder can't be written" with scenarios {
+  with_files(() => {
+    app = start("pair.csv")
+    main_host().run_function(() => file_details.chmod(".", 0o555))
+    press(app, "n2", "Not saved")
+    stop(app, :hang_up)
+    expect copies() == [marked_pair] and read_file("pair.csv") == pair
+    expect copy_paths()[0].starts_with("/home/ann/.local/state/whowaits/")
+  })
+}
+
+test "a copy is removed once the table is saved, unless someone has changed it" with scenarios {
+  with_files(() => {
+    app = start_and_lose_file()
+    press(app, "n2", "Not saved")
+    is_copy_changed = each(false, true)
+    if is_copy_changed { write_file(copy_paths()[0], their_pair) }
+    write_file("pair.csv", pair)
+    expect becomes_true(1s, () => not screen(app).contains("Not saved"))
+    expect saved("pair.csv") == marked_pair
+    expect copies() == if is_copy_changed { [their_pair] } else { [] }
+  })
+}
+
+test "if no file can be written, the table is printed" with scenarios {
+  with_files(() => {
+    app = start("pair.csv")
+    main_host().edit_disk(disk => { disk.free_bytes = 0 })
+    press(app, "n2", "Not saved")
+    expect exit_code(app, "q") == 1 and screen(app).contains("Plans,,2")
+    expect not app.terminal_output().contains("kept in") and read_file("pair.csv") == pair
   })
 }

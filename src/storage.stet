@@ -13,7 +13,12 @@ pub Unreadable is Shown {
 
 // What this run last saw in the file. A save that failed may have reached the file all the same,
 // so its bytes are kept too, to tell them from someone else's.
-pub type Storage { known: Snapshot, unconfirmed: List<u8>? = none }
+pub type Storage { known: Snapshot, unconfirmed: List<u8>? = none, mode: Int? = none }
+
+// For a file that isn't there yet, and that only this user should read.
+pub fn Storage.of_new_private_file() -> Storage {
+  Storage { known: Snapshot { bytes: none }, mode: 0o600 }
+}
 
 // A file that isn't there yet holds an empty table, unless it `must_exist`.
 pub fn open(path: Path, must_exist: Bool) -> (Storage, Matrix) fails Unreadable {
@@ -41,6 +46,13 @@ pub fn Storage.save(edit self, path: Path, matrix: Matrix) fails io.Error {
 
   bytes = sheet.encode(matrix).into_bytes()
   @unconfirmed = bytes
-  @known.replace_if_unchanged(path, bytes)
-  self = Storage { known: Snapshot { bytes } }
+  @known.replace_if_unchanged(path, bytes, @mode)
+  (@known, @unconfirmed) = (Snapshot { bytes }, none)
+}
+
+// Like `save`, this fails with `changed` if someone else has changed the file.
+pub fn Storage.remove(edit self, path: Path) fails io.Error {
+  if @known.bytes is none { return }
+  @known.remove_if_unchanged(path)
+  @known = Snapshot { bytes: none }
 }

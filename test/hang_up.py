@@ -1,0 +1,55 @@
+#!/usr/bin/env python3
+# Closes a real terminal on a table that someone else has changed, and looks for the marks. Only the
+# built program is held to the limits in package.stet.
+import fcntl
+import os
+import pty
+import select
+import signal
+import struct
+import termios
+from pathlib import Path
+
+OURS = "Task,Plans,Figures\nPlans,,{}\nFigures,3!,\n"
+THEIRS = "Task,Plans,Figures\nPlans,,3\nFigures,1,\n"
+signal.alarm(120)
+
+
+def wait_for(terminal, text):
+    seen = b""
+    while text not in seen:
+        assert select.select([terminal], [], [], 20)[0], (text, seen)
+        seen += os.read(terminal, 4096)
+
+
+def check(case, copy_folder, removes_working_folder):
+    top = Path(case).absolute()
+    for folder in ["shared", "work", "home"]:
+        (top / folder).mkdir(parents=True)
+    table = top / "shared/pair.csv"
+    table.write_text(OURS.format(1))
+
+    child, terminal = pty.fork()
+    if child == 0:
+        fcntl.ioctl(0, termios.TIOCSWINSZ, struct.pack("4H", 24, 80, 0, 0))
+        os.chdir(top / "work")
+        program = os.environ["PROGRAM"]
+        os.execve(program, [program, table], {"HOME": str(top / "home"), "TERM": "xterm"})
+
+    wait_for(terminal, b"Figures")
+    table.write_text(THEIRS)
+    if removes_working_folder:
+        (top / "work").rmdir()
+    os.write(terminal, b"n2")
+    wait_for(terminal, b"medium")
+    os.close(terminal)
+    os.waitpid(child, 0)
+
+    assert table.read_text() == THEIRS
+    [copy] = (top / copy_folder).iterdir()
+    assert copy.read_text(encoding="utf-8-sig") == OURS.format(2)
+    assert copy.stat().st_mode & 0o077 == 0, "only its owner can read the copy"
+
+
+check("nearby", "work", removes_working_folder=False)
+check("at_home", "home/.local/state/whowaits", removes_working_folder=True)

@@ -84,8 +84,10 @@ For saving:
 - That a larger box gets a good set. It's often not the best, and may have more strong assumptions
   than the best does. Over 24 sample tables of 15 and 16 tasks, the number of strong assumptions and
   the number of all assumptions are each within 5% of the best sets'. No one table has such a bound.
-- Drawing the boxes, wording the plan, the keys, undo, and reading and saving the file, also with a
-  full disk, a power cut or a second person at work on it.
+- That the screen and the printed plan show what was worked out. Both are compared in full with plain
+  models on tables of up to 26 tasks, and the printed plan also on one of 1,000.
+- The keys, undo, and reading and saving the file, also with a full disk, a power cut or a second
+  person at work on it.
 - That the copy of an unsaved table has the last mark, however the program is stopped, short of a
   kill or a power cut. Those can lose the last quarter of a second's changes.
 

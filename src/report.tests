@@ -144,6 +144,12 @@ test "long lists of tasks are printed whole" {
   expect_whole_plan(plan, each(12, 80, 500))
 }
 
+test "each circle is counted, and a link between two joint steps is no part of either" {
+  plan = Plan.of(matrix_of(4, "ab1! ba1! cd1! dc1! ca2"))
+  expect summary(plan) == "4 tasks, 2 boxes, 0 assumptions"
+  expect describe(plan, Cell { task: 2, source: 0 }).1.contains("done first")
+}
+
 test "a cell is described from its row's side" {
   plan = Plan.of(matrix_of(4, "ab1! ba2! ac1 cb3 dc3!"))
   expect describe(plan, Cell { task: 0, source: 2 })

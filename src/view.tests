@@ -1,7 +1,7 @@
 // A Session runs the view with no terminal.
 import ./links { Cell }
 import ./matrix { Matrix }
-import ./samples { matrix_of, random_matrix }
+import ./samples { closure, matrix_of, random_matrix }
 
 data Trial { app: App, session: ui.Session, mode: Mode = :marking }
 
@@ -72,6 +72,124 @@ test "the cursor stops at the edges, and a large table scrolls to it" {
   expect trial.app.cursor == Cell { task: 25, source: 25 }
   expect screen.contains(" 25  26") and screen.contains("26 z") and screen.contains(" 3   ■")
   expect screen.contains(" ←↑ ")
+  trial.press("\x1b[5~\x1b[H")
+  expect trial.app.cursor == Cell { task: 15, source: 0 }
+}
+
+// A line of the whole table: what's beside it, and then four characters for each column.
+data ModelLine { margin: Text, cells: Text }
+
+// Takes just the order and the assumptions from the plan, and works out the rest from the marks.
+fn model_lines(app: App) -> List<ModelLine> {
+  (marks, size) = (app.plan.matrix, app.size())
+  order = if app.is_reordered { app.plan.order } else { marks.tasks() }
+  all = closure(marks, (_, _, _) => true)
+  firm = closure(marks, (_, _, link) => not link.can_guess)
+  boxes = order
+    .map(a => marks.tasks().filter(at => all[a][order[at]] and all[order[at]][a]))
+    .map(box => if app.is_reordered and box.size > 1 { box } else { [] })
+  signs = model_signs(app)
+
+  var lines = List<ModelLine>()
+  for row in 0..=size {
+    above = if row > 0 { boxes[row - 1] } else { [] }
+    box = if row < size { boxes[row] } else { [] }
+    if above != box {
+      lines.push(ModelLine { margin: "", cells: model_edge(above, box, size) })
+    }
+
+    task = order.get(row) else break
+
+    is_joint = order.any(other => other != task and firm[task][other] and firm[other][task])
+    var cells = ""
+    for column, source in order {
+      cells.add(if is_side(box, column) { "│" } else { " " })
+      cells.add(match marks.link(task, source) {
+        some(link) if app.plan.assumed.has(Cell { task, source }) => "[{link.mark()}]"
+        some(link) => " {link.mark()}".pad_end(3)
+        none => if task != source { " · " } else if is_joint { " ◆ " } else { " ■ " }
+      })
+    }
+
+    cells.add(if is_side(box, size) { "│" } else { " " })
+    number = "{row + 1}".pad_start("{size}".size)
+    lines.push(ModelLine { margin: "{signs[task]} {number} {marks.names[task]}", cells })
+  }
+
+  lines
+}
+
+fn is_side(box: [Size], column: Size) -> Bool { box.first() == column or box.last() == column - 1 }
+
+// The line between two rows, whose boxes have these columns.
+fn model_edge(above: [Size], below: [Size], size: Size) -> Text {
+  var edge = ""
+  for column in 0..=size {
+    edge.add(match (is_side(above, column), is_side(below, column)) {
+      (true, true) => "┼"
+      (true, false) => if above.has(column) { "└" } else { "┘" }
+      (false, true) => if below.has(column) { "┌" } else { "┐" }
+      else => if above.has(column) or below.has(column) { "─" } else { " " }
+    })
+
+    edge.add(if above.has(column) or below.has(column) { "───" } else { "   " })
+  }
+
+  edge
+}
+
+// What's beside each task if the assumption under the cursor proves wrong.
+fn model_signs(app: App) -> List<Char> {
+  (marks, assumed) = (app.plan.matrix, app.plan.assumed)
+  uses = closure(marks, (task, source, _) => not assumed.has(Cell { task, source }))
+  revisited = marks.tasks().filter(task => assumed.has(app.cursor) and uses[task][app.cursor.task])
+  marks.tasks().map(task => {
+    is_doubted = revisited.any(source => assumed.has(Cell { task, source }))
+    if revisited.has(task) { '↺' } else if is_doubted { '?' } else { ' ' }
+  })
+}
+
+// The screen has to show a window on the model, under the right numbers and with the cursor in it.
+fn expect_model_table(app: App, screen: Str, rows: Size) {
+  header = screen.lines()[1]
+  columns = header.words().filter_map(word => word.to_int()).map(number => number - 1)
+  expect columns == List<Int>.filled_by(columns.size, at => columns[0] + at)
+  expect columns.has(app.position_of(app.cursor.source))
+
+  margin_width = "{app.size()}".size + 5
+  whole = model_lines(app).map(line => {
+    visible = line.cells.char_list()[4 * columns[0]..4 * (columns[0] + columns.size) + 1]
+    Text("{line.margin.pad_end(margin_width)}{visible.map(char => "{char}").join("")}".trim_end())
+  })
+
+  // The title, the header and four lines at the bottom aren't the table's.
+  height = min(rows - 6, whole.size)
+  shown = screen.lines()[2..2 + height].map(line => Text(line.trim_end()))
+  name = " {app.plan.matrix.names[app.cursor.task]} "
+  in_whole = whole.find_where(line => line.contains(name)) else panic("the model has every row")
+  in_shown = shown.find_where(line => line.contains(name)) else panic("the cursor's row is hidden")
+  expect shown == whole[in_whole - in_shown..].first_items(height)
+}
+
+test "the table is drawn as a plain model has it, in either order and wherever it has scrolled" (
+  seed: u16,
+) {
+  var sample = random_matrix(each(5, 26), each(2, 5), seed)
+
+  // This parts the tasks into as many as six boxes.
+  parts = 1 + seed % 6
+  for task in sample.tasks() {
+    for source in sample.tasks().filter(source => task % parts < source % parts) {
+      sample.set_link(task, source, none)
+    }
+  }
+
+  (columns, rows) = each((120, 50), (40, 14))
+  var trial = Trial.of(sample, (columns, rows))
+  for keys in ["", "n", "nnn", "\x1b[6~\x1b[F", "n", "o", "nn"] {
+    screen = trial.press(keys)
+    expect_model_table(trial.app, screen, rows)
+  }
 }
 
 test "it draws on a screen of any size" (columns: u8, rows: u8, seed: u8) {
@@ -150,7 +268,7 @@ test "the cell under the cursor is put into words" {
 }
 
 test "the plan scrolls to its end, and takes no marks" {
-  sample = random_matrix(20, 6, 1)
+  sample = random_matrix(each(20, 26), each(6, 2), 1)
   var trial = Trial.of(sample, (60, 12))
   expect trial.press("lp3D").contains("WORKING ORDER") and trial.app.plan.matrix == sample
 

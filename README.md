@@ -71,7 +71,10 @@ For the plan that's worked out from any table:
   indirectly. The list for a second check has exactly the other tasks that assumed one of their
   results. Both lists are in working order, with no task twice.
 
-For saving:
+For editing and saving:
+- Setting a link, or adding or renaming a task, changes no other mark, and deleting a task takes just
+  its own row and column. That each key picks the task under the cursor is only tested.
+- Each change to the table, even an undo, raises the revision number that tells when to save.
 - The program replaces or removes a file only through the library calls that first check it for
   someone else's change. Their check is trusted, and can miss another program's write in the instant
   that follows it.

@@ -16,6 +16,10 @@ pub type App {
   past: List<Frozen<Version>> = [],
   undone: List<Frozen<Version>> = [],
 }
+  // Saving goes by the revision, so a change that left it alone, or reused one, would be lost.
+  claim every method {
+    @revision > old @revision or (@revision == old @revision and @plan.matrix == old @plan.matrix)
+  }
 
 // An empty table starts in the order of entry, so that rows stay put while it's filled in.
 pub fn App.new(matrix: Matrix) -> App {

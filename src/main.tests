@@ -49,7 +49,10 @@ test "it shows the file's table until q or Ctrl-C" with scenarios {
     app = start("pair.csv")
     expect screen(app).contains("Figures")
     expect exit_code(app, "q") == 0
-    expect exit_code(start("pair.csv"), "\x03") == 130
+
+    interrupted = start("pair.csv")
+    expect exit_code(interrupted, "\x03") == 130
+    expect not interrupted.terminal_output().contains("WORKING ORDER")
   })
 }
 
@@ -125,6 +128,22 @@ test "the last mark is saved however the program ends" with scenarios {
     press(app, "n2", "[2]")
     stop(app, each(Stop.all))
     expect saved("pair.csv") == marked_pair and copies() == []
+  })
+}
+
+test "each change and each undo is saved, in the order of entry" with scenarios {
+  with_files(() => {
+    app = start("pair.csv")
+    for (keys, mark) in [("n0", ""), ("u", "1"), ("2", "2"), ("u3", "3"), ("uU0", "")] {
+      app.type_text(keys)
+      expected = "Task,Plans,Figures\nPlans,,{mark}\nFigures,3!,\n"
+      expect becomes_true(1s, () => saved("pair.csv") == expected)
+    }
+
+    // This puts Figures first in the working order.
+    app.type_text("1jh0")
+    expect exit_code(app, "q") == 0 and screen(app).contains("1. Figures")
+    expect saved("pair.csv") == "Task,Plans,Figures\nPlans,,1\nFigures,,\n"
   })
 }
 

@@ -53,6 +53,14 @@ pub fn Matrix.set_link(edit self, task: Size, source: Size, link: Link?) {
 
 // Adds a task at the end, with no links.
 pub fn Matrix.add_task(edit self, typed: Str) fails NameProblem {
+  claim if fails { identical(self, old self) } else { @size() == (old self).size() + 1 }
+  claim (old @names).is_prefix_of(@names)
+  claim every a in 0..@size() {
+    every b in 0..@size() {
+      @link(a, b) == if max(a, b) < (old self).size() { (old self).link(a, b) } else { none }
+    }
+  }
+
   @names.push(@free_name(typed, owner: none))
   @rows = @rows.map(row => Frozen.of(row.value + [none]))
   @rows.push(Frozen.of(List<Link?>.filled(@names.size, none)))
@@ -98,7 +106,22 @@ pub fn Matrix.select(self, tasks: [Size]) -> Matrix {
 }
 
 pub fn Matrix.remove_task(edit self, removed: Size) {
-  self = @select(@tasks().filter(task => task != removed))
+  require removed < @size()
+  claim @size() == (old self).size() - 1
+  claim every a in 0..@size() {
+    @names[a] == (old @names)[before_removal(a, removed)] and every b in 0..@size() {
+      @link(a, b) == (old self).link(before_removal(a, removed), before_removal(b, removed))
+    }
+  }
+
+  var others = @tasks()
+  _ = others.remove(removed)
+  self = @select(others)
+}
+
+// The number that a task had before another was removed.
+spec fn before_removal(task: Int, removed: Int) -> Int {
+  if task < removed { task } else { task + 1 }
 }
 
 pub fn Matrix.tasks(self) -> List<Size> { List.filled_by(@size(), task => task) }

@@ -13,6 +13,17 @@ test "what's written reads back the same" (seed: u8, names: List<Text>) {
   expect decode(encode(sample)) == sample
 }
 
+test "a large table reads back the same" {
+  var sample = random_matrix(26, 2, 1)
+  for task in 26..300 {
+    sample.add_task("task {task}")
+    sample.set_link(task, task - 1, Link { strength: :medium, can_guess: false })
+    sample.set_link(task / 2, task, Link { strength: :weak })
+  }
+
+  expect decode(encode(sample)) == sample
+}
+
 test "names that mean something to a spreadsheet read back the same" {
   var sample = matrix_of(1, "")
   sample.add_task(

@@ -263,6 +263,113 @@ test "whatever is pressed, moving and reordering change no mark, and undo goes a
   expect trial.app.plan.matrix == sample
 }
 
+// A table as its user sees it, in which tasks go by their names.
+data ModelTable { names: List<Text>, marks: Map<(Text, Text), Text> }
+
+fn ModelTable.of(sample: Matrix) -> ModelTable {
+  var marks = Map<(Text, Text), Text>()
+  for a, task in sample.names {
+    for b, source in sample.names {
+      if sample.link(a, b) is some(link) { marks[(task, source)] = link.mark() }
+    }
+  }
+
+  ModelTable { names: sample.names, marks }
+}
+
+type Edit = mark(u8) | toggle_guess | clear | add | rename | delete
+type Step = move(u8) | change(Edit) | undo | redo
+
+// Returns the keys that make this edit, with the cursor on `task` and `source`.
+fn ModelTable.apply(edit self, change: Edit, task: Text, source: Text, new_name: Text) -> Text {
+  had: Text = @marks.get((task, source)) else ""
+  var mark: Text = had
+  keys = match change {
+    :mark(choice) => {
+      mark = "{1 + choice % 3}{if had.ends_with("!") { "!" } else { "" }}"
+      "{1 + choice % 3}"
+    }
+    :toggle_guess => {
+      mark = if had == "" { "3!" } else if had.ends_with("!") { had[..1] } else { "{had}!" }
+      "!"
+    }
+    :clear => {
+      mark = ""
+      "0"
+    }
+    :add => {
+      @names.push(new_name)
+      return "a{new_name}\r\r"
+    }
+    :rename => {
+      @names = @names.map(name => renamed(name, task, new_name))
+      @marks = Map.of(
+        @marks.entry_list(),
+        entry => (
+          (renamed(entry.key.0, task, new_name), renamed(entry.key.1, task, new_name)),
+          entry.value,
+        ),
+      )
+      return "r\x15{new_name}\r"
+    }
+    :delete => {
+      @names.retain(name => name != task)
+      @marks.retain((key, _) => key.0 != task and key.1 != task)
+      return "D"
+    }
+  }
+
+  if task != source { @marks[(task, source)] = mark }
+  @marks.retain((_, text) => text != "")
+  keys
+}
+
+fn renamed(name: Str, from: Str, to: Str) -> Text {
+  if name == from { to } else { name }
+}
+
+// The table has more tasks than the steps can delete, so the cursor is always on one.
+fn expect_model_edits(seed: u8, steps: [Step]) {
+  sample = random_matrix(10, 3, seed)
+  var trial = Trial.of(sample, (40, 12)), at = 0
+  var versions: List<ModelTable> = [ModelTable.of(sample)]
+  trial.press("nj")
+  for number, step in steps.first_items(9) {
+    match step {
+      :move(choice) => trial.press(["h", "j", "k", "l", "n", "o"][choice % 6])
+      :change(change) => {
+        (names, cursor) = (trial.app.plan.matrix.names, trial.app.cursor)
+        var next = versions[at]
+        keys = next.apply(change, names[cursor.task], names[cursor.source], "new {number}")
+        trial.press(keys)
+        if next != versions[at] {
+          versions = versions[..=at] + [next]
+          at += 1
+        }
+      }
+      :undo => {
+        trial.press("u")
+        at = max(at - 1, 0)
+      }
+      :redo => {
+        trial.press("U")
+        at = min(at + 1, versions.size - 1)
+      }
+    }
+
+    expect ModelTable.of(trial.app.plan.matrix) == versions[at]
+  }
+}
+
+test "each edit changes what's under the cursor and nothing else" (seed: u8, steps: List<Step>) {
+  expect_model_edits(seed, steps)
+}
+
+test "each kind of edit finds its task in a reordered table, and can be undone and redone" {
+  change = each(Edit.mark(1), :toggle_guess, :clear, :add, :rename, :delete)
+  expect_model_edits(u8(each(0..4)), [:change(change), :move(1), :change(change), :undo, :redo])
+}
+
 test "the cell under the cursor is put into words" {
   expect Trial.of(matrix_of(2, "ab1 ba3")).press("n").contains("a relies on b (weak).")
 }

@@ -65,11 +65,14 @@ For the plan that's worked out from any table:
 - Each assumption is needed, in a box of any size. Without it, a circle would be left that it could
   have opened, even if every weaker guessable link were assumed too. It's always about a later task
   in the same box.
-- Whatever a task needs comes earlier, or is assumed, or is worked out together with it. Tasks are
-  shown as worked out together exactly when links that can't be guessed tie them in a circle.
+- Whatever a task needs comes earlier, or is assumed, or is worked out together with it. Two tasks
+  are in a range to be worked out together exactly when links that can't be guessed tie them in a
+  circle.
 - The tasks to revisit are exactly the one that assumed and those that use its results, directly or
   indirectly. The list for a second check has exactly the other tasks that assumed one of their
   results. Both lists are in working order, with no task twice.
+
+These proofs stop at the plan's ranges and lists, before they're drawn or put into words.
 
 For editing and saving:
 - Setting a link, or adding or renaming a task, changes no other mark, and deleting a task takes just
@@ -78,7 +81,9 @@ For editing and saving:
 - The program replaces or removes a file only through the library calls that first check it for
   someone else's change. Their check is trusted, and can miss another program's write in the instant
   that follows it.
-- After each failed save it tries to keep a copy, and it only removes one after a save has succeeded.
+- A save that fails tries to keep a copy of the current table, unless it has one already. A save only
+  counts, and removes that copy, once writing the table has succeeded. What is written, and that a
+  save follows each change, are only tested.
 
 ## What's only tested
 - That a box of up to 14 tasks gets the best set of assumptions: the fewest strong ones, then medium,
@@ -92,6 +97,6 @@ For editing and saving:
 - The keys, undo, and reading and saving the file, also with a full disk, a power cut or a second
   person at work on it.
 - That the copy of an unsaved table has the last mark, however the program is stopped, short of a
-  kill or a power cut. Those can lose the last quarter of a second's changes.
+  kill or a power cut. Those can lose the changes of about the last quarter of a second.
 
 Indexes and arithmetic that aren't proved safe are checked at run time.

@@ -55,8 +55,15 @@ fn State.is_saved(self) -> Bool { @saved_revision == @app.revision }
 
 // If this fails, it has kept a copy of the table wherever it could.
 fn State.save(edit self, path: Path) {
-  claim if fails { State.keep_copy called }
-  claim before Rescue.discard(_) { last Storage.save returned _ }
+  claim if fails {
+    (old @rescued)?.revision == @app.revision or Rescue.keep(matrix: @app.plan.matrix) called
+  }
+
+  // Keeping a copy is a save too, which mustn't count as the table's own.
+  claim before Rescue.discard(_) { Storage.save returned _ and Rescue.keep never called }
+  claim if succeeds and not (old self).is_saved() {
+    Storage.save(matrix: @app.plan.matrix) returned _ and Rescue.keep never called
+  }
 
   if @is_saved() { return }
   @storage.save(path, @app.plan.matrix) catch e {

@@ -235,6 +235,14 @@ test "a hang-up in the middle of a save loses nobody's marks" with scenarios {
   })
 }
 
+test "closing the terminal just after q doesn't lose the last mark" with scenarios {
+  with_files(() => {
+    app = start("pair.csv")
+    _ = sim.pause_at_file_operation(1, 1m, () => exit_code(app, "n2q"), _ => app.signal(:hup))
+    expect saved("pair.csv") == marked_pair
+  })
+}
+
 test "each run that can't save has a copy of its own" with scenarios {
   with_files(() => {
     (first, second) = (start("pair.csv"), start_and_lose_file())

@@ -33,6 +33,13 @@ fn press(app: HostProcess, keys: Str, expected: Str) {
   expect becomes_true(1s, () => screen(app).contains(expected))
 }
 
+// Like `press`, but returns before the change is saved. `press` first looks again after 400 ms.
+fn press_unsaved(app: HostProcess, keys: Str, expected: Str) {
+  app.type_text(keys)
+  _ = tasks.sleep(save_delay / 10)
+  expect screen(app).contains(expected)
+}
+
 fn start(file: Str) -> HostProcess {
   app = start_command(file, has_terminal: true)
   press(app, "", "Who Waits for Whom")
@@ -125,7 +132,8 @@ fn stop(app: HostProcess, how: Stop) {
 test "the last mark is saved however the program ends" with scenarios {
   with_files(() => {
     app = start("pair.csv")
-    press(app, "n2", "[2]")
+    press_unsaved(app, "n2", "[2]")
+    expect read_file("pair.csv") == pair
     stop(app, each(Stop.all))
     expect saved("pair.csv") == marked_pair and copies() == []
   })
@@ -198,7 +206,8 @@ test "after someone else's change, the last mark is in a copy however the progra
     app = start_and_lose_file()
     press(app, "n", "Assume it")
     if each(false, true) { press(app, "3", "Not saved") }
-    press(app, "2", "(medium)")
+    press_unsaved(app, "2", "(medium)")
+    expect not copies().has(marked_pair)
     stop(app, each(Stop.all))
     expect saved("pair.csv") == their_pair and copies() == [marked_pair]
   })
@@ -222,10 +231,11 @@ test "a hang-up in the middle of a save loses nobody's marks" with scenarios {
   with_files(() => {
     is_changed = each(false, true)
     app = if is_changed { start_and_lose_file() } else { start("pair.csv") }
-    press(app, "n2", "[2]")
+    press_unsaved(app, "n2", "[2]")
     operation = each(1..=60)
     (_, hang_up) =
       sim.pause_at_file_operation(operation, 1m, () => tasks.sleep(400ms), _ => app.signal(:hup))
+    if operation == 1 { expect hang_up is not none }
     if operation == 60 { expect hang_up is none }  // So no operation was left out.
     if hang_up is none { app.signal(:hup) }
 

@@ -2,6 +2,7 @@
 import file_details
 import sim
 import tasks
+import unix { SignalKind }
 import extra/tui
 import server/scenarios {
   CommandResult, HostProcess, becomes_true, main_host, read_file, run_command, start_command,
@@ -250,6 +251,24 @@ test "closing the terminal just after q doesn't lose the last mark" with scenari
     app = start("pair.csv")
     _ = sim.pause_at_file_operation(1, 1m, () => exit_code(app, "n2q"), _ => app.signal(:hup))
     expect saved("pair.csv") == marked_pair
+  })
+}
+
+test "however the program is stopped, a signal at any point of its last save loses no marks"
+    with scenarios {
+  with_files(() => {
+    is_changed = each(false, true)
+    app = if is_changed { start_and_lose_file() } else { start("pair.csv") }
+    press_unsaved(app, "n2", "[2]")
+    (how, signal) = (each(Stop.all), each(SignalKind.hup, :int, :term, :quit))
+    operation = each(1..=40)
+    (_, signaled) =
+      sim.pause_at_file_operation(operation, 1m, () => stop(app, how), _ => app.signal(signal))
+    if operation == 1 { expect signaled is not none }
+    if operation == 40 { expect signaled is none }  // So no operation was left out.
+
+    expect saved("pair.csv") == if is_changed { their_pair } else { marked_pair }
+    expect copies() == if is_changed { [marked_pair] } else { [] }
   })
 }
 

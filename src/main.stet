@@ -45,7 +45,7 @@ type State {
   mode: view.Mode = :marking,
   saved_revision: Int = 0,
   rescued: Rescued? = none,
-  warning: Text? = none,
+  failure: io.Error? = none,  // why the latest save failed, if it did
 }
 
 // A revision of the table that couldn't be saved, and the file that it's kept in instead.
@@ -72,7 +72,7 @@ fn State.save(edit self, path: Path) {
   }
 
   @rescue.discard()
-  (@saved_revision, @rescued, @warning) = (@app.revision, none, none)
+  (@saved_revision, @rescued) = (@app.revision, none)
 }
 
 fn State.keep_copy(edit self) {
@@ -80,26 +80,40 @@ fn State.keep_copy(edit self) {
   @rescued = @rescue.keep(@app.plan.matrix).map(place => Rescued { revision: @app.revision, place })
 }
 
+fn State.try_to_save(edit self, path: Path) {
+  @failure = none
+  @save(path) catch e { @failure = e }
+}
+
 // After a failure the work goes on, and the save is tried again.
 fn State.autosave(edit self, path: Path) {
-  if not @is_saved() and ui.every("save", save_delay) {
-    @save(path) catch e {
-      @warning = match @rescued {
-        some(rescued) => "Not saved: {e}. Your table is kept in {rescued.place.display()}"
-        none => "Not saved: {e}. If you quit, your table will be printed."
-      }
-    }
+  if not @is_saved() and ui.every("save", save_delay) { @try_to_save(path) }
+}
+
+fn State.warning(self) -> Text? {
+  failure = try @failure
+  match @rescued {
+    some(rescued) => "Not saved: {failure}. Your table is kept in {rescued.place.display()}"
+    none => "Not saved: {failure}. If you quit, your table will be printed."
   }
 }
 
-// Takes over the terminal, runs the view until it ends, and then puts the terminal back.
+// Takes over the terminal, runs the view until it ends, saves, and then puts the terminal back.
 fn run_on_screen(edit state: State, path: Path) -> ui.Ending {
   options = ui.Options { uses_mouse: false, uses_alt: false }
   (ending, received) = terminal.full_screen(time_to_stop, screen => with ScreenIo = screen.io() {
-    ui.run(edit state, options, (edit draft, edit provider) => with ui.View = edit provider {
-      view.show(edit draft.app, edit draft.mode, draft.warning)
-      draft.autosave(path)
-    })
+    ended = ui.run(
+      edit state,
+      options,
+      (edit draft, edit provider) => with ui.View = edit provider {
+        view.show(edit draft.app, edit draft.mode, draft.warning())
+        draft.autosave(path)
+      },
+    )
+
+    // Once the terminal is put back, closing it or a second Ctrl-C would end the program at once.
+    as_cleanup(() => state.try_to_save(path))
+    ended
   })
 
   // If a signal stopped the program, it exits by that signal once main has returned.
@@ -119,14 +133,13 @@ fn edit_table(take state: State, path: Path) -> u8 {
     none
   }
 
-  // The work is saved however the screen ended.
-  state.save(path) catch e {
+  if state.failure is some(failure) {
     Console.print(sheet.encode(state.app.plan.matrix))
     if state.rescued is some(rescued) {
       Log.line("whowaits: your table is kept in {rescued.place.display()}")
     }
 
-    return io.report(1, "whowaits: can't save the table, so it's printed above: {e}")
+    return io.report(1, "whowaits: can't save the table, so it's printed above: {failure}")
   }
 
   match ending {

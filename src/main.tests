@@ -315,3 +315,16 @@ test "if no file can be written, the table is printed" with scenarios {
     expect not app.terminal_output().contains("kept in") and read_file("pair.csv") == pair
   })
 }
+
+test "marks that were saved are kept in a copy if someone then saves an older table over them"
+    with scenarios {
+  with_files(() => {
+    app = start("pair.csv")
+    app.type_text("n2")
+    expect becomes_true(1s, () => saved("pair.csv") == marked_pair)
+    write_file("pair.csv", their_pair)
+    expect becomes_true(2s, () => screen(app).contains("Not saved"))
+    expect exit_code(app, "q") == 1
+    expect saved("pair.csv") == their_pair and copies() == [marked_pair]
+  })
+}

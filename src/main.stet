@@ -61,7 +61,7 @@ fn State.save(edit self, path: Path) {
 
   // Keeping a copy is a save too, which mustn't count as the table's own.
   claim before Rescue.discard(_) { Storage.save returned _ and Rescue.keep never called }
-  claim if succeeds and not (old self).is_saved() {
+  claim if succeeds and @app.revision > 0 {
     Storage.save(matrix: @app.plan.matrix) returned _ and Rescue.keep never called
   }
 

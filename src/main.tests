@@ -4,6 +4,7 @@ import sim
 import tasks
 import unix { SignalKind }
 import extra/tui
+import ./matrix { Strength }
 import server/scenarios {
   CommandResult, HostProcess, becomes_true, main_host, read_file, run_command, start_command,
   write_file,
@@ -327,4 +328,38 @@ test "marks that were saved are kept in a copy if someone then saves an older ta
     expect exit_code(app, "q") == 1
     expect saved("pair.csv") == their_pair and copies() == [marked_pair]
   })
+}
+
+type Event = mark(Strength) | pause | overwrite_table | remove_table
+
+test "whatever others do to the files, my last table ends up in one, and theirs are left alone" (
+  events: List<Event>,
+  how: Stop,
+) with scenarios {
+  with_files(() => {
+    app = start("pair.csv")
+    press(app, "n2", "[2]")
+    var mine: Text = marked_pair, theirs = Map<Text, Text?>()
+    for event in events.first_items(12) {
+      match event {
+        :mark(strength) => {
+          press_unsaved(app, "{strength.digit}", "({strength.name})")
+          mine = "Task,Plans,Figures\nPlans,,{strength.digit}\nFigures,3!,\n"
+        }
+        :pause => scenarios.wait(600ms)
+        :overwrite_table => put_theirs(edit theirs, "pair.csv", their_pair)
+        :remove_table => put_theirs(edit theirs, "pair.csv", none)
+      }
+    }
+
+    stop(app, how)
+    expect saved("pair.csv") == mine or copies().has(mine)
+    for path, contents in theirs { expect read_file(path) == contents }
+  })
+}
+
+// Someone else writes or removes the file.
+fn put_theirs(edit theirs: Map<Text, Text?>, path: Str, contents: Text?) {
+  if contents is some(text) { write_file(path, text) } else { scenarios.remove_file(path) }
+  theirs[path] = contents
 }

@@ -48,6 +48,8 @@ SPEC.md leaves these open. Each has the answer that the program gives today.
   mistake is refused with its line number, and left alone.
 - If a save fails, or someone else has changed the file, a warning stays on the screen and the save
   is tried again. If it still can't be made at the end, the table is printed in place of the plan.
+- From my first change on, the file is checked every second and at the end, so someone who saves over
+  my marks, or removes the file, causes that warning too. If I've only looked, it isn't checked.
 - A copy of an unsaved table can be read only by its owner. It's removed if the same run saves the
   table after all, unless someone has changed the copy. Later runs don't mention, merge or remove it.
 - The exit code is 1 if the file can't be read or saved or there's no terminal, 2 for a wrong

@@ -36,6 +36,7 @@ Options is cli.Cli { file as "FILE" }
 const time_to_stop = 5s
 
 const save_delay = 250ms
+const watch_period = 1s
 const printed_width = 80
 
 type State {
@@ -51,7 +52,8 @@ type State {
 // A revision of the table that couldn't be saved, and the file that it's kept in instead.
 data Rescued { revision: Int, place: Path }
 
-fn State.is_saved(self) -> Bool { @saved_revision == @app.revision }
+// Someone who has only looked at the table has no marks to lose.
+fn State.has_marked(self) -> Bool { @app.revision > 0 }
 
 // If this fails, it has kept a copy of the table wherever it could.
 fn State.save(edit self, path: Path) {
@@ -65,7 +67,7 @@ fn State.save(edit self, path: Path) {
     Storage.save(matrix: @app.plan.matrix) returned _ and Rescue.keep never called
   }
 
-  if @is_saved() { return }
+  if not @has_marked() { return }
   @storage.save(path, @app.plan.matrix) catch e {
     @keep_copy()
     fail e
@@ -85,9 +87,17 @@ fn State.try_to_save(edit self, path: Path) {
   @save(path) catch e { @failure = e }
 }
 
-// After a failure the work goes on, and the save is tried again.
+// After a failure the work goes on, and the save is tried again. After a success it's repeated more
+// slowly, to notice if someone else saves over the table.
 fn State.autosave(edit self, path: Path) {
-  if not @is_saved() and ui.every("save", save_delay) { @try_to_save(path) }
+  if not @has_marked() { return }
+  is_due = if @saved_revision == @app.revision {
+    ui.every("watch", watch_period)
+  } else {
+    ui.every("save", save_delay)
+  }
+
+  if is_due { @try_to_save(path) }
 }
 
 fn State.warning(self) -> Text? {

@@ -37,14 +37,18 @@ pub fn open(path: Path, must_exist: Bool) -> (Storage, Matrix) fails Unreadable 
   (Storage { known }, matrix)
 }
 
-// Fails with `changed`, and writes nothing, if someone else has changed the file.
+// Fails with `changed`, and writes nothing, if someone else has changed the file. For a table that
+// has been saved already, it only checks that.
 pub fn Storage.save(edit self, path: Path, matrix: Matrix) fails io.Error {
+  bytes = sheet.encode(matrix).into_bytes()
   if @unconfirmed is not none {
     current = file_changes.snapshot(path)
     if current.bytes == @unconfirmed { @known = current }
+  } else if @known.bytes == bytes {
+    if file_changes.snapshot(path).bytes == bytes { return }
+    fail io.error(path, :changed)
   }
 
-  bytes = sheet.encode(matrix).into_bytes()
   @unconfirmed = bytes
   @known.replace_if_unchanged(path, bytes, @mode)
   (@known, @unconfirmed) = (Snapshot { bytes }, none)

@@ -41,3 +41,19 @@ test "a file in another encoding is refused" {
   Fs.files["table.csv"] = [0xff, 0xfe]
   expect reopened() fails Unreadable { .. }
 }
+
+test "saving the same table again writes nothing, unless the last save failed" {
+  var storage = open("table.csv", must_exist: false).0
+  Fs.failing_changes = [each(0..12)]
+  var is_saved = true
+  storage.save("table.csv", matrix_of(2, "ab1")) catch _ { is_saved = false }
+
+  // Even if the file has the table, a save that failed may not have made that durable.
+  Fs.failing_changes = []
+  Fs.free_bytes = 0
+  if is_saved {
+    storage.save("table.csv", matrix_of(2, "ab1"))
+  } else {
+    expect storage.save("table.csv", matrix_of(2, "ab1")) fails io.Error { reason: :full, .. }
+  }
+}

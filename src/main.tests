@@ -330,6 +330,16 @@ test "marks that were saved are kept in a copy if someone then saves an older ta
   })
 }
 
+test "if the copy is removed, another is made" with scenarios {
+  with_files(() => {
+    app = start_and_lose_file()
+    press(app, "n2", "Not saved")
+    scenarios.remove_file(copy_paths()[0])
+    stop(app, :hang_up)
+    expect copies() == [marked_pair]
+  })
+}
+
 type Event = mark(Strength) | pause | overwrite_table | remove_table
 
 test "whatever others do to the files, my last table ends up in one, and theirs are left alone" (

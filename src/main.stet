@@ -57,9 +57,7 @@ fn State.has_marked(self) -> Bool { @app.revision > 0 }
 
 // If this fails, it has kept a copy of the table wherever it could.
 fn State.save(edit self, path: Path) {
-  claim if fails {
-    (old @rescued)?.revision == @app.revision or Rescue.keep(matrix: @app.plan.matrix) called
-  }
+  claim if fails { Rescue.keep(matrix: @app.plan.matrix) called }
 
   // Keeping a copy is a save too, which mustn't count as the table's own.
   claim before Rescue.discard(_) { Storage.save returned _ and Rescue.keep never called }

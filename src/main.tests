@@ -340,15 +340,26 @@ test "if the copy is removed, another is made" with scenarios {
   })
 }
 
-type Event = mark(Strength) | pause | overwrite_table | remove_table
+type Event =
+  | mark(Strength)
+  | pause
+  | overwrite_table
+  | remove_table
+  | overwrite_copies
+  | remove_copies
 
 test "whatever others do to the files, my last table ends up in one, and theirs are left alone" (
   events: List<Event>,
   how: Stop,
+  is_folder_locked: Bool,
 ) with scenarios {
   with_files(() => {
     app = start("pair.csv")
     press(app, "n2", "[2]")
+    if is_folder_locked {
+      main_host().run_function(() => file_details.chmod(".", 0o555))
+    }
+
     var mine: Text = marked_pair, theirs = Map<Text, Text?>()
     for event in events.first_items(12) {
       match event {
@@ -359,6 +370,8 @@ test "whatever others do to the files, my last table ends up in one, and theirs 
         :pause => scenarios.wait(600ms)
         :overwrite_table => put_theirs(edit theirs, "pair.csv", their_pair)
         :remove_table => put_theirs(edit theirs, "pair.csv", none)
+        :overwrite_copies => for path in copy_paths() { put_theirs(edit theirs, path, their_pair) }
+        :remove_copies => for path in copy_paths() { put_theirs(edit theirs, path, none) }
       }
     }
 

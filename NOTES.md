@@ -52,5 +52,6 @@ SPEC.md leaves these open. Each has the answer that the program gives today.
   my marks, or removes the file, causes that warning too. If I've only looked, it isn't checked.
 - A copy of an unsaved table can be read only by its owner. It's removed if the same run saves the
   table after all, unless someone has changed the copy. Later runs don't mention, merge or remove it.
+- If someone changes, moves or removes a copy that's still needed, another is made under a new name.
 - The exit code is 1 if the file can't be read or saved or there's no terminal, 2 for a wrong
   command line, and 130 after Ctrl-C, which saves but prints no plan.

@@ -45,12 +45,9 @@ type State {
   rescue: Rescue,
   mode: view.Mode = :marking,
   saved_revision: Int = 0,
-  rescued: Rescued? = none,
   failure: io.Error? = none,  // why the latest save failed, if it did
+  kept_in: Path? = none,      // where that save kept a copy, if it could
 }
-
-// A revision of the table that couldn't be saved, and the file that it's kept in instead.
-data Rescued { revision: Int, place: Path }
 
 // Someone who has only looked at the table has no marks to lose.
 fn State.has_marked(self) -> Bool { @app.revision > 0 }
@@ -67,17 +64,12 @@ fn State.save(edit self, path: Path) {
 
   if not @has_marked() { return }
   @storage.save(path, @app.plan.matrix) catch e {
-    @keep_copy()
+    @kept_in = @rescue.keep(@app.plan.matrix)
     fail e
   }
 
   @rescue.discard()
-  (@saved_revision, @rescued) = (@app.revision, none)
-}
-
-fn State.keep_copy(edit self) {
-  if @rescued?.revision == @app.revision { return }
-  @rescued = @rescue.keep(@app.plan.matrix).map(place => Rescued { revision: @app.revision, place })
+  (@saved_revision, @kept_in) = (@app.revision, none)
 }
 
 fn State.try_to_save(edit self, path: Path) {
@@ -100,8 +92,8 @@ fn State.autosave(edit self, path: Path) {
 
 fn State.warning(self) -> Text? {
   failure = try @failure
-  match @rescued {
-    some(rescued) => "Not saved: {failure}. Your table is kept in {rescued.place.display()}"
+  match @kept_in {
+    some(place) => "Not saved: {failure}. Your table is kept in {place.display()}"
     none => "Not saved: {failure}. If you quit, your table will be printed."
   }
 }
@@ -143,8 +135,8 @@ fn edit_table(take state: State, path: Path) -> u8 {
 
   if state.failure is some(failure) {
     Console.print(sheet.encode(state.app.plan.matrix))
-    if state.rescued is some(rescued) {
-      Log.line("whowaits: your table is kept in {rescued.place.display()}")
+    if state.kept_in is some(place) {
+      Log.line("whowaits: your table is kept in {place.display()}")
     }
 
     return io.report(1, "whowaits: can't save the table, so it's printed above: {failure}")

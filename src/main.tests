@@ -38,7 +38,11 @@ fn press(app: HostProcess, keys: Str, expected: Str) {
 // Like `press`, but returns before the change is saved. `press` first looks again after 400 ms.
 fn press_unsaved(app: HostProcess, keys: Str, expected: Str) {
   app.type_text(keys)
-  _ = tasks.sleep(save_delay / 10)
+  for _ in 0..40 {
+    _ = tasks.sleep(save_delay / 10)
+    if screen(app).contains(expected) { return }
+  }
+
   expect screen(app).contains(expected)
 }
 

@@ -10,13 +10,18 @@ const max_stem_bytes = 200
 
 // The limits in package.stet can't name the table's own folder, so the copy goes in the working
 // folder, or else under the user's home.
-pub type Rescue { label: Text, nearby: Storage, at_home: Storage }
+pub type Rescue { stem: Text, label: Text, nearby: Storage, at_home: Storage }
 
-// Each run has a label of its own, so it leaves the copies of other runs alone.
 pub fn Rescue.of(table: Path) -> Rescue {
   name = if table.name() is some(last) { last.bytes.utf8_lossy() } else { "table" }
+  Rescue.with_new_label(name.trim_suffix(".csv").first_bytes(max_stem_bytes))
+}
+
+// The label is random, so that the copies of other runs are left alone.
+fn Rescue.with_new_label(stem: Str) -> Rescue {
   Rescue {
-    label: "{name.trim_suffix(".csv").first_bytes(max_stem_bytes)}-{Random.below(1 << 32).hex(8)}",
+    stem,
+    label: "{stem}-{Random.below(1 << 32).hex(8)}",
     nearby: Storage.of_new_private_file(),
     at_home: Storage.of_new_private_file(),
   }
@@ -24,8 +29,19 @@ pub fn Rescue.of(table: Path) -> Rescue {
 
 // Returns where the copy is, or none if it couldn't be written anywhere.
 pub fn Rescue.keep(edit self, matrix: Matrix) -> Path? {
-  @keep_nearby(matrix) catch _ {
-    @keep_at_home(matrix) catch _ { none }
+  @keep_somewhere(matrix) catch e {
+    if e.reason is not :changed { return none }
+
+    // Someone has changed, moved or removed the copy, so its name is theirs now.
+    self = Rescue.with_new_label(@stem)
+    @keep_somewhere(matrix) catch _ { none }
+  }
+}
+
+fn Rescue.keep_somewhere(edit self, matrix: Matrix) -> Path? {
+  @keep_nearby(matrix) catch e {
+    if e.reason is :changed { fail e }
+    @keep_at_home(matrix)
   }
 }
 

@@ -54,9 +54,9 @@ pub fn Storage.save(edit self, path: Path, matrix: Matrix) fails io.Error {
   (@known, @unconfirmed) = (Snapshot { bytes }, none)
 }
 
-// Like `save`, this fails with `changed` if someone else has changed the file.
+// If someone else has changed the file, it's left to them.
 pub fn Storage.remove(edit self, path: Path) fails io.Error {
   if @known.bytes is none { return }
-  @known.remove_if_unchanged(path)
+  @known.remove_if_unchanged(path) catch io.Error { reason: :changed, .. } {}
   @known = Snapshot { bytes: none }
 }

@@ -390,3 +390,13 @@ fn put_theirs(edit theirs: Map<Text, Text?>, path: Str, contents: Text?) {
   if contents is some(text) { write_file(path, text) } else { scenarios.remove_file(path) }
   theirs[path] = contents
 }
+
+test "Alt-Backspace deletes a word of a name, and not the link behind the dialog" with scenarios {
+  with_files(() => {
+    app = start("pair.csv")
+    press(app, "nr east", "Rename the task")
+    press(app, "\x1b\x7f", "1 assumption")
+    expect exit_code(app, "west\rq") == 0
+    expect saved("pair.csv") == "Task,Plans west,Figures\nPlans west,,1\nFigures,3!,\n"
+  })
+}

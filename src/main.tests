@@ -400,3 +400,17 @@ test "Alt-Backspace deletes a word of a name, and not the link behind the dialog
     expect saved("pair.csv") == "Task,Plans west,Figures\nPlans west,,1\nFigures,3!,\n"
   })
 }
+
+test "no key with Alt changes the table, or leaves the screen that it's pressed on" with scenarios {
+  with_files(() => {
+    app = start("pair.csv")
+    (keys, title) = each(("n", "Assume it"), ("nr", "Rename"), ("na", "Add tasks"), ("p", "ORDER"))
+    press(app, keys, title)
+    for key in u8(' ')..=0x7f {
+      app.type_bytes([0x1b, key])
+      _ = tasks.sleep(100ms)
+    }
+
+    expect screen(app).contains(title) and read_file("pair.csv") == pair
+  })
+}

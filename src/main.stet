@@ -100,7 +100,7 @@ fn State.warning(self) -> Text? {
 
 // Takes over the terminal, runs the view until it ends, saves, and then puts the terminal back.
 fn run_on_screen(edit state: State, path: Path) -> ui.Ending {
-  options = ui.Options { uses_mouse: false, uses_alt: false }
+  options = ui.Options { uses_mouse: false }
   (ending, received) = terminal.full_screen(time_to_stop, screen => with ScreenIo = screen.io() {
     ended = ui.run(
       edit state,

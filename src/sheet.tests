@@ -33,6 +33,12 @@ test "names that mean something to a spreadsheet read back the same" {
   expect not encode(sample).contains("\n=")
 }
 
+test "a name that looks like a number is kept from a spreadsheet's changes in the first row too" {
+  var sample = matrix_of(1, "")
+  sample.add_task("1.10")
+  expect csv.rows(encode(sample), ',')[0] == ["Task", "a", "'1.10"]
+}
+
 test "rows may be in another order than the columns" {
   read = decode(",a,B,c\nc,1,0,\n,,,\na,, 2! ,\nb,,,3\n")
   expect read == matrix_of(3, "ca1 ab2! bc3").select([2, 0, 1])

@@ -39,6 +39,24 @@ test "a name that looks like a number is kept from a spreadsheet's changes in th
   expect csv.rows(encode(sample), ',')[0] == ["Task", "a", "'1.10"]
 }
 
+test "a row and its column get the same heading, and marks are written as they are" (
+  seed: u8,
+  names: List<List<u8>>,
+) {
+  pieces = ["0", "1", "12", ".", "-", "+", "/", ":", "E", "%", " ", "true", "x"]
+  var sample = random_matrix(4, 1, seed)
+  for task, name in names.first_items(4) {
+    typed = name.first_items(4).map(piece => pieces[piece % pieces.size]).join("")
+    sample.rename_task(task, typed) catch _ {}
+  }
+
+  rows = csv.rows(encode(sample), ',')
+  for task, row in rows[1..] {
+    expect row[0] == rows[0][task + 1]
+    expect row[1..] == sample.rows[task].map(cell => cell?.mark() else "")
+  }
+}
+
 test "rows may be in another order than the columns" {
   read = decode(",a,B,c\nc,1,0,\n,,,\na,, 2! ,\nb,,,3\n")
   expect read == matrix_of(3, "ca1 ab2! bc3").select([2, 0, 1])

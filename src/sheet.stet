@@ -9,7 +9,8 @@ pub data Invalid { line: Size, message: Text }
 data Row { line: Size, cells: List<Text> }
 
 pub fn encode(matrix: Matrix) -> Text {
-  var writer = csv.Writer.for_people(',', [:words])
+  // Every column has a name in it, which a spreadsheet mustn't take for a number or a date.
+  var writer = csv.Writer.for_people(',', List.filled(matrix.size() + 1, csv.ColumnFormat.words))
   writer.write_row([Text("Task")] + matrix.names)
   for task, name in matrix.names {
     marks = matrix.rows[task].map(cell => cell?.mark() else "")

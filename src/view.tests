@@ -374,6 +374,10 @@ test "the cell under the cursor is put into words" {
   expect Trial.of(matrix_of(2, "ab1 ba3")).press("n").contains("a relies on b (weak).")
 }
 
+test "in the order of entry, the tasks to work out together go by the numbers on the screen" {
+  expect Trial.of(matrix_of(3, "ac1! ca1! ab1")).press("okh").contains("Work out 1, 3 together.")
+}
+
 test "the plan scrolls to its end, and takes no marks" {
   sample = random_matrix(each(20, 26), each(6, 2), 1)
   var trial = Trial.of(sample, (60, 12))

@@ -378,6 +378,30 @@ test "in the order of entry, the tasks to work out together go by the numbers on
   expect Trial.of(matrix_of(3, "ac1! ca1! ab1")).press("okh").contains("Work out 1, 3 together.")
 }
 
+// The numbers in a text such as "1, 3" or "2–4".
+fn numbers_in(text: Str) -> List<Int> {
+  text.words().list().flat_map(word => {
+    (from, to) = word.trim_suffix(",").cut_text("–")
+    first = from.to_int() else panic("{from} isn't a number")
+    last = to?.to_int() else first
+    List<Int>.filled_by(last - first + 1, at => first + at)
+  })
+}
+
+test "in either order, the rows to work out together are those in a circle of firm links" (
+  seed: u16,
+) {
+  var trial = Trial.of(random_matrix(12, 1 + seed % 2, seed))
+  trial.press(each("", "o") + "k".repeat(12) + "h".repeat(12))
+  firm = closure(trial.app.shown(), (_, _, link) => not link.can_guess)
+  for row in 0..12 {
+    tied = trial.app.shown().tasks().filter(other => firm[row][other] and firm[other][row])
+    named = trial.press("").cut_text("Work out ").1.map(rest => numbers_in(rest.cut_text(" tog").0))
+    expect named == if tied.size > 1 { tied.map(other => other + 1) } else { none }
+    trial.press("jl")
+  }
+}
+
 test "the plan scrolls to its end, and takes no marks" {
   sample = random_matrix(each(20, 26), each(6, 2), 1)
   var trial = Trial.of(sample, (60, 12))

@@ -105,12 +105,16 @@ fn hanging(lead: Str, text: Str, width: Size) -> List<Text> {
   wrapped
 }
 
-// What a cell of the table says, and then what the plan makes of it.
-pub fn describe(plan: Plan, cell: Cell) -> (Text, Text) {
+// What a cell of the table says, and then what the plan makes of it. `is_reordered` says how the
+// rows on the screen are numbered.
+pub fn describe(plan: Plan, cell: Cell, is_reordered: Bool) -> (Text, Text) {
   (task, source) = (plan.matrix.names[cell.task], plan.matrix.names[cell.source])
   (place, source_place) = (plan.places[cell.task], plan.places[cell.source])
   if cell.task == cell.source {
-    return ("{task} is number {place + 1} in the working order.", company(plan, place))
+    return (
+      "{task} is number {place + 1} in the working order.",
+      company(plan, place, is_reordered),
+    )
   }
 
   link = plan.matrix.link(cell.task, cell.source)
@@ -128,10 +132,16 @@ pub fn describe(plan: Plan, cell: Cell) -> (Text, Text) {
   ("{task} relies on {source} ({link.strength.name}).", outcome)
 }
 
-fn company(plan: Plan, place: Size) -> Text {
+fn company(plan: Plan, place: Size, is_reordered: Bool) -> Text {
   box = plan.box_spans().first_where(span => span.has(place)) else return "It's in no circle."
   others = (box.end - box.start - 1).with_noun("other task", "other tasks")
   joint = plan.joint_spans().first_where(span => span.has(place))
     else return "It shares a box with {others}."
-  "It shares a box with {others}. Work out {joint.start + 1}–{joint.end} together."
+  rows = if is_reordered {
+    "{joint.start + 1}–{joint.end}"
+  } else {
+    plan.order[joint.start..joint.end].sorted().map(task => "{task + 1}").join(", ")
+  }
+
+  "It shares a box with {others}. Work out {rows} together."
 }

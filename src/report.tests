@@ -144,27 +144,31 @@ test "long lists of tasks are printed whole" {
   expect_whole_plan(plan, each(12, 80, 500))
 }
 
+fn described(plan: Plan, task: Size, source: Size) -> (Text, Text) {
+  describe(plan, Cell { task, source }, is_reordered: true)
+}
+
 test "each circle is counted, and a link between two joint steps is no part of either" {
   plan = Plan.of(matrix_of(4, "ab1! ba1! cd1! dc1! ca2"))
   expect summary(plan) == "4 tasks, 2 boxes, 0 assumptions"
-  expect describe(plan, Cell { task: 2, source: 0 }).1.contains("done first")
+  expect described(plan, 2, 0).1.contains("done first")
 }
 
 test "a cell is described from its row's side" {
   plan = Plan.of(matrix_of(4, "ab1! ba2! ac1 cb3 dc3!"))
-  expect describe(plan, Cell { task: 0, source: 2 })
+  expect described(plan, 0, 2)
     == (
       "a relies on c (weak).",
       "Assume it, to begin. If that proves wrong, revisit the tasks marked ↺.",
     )
-  expect describe(plan, Cell { task: 0, source: 1 }).1.contains("worked out together")
-  expect describe(plan, Cell { task: 2, source: 1 }).1.contains("nothing has to be guessed")
-  expect describe(plan, Cell { task: 3, source: 2 }).1.contains("impossible to guess")
-  expect describe(plan, Cell { task: 2, source: 3 }).0 == "Does c rely on d?"
-  expect describe(plan, Cell { task: 1, source: 1 })
+  expect described(plan, 0, 1).1.contains("worked out together")
+  expect described(plan, 2, 1).1.contains("nothing has to be guessed")
+  expect described(plan, 3, 2).1.contains("impossible to guess")
+  expect described(plan, 2, 3).0 == "Does c rely on d?"
+  expect described(plan, 1, 1)
     == (
       "b is number 2 in the working order.",
       "It shares a box with 2 other tasks. Work out 1–2 together.",
     )
-  expect describe(plan, Cell { task: 3, source: 3 }).1 == "It's in no circle."
+  expect described(plan, 3, 3).1 == "It's in no circle."
 }

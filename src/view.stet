@@ -74,7 +74,7 @@ fn table_screen(edit app: App, edit mode: Mode) {
 }
 
 fn cell_details(app: App) {
-  (fact, outcome) = report.describe(app.plan.value, app.cursor)
+  (fact, outcome) = report.describe(app.plan.value, app.cursor, app.is_reordered)
   ui.separator()
   ui.label(" {fact}", style: Style { bold: true })
   ui.label(" {outcome}")

@@ -391,7 +391,7 @@ fn numbers_in(text: Str) -> List<Int> {
 test "in either order, the rows to work out together are those in a circle of firm links" (
   seed: u16,
 ) {
-  var trial = Trial.of(random_matrix(12, 1 + seed % 2, seed))
+  var trial = Trial.of(random_matrix(12, 1 + seed % 2, seed), (100, 24))
   trial.press(each("", "o") + "k".repeat(12) + "h".repeat(12))
   firm = closure(trial.app.shown(), (_, _, link) => not link.can_guess)
   for row in 0..12 {

@@ -1,6 +1,6 @@
 // A Session runs the view with no terminal.
 import ./links { Cell }
-import ./matrix { Matrix }
+import ./matrix { Link, Matrix }
 import ./samples { closure, matrix_of, random_matrix }
 
 data Trial { app: App, session: ui.Session, mode: Mode = :marking }
@@ -62,6 +62,13 @@ test "n goes round the assumptions, and marks the tasks to revisit" {
   expect screen.count("?") == 1 and screen.contains("? 2 a")
   trial.press("n")
   expect trial.app.cursor == Cell { task: 0, source: 1 }
+}
+
+test "the screen says how many tasks there are to revisit, when it can't show them all" {
+  var sample = matrix_of(26, "ab1")
+  for task in 1..26 { sample.set_link(task, 0, Link { strength: :strong }) }
+  screen = Trial.of(sample).press("n")
+  expect not screen.contains("26 z") and screen.contains("revisit the 26 tasks")
 }
 
 test "the cursor stops at the edges, and a large table scrolls to it" {

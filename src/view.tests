@@ -199,6 +199,16 @@ test "the table is drawn as a plain model has it, in either order and wherever i
   }
 }
 
+test "the number of tasks to revisit counts the rows that are out of sight too" (seed: u16) {
+  var trial = Trial.of(random_matrix(26, 3 + seed % 10, seed), (80, 14))
+  trial.press(each("", "o"))
+  for _ in 0..min(trial.app.plan.assumed.size, 5) {
+    screen = trial.press("n")
+    count = model_signs(trial.app).count(sign => sign == '↺')
+    expect screen.contains("revisit the {count} tasks marked ↺. The plan lists them.")
+  }
+}
+
 test "it draws on a screen of any size" (columns: u8, rows: u8, seed: u8) {
   var trial = Trial.of(random_matrix(seed % 12, 4, seed), (columns % 90, rows % 20))
   for keys in ["njl", "p", "p?", "?a"] { trial.press(keys) }

@@ -120,7 +120,9 @@ pub fn describe(plan: Plan, cell: Cell, is_reordered: Bool) -> (Text, Text) {
   link = plan.matrix.link(cell.task, cell.source)
     else return ("Does {task} rely on {source}?", "If so, press 1, 2 or 3 to say how strongly.")
   outcome = if plan.assumed.has(cell) {
-    "Assume it, to begin. If that proves wrong, revisit the tasks marked ↺."
+    // Some of the marks may be out of sight. There are at least two, since the source has one.
+    count = plan.built_on(cell.task).size
+    "Assume it. If it's wrong, revisit the {count} tasks marked ↺. The plan lists them."
   } else if plan.joint_spans().any(joint => joint.has(place) and joint.has(source_place)) {
     "No guess can open their circle, so they're worked out together."
   } else if link.can_guess {

@@ -159,7 +159,7 @@ test "a cell is described from its row's side" {
   expect described(plan, 0, 2)
     == (
       "a relies on c (weak).",
-      "Assume it, to begin. If that proves wrong, revisit the tasks marked ↺.",
+      "Assume it. If it's wrong, revisit the 4 tasks marked ↺. The plan lists them.",
     )
   expect described(plan, 0, 1).1.contains("worked out together")
   expect described(plan, 2, 1).1.contains("nothing has to be guessed")

@@ -52,29 +52,28 @@ type State {
 // Someone who has only looked at the table has no marks to lose.
 fn State.has_marked(self) -> Bool { @app.revision > 0 }
 
-// If this fails, it has kept a copy of the table wherever it could.
+// If the table can't be saved, this keeps a copy of it wherever it can.
 fn State.save(edit self, path: Path) {
-  claim if fails { Rescue.keep(matrix: @app.plan.matrix) called }
-
-  // Keeping a copy is a save too, which mustn't count as the table's own.
-  claim before Rescue.discard(_) { Storage.save returned _ and Rescue.keep never called }
-  claim if succeeds and @app.revision > 0 {
-    Storage.save(matrix: @app.plan.matrix) returned _ and Rescue.keep never called
+  claim @app.revision == old @app.revision and @app.plan.matrix == old @app.plan.matrix
+  claim if @app.revision > 0 {
+    if @failure is none {
+      // Keeping a copy is a save too, which mustn't count as the table's own.
+      Storage.save(path: path, matrix: @app.plan.matrix) returned _ and Rescue.keep never called
+    } else {
+      Rescue.keep(matrix: @app.plan.matrix) called
+    }
   }
+
+  claim before Rescue.discard(_) { Storage.save returned _ and Rescue.keep never called }
 
   if not @has_marked() { return }
   @storage.save(path, @app.plan.matrix) catch e {
-    @kept_in = @rescue.keep(@app.plan.matrix)
-    fail e
+    (@failure, @kept_in) = (e, @rescue.keep(@app.plan.matrix))
+    return
   }
 
   @rescue.discard()
-  (@saved_revision, @kept_in) = (@app.revision, none)
-}
-
-fn State.try_to_save(edit self, path: Path) {
-  @failure = none
-  @save(path) catch e { @failure = e }
+  (@saved_revision, @failure, @kept_in) = (@app.revision, none, none)
 }
 
 // After a failure the work goes on, and the save is tried again. After a success it's repeated more
@@ -87,7 +86,7 @@ fn State.autosave(edit self, path: Path) {
     ui.every("save", save_delay)
   }
 
-  if is_due { @try_to_save(path) }
+  if is_due { @save(path) }
 }
 
 fn State.warning(self) -> Text? {
@@ -112,7 +111,7 @@ fn run_on_screen(edit state: State, path: Path) -> ui.Ending {
     )
 
     // Once the terminal is put back, closing it or a second Ctrl-C would end the program at once.
-    as_cleanup(() => state.try_to_save(path))
+    as_cleanup(() => state.save(path))
     ended
   })
 

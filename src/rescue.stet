@@ -29,6 +29,8 @@ fn Rescue.with_new_label(stem: Str) -> Rescue {
 
 // Returns where the copy is, or none if it couldn't be written anywhere.
 pub fn Rescue.keep(edit self, matrix: Matrix) -> Path? {
+  claim if result is some(place) { Storage.save(path: place, matrix: matrix) returned _ }
+
   @keep_somewhere(matrix) catch e {
     if e.reason is not :changed { return none }
 

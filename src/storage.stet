@@ -40,6 +40,16 @@ pub fn open(path: Path, must_exist: Bool) -> (Storage, Matrix) fails Unreadable 
 // Fails with `changed`, and writes nothing, if someone else has changed the file. For a table that
 // has been saved already, it only checks that.
 pub fn Storage.save(edit self, path: Path, matrix: Matrix) fails io.Error {
+  // It only succeeds if this very call wrote the table to the file, or found it there.
+  claim if succeeds {
+    @known.bytes is some(held) and encodes(held, matrix) and is_in(path, held)
+  }
+
+  // Someone else's bytes are never taken for this run's own, and only its own are replaced.
+  claim if fails { (old self).is_own(@known) }
+  claim if @unconfirmed is some(tried) { tried == old @unconfirmed or encodes(tried, matrix) }
+  claim before Snapshot.replace_if_unchanged(expected, _, _, _) { (old self).is_own(expected) }
+
   bytes = sheet.encode(matrix).into_bytes()
   if @unconfirmed is not none {
     current = file_changes.snapshot(path)
@@ -56,7 +66,22 @@ pub fn Storage.save(edit self, path: Path, matrix: Matrix) fails io.Error {
 
 // If someone else has changed the file, it's left to them.
 pub fn Storage.remove(edit self, path: Path) fails io.Error {
+  claim before Snapshot.remove_if_unchanged(expected, _) { (old self).is_own(expected) }
+
   if @known.bytes is none { return }
   @known.remove_if_unchanged(path) catch io.Error { reason: :changed, .. } {}
   @known = Snapshot { bytes: none }
+}
+
+spec fn Storage.is_own(self, contents: Snapshot) -> Bool {
+  contents.bytes == @known.bytes or (@unconfirmed is not none and contents.bytes == @unconfirmed)
+}
+
+spec fn encodes(bytes: [u8], matrix: Matrix) -> Bool {
+  any sheet.encode(encoded) returned text { encoded == matrix and text.bytes == bytes }
+}
+
+spec fn is_in(path: Path, bytes: [u8]) -> Bool {
+  Snapshot.replace_if_unchanged(path: path, data: bytes) returned _
+    or any file_changes.snapshot(source) returned found { source == path and found.bytes == bytes }
 }

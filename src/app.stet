@@ -36,6 +36,13 @@ pub fn App.size(self) -> Size { @plan.matrix.size() }
 
 // The table in the order that it's shown in.
 pub fn App.shown(self) -> read Matrix {
+  claim result.size() == @size()
+  claim every row in 0..@size() {
+    result.names[row] == @plan.matrix.names[@task_at(row)] and every column in 0..@size() {
+      result.link(row, column) == @plan.matrix.link(@task_at(row), @task_at(column))
+    }
+  }
+
   if @is_reordered { @plan.reordered } else { @plan.matrix }
 }
 
@@ -47,7 +54,11 @@ pub fn App.position_of(self, task: Size) -> Size {
   if @is_reordered { @plan.places[task] } else { task }
 }
 
-pub fn App.toggle_order(edit self) { @is_reordered = not @is_reordered }
+pub fn App.toggle_order(edit self) {
+  claim @plan.matrix == old @plan.matrix
+
+  @is_reordered = not @is_reordered
+}
 
 // The cursor stops at the table's edges.
 pub fn App.move_by(edit self, rows: Int, columns: Int) {
@@ -90,6 +101,15 @@ pub fn App.toggle_guessable(edit self) {
 pub fn App.clear_link(edit self) { @set_link(none) }
 
 fn App.set_link(edit self, link: Link?) {
+  claim @plan.matrix.names == old @plan.matrix.names
+  claim every task in 0..@size() {
+    every source in 0..@size() {
+      is_marked = task != source and Cell { task, source } == old @cursor
+      @plan.matrix.link(task, source)
+        == if is_marked { link } else { (old self).plan.matrix.link(task, source) }
+    }
+  }
+
   if @is_on_diagonal() { return }
   var matrix = @plan.matrix
   matrix.set_link(@cursor.task, @cursor.source, link)

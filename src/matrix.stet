@@ -69,6 +69,8 @@ pub fn Matrix.add_task(edit self, typed: Str) fails NameProblem {
 pub fn Matrix.rename_task(edit self, task: Size, typed: Str) fails NameProblem {
   require task < @size()
   claim @rows == old @rows
+  claim if succeeds { @names[task] == unicode.trim(typed) }
+  claim every other, name in @names { (other == task and succeeds) or name == (old @names)[other] }
 
   @names[task] = @free_name(typed, owner: task)
 }

@@ -1,4 +1,5 @@
 // A Session runs the view with no terminal.
+import extra/tui
 import ./links { Cell }
 import ./matrix { Link, Matrix }
 import ./samples { closure, matrix_of, random_matrix }
@@ -10,13 +11,13 @@ fn Trial.of(sample: Matrix, size: (Int, Int) = (80, 24)) -> Trial {
 }
 
 // Returns the text on the screen after these keys are typed.
-fn Trial.press(edit self, keys: Str) -> ignorable Text {
+fn Trial.press(edit self, keys: Str) -> ignorable Text { @frame_after(keys).text() }
+
+fn Trial.frame_after(edit self, keys: Str) -> tui.Frame {
   @session.send_keys(keys)
-  @session
-    .render((edit provider) => with ui.View = edit provider {
-      show(edit @app, edit @mode, warning: none)
-    })
-    .text()
+  @session.render((edit provider) => with ui.View = edit provider {
+    show(edit @app, edit @mode, warning: none)
+  })
 }
 
 // The lines of the table, which are those from the second to the first that's blank.
@@ -278,6 +279,18 @@ test "whatever is pressed, moving and reordering change no mark, and undo goes a
 
   for _ in choices.first_items(30) { trial.app.undo() }
   expect trial.app.plan.matrix == sample
+}
+
+test "the cell that's highlighted is the one that a key marks" (moves: List<u8>) {
+  var trial = Trial.of(matrix_of(26, "ba1 cb1 ac1 xz1"), (40, 12))
+  trial.press(each("", "o"))
+  for move in moves.first_items(30) {
+    trial.press(["h", "j", "k", "l", "\x1b[6~", "\x1b[F"][move % 6])
+  }
+
+  // No other cell has this mark.
+  highlighted = ui.highlighted_text(trial.frame_after("2!"))
+  expect highlighted == if trial.app.is_on_diagonal() { "■" } else { "2!" }
 }
 
 // A table as its user sees it, in which tasks go by their names.

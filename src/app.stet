@@ -55,7 +55,7 @@ pub fn App.position_of(self, task: Size) -> Size {
 }
 
 pub fn App.toggle_order(edit self) {
-  claim @plan.matrix == old @plan.matrix
+  claim @is_reordered != old @is_reordered and @plan.matrix == old @plan.matrix
 
   @is_reordered = not @is_reordered
 }

@@ -11,6 +11,17 @@ SPEC.md leaves these open. Each has the answer that the program gives today.
 - **How far does a wrong assumption spread?** To the task that made it, and to every task that uses
   that one's real results, directly or indirectly. A task that only *assumed* one of those results
   is listed apart, as one whose assumption has to be checked again.
+- **Is a quick answer good enough for a box of more than 14 tasks?** It's what such a box gets, so
+  that the screen keeps up with the keys, and the plan doesn't say that a better set may exist. Of 100
+  tables of 60 tasks that 4 strong assumptions would open, 32 got more, and one got 15. A slower
+  search for the printed plan could come closer, but would then differ from the screen.
+- **Should opening a table mention a copy of unsaved marks from an earlier run?** It doesn't, so after
+  a hang-up I have to know to look for one. It would need leave to list the working folder.
+- **Should two people's changes to one file be merged?** They aren't. Whoever's table isn't the one in
+  the file gets a warning and a copy, even if the other only added to it. Someone who has only looked
+  isn't told, and goes on seeing and printing the table as it was opened.
+- **Should a mark be refused when no file at all can be written?** It's accepted, with a warning, and
+  printed at the end. On a full disk, a hang-up then loses it.
 
 ## Rules that must always hold
 1. Two tasks share a box exactly when each depends on the other, directly or indirectly.
@@ -41,15 +52,16 @@ SPEC.md leaves these open. Each has the answer that the program gives today.
   keeps its `!`.
 - A name can't be blank or have control characters, and has to differ from the others by more than
   case.
+- Delete and Backspace clear a link, as `0` does. Keys with Alt only edit a name that's being typed.
 - Deleting a task doesn't ask first. Undo reaches back to when the file was opened.
 - The file keeps the order of entry, and isn't written until something changes. Saving puts `Task`
-  in its first cell.
+  in its first cell, and a `'` before a name that a spreadsheet would take for a number or a formula.
 - A file's columns are matched to its rows by name, and `0` counts as an empty cell. A file with a
   mistake is refused with its line number, and left alone.
 - If a save fails, or someone else has changed the file, a warning stays on the screen and the save
   is tried again. If it still can't be made at the end, the table is printed in place of the plan.
 - From my first change on, the file is checked every second and at the end, so someone who saves over
-  my marks, or removes the file, causes that warning too. If I've only looked, it isn't checked.
+  my marks, or removes the file, causes that warning too.
 - A copy of an unsaved table can be read only by its owner. It's removed if the same run saves the
   table after all, unless someone has changed the copy. Later runs don't mention, merge or remove it.
 - If someone changes, moves or removes a copy that's still needed, another is made under a new name.

@@ -75,28 +75,38 @@ For the plan that's worked out from any table:
 These proofs stop at the plan's ranges and lists, before they're drawn or put into words.
 
 For editing and saving:
-- Setting a link, or adding or renaming a task, changes no other mark, and deleting a task takes just
-  its own row and column. That each key picks the task under the cursor is only tested.
+- The table that's given to the screen has exactly the links that were marked, in either order, and
+  switching the order changes none of them.
+- Setting a link changes just the cell under the cursor. Adding or renaming a task changes no mark
+  and no other name, and deleting a task takes just its own row and column. That each key makes just
+  one of these edits, and the right one, is only tested.
 - Each change to the table, even an undo, raises the revision number that tells when to save.
 - The program replaces or removes a file only through the library calls that first check it for
   someone else's change. Their check is trusted, and can miss another program's write in the instant
-  that follows it.
-- A save that fails tries to keep a copy of the current table, unless it has one already. A save only
-  counts, and removes that copy, once writing the table has succeeded. What is written, and that a
-  save follows each change, are only tested.
+  that follows it. A save or a removal has them compare the file with what this run knew it to hold,
+  or with what it tried to write, and a save never takes someone else's contents for its own.
+- Once the table has changed, a save only counts if it has just written the current table to the
+  file, or found it there. Only then is a copy removed. Every other save tries to keep a copy, and
+  gets its name only if the table was written or found there too.
+
+How a table is turned into a file's text is only tested, and so is that a save follows each change
+and comes at the end.
 
 ## What's only tested
 - That a box of up to 14 tasks gets the best set of assumptions: the fewest strong ones, then medium,
   then weak. The tests compare tables of 5 tasks with every other choice, and boxes of up to 14 with
   a search of their own.
-- That a larger box gets a good set. It's often not the best, and may have more strong assumptions
-  than the best does. Over 24 sample tables of 15 and 16 tasks, the number of strong assumptions and
-  the number of all assumptions are each within 5% of the best sets'. No one table has such a bound.
+- How good a larger box's set is. Over 24 sample tables of 15 and 16 tasks, the number of strong
+  assumptions and the number of all assumptions are each within 5% of the best sets'. That says
+  little about a larger or sparser table, which can get several times as many strong assumptions as
+  it needs. NOTES.md has figures.
 - That the screen and the printed plan show what was worked out. Both are compared in full with plain
   models on tables of up to 26 tasks, and the printed plan also on one of 1,000.
 - The keys, undo, and reading and saving the file, also with a full disk, a power cut or a second
   person at work on it.
-- That the copy of an unsaved table has the last mark, however the program is stopped, short of a
-  kill or a power cut. Those can lose the changes of about the last quarter of a second.
+- That the file or a copy has the last mark, however the program is stopped and whatever others have
+  done to those files. A kill or a power cut can lose the changes of about the last quarter of a
+  second. A hang-up ends the program after five seconds, and so can lose marks that it hasn't caught
+  up with by then, as when dozens are typed ahead into a table of 1,000 tasks.
 
 Indexes and arithmetic that aren't proved safe are checked at run time.

@@ -1,27 +1,7 @@
 # Notes
 
 ## Open questions
-SPEC.md leaves these open. Each has the answer that the program gives today.
-
-- **What if every link in a circle is impossible to guess?** No assumption can open it, so its
-  tasks are to be worked out together, and the plan says so. No link between two of them is assumed.
-- **Is one strong link a better assumption than several weak ones?** No. The program looks for the
-  fewest strong assumptions, then the fewest medium ones, then the fewest weak ones. A strong link
-  is suggested when a circle has nothing weaker that can be guessed.
-- **How far does a wrong assumption spread?** To the task that made it, and to every task that uses
-  that one's real results, directly or indirectly. A task that only *assumed* one of those results
-  is listed apart, as one whose assumption has to be checked again.
-- **Is a quick answer good enough for a box of more than 14 tasks?** It's what such a box gets, so
-  that the screen keeps up with the keys, and the plan doesn't say that a better set may exist. Of 100
-  tables of 60 tasks that 4 strong assumptions would open, 32 got more, and one got 15. A slower
-  search for the printed plan could come closer, but would then differ from the screen.
-- **Should opening a table mention a copy of unsaved marks from an earlier run?** It doesn't, so after
-  a hang-up I have to know to look for one. It would need leave to list the working folder.
-- **Should two people's changes to one file be merged?** They aren't. Whoever's table isn't the one in
-  the file gets a warning and a copy, even if the other only added to it. Someone who has only looked
-  isn't told, and goes on seeing and printing the table as it was opened.
-- **Should a mark be refused when no file at all can be written?** It's accepted, with a warning, and
-  printed at the end. On a full disk, a hang-up then loses it.
+There are none.
 
 ## Rules that must always hold
 1. Two tasks share a box exactly when each depends on the other, directly or indirectly.
@@ -40,6 +20,14 @@ SPEC.md leaves these open. Each has the answer that the program gives today.
    such file can be written either, as on a full disk, is printing it at the end all that's left.
 
 ## Other rules
+- If every link in a circle is impossible to guess, its tasks are to be worked out together, and the
+  plan says so. No link between two of them is assumed.
+- Weaker links are preferred, however many. One set of assumptions is better than another if it has
+  fewer strong ones, then fewer medium ones, then fewer weak ones. A strong link is suggested when a
+  circle has nothing weaker that can be guessed.
+- A wrong assumption spreads to the task that made it, and to every task that uses that one's real
+  results, directly or indirectly. A task that only *assumed* one of those results is listed apart,
+  as one whose assumption has to be checked again.
 - Tasks that depend on fewer others come first in the working order, as far as the boxes allow. Ties
   go by the order of entry.
 - A task's number is its position in the order that's shown. The plan always uses working order.
@@ -62,6 +50,12 @@ SPEC.md leaves these open. Each has the answer that the program gives today.
   is tried again. If it still can't be made at the end, the table is printed in place of the plan.
 - From my first change on, the file is checked every second and at the end, so someone who saves over
   my marks, or removes the file, causes that warning too.
+- Two people's changes to one file aren't merged. Whoever's table isn't the one in the file gets a
+  warning and a copy, even if the other only added to it. Someone who has only looked isn't told, and
+  goes on seeing and printing the table as it was opened.
+- A mark is accepted even when no file at all can be written, with a warning, and is printed at the
+  end. On a full disk, a hang-up then loses it.
+- A hang-up ends the program after five seconds, even if it hasn't caught up with the keys by then.
 - A copy of an unsaved table can be read only by its owner. It's removed if the same run saves the
   table after all, unless someone has changed the copy. Later runs don't mention, merge or remove it.
 - If someone changes, moves or removes a copy that's still needed, another is made under a new name.

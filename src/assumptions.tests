@@ -1,5 +1,5 @@
 import ./matrix { Strength }
-import ./samples { closure, matrix_of, random_matrix }
+import ./samples { closure, matrix_of, random_matrix, table_a, table_b }
 
 fn chosen(size: Size, marks: Str) -> List<Text> {
   sample = matrix_of(size, marks)
@@ -160,4 +160,14 @@ test "in a large box too, each assumption is the weakest guessable link of its o
     )
     expect guessed.can_guess and rest[cell.source][cell.task] and not rest[cell.task][cell.source]
   }
+}
+
+fn chosen_tally(sample: Matrix) -> List<Int> { tally(sample, choose(sample).assumed.keys()) }
+
+test "a box of 15 tasks that two strong assumptions can open gets two" {
+  expect chosen_tally(table_a()) == [2, 0, 0]
+}
+
+test "a box of 16 tasks whose order of entry needs three assumptions gets three" {
+  expect chosen_tally(table_b()) == [0, 3, 0]
 }

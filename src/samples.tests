@@ -52,3 +52,42 @@ pub fn closure(of: Matrix, counts: fn(Size, Size, Link) -> Bool) -> List<List<Bo
 
   depends
 }
+
+// A table of tasks named T1, T2 and so on, with no links.
+pub fn numbered_matrix(size: Size) -> Matrix {
+  var built = Matrix.new()
+  for number in 1..=size {
+    built.add_task("T{number}") catch _ { panic("a bad name") }
+  }
+
+  built
+}
+
+// In `rows`, "3: 5 6" says that T3 relies on T5 and T6.
+fn matrix_of_rows(rows: Str, strength: Strength) -> Matrix {
+  var built = numbered_matrix(rows.count(":"))
+  for row in rows.split(';') {
+    tasks = row.replace(":", "").words().map(word => (word.to_int() else panic("no number")) - 1)
+    for source in tasks[1..] { built.set_link(tasks[0], source, Link { strength }) }
+  }
+
+  built
+}
+
+// Two strong assumptions open its box of 15 tasks, but moving one task at a time doesn't find them.
+pub fn table_a() -> Matrix {
+  rows = """
+    1: 3 4; 2: 3 4; 3: 5 6; 4: 6 7; 5: 7 8; 6: 8 9; 7: 8 10; 8: 9 11; 9: 10 11; 10: 12 13;
+    11: 13 14; 12: 14 15; 13: 14 16; 14: 2 15 16; 15: 16; 16: 5
+    """
+  matrix_of_rows(rows, :strong)
+}
+
+// A box of 16 tasks, whose order of entry needs only three assumptions.
+pub fn table_b() -> Matrix {
+  rows = """
+    1: 8 13; 2: 1; 3: 1 2 16; 4: 1 2 3; 5: 2 4; 6: 3 5; 7: 4 6; 8: 6 7; 9: 6 7 8; 10: 7 8 9;
+    11: 9 10; 12: 9 11; 13: 10 11 12; 14: 11 13; 15: 13 14; 16: 13 14 15
+    """
+  matrix_of_rows(rows, :medium)
+}

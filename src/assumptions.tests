@@ -1,5 +1,6 @@
+import graph
 import ./matrix { Strength }
-import ./samples { closure, matrix_of, random_matrix, table_a, table_b }
+import ./samples { closure, matrix_of, project_matrix, random_matrix, shuffled, table_a, table_b }
 
 fn chosen(size: Size, marks: Str) -> List<Text> {
   sample = matrix_of(size, marks)
@@ -170,4 +171,113 @@ test "a box of 15 tasks that two strong assumptions can open gets two" {
 
 test "a box of 16 tasks whose order of entry needs three assumptions gets three" {
   expect chosen_tally(table_b()) == [0, 3, 0]
+}
+
+const strong_link = Link { strength: :strong }
+const any_guessable: [Link] = [Link { strength: :weak }, Link { strength: :medium }, strong_link]
+
+const mostly_strong: [Link] = [
+  strong_link,
+  strong_link,
+  strong_link,
+  Link { strength: :medium },
+  Link { strength: :weak, can_guess: false },
+]
+
+test "a box gets its fewest strong assumptions in any order of entry" (seed: u16) {
+  expect chosen_tally(shuffled(table_a(), seed)) == [2, 0, 0]
+}
+
+test "60 tasks with four strong links on later ones get at most four assumptions" {
+  seed = each(0..40)
+  expect choose(shuffled(project_matrix(60, 4, [strong_link], seed), seed)).assumed.size <= 4
+}
+
+// A link that's strong or firm. Tasks that are worked out together all go by the first of them.
+data Tie { task: Int, source: Int, can_guess: Bool }
+
+fn ties_in(sample: Matrix) -> List<Tie> {
+  firm = closure(sample, (_, _, link) => not link.can_guess)
+  firsts = sample.tasks().map(a => sample.tasks().filter(b => firm[a][b] and firm[b][a])[0])
+  var ties = List<Tie>()
+  for a, task in firsts {
+    for b, source in firsts {
+      link = sample.link(a, b) else continue
+      if task != source and (link.strength is :strong or not link.can_guess) {
+        ties.push(Tie { task, source, can_guess: link.can_guess })
+      }
+    }
+  }
+
+  ties
+}
+
+// One link of any circle has to be guessed, so this takes a circle and tries each of its links.
+fn can_open(size: Size, ties: [Tie], guesses: Int) -> Bool {
+  needs = graph.Graph.from_edges(size, ties.map(tie => (tie.task, tie.source)))
+    else panic("these are tasks")
+  start = needs.cycles().find_where(group => group is not none) else return true
+  if guesses == 0 { return false }
+  circle = needs.shortest_path(start, end => end == start) else panic("it's in a circle")
+  for step in 1..circle.size {
+    at = ties.find_where(tie => (tie.task, tie.source) == (circle[step - 1], circle[step]))
+      else panic("a circle is made of ties")
+    if ties[at].can_guess and can_open(size, ties[..at] + ties[at + 1..], guesses - 1) {
+      return true
+    }
+  }
+
+  false
+}
+
+test "if four strong assumptions can open a box of up to 60 tasks, it gets the fewest" (seed: u16) {
+  kinds = if seed % 2 == 0 { mostly_strong } else { mostly_strong[..1] }
+  sample = shuffled(project_matrix(each(15, 35, 60), 3 + seed % 7, kinds, seed), seed)
+  assumed = choose(sample).assumed.keys()
+  strong = tally(sample, assumed)[0]
+  expect opens_every_circle(sample, assumed)
+  expect strong == 0 or not can_open(sample.size(), ties_in(sample), min(strong - 1, 4))
+}
+
+// The links on tasks that were entered later.
+fn late_cells(sample: Matrix) -> List<Cell> {
+  cells = sample.tasks().flat_map(task => sample.tasks().map(source => Cell { task, source }))
+  cells.filter(cell => cell.source > cell.task and sample.link(cell.task, cell.source) is not none)
+}
+
+test "a box of any size does no worse than assuming its links on later tasks" (seed: u16) {
+  kinds = if seed % 4 == 3 { any_guessable } else { any_guessable[seed % 4..=seed % 4] }
+  project = shuffled(project_matrix(each(16, 60, 200), 3 + seed % 20, kinds, seed), seed)
+
+  // Entering it in a working order makes the order of entry hard to beat.
+  steps = choose(project).kept.groups()
+  sample = project.select(project.tasks().sorted_by(task => steps[task]))
+  expect chosen_tally(sample) <= tally(sample, late_cells(sample))
+}
+
+// A table that's shaped like a project, or for an odd seed, one that has links anywhere.
+fn hard_sample(seed: Int) -> Matrix {
+  if seed % 2 == 1 { return random_matrix(26, 3 + seed / 4, seed) }
+  shuffled(project_matrix(40 + 10 * seed, 20, any_guessable, seed), seed)
+}
+
+// These are what the search got when it only moved one task at a time from a greedy order.
+const earlier_tallies: [[Int; 3]] = [
+  [1, 2, 8],
+  [19, 27, 26],
+  [0, 3, 13],
+  [17, 19, 14],
+  [0, 6, 14],
+  [6, 10, 17],
+  [0, 7, 10],
+  [13, 18, 20],
+  [0, 0, 9],
+  [9, 11, 22],
+  [0, 2, 17],
+  [4, 17, 23],
+]
+
+test "no large box gets a worse set than it used to" {
+  seed = each(0..earlier_tallies.size)
+  expect chosen_tally(hard_sample(seed)) <= earlier_tallies[seed].map(count => count)
 }

@@ -91,3 +91,29 @@ pub fn table_b() -> Matrix {
     """
   matrix_of_rows(rows, :medium)
 }
+
+// Each task relies on two of the five before it, as far as there are any, and `late_links` more
+// links are on later tasks. Each link is drawn from `kinds`.
+pub fn project_matrix(size: Size, late_links: Size, kinds: [Link], seed: Int) -> Matrix {
+  var rng = random.new(seed), built = numbered_matrix(size)
+  tasks = built.tasks()
+  for task in tasks {
+    for source in rng.sample(tasks[..task].last_items(5), min(task, 2)) {
+      built.set_link(task, source, kinds[rng.below(kinds.size)])
+    }
+  }
+
+  for _ in 0..late_links {
+    pair = rng.sample(tasks, 2).sorted()
+    built.set_link(pair[0], pair[1], kinds[rng.below(kinds.size)])
+  }
+
+  built
+}
+
+// The same table, entered in another order.
+pub fn shuffled(sample: Matrix, seed: Int) -> Matrix {
+  var rng = random.new(seed), tasks = sample.tasks()
+  rng.shuffle(edit tasks)
+  sample.select(tasks)
+}

@@ -3,24 +3,22 @@ part proofs/assumptions, proofs/needed
 
 import ./circles { Needs }
 import ./links { Cell }
-import ./matrix { Link, Matrix }
-import ./sequence { Cost }
+import ./matrix { Matrix }
 
 // `kept` has the links that aren't assumed, and `firm` has those that are impossible to guess.
 pub data Choice { assumed: Set<Cell>, kept: Needs, firm: Needs }
 
 // Keeps every firm link, and then the others from the strongest to the weakest, assuming each one
-// that would close a circle. So whatever the search proposes, an assumption is the weakest
-// guessable link in a circle that no other assumption opens. The search only decides among equal
-// strengths.
-pub fn choose(matrix: Matrix) -> Choice {
+// that would close a circle. So whatever order is proposed, an assumption is the weakest guessable
+// link in a circle that no other assumption opens. The order only decides among equal strengths.
+pub fn choose(matrix: Matrix, proposed: [Size]) -> Choice {
   claim every cell in result.assumed { is_guessable(matrix, cell) }
   claim links.are_kept(result.kept, matrix, result.assumed) and links.are_firm(result.firm, matrix)
   claim has_only_circles_of(result.kept, result.firm)
   claim every cell in result.assumed { is_needed(matrix, result.assumed, result.firm, cell) }
 
   firm = links.firm(matrix)
-  cells = guessable_by_priority(matrix)
+  cells = guessable_by_priority(matrix, proposed)
   var reaches = List.filled_by(matrix.size(), task => firm.reach(task)), assumed = Set<Cell>()
   spec var least = firm_level
   proof closure_extends(firm, reaches)
@@ -132,13 +130,13 @@ fn add_all(edit row: List<Bool>, gained: [Bool]) {
 
 // Among links of one strength, those that the proposed order satisfies come first. Short ones come
 // before long ones, which they often imply, and that spares most calls of `keep`.
-fn guessable_by_priority(matrix: Matrix) -> List<Cell> {
+fn guessable_by_priority(matrix: Matrix, proposed: [Size]) -> List<Cell> {
   claim lists_guessable(matrix, result)
   claim every at, cell in result {
     every later in at..result.size { level(matrix, result[later]) <= level(matrix, cell) }
   }
 
-  places = places_in(proposed_order(matrix))
+  places = places_in(proposed)
   guessable(matrix).sorted_by(cell => {
     link = matrix.link(cell.task, cell.source) else panic("these cells have links")
     lead = places[cell.task] - places[cell.source]
@@ -188,37 +186,4 @@ pub fn places_in(order: [Size]) -> List<Size> {
   var places = List<Size>.filled(order.size, 0)
   for place, task in order { places[task] = place }
   places
-}
-
-// Searches each box by itself. The tasks in a circle of firm links, a knot, move as one.
-fn proposed_order(matrix: Matrix) -> List<Size> {
-  boxes = links.all(matrix).groups()
-  knots = links.firm(matrix).groups()
-  tasks = matrix.tasks().sorted_by(task => (boxes[task], knots[task]))
-  var order = List<Size>()
-  for box in tasks.chunks_by(task => boxes[task]) {
-    items = box.chunks_by(task => knots[task])
-    costs = items.map(early => items.map(late => cost_of_preceding(matrix, early, late)))
-    for item in sequence.cheap_order(costs) { order.extend(items[item]) }
-  }
-
-  order
-}
-
-fn cost_of_preceding(matrix: Matrix, early: [Size], late: [Size]) -> Cost {
-  var total = Cost(0)
-  if early == late { return total }
-  for task in early {
-    for source in late {
-      if matrix.link(task, source) is some(link) { total += cost_of(link) }
-    }
-  }
-
-  total
-}
-
-// Each level outweighs all the links of the levels below it, since a table has fewer than 2^30.
-fn cost_of(link: Link) -> Cost {
-  rank = if link.can_guess { Int(link.strength) } else { 3 }
-  Cost(1) << (30 * rank)
 }

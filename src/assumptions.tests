@@ -1,10 +1,11 @@
 import graph
-import ./matrix { Strength }
+import ./matrix { Link, Strength }
+import ./plan { Plan }
 import ./samples { closure, matrix_of, project_matrix, random_matrix, shuffled, table_a, table_b }
 
 fn chosen(size: Size, marks: Str) -> List<Text> {
   sample = matrix_of(size, marks)
-  choose(sample).assumed.map(cell => sample.names[cell.task] + sample.names[cell.source]).sorted()
+  Plan.of(sample).assumed.map(cell => sample.names[cell.task] + sample.names[cell.source]).sorted()
 }
 
 test "the weaker link of a circle is assumed, and a link outside any circle never is" {
@@ -95,7 +96,7 @@ fn least_tally(sample: Matrix) -> List<Int> {
 
 test "no other set of guessable links opens the circles with weaker or fewer guesses" (seed: u16) {
   sample = random_matrix(5, 3, seed)
-  assumed = choose(sample).assumed.keys()
+  assumed = Plan.of(sample).assumed.keys()
   expect opens_every_circle(sample, assumed) and tally(sample, assumed) == least_tally(sample)
 
   var subsets: List<List<Cell>> = [[]]
@@ -117,7 +118,7 @@ test "no other set of guessable links opens the circles with weaker or fewer gue
 // The search for larger boxes misses the best set in some of these, even among those of 14 tasks.
 test "a box of up to 14 tasks gets the best set" {
   sample = random_matrix(each(8..=14), each(2, 3), each(0..12))
-  assumed = choose(sample).assumed.keys()
+  assumed = Plan.of(sample).assumed.keys()
   expect opens_every_circle(sample, assumed) and tally(sample, assumed) == least_tally(sample)
 }
 
@@ -129,7 +130,7 @@ test "each box gets its best set, however large the table is" (seed: u16) {
     for source in late { sample.set_link(task, source, none) }
   }
 
-  assumed = choose(sample).assumed.keys()
+  assumed = Plan.of(sample).assumed.keys()
   for tasks in [early, late] {
     expect tally(sample, assumed.filter(cell => tasks.has(cell.task)))
       == least_tally(sample.select(tasks))
@@ -140,7 +141,7 @@ test "boxes of 15 and 16 tasks come within 5% of the best sets, in strong guesse
   var found = List<List<Int>>(), best = List<List<Int>>()
   for seed in 0..24 {
     sample = random_matrix(15 + seed % 2, 3, seed / 2)
-    found.push(tally(sample, choose(sample).assumed.keys()))
+    found.push(tally(sample, Plan.of(sample).assumed.keys()))
     best.push(least_tally(sample))
   }
 
@@ -150,7 +151,7 @@ test "boxes of 15 and 16 tasks come within 5% of the best sets, in strong guesse
 
 test "in a large box too, each assumption is the weakest guessable link of its own circle" {
   sample = random_matrix(each(15, 16, 24), each(3, 4, 8), each(0..6))
-  assumed = choose(sample).assumed
+  assumed = Plan.of(sample).assumed
   expect opens_every_circle(sample, assumed.keys())
   for cell in assumed {
     guessed = sample.link(cell.task, cell.source) else panic("an empty cell was chosen")
@@ -163,7 +164,7 @@ test "in a large box too, each assumption is the weakest guessable link of its o
   }
 }
 
-fn chosen_tally(sample: Matrix) -> List<Int> { tally(sample, choose(sample).assumed.keys()) }
+fn chosen_tally(sample: Matrix) -> List<Int> { tally(sample, Plan.of(sample).assumed.keys()) }
 
 test "a box of 15 tasks that two strong assumptions can open gets two" {
   expect chosen_tally(table_a()) == [2, 0, 0]
@@ -190,7 +191,7 @@ test "a box gets its fewest strong assumptions in any order of entry" (seed: u16
 
 test "60 tasks with four strong links on later ones get at most four assumptions" {
   seed = each(0..40)
-  expect choose(shuffled(project_matrix(60, 4, [strong_link], seed), seed)).assumed.size <= 4
+  expect Plan.of(shuffled(project_matrix(60, 4, [strong_link], seed), seed)).assumed.size <= 4
 }
 
 // A link that's strong or firm. Tasks that are worked out together all go by the first of them.
@@ -233,7 +234,7 @@ fn can_open(size: Size, ties: [Tie], guesses: Int) -> Bool {
 test "if four strong assumptions can open a box of up to 60 tasks, it gets the fewest" (seed: u16) {
   kinds = if seed % 2 == 0 { mostly_strong } else { mostly_strong[..1] }
   sample = shuffled(project_matrix(each(15, 35, 60), 3 + seed % 7, kinds, seed), seed)
-  assumed = choose(sample).assumed.keys()
+  assumed = Plan.of(sample).assumed.keys()
   strong = tally(sample, assumed)[0]
   expect opens_every_circle(sample, assumed)
   expect strong == 0 or not can_open(sample.size(), ties_in(sample), min(strong - 1, 4))
@@ -250,8 +251,7 @@ test "a box of any size does no worse than assuming its links on later tasks" (s
   project = shuffled(project_matrix(each(16, 60, 200), 3 + seed % 20, kinds, seed), seed)
 
   // Entering it in a working order makes the order of entry hard to beat.
-  steps = choose(project).kept.groups()
-  sample = project.select(project.tasks().sorted_by(task => steps[task]))
+  sample = Plan.of(project).reordered
   expect chosen_tally(sample) <= tally(sample, late_cells(sample))
 }
 

@@ -5,6 +5,7 @@ import ./assumptions
 import ./circles { Group, Needs }
 import ./links { Cell }
 import ./matrix { Matrix }
+import ./proposal
 
 // Tasks go by their numbers in `matrix`. A place is a position in the working order.
 pub type Plan {
@@ -81,8 +82,10 @@ pub fn Plan.of(matrix: Matrix) -> Plan {
   claim result.matrix == matrix
 
   needs = links.all(matrix)
-  assumptions.Choice { assumed, kept, firm } = assumptions.choose(matrix)
-  (boxes, steps) = (needs.groups(), kept.groups())
+  boxes = needs.groups()
+  proposed = proposal.order_for(matrix, boxes)
+  assumptions.Choice { assumed, kept, firm } = assumptions.choose(matrix, proposed)
+  steps = kept.groups()
   order = sorted_tasks(boxes, steps)
   places = assumptions.places_in(order)
   reordered = matrix.select(order)

@@ -1,21 +1,51 @@
 // Proposes an order of the tasks in which few links are on later ones, and those weak.
+import ./assumptions
 import ./circles { Group }
 import ./links
 import ./matrix { Link, Matrix }
 import ./sequence { Cost }
 
-// Searches each box by itself. The tasks in a circle of firm links, a knot, move as one.
+// Searches each box by itself.
 pub fn order_for(matrix: Matrix, boxes: [Group]) -> List<Size> {
   knots = links.firm(matrix).groups()
-  tasks = matrix.tasks().sorted_by(task => (boxes[task], knots[task]))
+  by_box = matrix.tasks().sorted_by(task => boxes[task])
   var order = List<Size>()
-  for box in tasks.chunks_by(task => boxes[task]) {
-    items = box.chunks_by(task => knots[task])
-    costs = items.map(early => items.map(late => cost_of_preceding(matrix, early, late)))
-    for item in sequence.cheap_order(costs) { order.extend(items[item]) }
+  for tasks in by_box.chunks_by(task => boxes[task]) {
+    box = Search.of(matrix.select(tasks), tasks.map(task => knots[task]))
+    for task in box.tasks_in(box.good_order()) { order.push(tasks[task]) }
   }
 
   order
+}
+
+// One box, as a table of its own in the order of entry. The tasks in a circle of firm links, a
+// knot, move as one item, and each other task is an item by itself.
+data Search { box: Matrix, items: List<List<Size>>, costs: List<List<Cost>> }
+
+fn Search.of(take box: Matrix, knots: [Group]) -> Search {
+  by_knot = box.tasks().sorted_by(task => knots[task])
+  items = by_knot.chunks_by(task => knots[task]).map(tasks => copy tasks)
+  costs = items.map(early => items.map(late => cost_of_preceding(box, early, late)))
+  Search { box, items, costs }
+}
+
+fn Search.tasks_in(self, order: [Size]) -> List<Size> { order.flat_map(item => @items[item]) }
+
+fn Search.good_order(self) -> List<Size> {
+  quick = sequence.cheap_order(@costs)
+  if @items.size <= sequence.max_exact_size { return quick }
+
+  @better_start(quick)
+}
+
+// An order may call for assumptions that aren't needed. So it's the set that's left of `quick`'s,
+// and not that order's own cost, which the order of entry and every later step have to beat.
+fn Search.better_start(self, quick: [Size]) -> List<Size> {
+  steps = assumptions.choose(@box, @tasks_in(quick)).kept.groups()
+  trimmed = quick.sorted_by(item => steps[@items[item][0]])
+  entered = quick.sorted_by(item => @items[item][0])
+  is_entered_better = sequence.total_cost(entered, @costs) < sequence.total_cost(trimmed, @costs)
+  if is_entered_better { entered } else { trimmed }
 }
 
 fn cost_of_preceding(matrix: Matrix, early: [Size], late: [Size]) -> Cost {

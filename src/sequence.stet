@@ -10,6 +10,12 @@ pub fn cheap_order(costs: [List<Cost>]) -> List<Size> {
   if costs.size <= max_exact_size { cheapest_order(costs) } else { improved_order(costs) }
 }
 
+pub fn total_cost(order: [Size], costs: [List<Cost>]) -> Cost {
+  var total = Cost(0)
+  for at, item in order { total += order[at + 1..].sum(later => costs[item][later]) }
+  total
+}
+
 // The best way to begin with a set of items doesn't depend on how the rest are ordered, so this
 // works it out once for each set. A set is a number with a bit for each item.
 fn cheapest_order(costs: [List<Cost>]) -> List<Size> {

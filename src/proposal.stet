@@ -1,6 +1,7 @@
 // Proposes an order of the tasks in which few links are on later ones, and those weak.
 import ./assumptions
 import ./circles { Group }
+import ./cuts
 import ./links
 import ./matrix { Link, Matrix }
 import ./sequence { Cost }
@@ -35,7 +36,8 @@ fn Search.good_order(self) -> List<Size> {
   quick = sequence.cheap_order(@costs)
   if @items.size <= sequence.max_exact_size { return quick }
 
-  @better_start(quick)
+  start = @better_start(quick)
+  @with_fewer_strong(start) else start
 }
 
 // An order may call for assumptions that aren't needed. So it's the set that's left of `quick`'s,
@@ -46,6 +48,15 @@ fn Search.better_start(self, quick: [Size]) -> List<Size> {
   entered = quick.sorted_by(item => @items[item][0])
   is_entered_better = sequence.total_cost(entered, @costs) < sequence.total_cost(trimmed, @costs)
   if is_entered_better { entered } else { trimmed }
+}
+
+// Any weaker link may be assumed instead, and a firm one counts as more strong ones than can be
+// cut.
+fn Search.with_fewer_strong(self, order: [Size]) -> List<Size>? {
+  if @items.size > cuts.max_size { return none }
+  strong = cost_of(Link { strength: :strong })
+  counts = @costs.map(row => row.map(cost => cuts.Count(min(cost / strong, cuts.too_many))))
+  cuts.better_order(order, counts)
 }
 
 fn cost_of_preceding(matrix: Matrix, early: [Size], late: [Size]) -> Cost {

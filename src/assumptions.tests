@@ -281,3 +281,9 @@ test "no large box gets a worse set than it used to" {
   seed = each(0..earlier_tallies.size)
   expect chosen_tally(hard_sample(seed)) <= earlier_tallies[seed].map(count => count)
 }
+
+test "a box of 17 tasks that's shaped like a project gets the best set, down to the weak links" {
+  seed = each(0..8)
+  sample = shuffled(project_matrix(17, 12, any_guessable, seed), seed)
+  expect chosen_tally(sample) == least_tally(sample)
+}

@@ -6,6 +6,9 @@ import ./links
 import ./matrix { Link, Matrix }
 import ./sequence { Cost }
 
+// This takes about 20 ms in a table of 60 tasks, and 2 ms in one of 1,000.
+const polishing_effort = 250_000_000
+
 // Searches each box by itself.
 pub fn order_for(matrix: Matrix, boxes: [Group]) -> List<Size> {
   knots = links.firm(matrix).groups()
@@ -13,7 +16,7 @@ pub fn order_for(matrix: Matrix, boxes: [Group]) -> List<Size> {
   var order = List<Size>()
   for tasks in by_box.chunks_by(task => boxes[task]) {
     box = Search.of(matrix.select(tasks), tasks.map(task => knots[task]))
-    for task in box.tasks_in(box.good_order()) { order.push(tasks[task]) }
+    for task in box.tasks_in(box.good_order(matrix.size())) { order.push(tasks[task]) }
   }
 
   order
@@ -32,12 +35,21 @@ fn Search.of(take box: Matrix, knots: [Group]) -> Search {
 
 fn Search.tasks_in(self, order: [Size]) -> List<Size> { order.flat_map(item => @items[item]) }
 
-fn Search.good_order(self) -> List<Size> {
+fn Search.good_order(self, table_size: Size) -> List<Size> {
   quick = sequence.cheap_order(@costs)
   if @items.size <= sequence.max_exact_size { return quick }
 
   start = @better_start(quick)
-  @with_fewer_strong(start) else start
+  opened = @with_fewer_strong(start) else start
+  rounds = rounds_for(@items.size, table_size)
+  if rounds == 0 { opened } else { sequence.polished_order(opened, @costs, rounds) }
+}
+
+// A round takes time by the square of the box's size, and a key waits for all the boxes. So they
+// share an allowance, which shrinks as the table grows and the rest of a key's work takes longer. A
+// small box has less to find, and stops sooner.
+fn rounds_for(box_size: Size, table_size: Size) -> Int {
+  min(box_size * box_size / 2, polishing_effort / (table_size * table_size * box_size))
 }
 
 // An order may call for assumptions that aren't needed. So it's the set that's left of `quick`'s,

@@ -1,5 +1,6 @@
 // Searches for the order that costs least, where `costs[a][b]` is paid if a comes before b. This is
 // the minimum feedback arc set problem, so only a small case can be solved exactly.
+import random
 
 pub type Cost = i128
 
@@ -50,10 +51,14 @@ fn is_in(set: Int, item: Size) -> Bool { (set & (1 << item)) != 0 }
 
 // Starts from a greedy order, and moves one item at a time until no such move saves anything.
 fn improved_order(costs: [List<Cost>]) -> List<Size> {
+  shifts = shifts_of(costs)
   var order = greedy_order(costs)
   loop {
     var saved = Cost(0)
-    for item in 0..costs.size { saved += move_to_best_place(edit order, item, costs) }
+    for item in 0..costs.size {
+      saved += move_to_best_place(edit order, item, shifts, :earliest)
+    }
+
     if saved == 0 { return order }
   }
 }
@@ -71,18 +76,65 @@ fn greedy_order(costs: [List<Cost>]) -> List<Size> {
   order
 }
 
-// Returns what the move saves. Of equally good places it takes the earliest, since a move that
-// saves nothing often makes way for one that does.
-fn move_to_best_place(edit order: List<Size>, item: Size, costs: [List<Cost>]) -> Cost {
+// Looks for a cheaper order than `start`, and keeps that one if there's none. Each try swaps two
+// neighboring stretches, and then moves single items for as long as that saves anything. The work
+// is limited by a count of rounds and not by the clock, so the answer is always the same.
+pub fn polished_order(start: [Size], costs: [List<Cost>], rounds: Int) -> List<Size> {
+  shifts = shifts_of(costs)
+  var best = copy start, least = total_cost(start, costs)
+  var base = copy start, order = copy start, rng = random.new(0)
+  for round in 1..=rounds {
+    if sweep(edit order, shifts) > 0 and round < rounds { continue }
+    cost = total_cost(order, costs)
+    if cost < least { (best, least) = (order, cost) }
+
+    // Going on from an order that's merely as good leads to others that `best` is far from.
+    if cost == least { base = order }
+    ends = List.filled_by(3, _ => rng.below(base.size + 1)).sorted()
+    order = base[..ends[0]] + base[ends[1]..ends[2]] + base[ends[0]..ends[1]] + base[ends[2]..]
+  }
+
+  best
+}
+
+// Pushes every item as early as it can go at no cost, and then as late, which makes room for moves
+// that were blocked. Returns what it saves.
+fn sweep(edit order: List<Size>, shifts: [List<Cost>]) -> Cost {
+  var saved = Cost(0)
+  for item in copy order {
+    saved += move_to_best_place(edit order, item, shifts, :earliest)
+  }
+
+  for item in order.reversed() {
+    saved += move_to_best_place(edit order, item, shifts, :latest)
+  }
+
+  saved
+}
+
+// Which of several equally good places to take. A move that saves nothing often makes way for one
+// that does.
+type Tie = earliest | latest
+
+// What it costs to move an item from just before another to just after it. With these, a move reads
+// one row, which in a large case is several times as fast as reading a column too.
+fn shifts_of(costs: [List<Cost>]) -> List<List<Cost>> {
+  List.filled_by(costs.size, item => {
+    List.filled_by(costs.size, passed => costs[passed][item] - costs[item][passed])
+  })
+}
+
+// Returns what the move saves.
+fn move_to_best_place(edit order: List<Size>, item: Size, shifts: [List<Cost>], tie: Tie) -> Cost {
   from = order.find(item) else panic("an order has every item")
   _ = order.remove(from)
 
   // These costs are relative to that of the first place.
   var cost = Cost(0), cost_before = Cost(0), least = Cost(0), best_place = 0
   for at, passed in order {
-    cost += costs[passed][item] - costs[item][passed]
+    cost += shifts[item][passed]
     if at + 1 == from { cost_before = cost }
-    if cost < least { (least, best_place) = (cost, at + 1) }
+    if cost < least or (cost == least and tie is :latest) { (least, best_place) = (cost, at + 1) }
   }
 
   order.insert(best_place, item)

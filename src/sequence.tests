@@ -60,3 +60,14 @@ test "the search for large cases comes within 5% of the best, on average" {
 
   expect found * 100 <= best * 105
 }
+
+test "polishing never makes an order dearer, and keeps it unless it finds a cheaper one" (
+  seed: u8,
+  rounds: u8,
+) {
+  costs = random_costs(16, seed)
+  start = cheap_order(costs)
+  order = polished_order(start, costs, rounds % 20)
+  expect order.sorted() == start.sorted() and total_cost(order, costs) == total(order, costs)
+  expect order == start or total(order, costs) < total(start, costs)
+}

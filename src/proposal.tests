@@ -1,0 +1,28 @@
+import ./samples { project_matrix, random_matrix, shuffled }
+
+fn search_in(sample: Matrix) -> Search { Search.of(sample, links.firm(sample).groups()) }
+
+// What the assumptions cost that are chosen for this order.
+fn Search.cost_after(self, order: [Size]) -> Cost {
+  assumed = assumptions.choose(@box, @tasks_in(order)).assumed.keys()
+  assumed.sum(cell => cost_of(@box.link(cell.task, cell.source) else panic("it's a link")))
+}
+
+// In a table this large there's no time for polishing, which would hide a poor start.
+const huge_table = 10_000
+
+test "even with no polishing, a box gets no worse a set than the quick order's" {
+  seed = each(0..60)
+  search = search_in(random_matrix(26, 4 + seed % 6, seed))
+  expect search.cost_after(search.good_order(huge_table))
+    <= search.cost_after(sequence.cheap_order(search.costs))
+}
+
+test "even with no polishing, a box gets no worse a set than its order of entry" (seed: u16) {
+  kinds = [Link { strength: :weak }, Link { strength: :medium }]
+  first = search_in(shuffled(project_matrix(20, 10, kinds, seed), seed))
+  polished = first.good_order(20)
+  second = search_in(first.box.select(first.tasks_in(polished)))
+  expect second.cost_after(second.good_order(huge_table))
+    <= sequence.total_cost(polished, first.costs)
+}

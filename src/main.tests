@@ -12,6 +12,8 @@ import server/scenarios {
 
 const pair = "Task,Plans,Figures\nPlans,,1\nFigures,3!,\n"
 
+const ministry: [u8] = embed "../examples/ministry.csv"
+
 fn with_files(scene: fn()) {
   files = [("pair.csv", pair), ("bad.csv", "Task,a,b\na,,9\nb,,\n")]
   scenarios.run(
@@ -93,6 +95,53 @@ test "the plan is printed after q, or at once with --print" with scenarios {
 
     stderr = "whowaits: \"none.csv\": no such file or folder\n"
     expect run_command("--print none.csv") == CommandResult { exit_code: 1, stderr }
+  })
+}
+
+test "the example's boxes are small, so its plan says nothing of a better set" with scenarios {
+  with_files(() => {
+    write_file("ministry.csv", ministry)
+    expect run_command("--print ministry.csv").stdout == """
+      12 tasks, 2 boxes, 4 assumptions
+
+      WORKING ORDER
+         1. Site survey
+         2. Ministry brief
+         3. Soil report
+      ┌  4. Architectural plans  [work out 4–5 together; assume 7, 8]
+      │  5. Fire safety  [work out 4–5 together]
+      │  6. Facade design
+      │  7. Structural figures  [assume 9]
+      │  8. Heating and air
+      └  9. Foundations
+      ┌ 10. Cost estimate  [assume 11]
+      └ 11. Budget approval
+        12. Tender documents
+
+      ASSUMPTIONS
+      Architectural plans (4) begins on assumptions about:
+        - Structural figures (7), a weak link
+        - Heating and air (8), a weak link
+        If one proves wrong, revisit whichever of these have begun:
+          Architectural plans (4), Fire safety (5), Facade design (6),
+          Structural figures (7), Heating and air (8), Foundations (9),
+          Cost estimate (10), Budget approval (11), Tender documents (12)
+
+      Structural figures (7) begins on assumptions about:
+        - Foundations (9), a weak link
+        If one proves wrong, revisit whichever of these have begun:
+          Structural figures (7), Foundations (9), Cost estimate (10),
+          Budget approval (11), Tender documents (12)
+        Then check again what these tasks assumed about them:
+          Architectural plans (4)
+
+      Cost estimate (10) begins on assumptions about:
+        - Budget approval (11), a weak link
+        If one proves wrong, revisit whichever of these have begun:
+          Cost estimate (10), Budget approval (11), Tender documents (12)
+
+
+      """
   })
 }
 

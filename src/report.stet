@@ -2,8 +2,9 @@
 import extra/tui
 import ./links { Cell }
 import ./plan { Plan, Span }
+import ./sequence { max_exact_size }
 
-pub type Section = heading(Text) | step(place: Size) | guesses(task: Size)
+pub type Section = heading(Text) | step(place: Size) | guesses(task: Size) | caveat(box: Span)
 
 pub fn sections(plan: Plan) -> List<Section> {
   var all: List<Section> = [:heading(summary(plan))]
@@ -16,6 +17,13 @@ pub fn sections(plan: Plan) -> List<Section> {
   guessers = Set.of(plan.assumed.map(cell => cell.task))
   for task in plan.order {
     if guessers.has(task) { all.push(:guesses(task)) }
+  }
+
+  for box in plan.box_spans() {
+    tasks = plan.order[box.start..box.end]
+    if tasks.size > max_exact_size and tasks.any(task => guessers.has(task)) {
+      all.push(:caveat(box))
+    }
   }
 
   all
@@ -32,7 +40,13 @@ pub fn lines(plan: Plan, section: Section, width: Size) -> List<Text> {
     :heading(text) => [text]
     :step(place) => step_lines(plan, place, width)
     :guesses(task) => guess_lines(plan, task, width)
+    :caveat(box) => hanging("", caveat(box), width)
   }
+}
+
+fn caveat(box: Span) -> Text {
+  "Box {box.start + 1}–{box.end} has more than {max_exact_size} tasks, "
+    + "so a better set of assumptions may exist."
 }
 
 fn step_lines(plan: Plan, place: Size, width: Size) -> List<Text> {

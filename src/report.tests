@@ -1,4 +1,5 @@
-import ./samples { closure, matrix_of, random_matrix }
+import ./matrix { Link }
+import ./samples { closure, matrix_of, numbered_matrix, random_matrix, table_a, table_b }
 
 fn all_lines(plan: Plan, width: Size) -> List<Text> {
   sections(plan).flat_map(section => lines(plan, section, width))
@@ -53,8 +54,8 @@ test "long lines are wrapped and indented" {
   expect worded(3, "ac1 ba2 cb2", width: 18).contains("\n    a (1), b (2),\n    c (3)\n")
 }
 
-// This model and the next take just the order and the assumptions from the plan, and work out the
-// rest from the table. They leave out the layout.
+// This model and the next two take just the order and the assumptions from the plan, and work out
+// the rest from the table. They leave out the layout.
 fn model_order(plan: Plan) -> Text {
   (table, places) = (plan.reordered, plan.reordered.tasks())
   all = closure(table, (_, _, _) => true)
@@ -115,6 +116,21 @@ fn model_assumptions(plan: Plan) -> Text {
   text
 }
 
+fn model_caveats(plan: Plan) -> Text {
+  places = plan.reordered.tasks()
+  all = closure(plan.reordered, (_, _, _) => true)
+  var text = ""
+  for first in places {
+    box = places.filter(other => all[first][other] and all[other][first])
+    if box[0] == first and box.size > 14 and box.any(a => box.any(b => is_assumed(plan, a, b))) {
+      text.add("Box {first + 1}–{box[box.size - 1] + 1} has more than 14 tasks, ")
+      text.add("so a better set of assumptions may exist.")
+    }
+  }
+
+  text
+}
+
 fn is_assumed(plan: Plan, place: Size, source_place: Size) -> Bool {
   plan.assumed.has(Cell { task: plan.order[place], source: plan.order[source_place] })
 }
@@ -125,8 +141,8 @@ fn expect_whole_plan(plan: Plan, width: Size) {
     expect lines(plan, section, width).filter(line => tui.display_width(line) > width) == []
   }
 
-  expect all_lines(plan, width).join("").replace(" ", "")
-    == (summary(plan) + model_order(plan) + model_assumptions(plan)).replace(" ", "")
+  model = summary(plan) + model_order(plan) + model_assumptions(plan) + model_caveats(plan)
+  expect all_lines(plan, width).join("").replace(" ", "") == model.replace(" ", "")
 }
 
 test "the words agree with a plain model, at any width" (seed: u16, width: u8) {
@@ -142,6 +158,36 @@ test "long lists of tasks are printed whole" {
     task => plan.assumed_by(task).size > 0 and plan.put_in_doubt_by(task).size > 15
   )
   expect_whole_plan(plan, each(12, 80, 500))
+}
+
+test "the plan for a box of more than 14 tasks ends by saying that a better set may exist" {
+  (sample, heading, box) = each(
+    (table_a(), "16 tasks, 1 box, 2 assumptions", "1–15"),
+    (table_b(), "16 tasks, 1 box, 3 assumptions", "1–16"),
+  )
+  printed = all_lines(Plan.of(sample), 80)
+  expect printed[0] == heading
+  expect printed.last_items(2).join("\n")
+    == "\nBox {box} has more than 14 tasks, so a better set of assumptions may exist."
+}
+
+test "that's said of each such box that has an assumption, in working order" {
+  // Each ring is a box. The third has no link that can be guessed, and the last has just one.
+  var sample = numbered_matrix(79), start = 0
+  for (size, guessable) in [(17, 17), (14, 14), (16, 0), (15, 15), (17, 1)] {
+    for at in 0..size {
+      link = Link { strength: :weak, can_guess: at < guessable }
+      sample.set_link(start + at, start + (at + 1) % size, link)
+    }
+
+    start += size
+  }
+
+  plan = Plan.of(sample)
+  boxes =
+    all_lines(plan, 80).filter(line => line.starts_with("Box ")).map(line => Text(line[4..11]))
+  expect boxes == ["15–29", "46–62", "63–79"]
+  expect_whole_plan(plan, each(30, 80))
 }
 
 fn described(plan: Plan, task: Size, source: Size) -> (Text, Text) {

@@ -75,8 +75,9 @@ def in_order(tasks):
     return sorted(tasks, key=place.get)
 
 
+*sections, caveats = plan.partition("ASSUMPTIONS\n")[2].strip().split("\n\n")
 listed = []
-for section in plan.partition("ASSUMPTIONS\n")[2].strip().split("\n\n"):
+for section in sections:
     heading, _, lists = section.partition("If one proves wrong")
     revisit, _, check = lists.partition("Then check again")
     guesser, *assumed = cited(heading)
@@ -89,3 +90,13 @@ for section in plan.partition("ASSUMPTIONS\n")[2].strip().split("\n\n"):
     assert cited(check) == in_order(doubted), guesser
 
 assert listed == in_order(task for task in range(SIZE) if assumed_places[task])
+
+boxes = {}
+for task in in_order(range(SIZE)):
+    boxes.setdefault(box_of[task], []).append(task)
+assert caveats.split("\n") == [
+    f"Box {place[box[0]]}–{place[box[-1]]} has more than 14 tasks, "
+    "so a better set of assumptions may exist."
+    for box in boxes.values()
+    if len(box) > 14 and any(assumed_places[task] for task in box)
+]

@@ -463,3 +463,20 @@ test "no key with Alt changes the table, or leaves the screen that it's pressed 
     expect screen(app).contains(title) and read_file("pair.csv") == pair
   })
 }
+
+fn start_ministry() -> HostProcess {
+  write_file("ministry.csv", ministry)
+  start("ministry.csv")
+}
+
+test "a left arrow that a slow line splits in two deletes no task" with scenarios {
+  with_files(() => {
+    app = start_ministry()
+    press(app, "n", "Assume it")
+    app.type_text("\x1b")
+    _ = tasks.sleep(150ms)
+    app.type_text("[D")
+    scenarios.wait(1s)
+    expect screen(app).contains("12 tasks") and read_file("ministry.csv") == ministry.utf8()
+  })
+}

@@ -3,7 +3,7 @@ import extra/term_ui as ui
 import extra/tui { Style }
 import ./app { App }
 import ./grid
-import ./matrix { NameProblem, Strength }
+import ./matrix { Matrix, NameProblem, Strength }
 import ./report
 
 // How far Page Up and Page Down move the cursor.
@@ -38,6 +38,11 @@ pub data Naming { is_new_task: Bool, typed: Text = "", problem: NameProblem? = n
 
 // This runs again after every key or timer, so it changes the state only inside a handler.
 pub fn show(edit app: App, edit mode: Mode, warning: Text?) {
+  // A task is only deleted by the key that confirms it.
+  claim before Matrix.remove_task(_, _) {
+    last ui.is_pressed(key: :char('y'), mods: :plain) returned true
+  }
+
   match mode {
     :marking | :naming(_) => table_screen(edit app, edit mode)
     :reading_plan => plan_screen(app, edit mode)

@@ -261,6 +261,23 @@ test "a deleted task comes back with its links, and a new change ends what can b
   expect trial.app.plan.matrix.names == ["a", "c", "z"]
 }
 
+// These are keys, and the pieces that a slow line may cut an arrow or Delete into.
+const stray_keys: [Str] = [
+  "D", "[D", "OD", "y", "Y", "\x1by", "\x1b", "[3~", "\r", " ", "j", "n", "p", "?", "r", "1",
+]
+
+test "a task only goes when y answers a question that names it" (choices: List<u8>) {
+  var trial = Trial.of(random_matrix(5, 2, 1), (160, 16)), screen = trial.press("")
+  for choice in choices.first_items(40) {
+    (keys, names) = (stray_keys[choice % stray_keys.size], trial.app.plan.matrix.names)
+    asked = names.filter(name => ["?", " and"].any(end => screen.contains("Delete {name}{end}")))
+    screen = trial.press(keys)
+    is_confirmed = keys == "y" and asked.size == 1
+    expect trial.app.size() == names.size - if is_confirmed { 1 } else { 0 }
+    if is_confirmed { expect not trial.app.plan.matrix.names.has(asked[0]) }
+  }
+}
+
 const key_groups: [Str] = [
   "h", "j", "k", "l", "n", "o", "1", "2", "3", "!", "0", "D", "u", "U", "ax\r\x15\r",
 ]

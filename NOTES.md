@@ -18,6 +18,7 @@ There are none.
 7. My marks aren't lost, and neither are the ones that someone else saved in the file. If my table
    can't be saved there, it's kept in a file of its own, even if the terminal hangs up. Only when no
    such file can be written either, as on a full disk, is printing it at the end all that's left.
+8. No task is deleted unless I confirm it.
 
 ## Other rules
 - If every link in a circle is impossible to guess, its tasks are to be worked out together, and the
@@ -41,7 +42,11 @@ There are none.
 - A name can't be blank or have control characters, and has to differ from the others by more than
   case.
 - Delete and Backspace clear a link, as `0` does. Keys with Alt only edit a name that's being typed.
-- Deleting a task doesn't ask first. Undo reaches back to when the file was opened.
+- The question before a deletion counts the links in the task's row and column. Only a plain `y`
+  confirms. Any other key, or a paste, closes it and does nothing else, but Ctrl-C stops the program.
+  A key that the terminal library doesn't know, such as the keypad's 5, is ignored there as anywhere.
+- Undo reaches back to when the file was opened. Undo and redo ask nothing, even when they take back
+  a task that I added, or repeat a deletion that I confirmed.
 - The file keeps the order of entry, and isn't written until something changes. Saving puts `Task`
   in its first cell, and a `'` before a name that a spreadsheet would take for a number or a formula.
 - A file's columns are matched to its rows by name, and `0` counts as an empty cell. A file with a

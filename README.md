@@ -42,7 +42,7 @@ Tasks with `◆` are in a circle that no assumption can open, and have to be wor
 | `!` | mark the link as impossible to guess, or possible again. This is how to turn down a suggestion |
 | `n` | go to the next assumption, and mark the tasks to revisit with `↺` |
 | `o` | switch between working order and the order of entry, in which rows stay put |
-| `a`, `r`, `D` | add tasks, or rename or delete this row's task |
+| `a`, `r`, `D` | add tasks, or rename or delete this row's task. `D` asks first, and `y` confirms |
 | `u`, `U` | undo, redo |
 | `p`, `?` | read the plan, or the help |
 | `q` | quit, and print the plan |

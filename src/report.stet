@@ -1,6 +1,7 @@
 // The plan in words. It comes in sections, so that a screen only has to word those that it shows.
 import extra/tui
 import ./links { Cell }
+import ./matrix { Matrix }
 import ./plan { Plan, Span }
 import ./sequence { max_exact_size }
 
@@ -160,4 +161,16 @@ fn company(plan: Plan, place: Size, is_reordered: Bool) -> Text {
   }
 
   "It shares a box with {others}. Work out {rows} together."
+}
+
+// What to ask before a task is deleted. How to answer goes on a second line if it doesn't fit.
+pub fn deletion_question(matrix: Matrix, task: Size, width: Size) -> (Text, Text) {
+  in_row = matrix.tasks().count(other => matrix.link(task, other) is not none)
+  in_column = matrix.tasks().count(other => matrix.link(other, task) is not none)
+  count = in_row + in_column
+  links = if count == 0 { "" } else { " and its {count.with_noun("link", "links")}" }
+  question = "Delete {matrix.names[task]}{links}?"
+  keys = "y deletes it, any other key keeps it."
+  whole = "{question} {keys}"
+  if tui.display_width(whole) <= width { (whole, "") } else { (question, keys) }
 }

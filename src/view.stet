@@ -32,19 +32,22 @@ const help = """
   """
 
 // What's open over the table, or in its place.
-pub type Mode = marking | naming(Naming) | reading_plan | reading_help
+pub type Mode = marking | naming(Naming) | deleting | reading_plan | reading_help
 
 pub data Naming { is_new_task: Bool, typed: Text = "", problem: NameProblem? = none }
 
 // This runs again after every key or timer, so it changes the state only inside a handler.
 pub fn show(edit app: App, edit mode: Mode, warning: Text?) {
-  // A task is only deleted by the key that confirms it.
+  // A task is only deleted by the key that confirms it, once the question is open.
   claim before Matrix.remove_task(_, _) {
     last ui.is_pressed(key: :char('y'), mods: :plain) returned true
   }
 
+  claim if old mode is not :deleting { Matrix.remove_task never called }
+
   match mode {
     :marking | :naming(_) => table_screen(edit app, edit mode)
+    :deleting => deletion_screen(edit app, edit mode)
     :reading_plan => plan_screen(app, edit mode)
     :reading_help => help_screen(app, edit mode)
   }
@@ -55,7 +58,7 @@ pub fn show(edit app: App, edit mode: Mode, warning: Text?) {
 }
 
 fn table_screen(edit app: App, edit mode: Mode) {
-  title_bar(app, if app.is_reordered { "working order" } else { "as entered" })
+  title_bar(app, order_name(app))
   if app.size() == 0 {
     ui.column(
       height: :fill,
@@ -64,7 +67,7 @@ fn table_screen(edit app: App, edit mode: Mode) {
     )
   } else {
     ui.canvas((edit frame) => grid.draw(edit frame, app))
-    cell_details(app)
+    details(_ => report.describe(app.plan.value, app.cursor, app.is_reordered))
     movement_keys(edit app)
     editing_keys(edit app, edit mode)
   }
@@ -78,11 +81,37 @@ fn table_screen(edit app: App, edit mode: Mode) {
   key_line("? help  1-3 mark  ! no guess  a add  n next guess  o order  p plan  q quit")
 }
 
-fn cell_details(app: App) {
-  (fact, outcome) = report.describe(app.plan.value, app.cursor, app.is_reordered)
+fn order_name(app: App) -> Str {
+  if app.is_reordered { "working order" } else { "as entered" }
+}
+
+// The two lines below the table, which `words` fits to the width that it's given.
+fn details(words: fn(Size) -> (Text, Text)) {
   ui.separator()
-  ui.label(" {fact}", style: Style { bold: true })
-  ui.label(" {outcome}")
+  ui.with_size(height: :fixed(2), (columns, _) => {
+    (first, second) = words(max(columns - 1, 0))
+    ui.label(" {first}", style: Style { bold: true })
+    ui.label(" {second}")
+  })
+}
+
+fn deletion_screen(edit app: App, edit mode: Mode) {
+  title_bar(app, order_name(app))
+  ui.canvas((edit frame) => grid.draw(edit frame, app))
+  details(width => report.deletion_question(app.plan.matrix, app.cursor.task, width))
+  key_line("y delete  Esc keep")
+
+  // Any other key only closes the question, even q or Ctrl-Z.
+  ui.intercept_keys(event => {
+    if event is :key(:char('y'), :plain) | :key(:char('c'), :ctrl) { return false }
+    mode = :marking
+    true
+  })
+
+  if ui.is_pressed(:char('y')) {
+    app.remove_task()
+    mode = :marking
+  }
 }
 
 fn plan_screen(app: App, edit mode: Mode) {
@@ -141,7 +170,7 @@ fn editing_keys(edit app: App, edit mode: Mode) {
     mode = :naming(Naming { is_new_task: false, typed: app.plan.matrix.names[app.cursor.task] })
   }
 
-  if ui.is_pressed(:char('D')) { app.remove_task() }
+  if ui.is_pressed(:char('D')) { mode = :deleting }
 }
 
 // Draws the dialog that asks for a name. It stays open after a new task, for the next one.

@@ -212,14 +212,14 @@ test "the number of tasks to revisit counts the rows that are out of sight too" 
 
 test "it draws on a screen of any size" (columns: u8, rows: u8, seed: u8) {
   var trial = Trial.of(random_matrix(seed % 12, 4, seed), (columns % 90, rows % 20))
-  for keys in ["njl", "p", "p?", "?a"] { trial.press(keys) }
+  for keys in ["njl", "D", "np", "p?", "?a"] { trial.press(keys) }
 }
 
 const escape = "\x1b"
 
 test "tasks are added one after another, and then their links are marked" {
   var trial = Trial.of(Matrix.new())
-  expect trial.press("123!rDnuUj").contains("no tasks yet")
+  expect trial.press("123!rDynuUj").contains("no tasks yet")
   trial.press("aa\rb\r\r")
   expect trial.press("3!kl1").contains("2 tasks, 1 box, 1 assumption")
   expect trial.app.plan.matrix == matrix_of(2, "ba3! ab1")
@@ -250,15 +250,25 @@ test "a name that's refused stays in the dialog, and typing it gives no commands
 test "a deleted task comes back with its links, and a new change ends what can be redone" {
   sample = matrix_of(3, "ab1 bc2! ca3")
   var trial = Trial.of(sample)
-  trial.press("ojD")
+  trial.press("ojDy")
   expect trial.app.plan.matrix.names == ["a", "c"]
-  expect trial.press("DD").contains("no tasks yet")
+  expect trial.press("DyDy").contains("no tasks yet")
   trial.press("uuu")
   expect trial.app.plan.matrix == sample
   trial.press("U")
   expect trial.app.plan.matrix.names == ["a", "c"]
   trial.press("az\r\rU")
   expect trial.app.plan.matrix.names == ["a", "c", "z"]
+}
+
+test "the question before a deletion counts the links in the task's row and column" {
+  (marks, question) = each(
+    ("bc1", "Delete a?"),
+    ("ba1 bc1", "Delete a and its 1 link?"),
+    ("ab1 ac2! ba3 bc1", "Delete a and its 3 links?"),
+  )
+  screen = Trial.of(matrix_of(3, marks)).press("okkhhD")
+  expect screen.contains(" {question} y deletes it, any other key keeps it.")
 }
 
 // These are keys, and the pieces that a slow line may cut an arrow or Delete into.
@@ -279,7 +289,7 @@ test "a task only goes when y answers a question that names it" (choices: List<u
 }
 
 const key_groups: [Str] = [
-  "h", "j", "k", "l", "n", "o", "1", "2", "3", "!", "0", "D", "u", "U", "ax\r\x15\r",
+  "h", "j", "k", "l", "n", "o", "1", "2", "3", "!", "0", "D", "Dy", "u", "U", "ax\r\x15\r",
 ]
 
 test "whatever is pressed, moving and reordering change no mark, and undo goes all the way back" (
@@ -362,7 +372,7 @@ fn ModelTable.apply(edit self, change: Edit, task: Text, source: Text, new_name:
     :delete => {
       @names.retain(name => name != task)
       @marks.retain((key, _) => key.0 != task and key.1 != task)
-      return "D"
+      return "Dy"
     }
   }
 
@@ -452,7 +462,7 @@ test "in either order, the rows to work out together are those in a circle of fi
 test "the plan scrolls to its end, and takes no marks" {
   sample = random_matrix(each(20, 26), each(6, 2), 1)
   var trial = Trial.of(sample, (60, 12))
-  expect trial.press("lp3D").contains("WORKING ORDER") and trial.app.plan.matrix == sample
+  expect trial.press("lp3Dy").contains("WORKING ORDER") and trial.app.plan.matrix == sample
 
   plan = trial.app.plan.value
   all_lines = report.sections(plan).flat_map(section => report.lines(plan, section, 58))

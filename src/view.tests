@@ -482,3 +482,31 @@ test "the help fits a usual screen, and q quits from it" {
   trial.press("q")
   expect trial.session.has_quit()
 }
+
+const long_names: [Str] = [
+  "Preliminary structural calculations for the east wing",
+  "Mechanical and electrical services coordination drawings",
+]
+
+// Two tasks with these names, and the cursor on the first one's row and the second one's column.
+fn Trial.of_pair(names: [Str], marks: Str, columns: Int) -> Trial {
+  var sample = matrix_of(2, marks)
+  for task, name in names {
+    sample.rename_task(task, name) catch _ { panic("a bad name") }
+  }
+
+  var trial = Trial.of(sample, (columns, 12))
+  trial.press("okhl")
+  trial
+}
+
+// The first line below the table.
+fn Trial.fact_after(edit self, keys: Str) -> Text { @press(keys).lines()[9].trim() }
+
+test "long names leave room for the strength of their link" {
+  narrow = Trial.of_pair(long_names, "ab1", 80).fact_after("")
+  expect narrow.starts_with("Preliminary structural") and narrow.ends_with("(weak).")
+  expect narrow.contains("relies on Mechanical and")
+  expect Trial.of_pair(long_names, "ab1", 140).fact_after("")
+    == "{long_names[0]} relies on {long_names[1]} (weak)."
+}

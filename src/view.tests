@@ -510,3 +510,49 @@ test "long names leave room for the strength of their link" {
   expect Trial.of_pair(long_names, "ab1", 140).fact_after("")
     == "{long_names[0]} relies on {long_names[1]} (weak)."
 }
+
+// Whether `shown` is the name, or its start and an ellipsis.
+fn stands_for(shown: Str, name: Str) -> Bool {
+  shown == name or (shown.strip_suffix("…") is some(start) and name.starts_with(start))
+}
+
+test "whatever the names, only they are shortened, the longer first, and no more than they must be" (
+  lengths: (u8, u8),
+  width: u8,
+) {
+  names = [
+    "A" + each("x", "設", "e\u{301}").repeat(lengths.0 % 100),
+    "B" + each("y", "計").repeat(lengths.1 % 100),
+  ]
+
+  // These are the words before the first name, after it, and after the second if there is one.
+  (marks, keys, lead, middle, tail) = each(
+    ("ab2", "", "", " relies on ", some(" (medium).")),
+    ("", "", "Does ", " rely on ", some("?")),
+    ("", "h", "", " is number 1 in the working order.", none),
+    ("ab1 ba1", "D", "Delete ", " and its 2 links?", none),
+  )
+  columns = 40 + width % 120
+  var trial = Trial.of_pair([names[0], names[1]], marks, columns)
+  line = trial.fact_after(keys)
+  (start, rest) = line.cut_text(middle)
+  expect start.starts_with(lead) and rest is not none
+  var shown: List<Text> = [start.trim_prefix(lead)]
+  if tail is some(words) {
+    expect line.ends_with(words)
+    shown.push((rest else "").trim_suffix(words))
+  }
+
+  // The line begins with a space, and a wide letter can leave a column unused.
+  for at, name in shown {
+    expect stands_for(name, names[at])
+    if name != names[at] {
+      expect tui.display_width(line) >= columns - 2
+      expect shown.all(other => tui.display_width(other) <= tui.display_width(name) + 3)
+    }
+  }
+
+  if keys == "D" {
+    expect trial.press("").contains("y deletes it, any other key keeps it.")
+  }
+}

@@ -45,6 +45,9 @@ There are none.
 - The question before a deletion counts the links in the task's row and column. Only a plain `y`
   confirms. Any other key, or a paste, closes it and does nothing else, but Ctrl-C stops the program.
   A key that the terminal library doesn't know, such as the keypad's 5, is ignored there as anywhere.
+- Below the table, names that don't fit are shortened with `…`, the longer one first, so that the
+  rest of the sentence stays whole. How to answer the question before a deletion moves to the second
+  line before its name is shortened.
 - Undo reaches back to when the file was opened. Undo and redo ask nothing, even when they take back
   a task that I added, or repeat a deletion that I confirmed.
 - The file keeps the order of entry, and isn't written until something changes. Saving puts `Task`

@@ -122,18 +122,21 @@ fn hanging(lead: Str, text: Str, width: Size) -> List<Text> {
 
 // What a cell of the table says, and then what the plan makes of it. `is_reordered` says how the
 // rows on the screen are numbered.
-pub fn describe(plan: Plan, cell: Cell, is_reordered: Bool) -> (Text, Text) {
+pub fn describe(plan: Plan, cell: Cell, is_reordered: Bool, width: Size) -> (Text, Text) {
   (task, source) = (plan.matrix.names[cell.task], plan.matrix.names[cell.source])
   (place, source_place) = (plan.places[cell.task], plan.places[cell.source])
   if cell.task == cell.source {
     return (
-      "{task} is number {place + 1} in the working order.",
+      fitted(width, task, "", (name, _) => "{name} is number {place + 1} in the working order."),
       company(plan, place, is_reordered),
     )
   }
 
-  link = plan.matrix.link(cell.task, cell.source)
-    else return ("Does {task} rely on {source}?", "If so, press 1, 2 or 3 to say how strongly.")
+  link = plan.matrix.link(cell.task, cell.source) else {
+    question = fitted(width, task, source, (a, b) => "Does {a} rely on {b}?")
+    return (question, "If so, press 1, 2 or 3 to say how strongly.")
+  }
+
   outcome = if plan.assumed.has(cell) {
     // Some of the marks may be out of sight. There are at least two, since the source has one.
     count = plan.built_on(cell.task).size
@@ -146,7 +149,14 @@ pub fn describe(plan: Plan, cell: Cell, is_reordered: Bool) -> (Text, Text) {
     "It's impossible to guess, so that is done first."
   }
 
-  ("{task} relies on {source} ({link.strength.name}).", outcome)
+  (fitted(width, task, source, (a, b) => "{a} relies on {b} ({link.strength.name})."), outcome)
+}
+
+// Shortens the two names, the longer one first, until the sentence fits. The second may be empty.
+fn fitted(width: Size, first: Str, second: Str, sentence: fn(Str, Str) -> Text) -> Text {
+  room = max(width - tui.display_width(sentence("", "")), 0)
+  short_first = tui.truncate(first, max(room - tui.display_width(second), room / 2))
+  sentence(short_first, tui.truncate(second, room - tui.display_width(short_first)))
 }
 
 fn company(plan: Plan, place: Size, is_reordered: Bool) -> Text {
@@ -169,7 +179,7 @@ pub fn deletion_question(matrix: Matrix, task: Size, width: Size) -> (Text, Text
   in_column = matrix.tasks().count(other => matrix.link(other, task) is not none)
   count = in_row + in_column
   links = if count == 0 { "" } else { " and its {count.with_noun("link", "links")}" }
-  question = "Delete {matrix.names[task]}{links}?"
+  question = fitted(width, matrix.names[task], "", (name, _) => "Delete {name}{links}?")
   keys = "y deletes it, any other key keeps it."
   whole = "{question} {keys}"
   if tui.display_width(whole) <= width { (whole, "") } else { (question, keys) }

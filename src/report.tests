@@ -191,7 +191,7 @@ test "that's said of each such box that has an assumption, in working order" {
 }
 
 fn described(plan: Plan, task: Size, source: Size) -> (Text, Text) {
-  describe(plan, Cell { task, source }, is_reordered: true)
+  describe(plan, Cell { task, source }, is_reordered: true, width: 80)
 }
 
 test "each circle is counted, and a link between two joint steps is no part of either" {

@@ -67,7 +67,7 @@ fn table_screen(edit app: App, edit mode: Mode) {
     )
   } else {
     ui.canvas((edit frame) => grid.draw(edit frame, app))
-    details(_ => report.describe(app.plan.value, app.cursor, app.is_reordered))
+    details(width => report.describe(app.plan.value, app.cursor, app.is_reordered, width))
     movement_keys(edit app)
     editing_keys(edit app, edit mode)
   }

@@ -556,3 +556,7 @@ test "whatever the names, only they are shortened, the longer first, and no more
     expect trial.press("").contains("y deletes it, any other key keeps it.")
   }
 }
+
+test "the title is drawn reversed" {
+  expect ui.highlighted_text(Trial.of(matrix_of(2, "")).frame_after("")).contains("Who Waits")
+}

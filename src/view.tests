@@ -560,3 +560,11 @@ test "whatever the names, only they are shortened, the longer first, and no more
 test "the title is drawn reversed" {
   expect ui.highlighted_text(Trial.of(matrix_of(2, "")).frame_after("")).contains("Who Waits")
 }
+
+test "on every screen and at any width, the whole first line is reversed" (width: u8) {
+  (size, keys) = (each(0, 3), each("", "o", "p", "?", "a", "D"))
+  columns = 1 + Int(width)
+  runs = Trial.of(matrix_of(size, ""), (columns, 24)).frame_after(keys).runs()[0]
+  expect runs.all(run => run.style.reverse)
+  expect runs.sum(run => tui.display_width(run.text)) == columns
+}

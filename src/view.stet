@@ -137,10 +137,10 @@ fn help_screen(app: App, edit mode: Mode) {
 fn key_line(keys: Str) { ui.label(" {keys}", style: Style { dim: true }) }
 
 fn title_bar(app: App, mode: Str) {
-  style = Style { reverse: true }
-  ui.row(style: style, () => {
-    ui.label(" Who Waits for Whom · {mode}", style: style)
-    ui.label("  {report.summary(app.plan.value)} ", style: style, align: :right, width: :fill)
+  // The labels inherit this. Reversing them as well would turn them back.
+  ui.row(style: Style { reverse: true }, () => {
+    ui.label(" Who Waits for Whom · {mode}")
+    ui.label("  {report.summary(app.plan.value)} ", align: :right, width: :fill)
   })
 }
 

@@ -315,9 +315,9 @@ test "the cell that's highlighted is the one that a key marks" (moves: List<u8>)
     trial.press(["h", "j", "k", "l", "\x1b[6~", "\x1b[F"][move % 6])
   }
 
-  // No other cell has this mark.
+  // No other cell has this mark. The first line that's reversed is the title bar.
   highlighted = ui.highlighted_text(trial.frame_after("2!"))
-  expect highlighted == if trial.app.is_on_diagonal() { "■" } else { "2!" }
+  expect highlighted.lines()[1..].join("\n") == if trial.app.is_on_diagonal() { "■" } else { "2!" }
 }
 
 // A table as its user sees it, in which tasks go by their names.

@@ -1,7 +1,10 @@
 # Notes
 
 ## Open questions
-There are none.
+- **If the fewest strong assumptions and a quick key clash, which gives way?** The key does, as rule 9
+  must hold. It has only happened in tables of 1,000 tasks made of 16 boxes that were bred to defeat
+  the search, where a key took up to 13 times as long as it used to, and not twice. README.md has the
+  times.
 
 ## Rules that must always hold
 1. Two tasks share a box exactly when each depends on the other, directly or indirectly.
@@ -13,12 +16,14 @@ There are none.
    or traded for any number of weaker ones, while the others stay: a circle would be left that an
    assumption could open. A box of up to 14 tasks also gets the best set there is, with the fewest
    strong assumptions, then medium, then weak. In a larger box, changing several assumptions at once
-   may give a better set, even one with fewer strong assumptions.
+   may give a better set.
 6. When an assumption proves wrong, no task that was built on it is missing from its list.
 7. My marks aren't lost, and neither are the ones that someone else saved in the file. If my table
    can't be saved there, it's kept in a file of its own, even if the terminal hangs up. Only when no
    such file can be written either, as on a full disk, is printing it at the end all that's left.
 8. No task is deleted unless I confirm it.
+9. A box of up to 60 tasks that four strong assumptions can open never gets more strong ones than it
+   needs, whatever the order of entry.
 
 ## Other rules
 - If every link in a circle is impossible to guess, its tasks are to be worked out together, and the
@@ -26,6 +31,9 @@ There are none.
 - Weaker links are preferred, however many. One set of assumptions is better than another if it has
   fewer strong ones, then fewer medium ones, then fewer weak ones. A strong link is suggested when a
   circle has nothing weaker that can be guessed.
+- The screen and the printed plan agree, and one table always gets one plan, on any machine.
+- A box of more than 14 tasks gets less of a search in a larger table. So adding tasks elsewhere can
+  change its assumptions, within the limits that README.md gives.
 - A wrong assumption spreads to the task that made it, and to every task that uses that one's real
   results, directly or indirectly. A task that only *assumed* one of those results is listed apart,
   as one whose assumption has to be checked again.

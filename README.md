@@ -55,6 +55,37 @@ a copy with a name such as `unsaved-ministry-3fa91c20.csv`. That's in the workin
 `~/.local/state/whowaits` if it can't be written there. A warning on the screen names it, and you
 can open it like any other table.
 
+## How good the assumptions are
+One set is better than another if it has fewer strong assumptions, then medium, then weak.
+- A box of up to 14 tasks gets the best set.
+- A box of up to 60 tasks that four strong assumptions can open gets the fewest strong ones
+  possible, whatever the order of entry.
+- In a box of any size, if every link on a task that was entered later can be guessed, the set is no
+  worse than assuming just those links.
+- Beyond that, the program looks for a better set as far as time allows, and less hard in a larger
+  table. So the plan ends with a sentence for each box that has more than 14 tasks and an assumption,
+  which says that a better set may exist.
+
+These figures are for tables shaped like a project, 100 of each kind, entered in a shuffled order.
+Each task relies on two of the five before it, and a few more links are on later tasks. Assuming just
+those would do, but the program isn't told which they are.
+
+| Tasks | Links on later tasks | Strengths | Assumptions on average | Tables with more assumptions than such links |
+|-:|-:|-|-|-|
+| 60 | 4 | strong | 3.4, the fewest possible in every table | none |
+| 60 | 4 | medium | 3.5, the fewest possible in every table | none |
+| 60 | 8 | strong | 5.9 | none |
+| 60 | 15 | mixed | 0.2 strong, 2.9 medium and 9.1 weak | 10, since weaker ones are preferred |
+| 200 | 4 | strong | 3.6 | 3, with 5 at most |
+| 1,000 | 4 | strong | 3.8 | 7, with 6 at most |
+
+A key that changes the table has to take at most a quarter of a second at 60 tasks. On the machine
+that was measured it takes about 20 ms, or 25 ms for a box that was bred to defeat the search. At
+1,000 tasks it takes 10 to 25 ms if the boxes have up to 200 tasks, about 0.1 s if all are in one
+sparse box, and 0.8 s if half of all cells are marked. That's at most 1.5 times what it took with a
+quick search alone, against a limit of twice. The exception is 16 bred boxes in one table, which take
+up to 0.13 s, where a quick search takes 0.01 s.
+
 ## What's proved
 For the plan that's worked out from any table:
 - Two tasks share a box exactly when each depends on the other, directly or indirectly. This is
@@ -80,6 +111,9 @@ For editing and saving:
 - Setting a link changes just the cell under the cursor. Adding or renaming a task changes no mark
   and no other name, and deleting a task takes just its own row and column. That each key makes just
   one of these edits, and the right one, is only tested.
+- The program only deletes a task when `y` is pressed while the question is open. Undo and redo,
+  which go back to tables that you've had, don't ask. That the question names the right task, and
+  that other keys close it, is only tested.
 - Each change to the table, even an undo, raises the revision number that tells when to save.
 - The program replaces or removes a file only through the library calls that first check it for
   someone else's change. Their check is trusted, and can miss another program's write in the instant
@@ -96,10 +130,9 @@ and comes at the end.
 - That a box of up to 14 tasks gets the best set of assumptions: the fewest strong ones, then medium,
   then weak. The tests compare tables of 5 tasks with every other choice, and boxes of up to 14 with
   a search of their own.
-- How good a larger box's set is. Over 24 sample tables of 15 and 16 tasks, the number of strong
-  assumptions and the number of all assumptions are each within 5% of the best sets'. That says
-  little about a larger or sparser table, which can get several times as many strong assumptions as
-  it needs. NOTES.md has figures.
+- The limits for a larger box. Its strong assumptions are compared with a plain search on drawn tables
+  of up to 60 tasks, and its set with the order of entry on tables of up to 200. The time for a plan
+  is tested at 60 tasks, and was measured by hand at 1,000.
 - That the screen and the printed plan show what was worked out. Both are compared in full with plain
   models on tables of up to 26 tasks, and the printed plan also on one of 1,000.
 - The keys, undo, and reading and saving the file, also with a full disk, a power cut or a second

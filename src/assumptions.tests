@@ -115,7 +115,7 @@ test "no other set of guessable links opens the circles with weaker or fewer gue
   }
 }
 
-// The search for larger boxes misses the best set in some of these, even among those of 14 tasks.
+// Moving one task at a time misses the best set in some of these, even among those of 14 tasks.
 test "a box of up to 14 tasks gets the best set" {
   sample = random_matrix(each(8..=14), each(2, 3), each(0..12))
   assumed = Plan.of(sample).assumed.keys()

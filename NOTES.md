@@ -1,29 +1,38 @@
 # Notes
 
 ## Open questions
-- **If the fewest strong assumptions and a quick key clash, which gives way?** The key does, as rule 9
-  must hold. It has only happened in tables of 1,000 tasks made of 16 boxes that were bred to defeat
-  the search, where a key took up to 13 times as long as it used to, and not twice. README.md has the
-  times.
+- **Once I've left the plan, should a large box's suggestions stay put from then on?** They can't
+  always do that and also be the best for the circles that are left. So after I begin a task that
+  isn't ready, or change a mark, a later `s` on a ready task can still change the suggestions and
+  the order in a box of more than 14 tasks. In a smaller box it never does.
 
 ## Rules that must always hold
 1. Two tasks share a box exactly when each depends on the other, directly or indirectly.
 2. Reordering never changes who depends on whom.
-3. A link that I marked as impossible to guess is never proposed as an assumption.
+3. A link that I marked as impossible to guess is never proposed as an assumption, or recorded as
+   one.
 4. I can follow the working order: whatever a task needs is done earlier, or is assumed, or is
    worked out together with it.
-5. I'm never asked to assume a link needlessly. In a box of any size, no assumption can be dropped,
+5. I'm never asked to assume a link needlessly. In a box of any size, no suggestion can be dropped,
    or traded for any number of weaker ones, while the others stay: a circle would be left that an
    assumption could open. A box of up to 14 tasks also gets the best set there is, with the fewest
    strong assumptions, then medium, then weak. In a larger box, changing several assumptions at once
-   may give a better set.
+   may give a better set. This rule and rule 9 are about suggestions, for the circles that my open
+   and held assumptions leave.
 6. When an assumption proves wrong, no task that was built on it is missing from its list.
 7. My marks aren't lost, and neither are the ones that someone else saved in the file. If my table
    can't be saved there, it's kept in a file of its own, even if the terminal hangs up. Only when no
    such file can be written either, as on a full disk, is printing it at the end all that's left.
 8. No task is deleted unless I confirm it.
 9. A box of up to 60 tasks that four strong assumptions can open never gets more strong ones than it
-   needs, whatever the order of entry.
+   needs, whatever the order of entry. If that takes time, the key's speed gives way, but a key takes
+   at most a quarter of a second at 60 tasks.
+10. Whatever a begun or done task relies on is done, or is on record as an open assumption, or began
+    together with it.
+11. An open assumption stays in the plan until I say that it held, take its task back, remove its
+    link, or undo it.
+12. If I begin only ready tasks and change no mark, the working order and the choice of links to
+    assume never change.
 
 ## Other rules
 - If every link in a circle is impossible to guess, its tasks are to be worked out together, and the
@@ -40,8 +49,23 @@
 - Tasks that depend on fewer others come first in the working order, as far as the boxes allow. Ties
   go by the order of entry.
 - A task's number is its position in the order that's shown. The plan always uses working order.
-- The tasks to revisit include later ones that may not have begun. They're the same for all of one
-  task's assumptions, so the plan lists them once for that task.
+- For a suggestion, the tasks to revisit include later ones that haven't begun. For an open
+  assumption they're just the begun or done ones, and the tasks to check again are the begun or done
+  ones with an open or held assumption about one of those. The lists are the same for all of one
+  task's assumptions, so the plan gives them once for that task.
+- The plan goes by the table as it stands, and not by how it came about. It counts as followed for as
+  long as each open or held assumption is one that it would suggest with nothing begun. Otherwise, a
+  circle that's left in a large box keeps its first order unless the search finds a better set.
+- The working order still notes "assume" for an assumption that held, since that's why the task can
+  come before its source. The sentence about a large box goes once the box has no suggestion left.
+- When every task is done and nothing is left to check, NOW says so.
+- `s`, `f` and `w` act on all the tasks that are worked out together with the row's. The question
+  before `s` counts the links of all of them, and the one before `w` counts the others as built on it.
+- `s` is refused on a begun or done task, `f` on any but a begun one, `w` on one that hasn't begun, and
+  `c` anywhere but on an open assumption. The reason stays until the next key, which works as usual.
+- A new link in a begun or done task's row is an open assumption even if its source is done. Between
+  tasks that began together it's a plain link, and one can be cleared if the rest still tie them.
+- Deleting a task removes the links on it, and so the open assumptions about it too.
 - A table with tasks opens in working order, and an empty one in the order of entry. The cursor stays
   on its link when rows move.
 - A task can't rely on itself, so keys that mark do nothing on the diagonal.
@@ -50,18 +74,22 @@
 - A name can't be blank or have control characters, and has to differ from the others by more than
   case.
 - Delete and Backspace clear a link, as `0` does. Keys with Alt only edit a name that's being typed.
-- The question before a deletion counts the links in the task's row and column. Only a plain `y`
-  confirms. Any other key, or a paste, closes it and does nothing else, but Ctrl-C stops the program.
-  A key that the terminal library doesn't know, such as the keypad's 5, is ignored there as anywhere.
+- The question before a deletion counts the links in the task's row and column.
+- Only a plain `y` confirms a question. Any other key, or a paste, closes it and does nothing else,
+  but Ctrl-C stops the program. A key that the terminal library doesn't know, such as the keypad's 5,
+  is ignored there as anywhere.
 - Below the table, names that don't fit are shortened with `…`, the longer one first, so that the
-  rest of the sentence stays whole. How to answer the question before a deletion moves to the second
-  line before its name is shortened.
+  rest of the sentence stays whole. How to answer a question moves to the second line before its
+  name is shortened.
 - Undo reaches back to when the file was opened. Undo and redo ask nothing, even when they take back
   a task that I added, or repeat a deletion that I confirmed.
 - The file keeps the order of entry, and isn't written until something changes. Saving puts `Task`
   in its first cell, and a `'` before a name that a spreadsheet would take for a number or a formula.
 - A file's columns are matched to its rows by name, and `0` counts as an empty cell. A file with a
   mistake is refused with its line number, and left alone.
+- A file's states are a mistake if they break rule 10, if a task that hasn't begun has an assumption,
+  if one held about a task that isn't done, if tasks that are worked out together differ in state or
+  assume one another's results, or if other tasks used one another's real results in a circle.
 - If a save fails, or someone else has changed the file, a warning stays on the screen and the save
   is tried again. If it still can't be made at the end, the table is printed in place of the plan.
 - From my first change on, the file is checked every second and at the end, so someone who saves over

@@ -5,12 +5,14 @@ import ./circles { Needs }
 import ./links { Cell }
 import ./matrix { Matrix }
 
-// `kept` has the links that aren't assumed, and `firm` has those that are impossible to guess.
+// `assumed` has the links to suggest. `kept` has those that are neither suggested nor recorded, and
+// `firm` has those that are impossible to guess.
 pub data Choice { assumed: Set<Cell>, kept: Needs, firm: Needs }
 
 // Keeps every firm link, and then the others from the strongest to the weakest, assuming each one
 // that would close a circle. So whatever order is proposed, an assumption is the weakest guessable
 // link in a circle that no other assumption opens. The order only decides among equal strengths.
+// A recorded link has opened its circles already, so it counts as an empty cell.
 pub fn choose(matrix: Matrix, proposed: [Size]) -> Choice {
   claim every cell in result.assumed { is_guessable(matrix, cell) }
   claim links.are_kept(result.kept, matrix, result.assumed) and links.are_firm(result.firm, matrix)
@@ -58,6 +60,7 @@ pub spec fn is_guessable(matrix: Matrix, cell: Cell) -> Bool {
     and cell.source < matrix.size()
     and matrix.link(cell.task, cell.source) is some(link)
     and link.can_guess
+    and link.assumption is none
 }
 
 // Whether tasks that depend on each other in `kept` do so in `firm` too.
@@ -91,10 +94,11 @@ pub spec fn has_kept_links(needs: Needs, matrix: Matrix, assumed: Set<Cell>, lea
   }
 }
 
-// Ranks the cells: empty, weak, medium, strong, and then firm.
+// Ranks the cells: empty or recorded, weak, medium, strong, and then firm.
 pub spec fn level(matrix: Matrix, cell: Cell) -> Int {
   if cell.task >= matrix.size() or cell.source >= matrix.size() { return 0 }
   link = matrix.link(cell.task, cell.source) else return 0
+  if link.assumption is not none { return 0 }
   if not link.can_guess { return firm_level }
   match link.strength {
     :weak => 1
@@ -158,7 +162,7 @@ fn guessable(matrix: Matrix) -> List<Cell> {
         }
       }
 
-      if matrix.link(task, source) is some(link) and link.can_guess {
+      if matrix.link(task, source) is some(link) and link.can_guess and link.assumption is none {
         cells.push(Cell { task, source })
       }
     }

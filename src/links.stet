@@ -1,5 +1,6 @@
 // Three ways to read a table as a graph: all of its links, the firm ones, and those that aren't
-// assumed. A link is firm if it's impossible to guess.
+// assumed. A link is firm if it's impossible to guess, and recorded if it's an open or held
+// assumption.
 import ./circles { Needs }
 import ./matrix { Matrix }
 
@@ -23,11 +24,13 @@ pub spec fn are_firm(needs: Needs, matrix: Matrix) -> Bool {
   }
 }
 
-pub spec fn are_kept(needs: Needs, matrix: Matrix, assumed: Set<Cell>) -> Bool {
+pub spec fn are_kept(needs: Needs, matrix: Matrix, suggested: Set<Cell>) -> Bool {
   needs.size() == matrix.size() and every task in 0..matrix.size() {
     every source in 0..matrix.size() {
       needs.sources[task].has(source)
-        == (matrix.link(task, source) is not none and not assumed.has(Cell { task, source }))
+        == (matrix.link(task, source) is some(link)
+          and link.assumption is none
+          and not suggested.has(Cell { task, source }))
     }
   }
 }
@@ -47,16 +50,39 @@ pub fn firm(matrix: Matrix) -> Needs {
   )
 }
 
-pub fn kept(matrix: Matrix, assumed: Set<Cell>) -> Needs {
-  claim are_kept(result, matrix, assumed)
+pub fn kept(matrix: Matrix, suggested: Set<Cell>) -> Needs {
+  claim are_kept(result, matrix, suggested)
 
   needs_where(
     matrix,
-    cell => matrix.link(cell.task, cell.source) is not none and not assumed.has(cell),
+    cell => matrix.link(cell.task, cell.source) is some(link)
+      and link.assumption is none
+      and not suggested.has(cell),
   )
 }
 
 inline fn needs_where(matrix: Matrix, counts: fn(Cell) -> Bool) -> Needs {
   tasks = matrix.tasks()
   Needs.of(tasks.map(task => tasks.filter(source => counts(Cell { task, source }))))
+}
+
+pub spec fn is_recorded(matrix: Matrix, cell: Cell) -> Bool {
+  cell.task < matrix.size()
+    and cell.source < matrix.size()
+    and matrix.assumption(cell.task, cell.source) is not none
+}
+
+pub spec fn is_open(matrix: Matrix, cell: Cell) -> Bool {
+  is_recorded(matrix, cell) and matrix.assumption(cell.task, cell.source) == :open
+}
+
+// The open and held assumptions. `needs` spares it a look at every empty cell.
+pub fn recorded(matrix: Matrix, needs: Needs) -> List<Cell> {
+  proved require are_all(needs, matrix)
+  claim every cell: Cell { result.has(cell) == is_recorded(matrix, cell) }
+
+  matrix.tasks().flat_map(task => {
+    sources = needs.sources[task].filter(source => matrix.assumption(task, source) is not none)
+    sources.map(source => Cell { task, source })
+  })
 }

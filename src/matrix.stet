@@ -8,10 +8,26 @@ pub table Strength | digit: Char {
   strong           | '3'
 }
 
-pub data Link { strength: Strength, can_guess: Bool = true }
+// How far a task has come, and what a file has on its diagonal.
+pub table Stage | word: Str {
+  not_begun     | ""
+  begun         | "begun"
+  done          | "done"
+}
 
-// How a link is written, on the screen and in a file.
-pub fn Link.mark(self) -> Text { "{@strength.digit}{if @can_guess { "" } else { "!" }}" }
+// An assumption that a task has made. One that's only suggested belongs to the plan.
+pub table Assumption | sign: Str {
+  open               | "?"
+  held               | "="
+}
+
+pub data Link { strength: Strength, can_guess: Bool = true, assumption: Assumption? = none }
+  where can_guess or assumption is none
+
+// How a link is written in a file.
+pub fn Link.mark(self) -> Text {
+  "{@strength.digit}{if @can_guess { @assumption?.sign else "" } else { "!" }}"
+}
 
 pub table NameProblem | message: Str {
   blank               | "a task needs a name"
@@ -22,10 +38,11 @@ pub table NameProblem | message: Str {
 // Rows are shared between copies, so keeping a version for undo costs only the rows that changed.
 pub type Matrix {
   pub readonly names: List<Text> = [],
+  pub readonly stages: List<Stage> = [],
   pub readonly rows: List<Frozen<List<Link?>>> = [],
 }
   // The table is square, and no task relies on itself.
-  claim @rows.size == @names.size
+  claim @rows.size == @names.size and @stages.size == @names.size
   claim every task, row in @rows { row.size == @names.size and row[task] is none }
 
 pub fn Matrix.new() -> Matrix { Matrix {} }
@@ -39,9 +56,28 @@ pub fn Matrix.link(self, task: Size, source: Size) -> Link? {
   @rows[task][source]
 }
 
+// What's on record in this cell, if it has a link.
+pub fn Matrix.assumption(self, task: Size, source: Size) -> Assumption? {
+  require task < @size(), source < @size()
+
+  link = try @link(task, source)
+  link.assumption
+}
+
+// A task that's done has begun too.
+pub fn Matrix.has_begun(self, task: Size) -> Bool { @stages[task] is not :not_begun }
+
+pub fn Matrix.is_done(self, task: Size) -> Bool { @stages[task] is :done }
+
+pub fn Matrix.set_stage(edit self, task: Size, stage: Stage) {
+  require task < @size()
+
+  @stages[task] = stage
+}
+
 pub fn Matrix.set_link(edit self, task: Size, source: Size, link: Link?) {
   require task < @size(), source < @size(), task != source
-  claim @names == old @names
+  claim @names == old @names and @stages == old @stages
   claim every a in 0..@size() {
     every b in 0..@size() {
       @link(a, b) == if a == task and b == source { link } else { (old self).link(a, b) }
@@ -51,10 +87,11 @@ pub fn Matrix.set_link(edit self, task: Size, source: Size, link: Link?) {
   @rows[task].edit_value(row => { row[source] = link })
 }
 
-// Adds a task at the end, with no links.
+// Adds a task at the end, with no links, and not begun.
 pub fn Matrix.add_task(edit self, typed: Str) fails NameProblem {
   claim if fails { identical(self, old self) } else { @size() == (old self).size() + 1 }
   claim (old @names).is_prefix_of(@names)
+  claim if succeeds { @stages == old @stages + [Stage.not_begun] }
   claim every a in 0..@size() {
     every b in 0..@size() {
       @link(a, b) == if max(a, b) < (old self).size() { (old self).link(a, b) } else { none }
@@ -62,13 +99,14 @@ pub fn Matrix.add_task(edit self, typed: Str) fails NameProblem {
   }
 
   @names.push(@free_name(typed, owner: none))
+  @stages.push(:not_begun)
   @rows = @rows.map(row => Frozen.of(row.value + [none]))
   @rows.push(Frozen.of(List<Link?>.filled(@names.size, none)))
 }
 
 pub fn Matrix.rename_task(edit self, task: Size, typed: Str) fails NameProblem {
   require task < @size()
-  claim @rows == old @rows
+  claim @rows == old @rows and @stages == old @stages
   claim if succeeds { @names[task] == unicode.trim(typed) }
   claim every other, name in @names { (other == task and succeeds) or name == (old @names)[other] }
 
@@ -96,13 +134,17 @@ fn Matrix.free_name(self, typed: Str, owner: Size?) -> Text fails NameProblem {
 pub fn Matrix.select(self, tasks: [Size]) -> Matrix {
   require tasks.all(task => task < @size())
   claim result.size() == tasks.size
-  claim every row, task in tasks { result.names[row] == @names[task] }
+  claim every row, task in tasks {
+    result.names[row] == @names[task] and result.stages[row] == @stages[task]
+  }
+
   claim every row, task in tasks {
     every column, source in tasks { result.link(row, column) == @link(task, source) }
   }
 
   Matrix {
     names: tasks.map(task => @names[task]),
+    stages: tasks.map(task => @stages[task]),
     rows: tasks.map(task => Frozen.of(tasks.map(source => @link(task, source)))),
   }
 }
@@ -115,6 +157,8 @@ pub fn Matrix.remove_task(edit self, removed: Size) {
       @link(a, b) == (old self).link(before_removal(a, removed), before_removal(b, removed))
     }
   }
+
+  claim every a, stage in @stages { stage == (old @stages)[before_removal(a, removed)] }
 
   var others = @tasks()
   _ = others.remove(removed)

@@ -28,3 +28,10 @@ test "rows and columns are reordered together" {
   reordered = matrix_of(3, "ab1 bc2!").select([2, 1, 0])
   expect reordered.names == ["c", "b", "a"] and reordered.rows == matrix_of(3, "cb1 ba2!").rows
 }
+
+test "stages and assumptions go with their tasks, and a new task hasn't begun" {
+  var sample = matrix_of(3, "b:done c:begun ca1? cb2=")
+  sample.remove_task(0)
+  sample.add_task("d")
+  expect sample.stages == [Stage.done, :begun, :not_begun] and sample.assumption(1, 0) == :held
+}

@@ -13,7 +13,9 @@ pub type Plan {
   pub readonly order: List<Size>,   // the task at each place
   pub readonly places: List<Size>,  // the place of each task
   pub readonly reordered: Matrix,
-  pub readonly assumed: Set<Cell>,
+  pub readonly suggested: Set<Cell>,
+  pub readonly recorded: List<Cell>,  // the open and held assumptions
+  pub readonly assumed: Set<Cell>,    // the suggested and open ones, which may yet prove wrong
   needs: Needs,
   firm: Needs,
   kept: Needs,
@@ -22,7 +24,7 @@ pub type Plan {
   uses: List<List<Bool>>,  // whether one task is built on the real results of another
 }
   claim links.are_all(@needs, @matrix) and links.are_firm(@firm, @matrix)
-  claim links.are_kept(@kept, @matrix, @assumed) and circles.is_closure(@kept, @uses)
+  claim links.are_kept(@kept, @matrix, @suggested) and circles.is_closure(@kept, @uses)
   claim @boxes.size == @matrix.size() and @steps.size == @matrix.size()
 
   // The order has each task once.
@@ -49,14 +51,20 @@ pub type Plan {
     }
   }
 
-  // A link that's impossible to guess is never assumed.
-  claim every cell in @assumed { assumptions.is_guessable(@matrix, cell) }
+  // Every open assumption is in the plan, and no held one.
+  claim every cell: Cell { @recorded.has(cell) == links.is_recorded(@matrix, cell) }
+  claim every cell: Cell {
+    @assumed.has(cell) == (@suggested.has(cell) or links.is_open(@matrix, cell))
+  }
 
-  // No assumption can be dropped, or traded for weaker ones.
-  claim every cell in @assumed { assumptions.is_needed(@matrix, @assumed, @firm, cell) }
+  // A link that's impossible to guess is never suggested, and `Link` doesn't let it be recorded.
+  claim every cell in @suggested { assumptions.is_guessable(@matrix, cell) }
+
+  // No suggestion can be dropped, or traded for weaker ones.
+  claim every cell in @suggested { assumptions.is_needed(@matrix, @suggested, @firm, cell) }
 
   // Nobody is asked to assume a result that's there already, or that's from another box.
-  claim every cell in @assumed {
+  claim every cell in @suggested {
     @places[cell.task] < @places[cell.source] and @boxes[cell.task] == @boxes[cell.source]
   }
 
@@ -65,7 +73,8 @@ pub type Plan {
     every source, source_place in @places {
       @matrix.link(task, source) is none
         or source_place < place
-        or @assumed.has(Cell { task, source })
+        or @suggested.has(Cell { task, source })
+        or @matrix.assumption(task, source) is not none
         or @steps[task] == @steps[source]
     }
   }
@@ -83,8 +92,11 @@ pub fn Plan.of(matrix: Matrix) -> Plan {
 
   needs = links.all(matrix)
   boxes = needs.groups()
+  recorded = links.recorded(matrix, needs)
   proposed = proposal.order_for(matrix, boxes)
-  assumptions.Choice { assumed, kept, firm } = assumptions.choose(matrix, proposed)
+  assumptions.Choice { assumed: suggested, kept, firm } = assumptions.choose(matrix, proposed)
+  open = recorded.filter(cell => matrix.assumption(cell.task, cell.source) == :open)
+  assumed = suggested.union(Set.of(open))
   steps = kept.groups()
   order = sorted_tasks(boxes, steps)
   places = assumptions.places_in(order)
@@ -103,15 +115,29 @@ pub fn Plan.of(matrix: Matrix) -> Plan {
   proof circles.more_links_depend(firm, kept)
   proof circles.more_links_depend(kept, needs)
   proof steps_stay_together(order, boxes, steps)
-  prove every cell in assumed {
+  prove every cell in suggested {
     boxes[cell.task] == boxes[cell.source] and steps[cell.task] < steps[cell.source]
   } by {
-    prove assumptions.has_kept_links(kept, matrix, assumed, assumptions.level(matrix, cell))
+    prove assumptions.has_kept_links(kept, matrix, suggested, assumptions.level(matrix, cell))
     prove kept.depends(cell.source, cell.task) and not firm.depends(cell.task, cell.source)
     circles.link_depends(needs, cell.task, cell.source)
   }
 
-  Plan { matrix, order, places, reordered, assumed, needs, firm, kept, boxes, steps, uses }
+  Plan {
+    matrix,
+    order,
+    places,
+    reordered,
+    suggested,
+    recorded,
+    assumed,
+    needs,
+    firm,
+    kept,
+    boxes,
+    steps,
+    uses,
+  }
 }
 
 fn sorted_tasks(boxes: [Group], steps: [Group]) -> List<Size> {
@@ -198,7 +224,7 @@ spec fn Plan.is_in_working_order(self, tasks: [Size]) -> Bool {
   }
 }
 
-// The tasks whose results `task` has to assume, in working order.
+// The tasks that `task` has a suggested or open assumption about, in working order.
 pub fn Plan.assumed_by(self, task: Size) -> List<Size> {
   claim every source in 0..@matrix.size() {
     result.has(source) == @assumed.has(Cell { task, source })
@@ -209,41 +235,70 @@ pub fn Plan.assumed_by(self, task: Size) -> List<Size> {
   @order.filter(source => @assumed.has(Cell { task, source }))
 }
 
+// Whether `task` goes without the real results of `source`, by a suggested, open or held
+// assumption.
+pub fn Plan.is_guessed(self, task: Size, source: Size) -> Bool {
+  @matrix.assumption(task, source) is not none or @suggested.has(Cell { task, source })
+}
+
+// Whether `task` may be on the lists for an assumption of `guesser`. Once that has begun, its
+// assumptions are open ones, and their lists have only the tasks that have begun too.
+fn Plan.is_at_stake(self, task: Size, guesser: Size) -> Bool {
+  claim result == (@matrix.stages[guesser] is :not_begun or @matrix.stages[task] is :begun | :done)
+
+  @matrix.has_begun(task) or not @matrix.has_begun(guesser)
+}
+
+pub fn Plan.is_built_on(self, task: Size, guesser: Size) -> Bool {
+  claim result == (@kept.depends(task, guesser) and @is_at_stake(task, guesser))
+
+  @uses[task][guesser] and @is_at_stake(task, guesser)
+}
+
 // The tasks to revisit if an assumption of `guesser` proves wrong, in working order: that task, and
 // all that use its results, directly or indirectly.
 pub fn Plan.built_on(self, guesser: Size) -> List<Size> {
   require guesser < @matrix.size()
-  claim every task in 0..@matrix.size() { result.has(task) == @kept.depends(task, guesser) }
+  claim every task in 0..@matrix.size() { result.has(task) == @is_built_on(task, guesser) }
   claim @is_in_working_order(result)
 
   // Whoever is left out uses nothing from the tasks that are revisited, except by an assumption.
   claim result.has(guesser)
   claim every task in 0..@matrix.size() {
     every source in 0..@matrix.size() {
-      if result.has(source) and @matrix.link(task, source) is not none {
-        result.has(task) or @assumed.has(Cell { task, source })
+      if result.has(source)
+          and @matrix.link(task, source) is not none
+          and @is_at_stake(task, guesser) {
+        result.has(task) or @is_guessed(task, source)
       }
     }
   }
 
   proof circles.users_depend(@kept, guesser)
-  @order.filter(task => @uses[task][guesser])
+  @order.filter(task => @is_built_on(task, guesser))
 }
 
-// The tasks that aren't built on `guesser`, but have assumed a result that is, in working order.
+// The tasks that aren't built on `guesser`, but have assumed a result that is, in working order. An
+// assumption that held counts too, since that result may now change.
 pub fn Plan.put_in_doubt_by(self, guesser: Size) -> List<Size> {
   require guesser < @matrix.size()
-  claim every cell in @assumed {
-    if @kept.depends(cell.source, guesser) {
-      @kept.depends(cell.task, guesser) or result.has(cell.task)
+  claim every task in 0..@matrix.size() {
+    every source in 0..@matrix.size() {
+      if @is_guessed(task, source)
+          and @is_built_on(source, guesser)
+          and @is_at_stake(task, guesser) {
+        @is_built_on(task, guesser) or result.has(task)
+      }
     }
   }
 
   // Nobody else is asked to check.
   claim every task in result {
-    not @kept.depends(task, guesser) and any source in 0..@matrix.size() {
-      @assumed.has(Cell { task, source }) and @kept.depends(source, guesser)
-    }
+    @is_at_stake(task, guesser)
+      and not @is_built_on(task, guesser)
+      and any source in 0..@matrix.size() {
+        @is_guessed(task, source) and @is_built_on(source, guesser)
+      }
   }
 
   claim @is_in_working_order(result)
@@ -251,13 +306,15 @@ pub fn Plan.put_in_doubt_by(self, guesser: Size) -> List<Size> {
   // A task that isn't built on `guesser` can only have assumed a source that is.
   prove every task in 0..@matrix.size() {
     every source in @needs.sources[task] {
-      if @uses[source][guesser] and not @uses[task][guesser] { @assumed.has(Cell { task, source }) }
+      if @uses[source][guesser] and not @uses[task][guesser] { @is_guessed(task, source) }
     }
   } by {
     circles.users_depend(@kept, guesser)
   }
 
   @order.filter(
-    task => not @uses[task][guesser] and @needs.sources[task].any(source => @uses[source][guesser])
+    task => @is_at_stake(task, guesser)
+      and not @uses[task][guesser]
+      and @needs.sources[task].any(source => @is_built_on(source, guesser))
   )
 }

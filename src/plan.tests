@@ -64,3 +64,23 @@ test "following the doubts from a wrong assumption finds all who depend on it" (
     for task in 0..7 { expect revisited.has(task) == all[task][wrong.task] }
   }
 }
+
+test "a circle that an open or held assumption has opened gets no suggestion, but is still a box" {
+  (marks, open) = each(("b:begun ba3?", 1), ("a:done b:done ba3=", 0))
+  plan = Plan.of(matrix_of(2, "ab1 {marks}"))
+  expect plan.suggested.is_empty() and plan.assumed.size == open
+  expect names(plan, plan.order) == "ba" and plan.box_spans() == [Span { start: 0, end: 2 }]
+}
+
+test "the lists for an open assumption have only tasks that have begun" {
+  plan = Plan.of(matrix_of(6, "a:done b:begun d:begun e:begun af1? ba2 ca2 db1? ec1? fa3"))
+  expect names(plan, plan.built_on(0)) == "ab"
+
+  // What e assumed is a result of c, which hasn't begun, and so has nothing to change.
+  expect names(plan, plan.put_in_doubt_by(0)) == "d"
+}
+
+test "a task whose assumption held isn't built on that result, but has to check it again" {
+  plan = Plan.of(matrix_of(3, "a:done b:done ab1= ba3 bc1? cb3"))
+  expect names(plan, plan.built_on(1)) == "b" and names(plan, plan.put_in_doubt_by(1)) == "a"
+}

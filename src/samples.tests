@@ -1,9 +1,10 @@
 // Tables for other modules' tests.
 import random
-import ./matrix { Link, Matrix, Strength }
+import ./matrix { Assumption, Link, Matrix, Stage, Strength }
 
 // Builds a table of tasks named a, b, c and so on, from links such as "ab2 ba1!". The first of
-// those says that a relies on b, with strength 2.
+// those says that a relies on b, with strength 2. Marks are as in a file, and a word such as
+// "a:done" gives a task's stage.
 pub fn matrix_of(size: Size, links: Str) -> Matrix {
   var built = Matrix.new()
   for task in 0..size {
@@ -11,7 +12,17 @@ pub fn matrix_of(size: Size, links: Str) -> Matrix {
   }
 
   for word in links.words() {
-    link = Link { strength: Strength.all[word[2] - '1'], can_guess: not word.ends_with("!") }
+    if Stage.from_name(word[2..]) is some(stage) {
+      built.set_stage(word[0] - 'a', stage)
+      continue
+    }
+
+    link = Link {
+      strength: Strength.all[word[2] - '1'],
+      can_guess: not word.ends_with("!"),
+      assumption: Assumption.all.first_where(assumption => word.ends_with(assumption.sign)),
+    }
+
     built.set_link(word[0] - 'a', word[1] - 'a', link)
   }
 

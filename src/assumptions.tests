@@ -1,7 +1,9 @@
 import graph
 import ./matrix { Link, Strength }
 import ./plan { Plan }
-import ./samples { closure, matrix_of, project_matrix, random_matrix, shuffled, table_a, table_b }
+import ./samples {
+  closure, do_task, matrix_of, project_matrix, random_matrix, shuffled, table_a, table_b,
+}
 
 fn chosen(size: Size, marks: Str) -> List<Text> {
   sample = matrix_of(size, marks)
@@ -286,4 +288,75 @@ test "a box of 17 tasks that's shaped like a project gets the best set, down to 
   seed = each(0..8)
   sample = shuffled(project_matrix(17, 12, any_guessable, seed), seed)
   expect chosen_tally(sample) == least_tally(sample)
+}
+
+// The table without the links that are on record as assumptions.
+fn circles_left(sample: Matrix) -> Matrix {
+  var left = copy sample
+  for task in sample.tasks() {
+    for source in sample.tasks().filter(source => sample.assumption(task, source) is not none) {
+      left.set_link(task, source, none)
+    }
+  }
+
+  left
+}
+
+// Does the last `count` tasks of the working order, so that the first of them isn't ready.
+fn done_too_early(take sample: Matrix, count: Size) -> Matrix {
+  for task in Plan.of(sample).order.last_items(count).reversed() { do_task(edit sample, task) }
+  sample
+}
+
+test "off the plan, up to 14 tasks that are left get their best set, in a box of any size" (
+  seed: u16,
+) {
+  (size, left) = each((10, 8), (14, 12), (30, 12))
+  sample = done_too_early(project_matrix(size, 4 * size, any_guessable, seed), size - left)
+  suggested = Plan.of(sample).suggested.keys()
+  waiting = sample.tasks().filter(task => not sample.has_begun(task))
+  expect opens_every_circle(circles_left(sample), suggested)
+  expect tally(sample, suggested) == least_tally(sample.select(waiting))
+}
+
+test "off the plan, the circles that are left get their fewest strong assumptions" (seed: u16) {
+  project = shuffled(project_matrix(each(35, 60), 4 + seed % 7, [strong_link], seed), seed)
+  sample = done_too_early(project, 3)
+  (left, suggested) = (circles_left(sample), Plan.of(sample).suggested.keys())
+  expect opens_every_circle(left, suggested)
+  expect suggested.is_empty()
+    or not can_open(left.size(), ties_in(left), min(suggested.size - 1, 4))
+}
+
+test "an assumption elsewhere changes a large box's suggestions only for better ones" (seed: u16) {
+  var sample = shuffled(project_matrix(30, 10, any_guessable, seed), seed)
+  sample.add_task("early")
+  sample.set_link(30, 0, strong_link)
+  first = Plan.of(sample)
+  for task in [Size(30)] + first.order.filter(task => task != 30).first_items(seed % 20) {
+    do_task(edit sample, task)
+  }
+
+  before = first.suggested.keys().filter(cell => not sample.has_begun(cell.task))
+  after = Plan.of(sample).suggested
+  expect after == Set.of(before) or tally(sample, after.keys()) < tally(sample, before)
+}
+
+fn expect_same_plan_to_the_end(take sample: Matrix) {
+  first = Plan.of(sample)
+  for task in first.order.filter(task => not first.matrix.has_begun(task)) {
+    do_task(edit sample, task)
+    plan = Plan.of(sample)
+    expect plan.order == first.order and plan.assumed == first.assumed
+  }
+}
+
+test "following the working order changes neither it nor the assumptions" {
+  seed = each(0..6)
+  expect_same_plan_to_the_end(shuffled(project_matrix(24, 30, any_guessable, seed), seed))
+}
+
+test "in a small box, that holds again once the plan has been left" (seed: u16) {
+  project = shuffled(project_matrix(10, 15, any_guessable[..1 + seed % 3], seed), seed)
+  expect_same_plan_to_the_end(done_too_early(project, 1))
 }

@@ -2,7 +2,7 @@
 // assumed. A link is firm if it's impossible to guess, and recorded if it's an open or held
 // assumption.
 import ./circles { Needs }
-import ./matrix { Matrix }
+import ./matrix { Assumption, Link, Matrix }
 
 // A cell of the table, in which `task` may rely on `source`.
 pub data Cell { task: Size, source: Size }
@@ -85,4 +85,12 @@ pub fn recorded(matrix: Matrix, needs: Needs) -> List<Cell> {
     sources = needs.sources[task].filter(source => matrix.assumption(task, source) is not none)
     sources.map(source => Cell { task, source })
   })
+}
+
+// Gives the link in each of these cells that assumption, or none.
+pub fn record(edit matrix: Matrix, cells: [Cell], assumption: Assumption?) {
+  for cell in cells {
+    link = matrix.link(cell.task, cell.source) else panic("only a link is assumed")
+    matrix.set_link(cell.task, cell.source, Link { ..link, assumption })
+  }
 }

@@ -93,7 +93,7 @@ pub fn Plan.of(matrix: Matrix) -> Plan {
   needs = links.all(matrix)
   boxes = needs.groups()
   recorded = links.recorded(matrix, needs)
-  proposed = proposal.order_for(matrix, boxes)
+  proposed = proposal.order_for(matrix, boxes, recorded)
   assumptions.Choice { assumed: suggested, kept, firm } = assumptions.choose(matrix, proposed)
   open = recorded.filter(cell => matrix.assumption(cell.task, cell.source) == :open)
   assumed = suggested.union(Set.of(open))

@@ -2,24 +2,79 @@
 import ./assumptions
 import ./circles { Group }
 import ./cuts
-import ./links
+import ./links { Cell }
 import ./matrix { Link, Matrix }
 import ./sequence { Cost }
 
 // This takes about 20 ms in a table of 60 tasks, and 2 ms in one of 1,000.
 const polishing_effort = 250_000_000
 
-// Searches each box by itself.
-pub fn order_for(matrix: Matrix, boxes: [Group]) -> List<Size> {
+// While each recorded assumption is one that the first plan suggests, this is that plan's order. A
+// new search could break its ties another way, and rows would move as the work goes on.
+pub fn order_for(matrix: Matrix, boxes: [Group], recorded: [Cell]) -> List<Size> {
   knots = links.firm(matrix).groups()
-  by_box = matrix.tasks().sorted_by(task => boxes[task])
-  var order = List<Size>()
-  for tasks in by_box.chunks_by(task => boxes[task]) {
-    box = Search.of(matrix.select(tasks), tasks.map(task => knots[task]))
-    for task in box.tasks_in(box.good_order(matrix.size())) { order.push(tasks[task]) }
+  if recorded.is_empty() { return first_order(matrix, boxes, knots) }
+
+  var unassumed = copy matrix
+  links.record(edit unassumed, recorded, none)
+  first = first_order(unassumed, boxes, knots)
+  choice = assumptions.choose(unassumed, first)
+  if recorded.all(cell => choice.assumed.has(cell)) { return first }
+  order_for_rest(matrix, boxes, knots, first_steps: choice.kept.groups())
+}
+
+// Searches each box by itself.
+fn first_order(matrix: Matrix, boxes: [Group], knots: [Group]) -> List<Size> {
+  grouped(matrix.tasks(), boxes).flat_map(box => searched(matrix, box, knots))
+}
+
+// Searches the circles that the recorded assumptions leave, which have no task that has begun.
+fn order_for_rest(
+  matrix: Matrix,
+  boxes: [Group],
+  knots: [Group],
+  first_steps: [Group],
+) -> List<Size> {
+  circles_left = links.kept(matrix, Set()).groups()
+  var order = matrix.tasks().filter(task => matrix.has_begun(task))
+  for box in grouped(matrix.tasks(), boxes) {
+    waiting = box.filter(task => not matrix.has_begun(task))
+    if box.size <= sequence.max_exact_size {
+      // When a ready task is taken out, the exact search breaks its ties as before, so no row
+      // moves. That only holds if the rest are searched together, and not circle by circle.
+      order += searched(matrix, waiting, knots)
+    } else {
+      for circle in grouped(waiting, circles_left) {
+        order += searched_again(matrix, circle, knots, first_steps)
+      }
+    }
   }
 
   order
+}
+
+fn grouped(tasks: [Size], groups: [Group]) -> List<List<Size>> {
+  by_group = tasks.sorted_by(task => groups[task])
+  by_group.chunks_by(task => groups[task]).map(group => copy group)
+}
+
+fn searched(matrix: Matrix, tasks: [Size], knots: [Group]) -> List<Size> {
+  search = Search.of(matrix.select(tasks), tasks.map(task => knots[task]))
+  search.tasks_in(search.good_order(matrix.size())).map(task => tasks[task])
+}
+
+// Keeps the first plan's order of these tasks, unless the search finds a better one.
+fn searched_again(
+  matrix: Matrix,
+  tasks: [Size],
+  knots: [Group],
+  first_steps: [Group],
+) -> List<Size> {
+  search = Search.of(matrix.select(tasks), tasks.map(task => knots[task]))
+  found = search.good_order(matrix.size())
+  first = found.sorted_by(item => first_steps[tasks[search.items[item][0]]])
+  search.tasks_in(search.cheaper(search.trimmed(first), search.trimmed(found)))
+    .map(task => tasks[task])
 }
 
 // One box, as a table of its own in the order of entry. The tasks in a circle of firm links, a
@@ -27,8 +82,7 @@ pub fn order_for(matrix: Matrix, boxes: [Group]) -> List<Size> {
 data Search { box: Matrix, items: List<List<Size>>, costs: List<List<Cost>> }
 
 fn Search.of(take box: Matrix, knots: [Group]) -> Search {
-  by_knot = box.tasks().sorted_by(task => knots[task])
-  items = by_knot.chunks_by(task => knots[task]).map(tasks => copy tasks)
+  items = grouped(box.tasks(), knots)
   costs = items.map(early => items.map(late => cost_of_preceding(box, early, late)))
   Search { box, items, costs }
 }
@@ -55,11 +109,22 @@ fn rounds_for(box_size: Size, table_size: Size) -> Int {
 // An order may call for assumptions that aren't needed. So it's the set that's left of `quick`'s,
 // and not that order's own cost, which the order of entry and every later step have to beat.
 fn Search.better_start(self, quick: [Size]) -> List<Size> {
-  steps = assumptions.choose(@box, @tasks_in(quick)).kept.groups()
-  trimmed = quick.sorted_by(item => steps[@items[item][0]])
-  entered = quick.sorted_by(item => @items[item][0])
-  is_entered_better = sequence.total_cost(entered, @costs) < sequence.total_cost(trimmed, @costs)
-  if is_entered_better { entered } else { trimmed }
+  @cheaper(@trimmed(quick), quick.sorted_by(item => @items[item][0]))
+}
+
+// An order whose links on later items are just the assumptions that `order` needs.
+fn Search.trimmed(self, order: [Size]) -> List<Size> {
+  steps = assumptions.choose(@box, @tasks_in(order)).kept.groups()
+  order.sorted_by(item => steps[@items[item][0]])
+}
+
+// A tie goes to `first`.
+fn Search.cheaper(self, take first: List<Size>, take second: List<Size>) -> List<Size> {
+  if sequence.total_cost(second, @costs) < sequence.total_cost(first, @costs) {
+    second
+  } else {
+    first
+  }
 }
 
 // Any weaker link may be assumed instead, and a firm one counts as more strong ones than can be

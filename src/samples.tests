@@ -128,3 +128,14 @@ pub fn shuffled(sample: Matrix, seed: Int) -> Matrix {
   rng.shuffle(edit tasks)
   sample.select(tasks)
 }
+
+// Marks the task done, with an open assumption for each of its links on a task that isn't.
+pub fn do_task(edit sample: Matrix, task: Size) {
+  for source in sample.tasks() {
+    if sample.link(task, source) is some(link) and not sample.is_done(source) {
+      sample.set_link(task, source, Link { ..link, assumption: :open })
+    }
+  }
+
+  sample.set_stage(task, :done)
+}

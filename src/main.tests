@@ -531,3 +531,19 @@ test "Ctrl-C at the question stops the program, and keeps the task" with scenari
     expect exit_code(app, "\x03") == 130 and saved("pair.csv") == marked_pair
   })
 }
+
+test "a file whose done task relies on one that isn't is refused, unless that's an open assumption"
+    with scenarios {
+  with_files(() => {
+    original = ministry.utf8_lossy()
+    edited = original.replace("Soil report,,,,2,,,,,,,,", "Soil report,,,,2,,,,,,,,done")
+    write_file("ministry.csv", edited)
+    stderr = "whowaits: \"ministry.csv\", line 13: \"Site survey\" isn't done, "
+      + "so this task's link on it has to be an open assumption\n"
+    expect run_command("ministry.csv") == CommandResult { exit_code: 1, stderr }
+    expect read_file("ministry.csv") == edited
+
+    write_file("ministry.csv", edited.replace("Soil report,,,,2,", "Soil report,,,,2?,"))
+    expect screen(start("ministry.csv")).contains("12 tasks, 2 boxes, 5 assumptions")
+  })
+}

@@ -1,8 +1,9 @@
 // The table as a CSV file that a spreadsheet can open. The first row and the first column name the
-// tasks.
+// tasks, and the diagonal says which have begun or are done.
 import csv
 import unicode
-import ./matrix { Link, Matrix, Strength }
+import ./matrix { Assumption, Link, Matrix, Stage, Strength }
+import ./states
 
 pub data Invalid { line: Size, message: Text }
 
@@ -13,7 +14,8 @@ pub fn encode(matrix: Matrix) -> Text {
   var writer = csv.Writer.for_people(',', List.filled(matrix.size() + 1, csv.ColumnFormat.words))
   writer.write_row([Text("Task")] + matrix.names)
   for task, name in matrix.names {
-    marks = matrix.rows[task].map(cell => cell?.mark() else "")
+    var marks = matrix.rows[task].map(cell => cell?.mark() else "")
+    marks[task] = matrix.stages[task].word
     writer.write_row([name] + marks)
   }
 
@@ -40,10 +42,20 @@ pub fn decode(text: Str) -> Matrix fails Invalid {
     for column, source in sources {
       mark = row.cells[column + 1].trim()
       if mark == "" or mark == "0" { continue }
-      link = parse_link(mark) else fail row.invalid("\"{mark}\" isn't 1, 2, 3, 1!, 2!, 3! or empty")
+      if task == source and Stage.all.first_where(stage => stage.word == mark) is some(stage) {
+        matrix.set_stage(task, stage)
+        continue
+      }
+
+      link = parse_link(mark)
+        else fail row.invalid("\"{mark}\" isn't {choices(mark, is_on_diagonal: task == source)}")
       if task == source { fail row.invalid("a task can't rely on itself") }
       matrix.set_link(task, source, link)
     }
+  }
+
+  if states.first_fault(matrix) is some(fault) {
+    fail rows[fault.task].invalid("\"{matrix.names[fault.source]}\" {fault.problem.message}")
   }
 
   matrix
@@ -84,7 +96,22 @@ fn column_tasks(header: Row, matrix: Matrix) -> List<Size> fails Invalid {
 }
 
 fn parse_link(mark: Str) -> Link? {
-  digit = mark.trim_suffix("!")
+  assumption = assumption_in(mark)
+  digit = mark.trim_suffix(assumption?.sign else "!")
   strength = try Strength.all.first_where(strength => digit == "{strength.digit}")
-  Link { strength, can_guess: digit == mark }
+  Link { strength, can_guess: assumption is not none or digit == mark, assumption }
+}
+
+fn assumption_in(mark: Str) -> Assumption? {
+  Assumption.all.first_where(assumption => mark.ends_with(assumption.sign))
+}
+
+// What may have been meant by a mark that can't be read.
+fn choices(mark: Str, is_on_diagonal: Bool) -> Str {
+  if is_on_diagonal { return "begun, done or empty" }
+  if assumption_in(mark) is none {
+    "1, 2, 3, 1!, 2!, 3! or empty"
+  } else {
+    "1?, 2?, 3?, 1=, 2= or 3="
+  }
 }

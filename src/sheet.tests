@@ -87,3 +87,41 @@ test "a damaged file is read or refused, without a panic" (at: u8, replacement: 
   cut = at % text.size
   _ = refusal("{text[..cut]}{replacement}{text[cut + 1..]}")
 }
+
+test "stages are written on the diagonal, and assumptions with their links" {
+  sample = matrix_of(3, "a:done b:begun ac1? ba2= ca3!")
+
+  // The library puts quotes around the cells of a row that has an equals sign.
+  rows = csv.rows(encode(sample), ',').map(row => row.join(","))
+  expect rows[1..].join("\n") == "a,done,,1?\nb,2=,begun,\nc,3!,,"
+  expect decode(encode(sample)) == sample
+  expect decode(",c,b,a\na, 1? ,, done\nb,,begun,2=\nc,0,,3!") == sample
+}
+
+test "a stage or an assumption that's misspelled or misplaced is refused" {
+  expect refusal(",a,b\na,,\nb,,Done") == "3: \"Done\" isn't begun, done or empty"
+  expect refusal(",a,b\na,,done\nb,,") == "2: \"done\" isn't 1, 2, 3, 1!, 2!, 3! or empty"
+  expect refusal(",a,b\na,1?,\nb,,") == "2: a task can't rely on itself"
+  mark = each("?", "4?", "1!?", "1!=", "1?=", "1??")
+  expect refusal(",a,b\na,begun,{mark}\nb,,done") == "2: \"{mark}\" isn't 1?, 2?, 3?, 1=, 2= or 3="
+  expect refusal(",a,b\na,begun,1?!\nb,,done").starts_with("2: \"1?!\" isn't")
+}
+
+test "states that the keys couldn't have made are refused at their row's line" {
+  (marks, start) = each(
+    ("b:begun ba1", "3: \"a\" isn't done"),
+    ("a:begun b:done ba1!", "3: \"a\" isn't done"),
+    ("a:begun b:done ba1=", "3: \"a\" isn't done"),
+    ("ca1?", "4: \"a\" can't be assumed by a task that hasn't begun"),
+    ("a:done ca1=", "4: \"a\" can't be assumed by a task that hasn't begun"),
+    ("b:begun ab1! ba1!", "3: \"a\" is worked out together with this task, so it has to be"),
+    ("a:done b:begun ab1! ba1!", "2: \"b\" is worked out together with this task, so it has to be"),
+    (
+      "a:done b:done c:done ab1! bc1! ca1! ba2=",
+      "3: \"a\" is worked out together with this task, so it can't",
+    ),
+    ("a:done b:done ab1 ba1!", "2: \"b\" is built on this task's results"),
+    ("a:done b:done c:done ab1! ba1! bc1 ca1", "3: \"c\" is built on this task's results"),
+  )
+  expect refusal(encode(matrix_of(3, marks))).starts_with(start)
+}

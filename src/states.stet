@@ -1,0 +1,87 @@
+// Which stages and assumptions a table can have. The keys make no others, and a file mustn't.
+import ./circles { Needs }
+import ./links
+import ./matrix { Matrix }
+
+// Whether links that can't be guessed tie these tasks in a circle, so that they're worked out as
+// one.
+pub spec fn are_tied(firm: Needs, a: Int, b: Int) -> Bool {
+  firm.depends(a, b) and firm.depends(b, a)
+}
+
+// Whatever a begun or done task relies on is done, or is on record as an open assumption, or began
+// together with it. `firm` has the table's links that can't be guessed.
+pub spec fn is_accounted_for(matrix: Matrix, firm: Needs) -> Bool {
+  every task, stage in matrix.stages {
+    every source, source_stage in matrix.stages {
+      if are_tied(firm, task, source) {
+        stage == source_stage
+      } else {
+        stage is :not_begun
+          or matrix.link(task, source) is none
+          or source_stage is :done
+          or matrix.assumption(task, source) == :open
+      }
+    }
+  }
+}
+
+pub table Problem  | message: Str {
+  ahead_of_partner | "is worked out together with this task, so it has to be just as far along"
+  assumed_partner  | "is worked out together with this task, so it can't be assumed"
+  assumed_early    | "can't be assumed by a task that hasn't begun"
+  not_done         | "isn't done, so this task's link on it has to be an open assumption"
+  circular         | "is built on this task's results, so it can't have been done first"
+}
+
+// The problem's message follows the name of `source`.
+pub data Fault { task: Size, source: Size, problem: Problem }
+
+// The first cell, in reading order, that the keys couldn't have made.
+pub fn first_fault(matrix: Matrix) -> Fault? {
+  claim if result is none {
+    every firm: Needs {
+      if links.are_firm(firm, matrix) { is_accounted_for(matrix, firm) }
+    }
+  }
+
+  is_untouched = matrix.tasks().all(task => not matrix.has_begun(task))
+  if is_untouched and links.recorded(matrix, links.all(matrix)).is_empty() { return none }
+
+  knots = links.firm(matrix).groups()
+  circles_left = links.kept(matrix, Set()).groups()
+  for task in 0..matrix.size() {
+    for source in 0..matrix.size() {
+      found = if knots[task] == knots[source] {
+        problem_with_partner(matrix, task, source)
+      } else {
+        problem_with_source(
+          matrix,
+          task,
+          source,
+          is_in_circle: circles_left[task] == circles_left[source],
+        )
+      }
+
+      if found is some(problem) { return Fault { task, source, problem } }
+    }
+  }
+
+  none
+}
+
+fn problem_with_partner(matrix: Matrix, task: Size, partner: Size) -> Problem? {
+  if Int(matrix.stages[task]) > Int(matrix.stages[partner]) { return :ahead_of_partner }
+  if matrix.assumption(task, partner) is not none { :assumed_partner } else { none }
+}
+
+fn problem_with_source(matrix: Matrix, task: Size, source: Size, is_in_circle: Bool) -> Problem? {
+  link = try matrix.link(task, source)
+  if not matrix.has_begun(task) {
+    return if link.assumption is none { none } else { :assumed_early }
+  }
+
+  if link.assumption == :open { return none }
+  if not matrix.is_done(source) { return :not_done }
+  if link.assumption is none and is_in_circle { :circular } else { none }
+}

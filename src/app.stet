@@ -3,6 +3,7 @@
 import ./links { Cell }
 import ./matrix { Link, Matrix, NameProblem, Strength }
 import ./plan { Plan }
+import ./progress { Refusal }
 
 data Version { matrix: Matrix, cursor: Cell }
 
@@ -137,6 +138,14 @@ pub fn App.remove_task(edit self) {
   var matrix = @plan.matrix
   matrix.remove_task(removed)
   @change_to(Version { matrix, cursor: Cell { task, source: task } })
+}
+
+pub fn App.begin_task(edit self) fails Refusal {
+  @change_to(Version { matrix: progress.begin(@plan.value, @cursor.task), cursor: @cursor })
+}
+
+pub fn App.finish_task(edit self) fails Refusal {
+  @change_to(Version { matrix: progress.finish(@plan.value, @cursor.task), cursor: @cursor })
 }
 
 pub fn App.undo(edit self) {

@@ -87,6 +87,19 @@ pub fn recorded(matrix: Matrix, needs: Needs) -> List<Cell> {
   })
 }
 
+// Whether the tables differ only in their stages and assumptions.
+pub spec fn have_same_marks(before: Matrix, after: Matrix) -> Bool {
+  after.names == before.names and every task in 0..before.size() {
+    every source in 0..before.size() {
+      match (before.link(task, source), after.link(task, source)) {
+        (some(a), some(b)) => a.strength == b.strength and a.can_guess == b.can_guess
+        (none, none) => true
+        else => false
+      }
+    }
+  }
+}
+
 // Gives the link in each of these cells that assumption, or none.
 pub fn record(edit matrix: Matrix, cells: [Cell], assumption: Assumption?) {
   for cell in cells {

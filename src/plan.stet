@@ -16,9 +16,9 @@ pub type Plan {
   pub readonly suggested: Set<Cell>,
   pub readonly recorded: List<Cell>,  // the open and held assumptions
   pub readonly assumed: Set<Cell>,    // the suggested and open ones, which may yet prove wrong
-  needs: Needs,
-  firm: Needs,
-  kept: Needs,
+  pub readonly needs: Needs,
+  pub readonly firm: Needs,
+  pub readonly kept: Needs,
   boxes: List<Group>,
   steps: List<Group>,      // Tasks with the same step are worked out together.
   uses: List<List<Bool>>,  // whether one task is built on the real results of another
@@ -222,6 +222,21 @@ spec fn Plan.is_in_working_order(self, tasks: [Size]) -> Bool {
   every task in tasks { task < @places.size } and every at, task in tasks {
     every later in at + 1..tasks.size { @places[task] < @places[tasks[later]] }
   }
+}
+
+pub fn Plan.are_together(self, task: Size, other: Size) -> Bool {
+  claim result == (@firm.depends(task, other) and @firm.depends(other, task))
+
+  @steps[task] == @steps[other]
+}
+
+// The task, and those that are worked out together with it.
+pub fn Plan.together_with(self, task: Size) -> List<Size> {
+  require task < @matrix.size()
+  claim every other in result { other < @matrix.size() }
+  claim every other in 0..@matrix.size() { result.has(other) == @are_together(task, other) }
+
+  @order.filter(other => @are_together(task, other))
 }
 
 // The tasks that `task` has a suggested or open assumption about, in working order.

@@ -3,6 +3,7 @@ import extra/tui
 import ./links { Cell }
 import ./matrix { Matrix }
 import ./plan { Plan, Span }
+import ./progress { Refusal }
 import ./sequence { max_exact_size }
 
 pub type Section = heading(Text) | step(place: Size) | guesses(task: Size) | caveat(box: Span)
@@ -173,14 +174,44 @@ fn company(plan: Plan, place: Size, is_reordered: Bool) -> Text {
   "It shares a box with {others}. Work out {rows} together."
 }
 
-// What to ask before a task is deleted. How to answer goes on a second line if it doesn't fit.
 pub fn deletion_question(matrix: Matrix, task: Size, width: Size) -> (Text, Text) {
   in_row = matrix.tasks().count(other => matrix.link(task, other) is not none)
   in_column = matrix.tasks().count(other => matrix.link(other, task) is not none)
   count = in_row + in_column
   links = if count == 0 { "" } else { " and its {count.with_noun("link", "links")}" }
   question = fitted(width, matrix.names[task], "", (name, _) => "Delete {name}{links}?")
-  keys = "y deletes it, any other key keeps it."
+  with_answers(question, "y deletes it, any other key keeps it.", width)
+}
+
+pub fn beginning_question(plan: Plan, task: Size, width: Size) -> (Text, Text) {
+  count = progress.unsuggested_count(plan, task).with_noun("assumption", "assumptions")
+  question = fitted(
+    width,
+    plan.matrix.names[task],
+    "",
+    (name, _) => "Begin {name} on {count} that the plan doesn't suggest?",
+  )
+  with_answers(question, "y begins it, any other key doesn't.", width)
+}
+
+// How to answer goes on a second line if it doesn't fit.
+fn with_answers(question: Text, keys: Text, width: Size) -> (Text, Text) {
   whole = "{question} {keys}"
   if tui.display_width(whole) <= width { (whole, "") } else { (question, keys) }
+}
+
+// Why a key was refused, and what to do about it.
+pub fn refusal_reason(matrix: Matrix, refusal: Refusal, width: Size) -> (Text, Text) {
+  (task, fact, advice) = match refusal {
+    :not_begun(task) => (task, "hasn't begun.", "Press s to begin it.")
+    :begun_already(task) => (task, "has already begun.", "Press f when it's done.")
+    :done_already(task) => (task, "is already done.", "Press w to take it back.")
+    :cannot_guess(source) => (
+      source,
+      "has to be done first.",
+      "The link on it is impossible to guess, so this task can't begin yet.",
+    )
+  }
+
+  (fitted(width, matrix.names[task], "", (name, _) => "{name} {fact}"), advice)
 }

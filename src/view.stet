@@ -4,6 +4,7 @@ import extra/tui { Style }
 import ./app { App }
 import ./grid
 import ./matrix { Matrix, NameProblem, Strength }
+import ./progress { Refusal }
 import ./report
 
 // How far Page Up and Page Down move the cursor.
@@ -21,6 +22,7 @@ const help = """
   1  2  3           mark a weak, medium or strong link
   !                 mark the link as impossible to guess, or possible again
   0, Delete         clear the link
+  s  f              begin this row's task, or mark it done
   n                 go to the next assumption
   o                 switch between working order and the order of entry
   p                 read the plan
@@ -32,7 +34,14 @@ const help = """
   """
 
 // What's open over the table, or in its place.
-pub type Mode = marking | naming(Naming) | deleting | reading_plan | reading_help
+pub type Mode =
+  | marking
+  | refused(Refusal)
+  | naming(Naming)
+  | deleting
+  | beginning
+  | reading_plan
+  | reading_help
 
 pub data Naming { is_new_task: Bool, typed: Text = "", problem: NameProblem? = none }
 
@@ -46,8 +55,9 @@ pub fn show(edit app: App, edit mode: Mode, warning: Text?) {
   claim if old mode is not :deleting { Matrix.remove_task never called }
 
   match mode {
-    :marking | :naming(_) => table_screen(edit app, edit mode)
+    :marking | :refused(_) | :naming(_) => table_screen(edit app, edit mode)
     :deleting => deletion_screen(edit app, edit mode)
+    :beginning => beginning_screen(edit app, edit mode) catch refusal { mode = :refused(refusal) }
     :reading_plan => plan_screen(app, edit mode)
     :reading_help => help_screen(app, edit mode)
   }
@@ -58,6 +68,12 @@ pub fn show(edit app: App, edit mode: Mode, warning: Text?) {
 }
 
 fn table_screen(edit app: App, edit mode: Mode) {
+  // The reason for a refusal stays until the next key, which then works as usual.
+  ui.intercept_keys(_ => {
+    if mode is :refused(_) { mode = :marking }
+    false
+  })
+
   title_bar(app, order_name(app))
   if app.size() == 0 {
     ui.column(
@@ -67,9 +83,15 @@ fn table_screen(edit app: App, edit mode: Mode) {
     )
   } else {
     ui.canvas((edit frame) => grid.draw(edit frame, app))
-    details(width => report.describe(app.plan.value, app.cursor, app.is_reordered, width))
+    details(width => if mode is :refused(refusal) {
+      report.refusal_reason(app.plan.matrix, refusal, width)
+    } else {
+      report.describe(app.plan.value, app.cursor, app.is_reordered, width)
+    })
+
     movement_keys(edit app)
     editing_keys(edit app, edit mode)
+    progress_keys(edit app, edit mode) catch refusal { mode = :refused(refusal) }
   }
 
   if ui.is_pressed(:char('a')) { mode = :naming(Naming { is_new_task: true }) }
@@ -95,11 +117,13 @@ fn details(words: fn(Size) -> (Text, Text)) {
   })
 }
 
-fn deletion_screen(edit app: App, edit mode: Mode) {
+// Shows a question in place of the details, and returns whether y has answered it. Any key closes
+// it.
+fn is_confirmed(app: App, edit mode: Mode, keys: Str, question: fn(Size) -> (Text, Text)) -> Bool {
   title_bar(app, order_name(app))
   ui.canvas((edit frame) => grid.draw(edit frame, app))
-  details(width => report.deletion_question(app.plan.matrix, app.cursor.task, width))
-  key_line("y delete  Esc keep")
+  details(question)
+  key_line(keys)
 
   // Any other key only closes the question, even q or Ctrl-Z.
   ui.intercept_keys(event => {
@@ -108,9 +132,30 @@ fn deletion_screen(edit app: App, edit mode: Mode) {
     true
   })
 
-  if ui.is_pressed(:char('y')) {
+  if not ui.is_pressed(:char('y')) { return false }
+  mode = :marking
+  true
+}
+
+fn deletion_screen(edit app: App, edit mode: Mode) {
+  if is_confirmed(
+    app,
+    edit mode,
+    "y delete  Esc keep",
+    width => report.deletion_question(app.plan.matrix, app.cursor.task, width),
+  ) {
     app.remove_task()
-    mode = :marking
+  }
+}
+
+fn beginning_screen(edit app: App, edit mode: Mode) fails Refusal {
+  if is_confirmed(
+    app,
+    edit mode,
+    "y begin  Esc wait",
+    width => report.beginning_question(app.plan.value, app.cursor.task, width),
+  ) {
+    app.begin_task()
   }
 }
 
@@ -171,6 +216,19 @@ fn editing_keys(edit app: App, edit mode: Mode) {
   }
 
   if ui.is_pressed(:char('D')) { mode = :deleting }
+}
+
+fn progress_keys(edit app: App, edit mode: Mode) fails Refusal {
+  if ui.is_pressed(:char('s')) {
+    progress.check_can_begin(app.plan.value, app.cursor.task)
+    if progress.is_ready(app.plan.value, app.cursor.task) {
+      app.begin_task()
+    } else {
+      mode = :beginning
+    }
+  }
+
+  if ui.is_pressed(:char('f')) { app.finish_task() }
 }
 
 // Draws the dialog that asks for a name. It stays open after a new task, for the next one.

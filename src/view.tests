@@ -568,3 +568,46 @@ test "on every screen and at any width, the whole first line is reversed" (width
   expect runs.all(run => run.style.reverse)
   expect runs.sum(run => tui.display_width(run.text)) == columns
 }
+
+// The two lines below the table.
+fn Trial.details_after(edit self, keys: Str) -> Text {
+  lines = @press(keys).lines()
+  lines[lines.size - 3..lines.size - 1].map(line => line.trim()).join("\n")
+}
+
+test "s begins a ready task at once, f finishes it, and each is one step of undo" {
+  var trial = Trial.of(matrix_of(2, "ab1 ba3"))
+  for (keys, marks) in [
+    ("s", "ab1? a:begun"),
+    ("f", "ab1? a:done"),
+    ("u", "ab1? a:begun"),
+    ("u", "ab1"),
+  ] {
+    trial.press(keys)
+    expect trial.app.plan.matrix == matrix_of(2, "ba3 {marks}")
+  }
+}
+
+test "s asks before it begins a task that isn't ready, and only y does" {
+  sample = matrix_of(2, "ba3")
+  var trial = Trial.of(sample)
+  expect trial.details_after("js")
+    == "Begin b on 1 assumption that the plan doesn't suggest?\ny begins it, any other key doesn't."
+  expect not trial.press(each("s", "f", "Y", "q", "k", "\r", escape)).contains("Begin b")
+  expect trial.app.plan.matrix == sample and not trial.session.has_quit()
+  trial.press("sy")
+  expect trial.app.plan.matrix == matrix_of(2, "ba3? b:begun")
+}
+
+test "a refusal changes nothing, and says why until the next key, which works as usual" {
+  var trial = Trial.of(matrix_of(2, "ba3!"))
+  expect trial.details_after("jf") == "b hasn't begun.\nPress s to begin it."
+  expect trial.details_after("s").starts_with("a has to be done first.")
+  expect trial.details_after("").starts_with("a has to be done first.") and trial.app.revision == 0
+  expect trial.details_after("k").starts_with("a is number 1")
+  expect trial.details_after("ss").starts_with("a has already begun.")
+  expect trial.details_after("ff").starts_with("a is already done.")
+  expect trial.details_after(escape).starts_with("a is number 1")
+  trial.press("fq")
+  expect trial.session.has_quit()
+}

@@ -1,0 +1,93 @@
+// What the keys that follow the work do to the table, and when they're refused. Each takes the plan
+// of a table, and returns the table as it should be afterward.
+import ./links { Cell }
+import ./matrix { Matrix, Stage }
+import ./plan { Plan }
+import ./states
+
+// Each case holds the task that it's about.
+pub type Refusal = not_begun(Size) | begun_already(Size) | done_already(Size) | cannot_guess(Size)
+
+// The links that become open assumptions if `task` begins, with those that it's worked out with.
+fn awaited(plan: Plan, task: Size) -> List<Cell> {
+  partners = plan.together_with(task)
+  var cells = List<Cell>()
+  for partner in partners {
+    for source in plan.needs.sources[partner] {
+      if not plan.matrix.is_done(source) and not plan.are_together(task, source) {
+        cells.push(Cell { task: partner, source })
+      }
+    }
+  }
+
+  cells
+}
+
+pub fn is_ready(plan: Plan, task: Size) -> Bool {
+  not plan.matrix.has_begun(task) and awaited(plan, task).all(cell => plan.suggested.has(cell))
+}
+
+// How many assumptions `task` would begin on that the plan doesn't suggest.
+pub fn unsuggested_count(plan: Plan, task: Size) -> Size {
+  awaited(plan, task).count(cell => not plan.suggested.has(cell))
+}
+
+pub fn check_can_begin(plan: Plan, task: Size) fails Refusal {
+  match plan.matrix.stages[task] {
+    :not_begun => {}
+    :begun => fail Refusal.begun_already(task)
+    :done => fail Refusal.done_already(task)
+  }
+
+  firm = awaited(plan, task)
+    .filter(cell => plan.matrix.link(cell.task, cell.source) is some(link) and not link.can_guess)
+  if firm.min_by(cell => plan.places[cell.source]) is some(first) {
+    fail Refusal.cannot_guess(first.source)
+  }
+}
+
+pub fn begin(plan: Plan, task: Size) -> Matrix fails Refusal {
+  claim if succeeds {
+    is_safe_step(plan, result) and keeps_open(plan.matrix, result)
+  }
+
+  check_can_begin(plan, task)
+  var matrix = plan.matrix
+  set_stages(edit matrix, plan.together_with(task), :begun)
+  links.record(edit matrix, awaited(plan, task), :open)
+  matrix
+}
+
+pub fn finish(plan: Plan, task: Size) -> Matrix fails Refusal {
+  claim if succeeds {
+    is_safe_step(plan, result) and keeps_open(plan.matrix, result)
+  }
+
+  match plan.matrix.stages[task] {
+    :not_begun => fail Refusal.not_begun(task)
+    :begun => {}
+    :done => fail Refusal.done_already(task)
+  }
+
+  var matrix = plan.matrix
+  set_stages(edit matrix, plan.together_with(task), :done)
+  matrix
+}
+
+fn set_stages(edit matrix: Matrix, tasks: [Size], stage: Stage) {
+  for task in tasks { matrix.set_stage(task, stage) }
+}
+
+// No mark has changed, and all that the work relies on is still accounted for.
+spec fn is_safe_step(plan: Plan, after: Matrix) -> Bool {
+  links.have_same_marks(plan.matrix, after)
+    and if states.is_accounted_for(plan.matrix, plan.firm) {
+      states.is_accounted_for(after, plan.firm)
+    }
+}
+
+spec fn keeps_open(before: Matrix, after: Matrix) -> Bool {
+  every cell: Cell {
+    if links.is_open(before, cell) { links.is_open(after, cell) }
+  }
+}

@@ -148,6 +148,14 @@ pub fn App.finish_task(edit self) fails Refusal {
   @change_to(Version { matrix: progress.finish(@plan.value, @cursor.task), cursor: @cursor })
 }
 
+pub fn App.hold_assumption(edit self) fails Refusal {
+  @change_to(Version { matrix: progress.hold(@plan.value, @cursor), cursor: @cursor })
+}
+
+pub fn App.take_back_task(edit self) fails Refusal {
+  @change_to(Version { matrix: progress.take_back(@plan.value, @cursor.task), cursor: @cursor })
+}
+
 pub fn App.undo(edit self) {
   earlier = @past.pop() else return
   @undone.push(@switch_to(earlier.value))

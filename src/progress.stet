@@ -5,8 +5,14 @@ import ./matrix { Matrix, Stage }
 import ./plan { Plan }
 import ./states
 
-// Each case holds the task that it's about.
-pub type Refusal = not_begun(Size) | begun_already(Size) | done_already(Size) | cannot_guess(Size)
+// A number is that of the task that the refusal is about.
+pub type Refusal =
+  | not_begun(Size)
+  | begun_already(Size)
+  | done_already(Size)
+  | cannot_guess(Size)
+  | not_open
+  | not_done(Size)
 
 // The links that become open assumptions if `task` begins, with those that it's worked out with.
 fn awaited(plan: Plan, task: Size) -> List<Cell> {
@@ -71,6 +77,48 @@ pub fn finish(plan: Plan, task: Size) -> Matrix fails Refusal {
 
   var matrix = plan.matrix
   set_stages(edit matrix, plan.together_with(task), :done)
+  matrix
+}
+
+// Records that the open assumption in this cell held.
+pub fn hold(plan: Plan, cell: Cell) -> Matrix fails Refusal {
+  claim if succeeds { is_safe_step(plan, result) }
+  claim if succeeds {
+    every other: Cell {
+      if links.is_open(plan.matrix, other) and other != cell { links.is_open(result, other) }
+    }
+  }
+
+  if plan.matrix.assumption(cell.task, cell.source) != :open { fail Refusal.not_open }
+  if not plan.matrix.is_done(cell.source) { fail Refusal.not_done(cell.source) }
+  var matrix = plan.matrix
+  links.record(edit matrix, [cell], :held)
+  matrix
+}
+
+pub fn check_can_take_back(plan: Plan, task: Size) fails Refusal {
+  if not plan.matrix.has_begun(task) { fail Refusal.not_begun(task) }
+}
+
+pub fn take_back(plan: Plan, task: Size) -> Matrix fails Refusal {
+  claim if succeeds { is_safe_step(plan, result) and not result.has_begun(task) }
+  claim if succeeds {
+    every cell: Cell {
+      if links.is_open(plan.matrix, cell) and not plan.is_built_on(cell.task, task) {
+        links.is_open(result, cell)
+      }
+    }
+  }
+
+  check_can_take_back(plan, task)
+  dropped = plan.recorded.filter(cell => plan.is_built_on(cell.task, task))
+  reopened = plan.recorded.filter(
+    cell => plan.is_built_on(cell.source, task) and not plan.is_built_on(cell.task, task)
+  )
+  var matrix = plan.matrix
+  set_stages(edit matrix, plan.built_on(task), :not_begun)
+  links.record(edit matrix, dropped, none)
+  links.record(edit matrix, reopened, :open)
   matrix
 }
 

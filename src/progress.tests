@@ -42,3 +42,24 @@ test "a task begins once, and only a begun one can be finished" {
   expect finish(plan, 0) fails :not_begun(0)
   expect finish(plan, 2) fails :done_already(2)
 }
+
+test "an open assumption can hold once its source is done, and nothing else can" {
+  cell = Cell { task: 0, source: 1 }
+  expect hold(plan_of(3, "a:begun b:done c:done ab1? ac1?"), cell)
+    == matrix_of(3, "a:begun b:done c:done ab1= ac1?")
+  expect hold(plan_of(2, "a:done b:begun ab1?"), cell) fails :not_done(1)
+  marks = each("", "ab1 ba3", "a:done b:done ab1", "a:done b:done ab1=")
+  expect hold(plan_of(2, marks), cell) fails :not_open
+}
+
+test "taking a task back takes all that used its results, and opens what held about them" {
+  before = "a:done b:done c:done d:begun e:done af1? ba2 cb3! ca1? ce1= db1= de1="
+  expect take_back(plan_of(6, before), 0)
+    == matrix_of(6, "d:begun e:done af1 ba2 cb3! ca1 ce1 db1? de1=")
+  expect take_back(plan_of(6, before), 5) fails :not_begun(5)
+}
+
+test "tasks that began together are taken back together" {
+  expect take_back(plan_of(3, "ab1! ba1! bc1? a:begun b:begun"), each(0, 1))
+    == matrix_of(3, "ab1! ba1! bc1")
+}

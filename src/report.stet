@@ -194,6 +194,13 @@ pub fn beginning_question(plan: Plan, task: Size, width: Size) -> (Text, Text) {
   with_answers(question, "y begins it, any other key doesn't.", width)
 }
 
+pub fn taking_back_question(plan: Plan, task: Size, width: Size) -> (Text, Text) {
+  count = plan.built_on(task).size - 1
+  others = if count == 0 { "" } else { " and {count.with_noun("task", "tasks")} built on it" }
+  question = fitted(width, plan.matrix.names[task], "", (name, _) => "Take back {name}{others}?")
+  with_answers(question, "y takes it back, any other key keeps it.", width)
+}
+
 // How to answer goes on a second line if it doesn't fit.
 fn with_answers(question: Text, keys: Text, width: Size) -> (Text, Text) {
   whole = "{question} {keys}"
@@ -206,6 +213,9 @@ pub fn refusal_reason(matrix: Matrix, refusal: Refusal, width: Size) -> (Text, T
     :not_begun(task) => (task, "hasn't begun.", "Press s to begin it.")
     :begun_already(task) => (task, "has already begun.", "Press f when it's done.")
     :done_already(task) => (task, "is already done.", "Press w to take it back.")
+    :not_open => return ("There's no open assumption in this cell.", "An open one looks like \{1}.")
+    :not_done(source) =>
+      (source, "isn't done yet.", "An assumption can only be checked against a finished result.")
     :cannot_guess(source) => (
       source,
       "has to be done first.",

@@ -23,14 +23,14 @@ const help = """
   !                 mark the link as impossible to guess, or possible again
   0, Delete         clear the link
   s  f              begin this row's task, or mark it done
+  c                 record that this open assumption held
+  w                 take back this row's task, and all that's built on it
   n                 go to the next assumption
   o                 switch between working order and the order of entry
   p                 read the plan
   a  r  D           add tasks, or rename or delete this row's task
-  u  U              undo, redo
+  u  U              undo, redo. Every change is saved as you make it
   q                 quit, and print the plan
-
-  Every change is saved as you make it.
   """
 
 // What's open over the table, or in its place.
@@ -40,6 +40,7 @@ pub type Mode =
   | naming(Naming)
   | deleting
   | beginning
+  | taking_back
   | reading_plan
   | reading_help
 
@@ -58,6 +59,9 @@ pub fn show(edit app: App, edit mode: Mode, warning: Text?) {
     :marking | :refused(_) | :naming(_) => table_screen(edit app, edit mode)
     :deleting => deletion_screen(edit app, edit mode)
     :beginning => beginning_screen(edit app, edit mode) catch refusal { mode = :refused(refusal) }
+    :taking_back => taking_back_screen(edit app, edit mode) catch refusal {
+      mode = :refused(refusal)
+    }
     :reading_plan => plan_screen(app, edit mode)
     :reading_help => help_screen(app, edit mode)
   }
@@ -159,6 +163,17 @@ fn beginning_screen(edit app: App, edit mode: Mode) fails Refusal {
   }
 }
 
+fn taking_back_screen(edit app: App, edit mode: Mode) fails Refusal {
+  if is_confirmed(
+    app,
+    edit mode,
+    "y take back  Esc keep",
+    width => report.taking_back_question(app.plan.value, app.cursor.task, width),
+  ) {
+    app.take_back_task()
+  }
+}
+
 fn plan_screen(app: App, edit mode: Mode) {
   title_bar(app, "plan")
   sections = report.sections(app.plan.value)
@@ -229,6 +244,11 @@ fn progress_keys(edit app: App, edit mode: Mode) fails Refusal {
   }
 
   if ui.is_pressed(:char('f')) { app.finish_task() }
+  if ui.is_pressed(:char('c')) { app.hold_assumption() }
+  if ui.is_pressed(:char('w')) {
+    progress.check_can_take_back(app.plan.value, app.cursor.task)
+    mode = :taking_back
+  }
 }
 
 // Draws the dialog that asks for a name. It stays open after a new task, for the next one.

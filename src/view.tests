@@ -611,3 +611,27 @@ test "a refusal changes nothing, and says why until the next key, which works as
   trial.press("fq")
   expect trial.session.has_quit()
 }
+
+test "w asks first, and counts the other tasks that it takes back" {
+  (marks, question) = each(
+    ("ba1 ca1? c:done", "Take back a?"),
+    ("ba1 cb1 b:begun", "Take back a and 1 task built on it?"),
+    ("ba1 cb1 b:done c:done", "Take back a and 2 tasks built on it?"),
+  )
+  sample = matrix_of(3, "a:done {marks}")
+  var trial = Trial.of(sample)
+  expect trial.details_after("w") == "{question} y takes it back, any other key keeps it.\n"
+  trial.press("w")
+  expect trial.app.plan.matrix == sample
+  trial.press("wy")
+  expect not trial.app.plan.matrix.has_begun(0)
+  expect trial.details_after("w").starts_with("a hasn't begun.")
+}
+
+test "c says why it's refused, until the assumption's source is done" {
+  var trial = Trial.of(matrix_of(2, "ab1 ba3"))
+  expect trial.details_after("nc").starts_with("There's no open assumption in this cell.")
+  expect trial.details_after("sfc").starts_with("b isn't done yet.")
+  expect trial.press("jsfnc").contains("2 tasks, 1 box, 0 assumptions")
+  expect trial.app.plan.matrix == matrix_of(2, "ab1= ba3 a:done b:done")
+}

@@ -88,21 +88,30 @@ pub fn App.is_on_diagonal(self) -> Bool { @cursor.task == @cursor.source }
 
 pub fn App.link(self) -> Link? { @plan.matrix.link(@cursor.task, @cursor.source) }
 
-// A link that's impossible to guess stays so when its strength changes.
+// A link that's impossible to guess, or an assumption, stays so when its strength changes.
 pub fn App.set_strength(edit self, strength: Strength) {
-  @set_link(Link { strength, can_guess: @link()?.can_guess else true })
+  claim progress.keeps_open(old @plan.matrix, @plan.matrix)
+
+  link = @link()
+    else Link { strength, assumption: progress.assumption_for_new_link(@plan.value, @cursor) }
+  @set_link(Link { ..link, strength })
 }
 
 // In an empty cell, this makes a strong link.
-pub fn App.toggle_guessable(edit self) {
+pub fn App.toggle_guessable(edit self) fails Refusal {
+  progress.check_can_toggle_guessable(@plan.value, @cursor.task)
   link = @link() else Link { strength: :strong }
   @set_link(Link { ..link, can_guess: not link.can_guess })
 }
 
-pub fn App.clear_link(edit self) { @set_link(none) }
+pub fn App.clear_link(edit self) fails Refusal {
+  progress.check_can_clear(@plan.value, @cursor)
+  @set_link(none)
+}
 
 fn App.set_link(edit self, link: Link?) {
   claim @plan.matrix.names == old @plan.matrix.names
+    and @plan.matrix.stages == old @plan.matrix.stages
   claim every task in 0..@size() {
     every source in 0..@size() {
       is_marked = task != source and Cell { task, source } == old @cursor
@@ -130,8 +139,9 @@ pub fn App.rename_task(edit self, name: Str) fails NameProblem {
 }
 
 // The cursor goes to the task in the row above, or in the row below if there's none above.
-pub fn App.remove_task(edit self) {
+pub fn App.remove_task(edit self) fails Refusal {
   removed = @cursor.task
+  progress.check_can_remove(@plan.value, removed)
   row = @position_of(removed)
   neighbor = @task_at(if row > 0 { row - 1 } else { min(1, @size() - 1) })
   task = if neighbor > removed { neighbor - 1 } else { neighbor }

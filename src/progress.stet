@@ -1,7 +1,7 @@
-// What the keys that follow the work do to the table, and when they're refused. Each takes the plan
-// of a table, and returns the table as it should be afterward.
+// What the keys that follow the work do to the table, and which keys are refused once it has begun.
+// A step takes the plan of a table, and returns the table as it should be afterward.
 import ./links { Cell }
-import ./matrix { Matrix, Stage }
+import ./matrix { Assumption, Matrix, Stage }
 import ./plan { Plan }
 import ./states
 
@@ -13,6 +13,8 @@ pub type Refusal =
   | cannot_guess(Size)
   | not_open
   | not_done(Size)
+  | firmness_settled(Size)
+  | began_together(Size)
 
 // The links that become open assumptions if `task` begins, with those that it's worked out with.
 fn awaited(plan: Plan, task: Size) -> List<Cell> {
@@ -122,6 +124,40 @@ pub fn take_back(plan: Plan, task: Size) -> Matrix fails Refusal {
   matrix
 }
 
+// A task that has begun has gone without whatever it's now found to need, even if that's done.
+pub fn assumption_for_new_link(plan: Plan, cell: Cell) -> Assumption? {
+  if plan.matrix.has_begun(cell.task) and not plan.are_together(cell.task, cell.source) {
+    :open
+  } else {
+    none
+  }
+}
+
+pub fn check_can_toggle_guessable(plan: Plan, task: Size) fails Refusal {
+  if plan.matrix.has_begun(task) { fail Refusal.firmness_settled(task) }
+}
+
+// Tasks that began together stay tied as long as other firm links lead to this link's source.
+pub fn check_can_clear(plan: Plan, cell: Cell) fails Refusal {
+  if cell.task == cell.source
+      or not plan.matrix.has_begun(cell.task)
+      or not plan.are_together(cell.task, cell.source) {
+    return
+  }
+
+  var cleared = copy plan.matrix
+  cleared.set_link(cell.task, cell.source, none)
+  if not links.firm(cleared).reach(cell.task)[cell.source] {
+    fail Refusal.began_together(cell.task)
+  }
+}
+
+pub fn check_can_remove(plan: Plan, task: Size) fails Refusal {
+  if plan.matrix.has_begun(task) and plan.together_with(task).size > 1 {
+    fail Refusal.began_together(task)
+  }
+}
+
 fn set_stages(edit matrix: Matrix, tasks: [Size], stage: Stage) {
   for task in tasks { matrix.set_stage(task, stage) }
 }
@@ -134,7 +170,7 @@ spec fn is_safe_step(plan: Plan, after: Matrix) -> Bool {
     }
 }
 
-spec fn keeps_open(before: Matrix, after: Matrix) -> Bool {
+pub spec fn keeps_open(before: Matrix, after: Matrix) -> Bool {
   every cell: Cell {
     if links.is_open(before, cell) { links.is_open(after, cell) }
   }

@@ -216,6 +216,13 @@ pub fn refusal_reason(matrix: Matrix, refusal: Refusal, width: Size) -> (Text, T
     :not_open => return ("There's no open assumption in this cell.", "An open one looks like \{1}.")
     :not_done(source) =>
       (source, "isn't done yet.", "An assumption can only be checked against a finished result.")
+    :firmness_settled(task) =>
+      (task, "has begun.", "What it can guess is settled, unless you press w to take it back.")
+    :began_together(task) => (
+      task,
+      "began together with other tasks.",
+      "They can't be parted or deleted until you press w to take them back.",
+    )
     :cannot_guess(source) => (
       source,
       "has to be done first.",

@@ -58,12 +58,12 @@ pub fn show(edit app: App, edit mode: Mode, warning: Text?) {
   match mode {
     :marking | :refused(_) | :naming(_) => table_screen(edit app, edit mode)
     :deleting => deletion_screen(edit app, edit mode)
-    :beginning => beginning_screen(edit app, edit mode) catch refusal { mode = :refused(refusal) }
-    :taking_back => taking_back_screen(edit app, edit mode) catch refusal {
-      mode = :refused(refusal)
-    }
+    :beginning => beginning_screen(edit app, edit mode)
+    :taking_back => taking_back_screen(edit app, edit mode)
     :reading_plan => plan_screen(app, edit mode)
     :reading_help => help_screen(app, edit mode)
+  } catch refusal {
+    mode = :refused(refusal)
   }
 
   if ui.is_pressed(:char('q')) { ui.quit() }
@@ -71,7 +71,7 @@ pub fn show(edit app: App, edit mode: Mode, warning: Text?) {
   if edit mode is :naming(naming) and is_naming_done(edit app, edit naming) { mode = :marking }
 }
 
-fn table_screen(edit app: App, edit mode: Mode) {
+fn table_screen(edit app: App, edit mode: Mode) fails Refusal {
   // The reason for a refusal stays until the next key, which then works as usual.
   ui.intercept_keys(_ => {
     if mode is :refused(_) { mode = :marking }
@@ -95,7 +95,7 @@ fn table_screen(edit app: App, edit mode: Mode) {
 
     movement_keys(edit app)
     editing_keys(edit app, edit mode)
-    progress_keys(edit app, edit mode) catch refusal { mode = :refused(refusal) }
+    progress_keys(edit app, edit mode)
   }
 
   if ui.is_pressed(:char('a')) { mode = :naming(Naming { is_new_task: true }) }
@@ -141,7 +141,7 @@ fn is_confirmed(app: App, edit mode: Mode, keys: Str, question: fn(Size) -> (Tex
   true
 }
 
-fn deletion_screen(edit app: App, edit mode: Mode) {
+fn deletion_screen(edit app: App, edit mode: Mode) fails Refusal {
   if is_confirmed(
     app,
     edit mode,
@@ -216,7 +216,7 @@ fn movement_keys(edit app: App) {
   if ui.is_pressed(:char('n')) { app.go_to_next_assumption() }
 }
 
-fn editing_keys(edit app: App, edit mode: Mode) {
+fn editing_keys(edit app: App, edit mode: Mode) fails Refusal {
   for strength in Strength.all {
     if ui.is_pressed(:char(strength.digit)) { app.set_strength(strength) }
   }
@@ -230,7 +230,10 @@ fn editing_keys(edit app: App, edit mode: Mode) {
     mode = :naming(Naming { is_new_task: false, typed: app.plan.matrix.names[app.cursor.task] })
   }
 
-  if ui.is_pressed(:char('D')) { mode = :deleting }
+  if ui.is_pressed(:char('D')) {
+    progress.check_can_remove(app.plan.value, app.cursor.task)
+    mode = :deleting
+  }
 }
 
 fn progress_keys(edit app: App, edit mode: Mode) fails Refusal {

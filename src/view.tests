@@ -635,3 +635,55 @@ test "c says why it's refused, until the assumption's source is done" {
   expect trial.press("jsfnc").contains("2 tasks, 1 box, 0 assumptions")
   expect trial.app.plan.matrix == matrix_of(2, "ab1= ba3 a:done b:done")
 }
+
+// The tasks are in the order of entry, and the cursor is on a's row and b's column.
+fn Trial.on_first_link(size: Size, marks: Str) -> Trial {
+  var trial = Trial.of(matrix_of(size, marks))
+  trial.press("o\x1b[5~\x1b[Hl")
+  trial
+}
+
+test "in a begun task's row, a new link is an open assumption, and a new strength keeps its state" {
+  tied = "a:begun b:begun c:begun ac1! cb1! ba1!"
+  (rest, before, after) = each(
+    ("a:begun", "", "ab2?"),
+    ("a:done b:done", "", "ab2?"),
+    ("a:done b:done", "ab1", "ab2"),
+    ("a:done b:done", "ab1!", "ab2!"),
+    ("a:done b:done", "ab1?", "ab2?"),
+    ("a:done b:done", "ab1=", "ab2="),
+    ("b:done", "", "ab2"),
+    (tied, "", "ab2"),
+  )
+  var trial = Trial.on_first_link(3, "{rest} {before}")
+  trial.press("2")
+  expect trial.app.plan.matrix == matrix_of(3, "{rest} {after}")
+  trial.press("0")
+  expect trial.app.plan.matrix == matrix_of(3, rest)
+}
+
+test "! is refused in a begun or done task's row" {
+  var trial = Trial.on_first_link(
+    2,
+    "a:{each("begun", "done")} b:done {each("", "ab1", "ab1!", "ab1?", "ab1=")}",
+  )
+  expect trial.details_after("!").starts_with("a has begun.") and trial.app.revision == 0
+}
+
+test "tasks that began together can't be parted or deleted until they're taken back" {
+  var trial = Trial.on_first_link(2, "ab1! ba1! a:begun b:begun")
+  keys = each("0", "\x1b[3~", "\x7f", "Dy")
+  expect trial.details_after(keys.trim_suffix("y"))
+    .starts_with("a began together with other tasks.")
+  trial.press("y")
+  expect trial.app.revision == 0
+  trial.press("wy{keys}")
+  expect trial.app.revision == 2
+}
+
+test "a firm link between tasks that began together can be cleared if others still tie them" {
+  rest = "ac1! cb1! ba1! a:done b:done c:done"
+  var trial = Trial.on_first_link(3, "ab1! {rest}")
+  expect trial.details_after("0l0").starts_with("a began together")
+  expect trial.app.plan.matrix == matrix_of(3, rest)
+}

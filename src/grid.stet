@@ -3,7 +3,8 @@ import unicode
 import extra/tui { Frame, Style }
 import ./app { App }
 import ./links { Cell }
-import ./plan { Span }
+import ./plan { Plan, Span }
+import ./progress
 
 const box_style = Style { color: :cyan }
 const assumed_style = Style { color: :yellow, bold: true }
@@ -99,7 +100,17 @@ fn draw_names(edit frame: Frame, app: App, layout: Layout, window: Window) {
     style = Style { bold: task == app.cursor.task, underline: task == app.cursor.source }
     if revisited.has(task) { frame.put(0, line, "↺", assumed_style) }
     if doubted.has(task) { frame.put(0, line, "?", assumed_style) }
+    (sign, sign_style) = stage_sign(app.plan.value, task)
+    frame.put(1, line, sign, sign_style)
     frame.put(2, line, unicode.truncate(label, frame.columns - 3), style)
+  }
+}
+
+fn stage_sign(plan: Plan, task: Size) -> (Text, Style) {
+  match plan.matrix.stages[task] {
+    :not_begun => (if progress.is_ready(plan, task) { "○" } else { " " }, Style { bold: true })
+    :begun => ("◐", Style { color: :cyan })
+    :done => ("✓", Style { color: :green })
   }
 }
 
@@ -109,7 +120,10 @@ fn draw_cells(edit frame: Frame, app: App, layout: Layout, window: Window) {
     for column in window.columns {
       cell = Cell { task: app.task_at(row), source: app.task_at(column) }
       (text, style) = match app.shown().link(row, column) {
-        some(link) if app.plan.assumed.has(cell) => ("[{link.mark()}]", assumed_style)
+        some(link) if link.assumption == :open => ("\{{link.strength.digit}}", assumed_style)
+        some(link) if link.assumption == :held =>
+          ("({link.strength.digit})", Style { color: :green })
+        some(link) if app.plan.suggested.has(cell) => ("[{link.mark()}]", assumed_style)
         some(link) =>
           (" {link.mark()}".pad_end(3), Style { color: if link.can_guess { :usual } else { :red } })
         none if row != column => (" · ", Style { dim: true })

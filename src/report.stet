@@ -138,7 +138,18 @@ pub fn describe(plan: Plan, cell: Cell, is_reordered: Bool, width: Size) -> (Tex
     return (question, "If so, press 1, 2 or 3 to say how strongly.")
   }
 
-  outcome = if plan.assumed.has(cell) {
+  outcome = if link.assumption == :open {
+    tasks = plan.built_on(cell.task).size.with_noun("task", "tasks")
+    advice = if plan.matrix.is_done(cell.source) {
+      "Press c if it held."
+    } else {
+      "It's assumed for now."
+    }
+
+    "{advice} If it's wrong, revisit the {tasks} marked ↺."
+  } else if link.assumption == :held {
+    "It was assumed, and the assumption held."
+  } else if plan.suggested.has(cell) {
     // Some of the marks may be out of sight. There are at least two, since the source has one.
     count = plan.built_on(cell.task).size
     "Assume it. If it's wrong, revisit the {count} tasks marked ↺. The plan lists them."

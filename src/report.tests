@@ -218,3 +218,12 @@ test "a cell is described from its row's side" {
     )
   expect described(plan, 3, 3).1 == "It's in no circle."
 }
+
+test "an open assumption says when it can be checked, and a held one says that it held" {
+  plan = Plan.of(matrix_of(5, "a:done b:done c:done e:begun ab1? ac1= ed2? ea1"))
+  expect described(plan, 0, 1).1
+    == "Press c if it held. If it's wrong, revisit the 2 tasks marked ↺."
+  expect described(plan, 4, 3).1
+    == "It's assumed for now. If it's wrong, revisit the 1 task marked ↺."
+  expect described(plan, 0, 2).1 == "It was assumed, and the assumption held."
+}

@@ -1,17 +1,20 @@
 // Tables for other modules' tests.
 import random
+import ./links
 import ./matrix { Assumption, Link, Matrix, Stage, Strength }
+import ./plan { Plan }
+import ./progress
 
 // Builds a table of tasks named a, b, c and so on, from links such as "ab2 ba1!". The first of
 // those says that a relies on b, with strength 2. Marks are as in a file, and a word such as
 // "a:done" gives a task's stage.
-pub fn matrix_of(size: Size, links: Str) -> Matrix {
+pub fn matrix_of(size: Size, marks: Str) -> Matrix {
   var built = Matrix.new()
   for task in 0..size {
     built.add_task("{Char(u8('a' + task))}") catch _ { panic("a bad name") }
   }
 
-  for word in links.words() {
+  for word in marks.words() {
     if Stage.from_name(word[2..]) is some(stage) {
       built.set_stage(word[0] - 'a', stage)
       continue
@@ -127,6 +130,50 @@ pub fn shuffled(sample: Matrix, seed: Int) -> Matrix {
   var rng = random.new(seed), tasks = sample.tasks()
   rng.shuffle(edit tasks)
   sample.select(tasks)
+}
+
+// A table with work under way: about `count` tasks have begun, of which some weren't ready and most
+// are done, and some of the assumptions about done tasks have held.
+pub fn in_progress(take sample: Matrix, count: Size, seed: Int) -> Matrix {
+  var rng = random.new(seed)
+  for _ in 0..count {
+    plan = Plan.of(sample)
+    next = plan.order.first_where(task => not sample.has_begun(task)) else break
+    task = if rng.below(4) == 0 { rng.below(sample.size()) } else { next }
+    sample = progress.begin(plan, task) catch _ { continue }
+    if rng.below(5) > 0 {
+      sample = progress.finish(Plan.of(sample), task) catch _ { panic("it has begun") }
+    }
+  }
+
+  for cell in Plan.of(sample).recorded {
+    if sample.is_done(cell.source) and rng.below(2) == 0 {
+      links.record(edit sample, [cell], :held)
+    }
+  }
+
+  sample
+}
+
+// A model of whether `task` goes without the real results of `source`.
+pub fn is_guessed(plan: Plan, task: Size, source: Size) -> Bool {
+  mark = plan.matrix.link(task, source)?.mark() else ""
+  mark.ends_with("?") or mark.ends_with("=") or plan.suggested.has(links.Cell { task, source })
+}
+
+// A model of which tasks are ready, in working order. It takes just the suggestions from the plan.
+pub fn ready_tasks(plan: Plan) -> List<Size> {
+  (marks, tasks) = (plan.matrix, plan.order)
+  firm = closure(marks, (_, _, link) => not link.can_guess)
+  tasks.filter(task => {
+    partners = tasks.filter(other => firm[task][other] and firm[other][task])
+    marks.stages[task] is :not_begun and partners.all(partner => tasks.all(source => {
+      marks.link(partner, source) is none
+        or partners.has(source)
+        or marks.stages[source] is :done
+        or plan.suggested.has(links.Cell { task: partner, source })
+    }))
+  })
 }
 
 // Marks the task done, with an open assumption for each of its links on a task that isn't.

@@ -15,8 +15,10 @@ const help = """
   order, a mark above the diagonal is a wait for something that comes later.
 
   [1]  a suggested assumption         ↺  revisit this if the assumption is wrong
-   3!  impossible to guess            ?  then check what this one assumed
-  ┌─┐  tasks that wait in circles     ◆  worked out together with other tasks
+  \{1}  an open assumption             ?  then check what this one assumed
+  (1)  an assumption that held        ◆  worked out together with other tasks
+   3!  impossible to guess            ○  ready to begin
+  ┌─┐  tasks that wait in circles     ◐  begun         ✓  done
 
   arrows, h j k l   move, as do Page Up, Page Down, Home and End
   1  2  3           mark a weak, medium or strong link

@@ -2,7 +2,7 @@
 import extra/tui
 import ./links { Cell }
 import ./matrix { Link, Matrix }
-import ./samples { closure, matrix_of, random_matrix }
+import ./samples { closure, in_progress, is_guessed, matrix_of, random_matrix, ready_tasks }
 
 data Trial { app: App, session: ui.Session, mode: Mode = :marking }
 
@@ -33,7 +33,7 @@ test "rows and columns are reordered together, and each circle is boxed" {
   expect table_in(trial.press(""))
     == """
       |        1   2   3   4   5
-      |  1 e   ■   ·   ·   ·   ·
+      | ○1 e   ■   ·   ·   ·   ·
       |          ┌───────┐
       |  2 d   2 │ ■  [1]│ ·   ·
       |  3 c   · │ 3   ■ │ ·   ·
@@ -49,7 +49,7 @@ test "rows and columns are reordered together, and each circle is boxed" {
       |  2 b   2!  ◆   ·   ·   ·
       |  3 c   ·   ·   ■   3   ·
       |  4 d   ·   ·  [1]  ■   2
-      |  5 e   ·   ·   ·   ·   ■
+      | ○5 e   ·   ·   ·   ·   ■
       """.replace("|", "")
 }
 
@@ -60,7 +60,7 @@ test "n goes round the assumptions, and marks the tasks to revisit" {
     and trial.app.cursor == Cell { task: 0, source: 1 }
   screen = table_in(trial.press("n"))
   expect screen.count("↺") == 2 and screen.contains("↺ 3 b") and screen.contains("↺ 4 c")
-  expect screen.count("?") == 1 and screen.contains("? 2 a")
+  expect screen.count("?") == 1 and screen.contains("?○2 a")
   trial.press("n")
   expect trial.app.cursor == Cell { task: 0, source: 1 }
 }
@@ -96,7 +96,7 @@ fn model_lines(app: App) -> List<ModelLine> {
   boxes = order
     .map(a => marks.tasks().filter(at => all[a][order[at]] and all[order[at]][a]))
     .map(box => if app.is_reordered and box.size > 1 { box } else { [] })
-  signs = model_signs(app)
+  (signs, ready) = (model_signs(app), ready_tasks(app.plan.value))
 
   var lines = List<ModelLine>()
   for row in 0..=size {
@@ -113,6 +113,8 @@ fn model_lines(app: App) -> List<ModelLine> {
     for column, source in order {
       cells.add(if is_side(box, column) { "│" } else { " " })
       cells.add(match marks.link(task, source) {
+        some(link) if link.mark().ends_with("?") => "\{{link.mark()[..1]}}"
+        some(link) if link.mark().ends_with("=") => "({link.mark()[..1]})"
         some(link) if app.plan.assumed.has(Cell { task, source }) => "[{link.mark()}]"
         some(link) => " {link.mark()}".pad_end(3)
         none => if task != source { " · " } else if is_joint { " ◆ " } else { " ■ " }
@@ -121,7 +123,8 @@ fn model_lines(app: App) -> List<ModelLine> {
 
     cells.add(if is_side(box, size) { "│" } else { " " })
     number = "{row + 1}".pad_start("{size}".size)
-    lines.push(ModelLine { margin: "{signs[task]} {number} {marks.names[task]}", cells })
+    stage = if ready.has(task) { '○' } else { [' ', '◐', '✓'][Int(marks.stages[task])] }
+    lines.push(ModelLine { margin: "{signs[task]}{stage}{number} {marks.names[task]}", cells })
   }
 
   lines
@@ -148,11 +151,14 @@ fn model_edge(above: [Size], below: [Size], size: Size) -> Text {
 
 // What's beside each task if the assumption under the cursor proves wrong.
 fn model_signs(app: App) -> List<Char> {
-  (marks, assumed) = (app.plan.matrix, app.plan.assumed)
-  uses = closure(marks, (task, source, _) => not assumed.has(Cell { task, source }))
-  revisited = marks.tasks().filter(task => assumed.has(app.cursor) and uses[task][app.cursor.task])
+  (plan, marks) = (app.plan.value, app.plan.matrix)
+  uses = closure(marks, (task, source, _) => not is_guessed(plan, task, source))
+  is_open = app.link()?.assumption == :open
+  listed = marks.tasks()
+    .filter(task => plan.suggested.has(app.cursor) or (is_open and marks.has_begun(task)))
+  revisited = listed.filter(task => uses[task][app.cursor.task])
   marks.tasks().map(task => {
-    is_doubted = revisited.any(source => assumed.has(Cell { task, source }))
+    is_doubted = listed.has(task) and revisited.any(source => is_guessed(plan, task, source))
     if revisited.has(task) { '↺' } else if is_doubted { '?' } else { ' ' }
   })
 }
@@ -200,6 +206,15 @@ test "the table is drawn as a plain model has it, in either order and wherever i
   }
 }
 
+test "a table with work under way is drawn as the model has it too" (seed: u16) {
+  var trial =
+    Trial.of(in_progress(random_matrix(12, 3 + seed % 5, seed), seed % 13, seed), (100, 30))
+  for keys in ["", "n", "n", "nn", "l", "o", "n"] {
+    screen = trial.press(keys)
+    expect_model_table(trial.app, screen, 30)
+  }
+}
+
 test "the number of tasks to revisit counts the rows that are out of sight too" (seed: u16) {
   var trial = Trial.of(random_matrix(26, 3 + seed % 10, seed), (80, 14))
   trial.press(each("", "o"))
@@ -212,7 +227,7 @@ test "the number of tasks to revisit counts the rows that are out of sight too" 
 
 test "it draws on a screen of any size" (columns: u8, rows: u8, seed: u8) {
   var trial = Trial.of(random_matrix(seed % 12, 4, seed), (columns % 90, rows % 20))
-  for keys in ["njl", "D", "np", "p?", "?a"] { trial.press(keys) }
+  for keys in ["njl", "D", "ns", "yw", "nc", "np", "p?", "?a"] { trial.press(keys) }
 }
 
 const escape = "\x1b"
@@ -562,7 +577,7 @@ test "the title is drawn reversed" {
 }
 
 test "on every screen and at any width, the whole first line is reversed" (width: u8) {
-  (size, keys) = (each(0, 3), each("", "o", "p", "?", "a", "D"))
+  (size, keys) = (each(0, 3), each("", "o", "p", "?", "a", "D", "f", "sw"))
   columns = 1 + Int(width)
   runs = Trial.of(matrix_of(size, ""), (columns, 24)).frame_after(keys).runs()[0]
   expect runs.all(run => run.style.reverse)

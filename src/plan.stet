@@ -293,6 +293,17 @@ pub fn Plan.built_on(self, guesser: Size) -> List<Size> {
   @order.filter(task => @is_built_on(task, guesser))
 }
 
+// Whether a task is on the list to revisit for an open assumption.
+pub fn Plan.is_provisional(self, task: Size) -> Bool {
+  claim result == any cell in @recorded {
+    links.is_open(@matrix, cell) and @is_built_on(task, cell.task)
+  }
+
+  @recorded.any(
+    cell => @matrix.assumption(cell.task, cell.source) == :open and @is_built_on(task, cell.task)
+  )
+}
+
 // The tasks that aren't built on `guesser`, but have assumed a result that is, in working order. An
 // assumption that held counts too, since that result may now change.
 pub fn Plan.put_in_doubt_by(self, guesser: Size) -> List<Size> {

@@ -6,11 +6,22 @@ import ./plan { Plan, Span }
 import ./progress { Refusal }
 import ./sequence { max_exact_size }
 
-pub type Section = heading(Text) | step(place: Size) | guesses(task: Size) | caveat(box: Span)
+pub type Section =
+  | heading(Text)
+  | tasks(List<Size>)
+  | check(Cell)
+  | step(place: Size)
+  | guesses(task: Size)
+  | caveat(box: Span)
 
 pub fn sections(plan: Plan) -> List<Section> {
   var all: List<Section> = [:heading(summary(plan))]
   if plan.order.is_empty() { return all }
+  if plan.order.any(task => plan.matrix.has_begun(task)) {
+    all += [Section.heading(""), :heading("NOW")]
+    all += now_sections(plan)
+  }
+
   all += [Section.heading(""), :heading("WORKING ORDER")]
   for place in 0..plan.order.size { all.push(:step(place)) }
   if plan.assumed.is_empty() { return all }
@@ -22,13 +33,29 @@ pub fn sections(plan: Plan) -> List<Section> {
   }
 
   for box in plan.box_spans() {
-    tasks = plan.order[box.start..box.end]
-    if tasks.size > max_exact_size and tasks.any(task => guessers.has(task)) {
-      all.push(:caveat(box))
-    }
+    has_suggestion = plan.suggested.any(cell => box.has(plan.places[cell.task]))
+    if box.end - box.start > max_exact_size and has_suggestion { all.push(:caveat(box)) }
   }
 
   all
+}
+
+fn now_sections(plan: Plan) -> List<Section> {
+  var all = List<Section>()
+  under_way = plan.order.filter(task => plan.matrix.stages[task] is :begun)
+  if not under_way.is_empty() { all += [Section.heading("Under way:"), :tasks(under_way)] }
+
+  ready = plan.order.filter(task => progress.is_ready(plan, task))
+  if not ready.is_empty() { all += [Section.heading("Ready to begin:"), :tasks(ready)] }
+
+  // No suggestion is about a done task.
+  checks = plan.assumed.keys().filter(cell => plan.matrix.is_done(cell.source))
+  if not checks.is_empty() { all.push(:heading("Ready to check:")) }
+  for cell in checks.sorted_by(cell => (plan.places[cell.task], plan.places[cell.source])) {
+    all.push(:check(cell))
+  }
+
+  if all.is_empty() { [:heading("Nothing is left to do.")] } else { all }
 }
 
 pub fn summary(plan: Plan) -> Text {
@@ -40,6 +67,9 @@ pub fn summary(plan: Plan) -> Text {
 pub fn lines(plan: Plan, section: Section, width: Size) -> List<Text> {
   match section {
     :heading(text) => [text]
+    :tasks(tasks) => task_list(plan, tasks, width)
+    :check(cell) =>
+      hanging("  - ", "{cited(plan, cell.task)} about {cited(plan, cell.source)}", width)
     :step(place) => step_lines(plan, place, width)
     :guesses(task) => guess_lines(plan, task, width)
     :caveat(box) => hanging("", caveat(box), width)
@@ -54,12 +84,18 @@ fn caveat(box: Span) -> Text {
 fn step_lines(plan: Plan, place: Size, width: Size) -> List<Text> {
   task = plan.order[place]
   var notes = List<Text>()
+  if plan.matrix.is_done(task) {
+    notes.push(if plan.is_provisional(task) { "done, provisional" } else { "done" })
+  }
+
   if plan.joint_spans().first_where(span => span.has(place)) is some(joint) {
     notes.push("work out {joint.start + 1}–{joint.end} together")
   }
 
-  assumed = plan.assumed_by(task).map(source => "{plan.places[source] + 1}")
-  if not assumed.is_empty() { notes.push("assume {assumed.join(", ")}") }
+  // An assumption that held is still why the task can come before its source.
+  guessed = plan.needs.sources[task].filter(source => plan.is_guessed(task, source))
+  numbers = guessed.map(source => plan.places[source] + 1).sorted().map(number => "{number}")
+  if not numbers.is_empty() { notes.push("assume {numbers.join(", ")}") }
 
   box = plan.box_spans().first_where(span => span.has(place))
   number = "{place + 1}".pad_start("{plan.order.size}".size)

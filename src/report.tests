@@ -1,5 +1,8 @@
 import ./matrix { Link }
-import ./samples { closure, matrix_of, numbered_matrix, random_matrix, table_a, table_b }
+import ./samples {
+  closure, do_task, in_progress, is_guessed, matrix_of, numbered_matrix, random_matrix, ready_tasks,
+  table_a, table_b,
+}
 
 fn all_lines(plan: Plan, width: Size) -> List<Text> {
   sections(plan).flat_map(section => lines(plan, section, width))
@@ -54,12 +57,78 @@ test "long lines are wrapped and indented" {
   expect worded(3, "ac1 ba2 cb2", width: 18).contains("\n    a (1), b (2),\n    c (3)\n")
 }
 
-// This model and the next two take just the order and the assumptions from the plan, and work out
+test "once work has begun, the plan says what can be done now, and which results may yet change" {
+  expect worded(6, "a:done b:done c:done d:begun ba1 bc1? cb3 dc2 ea1 fd1") == """
+    6 tasks, 1 box, 1 assumption
+
+    NOW
+    Under way:
+        d (5)
+    Ready to begin:
+        e (2)
+    Ready to check:
+      - b (3) about c (4)
+
+    WORKING ORDER
+      1. a  [done]
+      2. e
+    ┌ 3. b  [done, provisional; assume 4]
+    └ 4. c  [done, provisional]
+      5. d
+      6. f
+
+    ASSUMPTIONS
+    b (3) begins on assumptions about:
+      - c (4), a weak link
+      If one proves wrong, revisit whichever of these have begun:
+        b (3), c (4), d (5)
+
+    """
+}
+
+test "when all is done and has held, nothing is listed or provisional" {
+  expect worded(2, "a:done b:done ab1= ba3") == """
+    2 tasks, 1 box, 0 assumptions
+
+    NOW
+    Nothing is left to do.
+
+    WORKING ORDER
+    ┌ 1. a  [done; assume 2]
+    └ 2. b  [done]
+    """
+}
+
+// This model and the next three take just the order and the suggestions from the plan, and work out
 // the rest from the table. They leave out the layout.
+fn model_now(plan: Plan) -> Text {
+  (table, places) = (plan.reordered, plan.reordered.tasks())
+  if table.stages.all(stage => stage is :not_begun) { return "" }
+  labels = places.map(place => "{table.names[place]} ({place + 1})")
+  under_way = places.filter(place => table.stages[place] is :begun).map(place => labels[place])
+  ready = ready_tasks(plan).map(task => labels[plan.places[task]])
+  var checks = ""
+  for place in places {
+    for source in places.filter(source => table.stages[source] is :done) {
+      if table.assumption(place, source) == :open {
+        checks.add("- {labels[place]} about {labels[source]}")
+      }
+    }
+  }
+
+  var text = ""
+  if under_way.size > 0 { text.add("Under way: {under_way.join(",")}") }
+  if ready.size > 0 { text.add("Ready to begin: {ready.join(",")}") }
+  if checks != "" { text.add("Ready to check: {checks}") }
+  "NOW {if table.stages.all(stage => stage is :done) and checks == "" { "Nothing is left to do." } else { text }}"
+}
+
 fn model_order(plan: Plan) -> Text {
   (table, places) = (plan.reordered, plan.reordered.tasks())
   all = closure(table, (_, _, _) => true)
   firm = closure(table, (_, _, link) => not link.can_guess)
+  uses = closure(table, (task, source, _) => not is_assumed(plan, task, source))
+  at_risk = places.filter(place => places.any(source => table.assumption(place, source) == :open))
   var text = "WORKING ORDER"
   for place, name in table.names {
     box = places.filter(other => all[place][other] and all[other][place])
@@ -70,6 +139,12 @@ fn model_order(plan: Plan) -> Text {
     text.add("{place + 1}. {name}")
 
     var notes = List<Text>()
+    if table.stages[place] is :done {
+      notes.push(
+        if at_risk.any(guesser => uses[place][guesser]) { "done, provisional" } else { "done" }
+      )
+    }
+
     joint = places.filter(other => firm[place][other] and firm[other][place])
     if joint.size > 1 {
       notes.push("work out {joint[0] + 1}–{joint[joint.size - 1] + 1} together")
@@ -90,21 +165,23 @@ fn model_assumptions(plan: Plan) -> Text {
   (table, places) = (plan.reordered, plan.reordered.tasks())
   uses = closure(table, (task, source, _) => not is_assumed(plan, task, source))
   labels = places.map(place => "{table.names[place]} ({place + 1})")
-  var text = if plan.assumed.is_empty() { "" } else { "ASSUMPTIONS" }
+  var text = ""
   for guesser in places {
-    if not places.any(source => is_assumed(plan, guesser, source)) { continue }
+    if not places.any(source => is_unsettled(plan, guesser, source)) { continue }
+    if text == "" { text.add("ASSUMPTIONS") }
     text.add("{labels[guesser]} begins on assumptions about:")
     for source in places {
-      if is_assumed(plan, guesser, source) and table.link(guesser, source) is some(link) {
+      if is_unsettled(plan, guesser, source) and table.link(guesser, source) is some(link) {
         text.add("- {labels[source]}, a {link.strength.name} link")
       }
     }
 
-    revisited = places.filter(task => uses[task][guesser])
+    listed = places.filter(task => table.has_begun(task) or not table.has_begun(guesser))
+    revisited = listed.filter(task => uses[task][guesser])
     text.add("If one proves wrong, revisit whichever of these have begun:")
     text.add(revisited.map(task => labels[task]).join(","))
 
-    doubted = places.filter(
+    doubted = listed.filter(
       task => not revisited.has(task) and revisited.any(source => is_assumed(plan, task, source))
     )
     if doubted.size > 0 {
@@ -122,7 +199,9 @@ fn model_caveats(plan: Plan) -> Text {
   var text = ""
   for first in places {
     box = places.filter(other => all[first][other] and all[other][first])
-    if box[0] == first and box.size > 14 and box.any(a => box.any(b => is_assumed(plan, a, b))) {
+    has_suggestion =
+      box.any(a => not plan.reordered.has_begun(a) and box.any(b => is_assumed(plan, a, b)))
+    if box[0] == first and box.size > 14 and has_suggestion {
       text.add("Box {first + 1}–{box[box.size - 1] + 1} has more than 14 tasks, ")
       text.add("so a better set of assumptions may exist.")
     }
@@ -132,7 +211,11 @@ fn model_caveats(plan: Plan) -> Text {
 }
 
 fn is_assumed(plan: Plan, place: Size, source_place: Size) -> Bool {
-  plan.assumed.has(Cell { task: plan.order[place], source: plan.order[source_place] })
+  is_guessed(plan, plan.order[place], plan.order[source_place])
+}
+
+fn is_unsettled(plan: Plan, place: Size, source_place: Size) -> Bool {
+  is_assumed(plan, place, source_place) and plan.reordered.assumption(place, source_place) != :held
 }
 
 fn expect_whole_plan(plan: Plan, width: Size) {
@@ -141,13 +224,22 @@ fn expect_whole_plan(plan: Plan, width: Size) {
     expect lines(plan, section, width).filter(line => tui.display_width(line) > width) == []
   }
 
-  model = summary(plan) + model_order(plan) + model_assumptions(plan) + model_caveats(plan)
+  model = summary(plan)
+    + model_now(plan)
+    + model_order(plan)
+    + model_assumptions(plan)
+    + model_caveats(plan)
   expect all_lines(plan, width).join("").replace(" ", "") == model.replace(" ", "")
 }
 
 test "the words agree with a plain model, at any width" (seed: u16, width: u8) {
   var sample = random_matrix(1 + seed % 12, 2 + seed % 7, seed)
   sample.rename_task(0, "設計 and a name that's much too long for a narrow line")
+  expect_whole_plan(Plan.of(sample), 10 + width)
+}
+
+test "the words agree with the model when work is under way too" (seed: u16, width: u8) {
+  sample = in_progress(random_matrix(each(6, 18), 3 + seed % 7, seed), seed % 20, seed)
   expect_whole_plan(Plan.of(sample), 10 + width)
 }
 
@@ -169,6 +261,14 @@ test "the plan for a box of more than 14 tasks ends by saying that a better set 
   expect printed[0] == heading
   expect printed.last_items(2).join("\n")
     == "\nBox {box} has more than 14 tasks, so a better set of assumptions may exist."
+}
+
+test "that's no longer said once the box's suggestions have all been taken up" {
+  var sample = table_a()
+  for task in Plan.of(sample).order { do_task(edit sample, task) }
+  printed = all_lines(Plan.of(sample), 80)
+  expect printed[0] == "16 tasks, 1 box, 2 assumptions"
+    and not printed.any(line => line.starts_with("Box"))
 }
 
 test "that's said of each such box that has an assumption, in working order" {

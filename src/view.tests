@@ -1,8 +1,11 @@
 // A Session runs the view with no terminal.
+import random
 import extra/tui
 import ./links { Cell }
 import ./matrix { Link, Matrix }
-import ./samples { closure, in_progress, is_guessed, matrix_of, random_matrix, ready_tasks }
+import ./samples {
+  closure, in_progress, is_guessed, matrix_of, project_matrix, random_matrix, ready_tasks, shuffled,
+}
 
 data Trial { app: App, session: ui.Session, mode: Mode = :marking }
 
@@ -701,4 +704,46 @@ test "a firm link between tasks that began together can be cleared if others sti
   var trial = Trial.on_first_link(3, "ab1! {rest}")
   expect trial.details_after("0l0").starts_with("a began together")
   expect trial.app.plan.matrix == matrix_of(3, rest)
+}
+
+// Puts the cursor on this cell, without drawing.
+fn Trial.go_to(edit self, task: Size, source: Size) {
+  (row, column) = (@app.position_of(@app.cursor.task), @app.position_of(@app.cursor.source))
+  @app.move_by(@app.position_of(task) - row, @app.position_of(source) - column)
+}
+
+test "doing the ready tasks of a large box in any order follows the first plan to its end" {
+  set_time_limit(120s)
+  seed = each(0..2)
+  kinds = [
+    Link { strength: :weak },
+    Link { strength: :medium },
+    Link { strength: :strong },
+    Link { strength: :weak },
+  ]
+  var sample = project_matrix(60, 15 + 30 * seed, kinds, seed), rng = random.new(seed)
+  for (task, source) in [(20, 21), (21, 20), (40, 3)] {
+    sample.set_link(task, source, Link { strength: :weak, can_guess: false })
+  }
+
+  var trial = Trial.of(shuffled(sample, seed))
+  first = trial.app.plan.value
+  expect first.box_spans().any(box => box.end - box.start > 40)
+
+  while rng.choice(ready_tasks(trial.app.plan.value)) is some(task) {
+    trial.go_to(task, task)
+    expect not trial.press("s").contains("doesn't suggest")
+    trial.press("f")
+    expect trial.app.plan.matrix.is_done(task) and trial.app.plan.order == first.order
+  }
+
+  expect Set.of(trial.app.plan.recorded) == first.suggested
+  for _ in first.suggested {
+    trial.press("nc")
+    expect trial.app.plan.order == first.order
+  }
+
+  plan = trial.app.plan.value
+  text = report.sections(plan).flat_map(section => report.lines(plan, section, 80)).join("\n")
+  expect text.count("[done") == 60 and not text.contains("provisional") and plan.assumed.is_empty()
 }

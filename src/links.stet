@@ -81,10 +81,24 @@ pub fn recorded(matrix: Matrix, needs: Needs) -> List<Cell> {
   proved require are_all(needs, matrix)
   claim every cell: Cell { result.has(cell) == is_recorded(matrix, cell) }
 
-  matrix.tasks().flat_map(task => {
-    sources = needs.sources[task].filter(source => matrix.assumption(task, source) is not none)
-    sources.map(source => Cell { task, source })
-  })
+  var cells = List<Cell>()
+  for task, sources in needs.sources {
+    invariant every cell: Cell {
+      cells.has(cell) == (is_recorded(matrix, cell) and cell.task < task)
+    }
+
+    for at, source in sources {
+      invariant every cell: Cell {
+        cells.has(cell)
+          == (is_recorded(matrix, cell)
+            and (cell.task < task or (cell.task == task and sources[..at].has(cell.source))))
+      }
+
+      if matrix.assumption(task, source) is not none { cells.push(Cell { task, source }) }
+    }
+  }
+
+  cells
 }
 
 // Whether the tables differ only in their stages and assumptions.
@@ -102,8 +116,32 @@ pub spec fn have_same_marks(before: Matrix, after: Matrix) -> Bool {
 
 // Gives the link in each of these cells that assumption, or none.
 pub fn record(edit matrix: Matrix, cells: [Cell], assumption: Assumption?) {
-  for cell in cells {
+  claim have_same_marks(old matrix, matrix) and matrix.stages == old matrix.stages
+  claim has_recorded(old matrix, matrix, cells, assumption)
+
+  for at, cell in cells {
+    invariant have_same_marks(old matrix, matrix) and matrix.stages == old matrix.stages
+    invariant has_recorded(old matrix, matrix, cells[..at], assumption)
+
     link = matrix.link(cell.task, cell.source) else panic("only a link is assumed")
     matrix.set_link(cell.task, cell.source, Link { ..link, assumption })
+  }
+}
+
+pub spec fn has_recorded(
+  before: Matrix,
+  after: Matrix,
+  cells: [Cell],
+  assumption: Assumption?,
+) -> Bool {
+  after.size() == before.size() and every task in 0..before.size() {
+    every source in 0..before.size() {
+      after.assumption(task, source)
+        == if cells.has(Cell { task, source }) {
+          assumption
+        } else {
+          before.assumption(task, source)
+        }
+    }
   }
 }

@@ -27,6 +27,8 @@ pub type Plan {
   claim links.are_kept(@kept, @matrix, @suggested) and circles.is_closure(@kept, @uses)
   claim @boxes.size == @matrix.size() and @steps.size == @matrix.size()
 
+  claim circles.has_links_of(@kept, @firm)
+
   // The order has each task once.
   claim @order.size == @matrix.size() and @places.size == @matrix.size()
   claim every place, task in @order { task < @places.size and @places[task] == place }
@@ -112,6 +114,7 @@ pub fn Plan.of(matrix: Matrix) -> Plan {
     circles.link_depends(needs, task, source)
   }
 
+  proof firm_links_are_kept(matrix, suggested, firm, kept)
   proof circles.more_links_depend(firm, kept)
   proof circles.more_links_depend(kept, needs)
   proof steps_stay_together(order, boxes, steps)
@@ -259,12 +262,14 @@ pub fn Plan.is_guessed(self, task: Size, source: Size) -> Bool {
 // Whether `task` may be on the lists for an assumption of `guesser`. Once that has begun, its
 // assumptions are open ones, and their lists have only the tasks that have begun too.
 fn Plan.is_at_stake(self, task: Size, guesser: Size) -> Bool {
+  require task < @matrix.size(), guesser < @matrix.size()
   claim result == (@matrix.stages[guesser] is :not_begun or @matrix.stages[task] is :begun | :done)
 
   @matrix.has_begun(task) or not @matrix.has_begun(guesser)
 }
 
 pub fn Plan.is_built_on(self, task: Size, guesser: Size) -> Bool {
+  require task < @matrix.size(), guesser < @matrix.size()
   claim result == (@kept.depends(task, guesser) and @is_at_stake(task, guesser))
 
   @uses[task][guesser] and @is_at_stake(task, guesser)

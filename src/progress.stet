@@ -1,5 +1,8 @@
 // What the keys that follow the work do to the table, and which keys are refused once it has begun.
 // A step takes the plan of a table, and returns the table as it should be afterward.
+part proofs/progress
+
+import ./circles
 import ./links { Cell }
 import ./matrix { Assumption, Matrix, Stage }
 import ./plan { Plan }
@@ -18,10 +21,25 @@ pub type Refusal =
 
 // The links that become open assumptions if `task` begins, with those that it's worked out with.
 fn awaited(plan: Plan, task: Size) -> List<Cell> {
+  require task < plan.matrix.size()
+  claim every cell: Cell { result.has(cell) == is_awaited(plan, task, cell) }
+
   partners = plan.together_with(task)
   var cells = List<Cell>()
-  for partner in partners {
-    for source in plan.needs.sources[partner] {
+  for earlier, partner in partners {
+    invariant every cell: Cell {
+      cells.has(cell) == (is_awaited(plan, task, cell) and partners[..earlier].has(cell.task))
+    }
+
+    sources = plan.needs.sources[partner]
+    for at, source in sources {
+      invariant every cell: Cell {
+        cells.has(cell)
+          == (is_awaited(plan, task, cell)
+            and (partners[..earlier].has(cell.task)
+              or (cell.task == partner and sources[..at].has(cell.source))))
+      }
+
       if not plan.matrix.is_done(source) and not plan.are_together(task, source) {
         cells.push(Cell { task: partner, source })
       }
@@ -29,6 +47,15 @@ fn awaited(plan: Plan, task: Size) -> List<Cell> {
   }
 
   cells
+}
+
+spec fn is_awaited(plan: Plan, task: Size, cell: Cell) -> Bool {
+  cell.task < plan.matrix.size()
+    and cell.source < plan.matrix.size()
+    and plan.matrix.link(cell.task, cell.source) is not none
+    and plan.matrix.stages[cell.source] is not :done
+    and states.are_tied(plan.firm, task, cell.task)
+    and not states.are_tied(plan.firm, task, cell.source)
 }
 
 pub fn is_ready(plan: Plan, task: Size) -> Bool {
@@ -63,6 +90,7 @@ pub fn begin(plan: Plan, task: Size) -> Matrix fails Refusal {
   var matrix = plan.matrix
   set_stages(edit matrix, plan.together_with(task), :begun)
   links.record(edit matrix, awaited(plan, task), :open)
+  proof beginning_is_safe(plan, task, matrix)
   matrix
 }
 
@@ -103,7 +131,11 @@ pub fn check_can_take_back(plan: Plan, task: Size) fails Refusal {
 }
 
 pub fn take_back(plan: Plan, task: Size) -> Matrix fails Refusal {
-  claim if succeeds { is_safe_step(plan, result) and not result.has_begun(task) }
+  claim if succeeds {
+    links.have_same_marks(plan.matrix, result) and not result.has_begun(task)
+  }
+
+  claim if succeeds and suggests_nothing_begun(plan) { is_safe_step(plan, result) }
   claim if succeeds {
     every cell: Cell {
       if links.is_open(plan.matrix, cell) and not plan.is_built_on(cell.task, task) {
@@ -121,6 +153,20 @@ pub fn take_back(plan: Plan, task: Size) -> Matrix fails Refusal {
   set_stages(edit matrix, plan.built_on(task), :not_begun)
   links.record(edit matrix, dropped, none)
   links.record(edit matrix, reopened, :open)
+  prove every cell: Cell {
+    dropped.has(cell)
+      == (links.is_recorded(plan.matrix, cell) and plan.is_built_on(cell.task, task))
+  }
+
+  prove every cell: Cell {
+    reopened.has(cell)
+      == (links.is_recorded(plan.matrix, cell)
+        and plan.is_built_on(cell.source, task)
+        and not plan.is_built_on(cell.task, task))
+  }
+
+  prove is_taken_back(plan, task, matrix)
+  proof taking_back_is_safe(plan, task, matrix)
   matrix
 }
 
@@ -159,7 +205,19 @@ pub fn check_can_remove(plan: Plan, task: Size) fails Refusal {
 }
 
 fn set_stages(edit matrix: Matrix, tasks: [Size], stage: Stage) {
-  for task in tasks { matrix.set_stage(task, stage) }
+  claim matrix.names == old matrix.names and identical(matrix.rows, old matrix.rows)
+  claim every task, now in matrix.stages {
+    now == if tasks.has(task) { stage } else { (old matrix).stages[task] }
+  }
+
+  for at, task in tasks {
+    invariant matrix.names == old matrix.names and identical(matrix.rows, old matrix.rows)
+    invariant every other, now in matrix.stages {
+      now == if tasks[..at].has(other) { stage } else { (old matrix).stages[other] }
+    }
+
+    matrix.set_stage(task, stage)
+  }
 }
 
 // No mark has changed, and all that the work relies on is still accounted for.
@@ -168,6 +226,11 @@ spec fn is_safe_step(plan: Plan, after: Matrix) -> Bool {
     and if states.is_accounted_for(plan.matrix, plan.firm) {
       states.is_accounted_for(after, plan.firm)
     }
+}
+
+// This holds because tasks can't have used one another's real results in a circle.
+spec fn suggests_nothing_begun(plan: Plan) -> Bool {
+  every cell in plan.suggested { plan.matrix.stages[cell.task] is :not_begun }
 }
 
 pub spec fn keeps_open(before: Matrix, after: Matrix) -> Bool {

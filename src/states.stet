@@ -1,5 +1,7 @@
 // Which stages and assumptions a table can have. The keys make no others, and a file mustn't.
-import ./circles { Needs }
+part proofs/states
+
+import ./circles { Group, Needs }
 import ./links
 import ./matrix { Matrix }
 
@@ -12,18 +14,22 @@ pub spec fn are_tied(firm: Needs, a: Int, b: Int) -> Bool {
 // Whatever a begun or done task relies on is done, or is on record as an open assumption, or began
 // together with it. `firm` has the table's links that can't be guessed.
 pub spec fn is_accounted_for(matrix: Matrix, firm: Needs) -> Bool {
-  every task, stage in matrix.stages {
-    every source, source_stage in matrix.stages {
-      if are_tied(firm, task, source) {
-        stage == source_stage
-      } else {
-        stage is :not_begun
-          or matrix.link(task, source) is none
-          or source_stage is :done
-          or matrix.assumption(task, source) == :open
-      }
-    }
+  every task in 0..matrix.size() {
+    every source in 0..matrix.size() { is_cell_accounted_for(matrix, firm, task, source) }
   }
+}
+
+pub spec fn is_cell_accounted_for(matrix: Matrix, firm: Needs, task: Size, source: Size) -> Bool {
+  task < matrix.size()
+    and source < matrix.size()
+    and if are_tied(firm, task, source) {
+      matrix.stages[task] == matrix.stages[source]
+    } else {
+      matrix.stages[task] is :not_begun
+        or matrix.link(task, source) is none
+        or matrix.stages[source] is :done
+        or matrix.assumption(task, source) == :open
+    }
 }
 
 pub table Problem  | message: Str {
@@ -48,10 +54,17 @@ pub fn first_fault(matrix: Matrix) -> Fault? {
   is_untouched = matrix.tasks().all(task => not matrix.has_begun(task))
   if is_untouched and links.recorded(matrix, links.all(matrix)).is_empty() { return none }
 
-  knots = links.firm(matrix).groups()
+  firm = links.firm(matrix)
+  knots = firm.groups()
   circles_left = links.kept(matrix, Set()).groups()
   for task in 0..matrix.size() {
+    invariant every earlier in 0..task {
+      every source in 0..matrix.size() { is_checked(matrix, knots, earlier, source) }
+    }
+
     for source in 0..matrix.size() {
+      invariant every earlier in 0..source { is_checked(matrix, knots, task, earlier) }
+
       found = if knots[task] == knots[source] {
         problem_with_partner(matrix, task, source)
       } else {
@@ -67,6 +80,7 @@ pub fn first_fault(matrix: Matrix) -> Fault? {
     }
   }
 
+  proof checks_suffice(matrix, firm, knots)
   none
 }
 

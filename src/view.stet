@@ -57,6 +57,13 @@ pub fn show(edit app: App, edit mode: Mode, warning: Text?) {
 
   claim if old mode is not :deleting { Matrix.remove_task never called }
 
+  // The same goes for taking a task back.
+  claim before progress.take_back(_, _) {
+    last ui.is_pressed(key: :char('y'), mods: :plain) returned true
+  }
+
+  claim if old mode is not :taking_back { progress.take_back never called }
+
   match mode {
     :marking | :refused(_) | :naming(_) => table_screen(edit app, edit mode)
     :deleting => deletion_screen(edit app, edit mode)

@@ -83,10 +83,6 @@ pub fn recorded(matrix: Matrix, needs: Needs) -> List<Cell> {
 
   var cells = List<Cell>()
   for task, sources in needs.sources {
-    invariant every cell: Cell {
-      cells.has(cell) == (is_recorded(matrix, cell) and cell.task < task)
-    }
-
     for at, source in sources {
       invariant every cell: Cell {
         cells.has(cell)
@@ -120,7 +116,6 @@ pub fn record(edit matrix: Matrix, cells: [Cell], assumption: Assumption?) {
   claim has_recorded(old matrix, matrix, cells, assumption)
 
   for at, cell in cells {
-    invariant have_same_marks(old matrix, matrix) and matrix.stages == old matrix.stages
     invariant has_recorded(old matrix, matrix, cells[..at], assumption)
 
     link = matrix.link(cell.task, cell.source) else panic("only a link is assumed")

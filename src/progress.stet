@@ -210,14 +210,7 @@ fn set_stages(edit matrix: Matrix, tasks: [Size], stage: Stage) {
     now == if tasks.has(task) { stage } else { (old matrix).stages[task] }
   }
 
-  for at, task in tasks {
-    invariant matrix.names == old matrix.names and identical(matrix.rows, old matrix.rows)
-    invariant every other, now in matrix.stages {
-      now == if tasks[..at].has(other) { stage } else { (old matrix).stages[other] }
-    }
-
-    matrix.set_stage(task, stage)
-  }
+  for task in tasks { matrix.set_stage(task, stage) }
 }
 
 // No mark has changed, and all that the work relies on is still accounted for.

@@ -58,10 +58,6 @@ pub fn first_fault(matrix: Matrix) -> Fault? {
   knots = firm.groups()
   circles_left = links.kept(matrix, Set()).groups()
   for task in 0..matrix.size() {
-    invariant every earlier in 0..task {
-      every source in 0..matrix.size() { is_checked(matrix, knots, earlier, source) }
-    }
-
     for source in 0..matrix.size() {
       invariant every earlier in 0..source { is_checked(matrix, knots, task, earlier) }
 

@@ -44,11 +44,4 @@ proof fn firm_links_are_kept(matrix: Matrix, suggested: Set<Cell>, firm: Needs, 
   require links.are_firm(firm, matrix), links.are_kept(kept, matrix, suggested)
   require every cell in suggested { assumptions.is_guessable(matrix, cell) }
   claim circles.has_links_of(kept, firm)
-  prove every task in 0..matrix.size() {
-    every source in firm.sources[task] { kept.sources[task].has(source) }
-  } by {
-    prove matrix.link(task, source) is some(link) and not link.can_guess
-    prove matrix.assumption(task, source) is none
-    prove not suggested.has(Cell { task, source })
-  }
 }

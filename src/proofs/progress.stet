@@ -25,20 +25,6 @@ proof fn beginning_is_safe(plan: Plan, task: Size, after: Matrix) {
   require is_begun(plan, task, after), links.have_same_marks(plan.matrix, after)
   require not plan.matrix.has_begun(task)
   claim is_safe_step(plan, after)
-
-  if states.is_accounted_for(plan.matrix, plan.firm) {
-    prove every user in 0..after.size() {
-      every source in 0..after.size() {
-        states.is_cell_accounted_for(after, plan.firm, user, source)
-      }
-    } by {
-      prove states.is_cell_accounted_for(plan.matrix, plan.firm, task, source)
-      prove states.is_cell_accounted_for(plan.matrix, plan.firm, user, source)
-      prove plan.are_together(task, user) == states.are_tied(plan.firm, task, user)
-      prove plan.are_together(task, source) == states.are_tied(plan.firm, task, source)
-      prove plan.are_together(user, source) == states.are_tied(plan.firm, user, source)
-    }
-  }
 }
 
 // Whether `after` is the plan's table, with `task` and all that's built on it taken back.
@@ -87,13 +73,10 @@ proof fn cell_stays_accounted_for(plan: Plan, task: Size, after: Matrix, user: S
   if states.are_tied(plan.firm, user, source) {
     circles.more_links_depend(plan.firm, plan.kept)
     circles.depends_through(plan.kept, user, source, task)
-    circles.depends_through(plan.kept, source, user, task)
   } else if plan.matrix.has_begun(user)
       and plan.matrix.link(user, source) is some(link)
       and link.assumption is none
       and plan.matrix.is_done(source) {
-    prove not plan.suggested.has(Cell { task: user, source })
     circles.link_depends(plan.kept, user, source)
-    circles.depends_through(plan.kept, user, source, task)
   }
 }

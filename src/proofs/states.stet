@@ -33,11 +33,6 @@ proof fn checks_suffice(matrix: Matrix, firm: Needs, knots: [Group]) {
     if links.are_firm(other, matrix) {
       circles.more_links_depend(firm, other)
       circles.more_links_depend(other, firm)
-      prove every a in 0..knots.size {
-        every b in 0..knots.size { is_cell_accounted_for(matrix, other, a, b) }
-      } by {
-        prove is_checked(matrix, knots, a, b) and is_checked(matrix, knots, b, a)
-      }
     }
   }
 }

@@ -1,0 +1,74 @@
+#!/usr/bin/env python3
+# Prints the plan for large tables in which work has begun out of turn, and checks it against them.
+import os
+import random
+import re
+import resource
+import subprocess
+
+random.seed(1)
+
+
+def plan_of(size, marks, stages):
+    """Returns the plan, and the seconds of processor time that it took."""
+    with open("progress.csv", "w") as file:
+        print("Task", *(f"T{source}" for source in range(size)), sep=",", file=file)
+        for task in range(size):
+            cells = [marks.get((task, source), "") for source in range(size)]
+            cells[task] = stages.get(task, "")
+            print(f"T{task}", *cells, sep=",", file=file)
+
+    before = resource.getrusage(resource.RUSAGE_CHILDREN).ru_utime
+    command = [os.environ["PROGRAM"], "--print", "progress.csv"]
+    plan = subprocess.run(command, check=True, capture_output=True, encoding="utf-8").stdout
+    return plan, resource.getrusage(resource.RUSAGE_CHILDREN).ru_utime - before
+
+
+def tasks_in(text):
+    return [int(task) for task in re.findall(r"T(\d+) \(", text)]
+
+
+# A key is slowest when the plan has just been left, since a box is then searched twice.
+rings = [{(a, (a + step) % 60): "3" for a in range(60) for step in (1, leap)} for leap in (2, 7, 11)]
+dense = {(a, b): random.choice("123") for a in range(60) for b in range(60) if a != b}
+for marks in rings + [dense]:
+    marks = {cell: mark + "?" * (cell[0] == 0) for cell, mark in marks.items()}
+    _, seconds = plan_of(60, marks, {0: "begun"})
+    assert seconds < 0.25, seconds
+
+# Of 1,000 tasks, 600 were done in the order of entry, and ten more are under way.
+SIZE, DONE, BEGUN = 1000, 600, 610
+stages = {task: "done" if task < DONE else "begun" for task in range(BEGUN)}
+marks = {}
+for task in range(SIZE):
+    for source in random.sample(range(max(task - 30, 0), min(task + 10, SIZE)), 3):
+        if source != task:
+            is_assumed = task < BEGUN and source >= min(task, DONE)
+            has_held = source < DONE and (task < 400 or random.random() < 0.9)
+            marks[task, source] = random.choice("123") + ("=" if has_held else "?") * is_assumed
+
+plan, _ = plan_of(SIZE, marks, stages)
+now, _, rest = plan.partition("WORKING ORDER")
+_, under_way, ready, checks = re.split("Under way:|Ready to begin:|Ready to check:", now)
+notes = {int(task): words for task, words in re.findall(r"^. +\d+\. T(\d+)(.*)$", rest, re.M)}
+order = list(notes)
+place = {task: at for at, task in enumerate(order)}
+assert sorted(order) == list(range(SIZE))
+assert tasks_in(under_way) == [task for task in order if DONE <= task < BEGUN]
+
+# A link on a task that comes later is a suggestion.
+waiting = {task for task, source in marks if source >= DONE and place[source] < place[task]}
+assert tasks_in(ready) == [task for task in order if task >= BEGUN and task not in waiting]
+
+open_cells = [cell for cell, mark in marks.items() if mark.endswith("?")]
+open_cells.sort(key=lambda cell: (place[cell[0]], place[cell[1]]))
+assert tasks_in(checks) == [task for cell in open_cells if cell[1] < DONE for task in cell]
+
+provisional = {task for task, _ in open_cells}
+for (task, source), mark in marks.items():
+    if mark.isdigit() and source in provisional:
+        provisional.add(task)
+
+for task in order:
+    assert ("[done" in notes[task]) == (task < DONE), task
+    assert ("provisional" in notes[task]) == (task < DONE and task in provisional), task

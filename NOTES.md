@@ -32,7 +32,7 @@
 11. An open assumption stays in the plan until I say that it held, take its task back, remove its
     link, or undo it.
 12. If I begin only ready tasks and change no mark, the working order and the choice of links to
-    assume never change.
+    assume never change. Adding or deleting a task counts as a change of marks.
 
 ## Other rules
 - If every link in a circle is impossible to guess, its tasks are to be worked out together, and the

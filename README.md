@@ -3,12 +3,13 @@
 A square table of information needs among design teams, for the terminal. You mark how strongly each
 task relies on every other. It reorders rows and columns together, boxes the tasks that wait for one
 another in circles, and suggests weak links to replace with provisional assumptions. When you quit,
-it prints a working order and the tasks to revisit if an assumption proves wrong.
+it prints a working order and the tasks to revisit if an assumption proves wrong. Once the work has
+begun, it follows what's ready, under way and done, and which assumptions are still to be checked.
 
 ```
                            1   2   3   4   5   6   7   8   9  10  11  12
-   1 Site survey           ■   ·   ·   ·   ·   ·   ·   ·   ·   ·   ·   ·
-   2 Ministry brief        ·   ■   ·   ·   ·   ·   ·   ·   ·   ·   ·   ·
+ ○ 1 Site survey           ■   ·   ·   ·   ·   ·   ·   ·   ·   ·   ·   ·
+ ○ 2 Ministry brief        ·   ■   ·   ·   ·   ·   ·   ·   ·   ·   ·   ·
    3 Soil report           2   ·   ■   ·   ·   ·   ·   ·   ·   ·   ·   ·
                                      ┌───────────────────────┐
    4 Architectural plans   3   3!  · │ ◆   2!  ·  [1] [1]  · │ ·   ·   ·
@@ -26,6 +27,7 @@ it prints a working order and the tasks to revisit if an assumption proves wrong
 
 A row relies on its marked columns. `[1]` is a suggested assumption, and `3!` is impossible to guess.
 Tasks with `◆` are in a circle that no assumption can open, and have to be worked out together.
+A task with `○` is ready to begin, one with `◐` has begun, and one with `✓` is done.
 
 ## Running it
 
@@ -40,7 +42,10 @@ Tasks with `◆` are in a circle that no assumption can open, and have to be wor
 | arrows, `h` `j` `k` `l` | move |
 | `1` `2` `3`, `0` | mark a weak, medium or strong link, or clear it |
 | `!` | mark the link as impossible to guess, or possible again. This is how to turn down a suggestion |
-| `n` | go to the next assumption, and mark the tasks to revisit with `↺` |
+| `s`, `f` | begin this row's task, or mark it done. `s` asks first if the task isn't ready |
+| `c` | record that this open assumption held, once its source is done |
+| `w` | take back this row's task, and all that's built on it. It asks first |
+| `n` | go to the next suggested or open assumption, and mark the tasks to revisit with `↺` |
 | `o` | switch between working order and the order of entry, in which rows stay put |
 | `a`, `r`, `D` | add tasks, or rename or delete this row's task. `D` asks first, and `y` confirms |
 | `u`, `U` | undo, redo |
@@ -49,13 +54,29 @@ Tasks with `◆` are in a circle that no assumption can open, and have to be wor
 
 Every change is saved as you make it. The file is comma-separated UTF-8 that a spreadsheet can open,
 with the tasks' names in its first row and first column, and marks such as `2` or `3!` in its cells.
+It has `begun` or `done` on the diagonal, `1?` for an open assumption and `1=` for one that held.
 
 If the file can't be saved, or someone else has changed it, it's left alone, and your changes go to
 a copy with a name such as `unsaved-ministry-3fa91c20.csv`. That's in the working folder, or in
 `~/.local/state/whowaits` if it can't be written there. A warning on the screen names it, and you
 can open it like any other table.
 
-## How good the assumptions are
+## Following the work
+A task is ready when each of its links is on a done task or is a suggested assumption. When it begins,
+each link on a task that isn't done becomes an open assumption, `{1}`. Once that task is done, press
+`c` if the assumption held, which shows as `(1)`, or `w` to take back what was built on it. Tasks that
+are worked out together begin and finish as one.
+
+The plan then starts with what's under way, ready to begin and ready to check. It notes a done task as
+provisional for as long as an open assumption could send you back to it.
+
+If you begin only ready tasks and change no mark, no row moves and the same links are assumed.
+Otherwise, the suggestions are chosen again for the circles that your assumptions leave.
+
+In the row of a begun or done task, a new link is an open assumption, and `!` is refused. Tasks that
+began together can't be parted or deleted until they're taken back.
+
+## How good the suggestions are
 One set is better than another if it has fewer strong assumptions, then medium, then weak.
 - A box of up to 14 tasks gets the best set.
 - A box of up to 60 tasks that four strong assumptions can open gets the fewest strong ones
@@ -63,7 +84,7 @@ One set is better than another if it has fewer strong assumptions, then medium, 
 - In a box of any size, if every link on a task that was entered later can be guessed, the set is no
   worse than assuming just those links.
 - Beyond that, the program looks for a better set as far as time allows, and less hard in a larger
-  table. So the plan ends with a sentence for each box that has more than 14 tasks and an assumption,
+  table. So the plan ends with a sentence for each box that has more than 14 tasks and a suggestion,
   which says that a better set may exist.
 
 These figures are for tables shaped like a project, 100 of each kind, entered in a shuffled order.
@@ -84,7 +105,9 @@ that was measured it takes about 20 ms, or 25 ms for a box that was bred to defe
 1,000 tasks it takes 10 to 25 ms if the boxes have up to 200 tasks, about 0.1 s if all are in one
 sparse box, and 0.8 s if half of all cells are marked. That's at most 1.5 times what it took with a
 quick search alone, against a limit of twice. The exception is 16 bred boxes in one table, which take
-up to 0.13 s, where a quick search takes 0.01 s.
+up to 0.13 s, where a quick search takes 0.01 s. There the speed gives way to the fewest strong
+assumptions. Once you've left the plan, the boxes are searched twice, so a key takes about twice as
+long: up to 0.1 s at 60 tasks, on a machine where it otherwise took up to 0.05 s.
 
 ## What's proved
 For the plan that's worked out from any table:
@@ -93,17 +116,34 @@ For the plan that's worked out from any table:
   at least two tasks.
 - The reordered table has every task once, with exactly the links that it had.
 - A link that's marked as impossible to guess is never among the assumptions.
-- Each assumption is needed, in a box of any size. Without it, a circle would be left that it could
-  have opened, even if every weaker guessable link were assumed too. It's always about a later task
-  in the same box.
+- Each suggestion is needed, in a box of any size. Without it, a circle would be left that it could
+  have opened and that no open or held assumption has, even if every weaker guessable link were
+  assumed too. It's always about a later task in the same box.
+- The plan's assumptions are exactly the suggested and the open ones.
 - Whatever a task needs comes earlier, or is assumed, or is worked out together with it. Two tasks
   are in a range to be worked out together exactly when links that can't be guessed tie them in a
   circle.
 - The tasks to revisit are exactly the one that assumed and those that use its results, directly or
   indirectly. The list for a second check has exactly the other tasks that assumed one of their
-  results. Both lists are in working order, with no task twice.
+  results, even if that held. For an open assumption, both have only begun or done tasks. Both lists
+  are in working order, with no task twice.
+- A task counts as provisional exactly when it's among those to revisit for an open assumption.
 
 These proofs stop at the plan's ranges and lists, before they're drawn or put into words.
+
+For following the work, the rule is that whatever a begun or done task relies on is done, or is an
+open assumption, or is worked out together with it and just as far along:
+- The check that's made of a file's states passes no table that breaks the rule.
+- Beginning a task, finishing one and recording that an assumption held all keep the rule. So does
+  taking a task back, provided that no begun task has a suggestion. That proviso is only tested, and
+  so is that marking, clearing and deleting keep the rule.
+- None of those four steps changes a link's strength or its `!`. An open assumption stays open through
+  them, unless it's the one that held, or its task is among those to take back. A change of strength
+  keeps it open too.
+- The program only takes a task back when `y` is pressed while that question is open, undo and redo
+  aside.
+
+When these steps are refused, and that they do all that they should, is only tested.
 
 For editing and saving:
 - The table that's given to the screen has exactly the links that were marked, in either order, and
@@ -127,6 +167,11 @@ How a table is turned into a file's text is only tested, and so is that a save f
 and comes at the end.
 
 ## What's only tested
+- That following the plan changes neither the order nor the assumptions, in boxes of up to 60 tasks,
+  and that the circles that are left get the same limits as any others once you've left it.
+- Which tasks are ready, and what each command does once work has begun, against a plain model on
+  tables of 7 tasks. On tables of up to 4, a file's states are accepted exactly when the commands can
+  make them.
 - That a box of up to 14 tasks gets the best set of assumptions: the fewest strong ones, then medium,
   then weak. The tests compare tables of 5 tasks with every other choice, and boxes of up to 14 with
   a search of their own.

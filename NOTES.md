@@ -1,10 +1,11 @@
 # Notes
 
 ## Open questions
-- **Once I've left the plan, should a large box's suggestions stay put from then on?** They can't
-  always do that and also be the best for the circles that are left. So after I begin a task that
-  isn't ready, or change a mark, a later `s` on a ready task can still change the suggestions and
-  the order in a box of more than 14 tasks. In a smaller box it never does.
+- **While done tasks are hidden, may the plan name one for the sake of an open assumption?** I asked
+  that it not name them, but rules 6 and 11 come first. So "Ready to check" and ASSUMPTIONS still
+  name a done task that made an open assumption, is the subject of one, or would have to be revisited
+  for one. It has no row, and isn't in the working order. Leaving it out would mean changing those
+  two rules.
 
 ## Rules that must always hold
 1. Two tasks share a box exactly when each depends on the other, directly or indirectly.
@@ -33,6 +34,8 @@
     link, or undo it.
 12. If I begin only ready tasks and change no mark, the working order and the choice of links to
     assume never change. Adding or deleting a task counts as a change of marks.
+13. Hiding the done tasks never changes the file, the working order, or which tasks are ready.
+14. The cursor is never in a hidden row or column.
 
 ## Other rules
 - If every link in a circle is impossible to guess, its tasks are to be worked out together, and the
@@ -48,7 +51,8 @@
   as one whose assumption has to be checked again.
 - Tasks that depend on fewer others come first in the working order, as far as the boxes allow. Ties
   go by the order of entry.
-- A task's number is its position in the order that's shown. The plan always uses working order.
+- A task's number is its position in the order that's shown, counting hidden tasks too. The plan
+  always uses working order.
 - For a suggestion, the tasks to revisit include later ones that haven't begun. For an open
   assumption they're just the begun or done ones, and the tasks to check again are the begun or done
   ones with an open or held assumption about one of those. The lists are the same for all of one
@@ -56,6 +60,9 @@
 - The plan goes by the table as it stands, and not by how it came about. It counts as followed for as
   long as each open or held assumption is one that it would suggest with nothing begun. Otherwise, a
   circle that's left in a large box keeps its first order unless the search finds a better set.
+- Once I've left the plan, a better set of suggestions matters more than rows that stay put. So a
+  later `s` on a ready task can change the suggestions and the order in a box of more than 14 tasks.
+  In a smaller box it never does.
 - The working order still notes "assume" for an assumption that held, since that's why the task can
   come before its source. The sentence about a large box goes once the box has no suggestion left.
 - When every task is done and nothing is left to check, NOW says so.
@@ -68,6 +75,21 @@
 - Deleting a task removes the links on it, and so the open assumptions about it too.
 - A table with tasks opens in working order, and an empty one in the order of entry. The cursor stays
   on its link when rows move.
+- While done tasks are hidden, a task goes as soon as it's done, and comes back as soon as it isn't.
+  With none done, the table and the plan look the same either way.
+- If the cursor's row is hidden, it moves to the next row that's shown, or to the last if there's none
+  after, and so does its column. That goes for the cell that undo or redo returns to as well. After a
+  deletion it goes to the row that was shown above, or below if there was none.
+- Moves count only the rows and columns that are shown, and `n` passes over an assumption in a hidden
+  one. So to press `c` or `w` for a done task, I first show it. If no row is shown, the screen says
+  why, and keys that need a row do nothing.
+- A box goes around those of its tasks that are shown, in the table and the plan, if there are at
+  least two. The summary, the words below the table and the questions count hidden tasks and links
+  too, and notes such as "assume 7" keep a hidden task's number.
+- While done tasks are hidden, the line after the plan's summary says how many. They're left out of
+  the working order and the tasks to check again, and a heading with nothing left under it is omitted.
+- `z` works on the table and under `p`. It isn't saved, and isn't a step of undo. The plan that `q`
+  prints hides what the screen did.
 - A task can't rely on itself, so keys that mark do nothing on the diagonal.
 - `!` in an empty cell makes a strong link that's impossible to guess. Changing a link's strength
   keeps its `!`.

@@ -13,6 +13,7 @@ pub type App {
   // The cursor names tasks and not positions, so it stays on its link when the order changes.
   pub readonly cursor: Cell,
   pub readonly is_reordered: Bool,
+  pub readonly hides_done: Bool = false,
   pub readonly revision: Int = 0,  // It goes up at each change to the table, even an undo.
   past: List<Frozen<Version>> = [],
   undone: List<Frozen<Version>> = [],
@@ -35,7 +36,7 @@ pub fn App.new(matrix: Matrix) -> App {
 
 pub fn App.size(self) -> Size { @plan.matrix.size() }
 
-// The table in the order that it's shown in.
+// The table in the order that it's shown in, hidden tasks and all.
 pub fn App.shown(self) -> read Matrix {
   claim result.size() == @size()
   claim every row in 0..@size() {
@@ -55,24 +56,62 @@ pub fn App.position_of(self, task: Size) -> Size {
   if @is_reordered { @plan.places[task] } else { task }
 }
 
+// The positions of the tasks that have a row and a column on the screen.
+pub fn App.shown_positions(self) -> List<Size> {
+  @plan.matrix.tasks().filter(position => @plan.matrix.is_shown(@task_at(position), @hides_done))
+}
+
+// How many rows are shown before this task's, which is also how many columns are.
+pub fn App.row_of(self, task: Size) -> Size {
+  @shown_positions().count(position => position < @position_of(task))
+}
+
+pub fn App.toggle_hiding(edit self) {
+  @cursor = shown_cell(@cursor, @plan.value, @is_reordered, not @hides_done)
+  @hides_done = not @hides_done
+}
+
+// If the cell's row is hidden, this goes to the next that's shown, or else to the last, and the
+// same for its column. If none is shown, it stays where it is.
+fn shown_cell(cell: Cell, plan: Plan, is_reordered: Bool, hides_done: Bool) -> Cell {
+  if not hides_done or plan.matrix.size() == 0 { return cell }
+  order = if is_reordered { copy plan.order } else { plan.matrix.tasks() }
+  Cell {
+    task: nearest_not_done(cell.task, order, plan.matrix),
+    source: nearest_not_done(cell.source, order, plan.matrix),
+  }
+}
+
+fn nearest_not_done(task: Size, order: [Size], matrix: Matrix) -> Size {
+  position = order.find(task) else panic("the cursor is on a task")
+  next = order[position..].first_where(other => not matrix.is_done(other))
+  if next is some(found) { return found }
+  order.last_where(other => not matrix.is_done(other)) else task
+}
+
 pub fn App.toggle_order(edit self) {
   claim @is_reordered != old @is_reordered and @plan.matrix == old @plan.matrix
 
   @is_reordered = not @is_reordered
 }
 
-// The cursor stops at the table's edges.
+// The cursor passes over hidden tasks, and stops at the table's edges.
 pub fn App.move_by(edit self, rows: Int, columns: Int) {
-  if @size() == 0 { return }
+  shown = @shown_positions()
+  if shown.is_empty() { return }
   @cursor = Cell {
-    task: @task_at((@position_of(@cursor.task) + rows).clamp(0, @size() - 1)),
-    source: @task_at((@position_of(@cursor.source) + columns).clamp(0, @size() - 1)),
+    task: @task_at(shown[(@row_of(@cursor.task) + rows).clamp(0, shown.size - 1)]),
+    source: @task_at(shown[(@row_of(@cursor.source) + columns).clamp(0, shown.size - 1)]),
   }
 }
 
-// Goes in reading order, and from the last assumption back to the first.
+// Goes in reading order, and from the last assumption that's shown back to the first.
 pub fn App.go_to_next_assumption(edit self) {
-  next = @plan.assumed.keys().min_by(cell => {
+  shown = @plan.assumed.keys().filter(
+    cell => @plan.matrix.is_shown(cell.task, @hides_done)
+      and @plan.matrix.is_shown(cell.source, @hides_done)
+  )
+  next = shown.min_by(cell => {
     position = @reading_position(cell)
     (position <= @reading_position(@cursor), position)
   })
@@ -138,12 +177,13 @@ pub fn App.rename_task(edit self, name: Str) fails NameProblem {
   @change_to(Version { matrix, cursor: @cursor })
 }
 
-// The cursor goes to the task in the row above, or in the row below if there's none above.
+// The cursor goes to the task in the row above, or in the row below if there's none above. If no
+// row is left, it waits on the task that was entered first.
 pub fn App.remove_task(edit self) fails Refusal {
   removed = @cursor.task
   progress.check_can_remove(@plan.value, removed)
-  row = @position_of(removed)
-  neighbor = @task_at(if row > 0 { row - 1 } else { min(1, @size() - 1) })
+  (row, shown) = (@row_of(removed), @shown_positions())
+  neighbor = shown.get(if row > 0 { row - 1 } else { 1 }).map(position => @task_at(position)) else 0
   task = if neighbor > removed { neighbor - 1 } else { neighbor }
   var matrix = @plan.matrix
   matrix.remove_task(removed)
@@ -185,7 +225,8 @@ fn App.change_to(edit self, version: Version) {
 // Returns the version that was current.
 fn App.switch_to(edit self, version: Version) -> Frozen<Version> {
   replaced = Frozen.of(Version { matrix: @plan.matrix, cursor: @cursor })
-  (@plan, @cursor) = (Frozen.of(Plan.of(version.matrix)), version.cursor)
+  @plan = Frozen.of(Plan.of(version.matrix))
+  @cursor = shown_cell(version.cursor, @plan.value, @is_reordered, @hides_done)
   @revision += 1
   replaced
 }

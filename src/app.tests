@@ -1,7 +1,7 @@
 // Compares the commands that follow the work with a plain model, in which cells are as in a file.
 import random
 import ./matrix { Assumption, Stage }
-import ./samples { closure, in_progress, is_guessed, random_matrix, ready_tasks }
+import ./samples { closure, in_progress, is_guessed, matrix_of, random_matrix, ready_tasks }
 import ./sheet
 import ./states
 
@@ -225,4 +225,66 @@ test "a table's states are accepted exactly when the commands can make them" (se
 
     expect (states.first_fault(table) is none) == (replayed(table) == table)
   }
+}
+
+// The names of the cursor's row and column, as one word.
+fn App.place(self) -> Text {
+  @plan.matrix.names[@cursor.task] + @plan.matrix.names[@cursor.source]
+}
+
+// The working order is e, d, c, b, a, and of those e, c and a are done.
+fn half_done() -> App {
+  App.new(matrix_of(5, "ae1 ac1 ab1? bc1 cd1? de1 a:done c:done e:done"))
+}
+
+test "a cursor whose row or column goes moves to the next that's shown, or else to the last" {
+  (is_reordered, from, to) =
+    each((true, (4, 2), "db"), (true, (0, 3), "bd"), (false, (0, 2), "bd"), (false, (1, 4), "bd"))
+  var app = half_done()
+  expect app.plan.order == [4, 3, 2, 1, 0]
+  if not is_reordered { app.toggle_order() }
+  app.go_to(from.0, from.1)
+  app.toggle_hiding()
+  expect app.place() == to
+  app.toggle_hiding()
+  expect app.place() == to and app.revision == 0
+}
+
+test "the cursor passes over hidden tasks, and over the assumptions in their rows and columns" {
+  var app = half_done()
+  app.toggle_hiding()
+  for (rows, columns, place) in [(-1, -1, "dd"), (1, 0, "bd"), (0, 1, "bb"), (9, -9, "bd")] {
+    app.move_by(rows, columns)
+    expect app.place() == place
+  }
+
+  app.go_to_next_assumption()
+  expect app.place() == "bd" and app.plan.assumed.size == 2
+}
+
+test "after a deletion the cursor goes to the row that was shown above, or else below" {
+  var app = App.new(matrix_of(6, "a:done c:done e:done"))
+  app.toggle_hiding()
+  (row, place) = each((0, "dd"), (1, "bb"), (2, "dd"))
+  app.move_by(row, 0)
+  app.remove_task()
+  expect app.place() == place
+}
+
+test "the only row that's shown can be deleted, and the hidden ones are still there" {
+  var app = App.new(matrix_of(3, each("a:done b:done", "a:done c:done", "b:done c:done")))
+  app.toggle_hiding()
+  app.remove_task()
+  expect app.shown_positions() == []
+  app.toggle_hiding()
+  expect app.shown_positions() == [0, 1] and app.link() is none
+}
+
+test "undo doesn't return the cursor to a cell that's hidden by now" {
+  var app = App.new(matrix_of(3, "a:done"))
+  app.rename_task("x")
+  app.toggle_hiding()
+  app.move_by(1, 1)
+  app.undo()
+  expect app.place() == "bb" and app.plan.matrix.names[0] == "a" and app.hides_done
 }

@@ -69,6 +69,10 @@ pub fn Matrix.has_begun(self, task: Size) -> Bool { @stages[task] is not :not_be
 
 pub fn Matrix.is_done(self, task: Size) -> Bool { @stages[task] is :done }
 
+pub fn Matrix.is_shown(self, task: Size, hides_done: Bool) -> Bool {
+  not (hides_done and @is_done(task))
+}
+
 pub fn Matrix.set_stage(edit self, task: Size, stage: Stage) {
   require task < @size()
 

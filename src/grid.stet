@@ -9,22 +9,35 @@ import ./progress
 const box_style = Style { color: :cyan }
 const assumed_style = Style { color: :yellow, bold: true }
 
-// Where things are in the whole table, of which the screen may show only a part. Boundary n is
-// between positions n - 1 and n. Each boundary has a column of the screen, but only one that's the
-// edge of a box has a row.
-data Layout { boxes: List<Span>, pitch: Size, row_lines: List<Size>, height: Size }
+// Where things are in the whole table, of which the screen may show only a part. Row n and column n
+// belong to the task at `positions[n]`, and boundary n comes just before them. Each boundary has a
+// column of the screen, but only one that's the edge of a box has a row.
+data Layout {
+  positions: List<Size>,
+  boxes: List<Span>,
+  pitch: Size,
+  row_lines: List<Size>,
+  height: Size,
+}
 
 fn Layout.of(app: App) -> Layout {
-  boxes = if app.is_reordered { app.plan.box_spans() } else { [] }
+  positions = app.shown_positions()
+  boxes = if app.is_reordered { app.plan.shown_boxes(app.hides_done) } else { [] }
   edges = Set.of(boxes.flat_map(box => [box.start, box.end]))
   var row_lines = List<Size>(), line = 0
-  for boundary in 0..=app.size() {
+  for boundary in 0..=positions.size {
     if edges.has(boundary) { line += 1 }
     row_lines.push(line)
     line += 1
   }
 
-  Layout { boxes, pitch: max(digits(app), 3) + 1, row_lines, height: row_lines[app.size()] }
+  Layout {
+    positions,
+    boxes,
+    pitch: max(digits(app), 3) + 1,
+    row_lines,
+    height: row_lines[positions.size],
+  }
 }
 
 fn digits(app: App) -> Size { "{app.size()}".size }
@@ -34,16 +47,17 @@ data Window { left: Int, top: Int, rows: List<Size>, columns: List<Size> }
 
 // Keeps the cursor near the middle once the table is too large to fit, and shows whole columns.
 fn Window.of(app: App, layout: Layout, width: Size, height: Size) -> Window {
-  fitting = min(max((width - 1) / layout.pitch, 1), app.size())
-  first = (app.position_of(app.cursor.source) - fitting / 2).clamp(0, app.size() - fitting)
-  cursor_line = layout.row_lines[app.position_of(app.cursor.task)]
+  size = layout.positions.size
+  fitting = min(max((width - 1) / layout.pitch, 1), size)
+  first = (app.row_of(app.cursor.source) - fitting / 2).clamp(0, size - fitting)
+  cursor_line = layout.row_lines[app.row_of(app.cursor.task)]
   top = (cursor_line - height / 2).clamp(0, max(layout.height - height, 0))
-  positions = app.shown().tasks()
+  all = List<Size>.filled_by(size, row => row)
   Window {
     left: first * layout.pitch,
     top,
-    rows: positions.filter(row => top <= layout.row_lines[row] < top + height),
-    columns: positions[first..first + fitting],
+    rows: all.filter(row => top <= layout.row_lines[row] < top + height),
+    columns: all[first..first + fitting],
   }
 }
 
@@ -58,17 +72,18 @@ fn hidden_parts(window: Window, size: Size) -> Text {
   arrows
 }
 
-// The table must have a task.
+// The table must have a task that's shown.
 pub fn draw(edit frame: Frame, app: App) {
   layout = Layout.of(app)
-  longest = app.shown().names.map(name => tui.display_width(name)).max() else 0
+  longest =
+    layout.positions.map(position => tui.display_width(app.shown().names[position])).max() else 0
   margin = digits(app) + 4
-  spare = frame.columns - (app.size() * layout.pitch + 1)
+  spare = frame.columns - (layout.positions.size * layout.pitch + 1)
   names_width = min(margin + longest, max(spare, frame.columns / 3))
   height = max(frame.rows - 1, 0)
   window = Window.of(app, layout, frame.columns - names_width, height)
 
-  frame.put(2, 0, hidden_parts(window, app.size()), box_style)
+  frame.put(2, 0, hidden_parts(window, layout.positions.size), box_style)
 
   var names = Frame.new((names_width, height))
   draw_names(edit names, app, layout, window)
@@ -79,8 +94,9 @@ pub fn draw(edit frame: Frame, app: App) {
   for box in layout.boxes { draw_box(edit cells, box, layout, window) }
   frame.put_frame(names_width, 1, cells)
   for at, column in window.columns {
-    is_current = app.task_at(column) == app.cursor.source
-    number = "{column + 1}".pad_start(2)
+    position = layout.positions[column]
+    is_current = app.task_at(position) == app.cursor.source
+    number = "{position + 1}".pad_start(2)
     frame.put(names_width + at * layout.pitch + 1, 0, number, Style {
       bold: is_current,
       dim: not is_current,
@@ -95,8 +111,9 @@ fn draw_names(edit frame: Frame, app: App, layout: Layout, window: Window) {
   revisited = if is_on_assumption { app.plan.built_on(app.cursor.task) } else { [] }
   doubted = if is_on_assumption { app.plan.put_in_doubt_by(app.cursor.task) } else { [] }
   for row in window.rows {
-    (task, line) = (app.task_at(row), layout.row_lines[row] - window.top)
-    label = "{"{row + 1}".pad_start(digits(app))} {app.shown().names[row]}"
+    position = layout.positions[row]
+    (task, line) = (app.task_at(position), layout.row_lines[row] - window.top)
+    label = "{"{position + 1}".pad_start(digits(app))} {app.shown().names[position]}"
     style = Style { bold: task == app.cursor.task, underline: task == app.cursor.source }
     if revisited.has(task) { frame.put(0, line, "↺", assumed_style) }
     if doubted.has(task) { frame.put(0, line, "?", assumed_style) }
@@ -118,8 +135,9 @@ fn draw_cells(edit frame: Frame, app: App, layout: Layout, window: Window) {
   joints = app.plan.joint_spans()
   for row in window.rows {
     for column in window.columns {
-      cell = Cell { task: app.task_at(row), source: app.task_at(column) }
-      (text, style) = match app.shown().link(row, column) {
+      (position, source_position) = (layout.positions[row], layout.positions[column])
+      cell = Cell { task: app.task_at(position), source: app.task_at(source_position) }
+      (text, style) = match app.shown().link(position, source_position) {
         some(link) if link.assumption == :open => ("\{{link.strength.digit}}", assumed_style)
         some(link) if link.assumption == :held =>
           ("({link.strength.digit})", Style { color: :green })

@@ -161,11 +161,22 @@ pub data Span { start: Size, end: Size }
 
 pub fn Span.has(self, place: Int) -> Bool { @start <= place < @end }
 
-// The boxes that are drawn and printed. A task that's in no circle has none.
+// The boxes of the whole table. A task that's in no circle has none.
 pub fn Plan.box_spans(self) -> List<Span> {
   claim are_circles(result, @order, @needs)
 
   shared_spans(@order, @boxes)
+}
+
+// The working order, without the tasks that are hidden.
+pub fn Plan.shown_order(self, hides_done: Bool) -> List<Size> {
+  @order.filter(task => @matrix.is_shown(task, hides_done))
+}
+
+// The boxes that are drawn and printed, as spans of `shown_order`. One with a single task left
+// isn't.
+pub fn Plan.shown_boxes(self, hides_done: Bool) -> List<Span> {
+  shared_spans(@shown_order(hides_done), @boxes)
 }
 
 // The tasks that are drawn and printed as worked out together.

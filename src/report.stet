@@ -64,6 +64,13 @@ pub fn summary(plan: Plan) -> Text {
   "{tasks}, {boxes}, {plan.assumed.size.with_noun("assumption", "assumptions")}"
 }
 
+// Says how many tasks are hidden, if any are.
+pub fn hidden_note(plan: Plan, hides_done: Bool) -> Text? {
+  count = plan.order.size - plan.shown_order(hides_done).size
+  if count == 0 { return none }
+  "{count.with_noun("done task is", "done tasks are")} hidden."
+}
+
 pub fn lines(plan: Plan, section: Section, width: Size) -> List<Text> {
   match section {
     :heading(text) => [text]

@@ -29,10 +29,10 @@ const help = """
   w                 take back this row's task, and all that's built on it
   n                 go to the next assumption
   o                 switch between working order and the order of entry
-  p                 read the plan
+  z                 hide the tasks that are done, or show them again
   a  r  D           add tasks, or rename or delete this row's task
   u  U              undo, redo. Every change is saved as you make it
-  q                 quit, and print the plan
+  p  q              read the plan, or quit and print it
   """
 
 // What's open over the table, or in its place.
@@ -88,14 +88,8 @@ fn table_screen(edit app: App, edit mode: Mode) fails Refusal {
   })
 
   title_bar(app, order_name(app))
-  if app.size() == 0 {
-    ui.column(
-      height: :fill,
-      padding: (2, 1),
-      () => ui.text("There are no tasks yet. Press a to add some."),
-    )
-  } else {
-    ui.canvas((edit frame) => grid.draw(edit frame, app))
+  table_area(app)
+  if not app.shown_positions().is_empty() {
     details(width => if mode is :refused(refusal) {
       report.refusal_reason(app.plan.matrix, refusal, width)
     } else {
@@ -111,9 +105,29 @@ fn table_screen(edit app: App, edit mode: Mode) fails Refusal {
   if ui.is_pressed(:char('u')) { app.undo() }
   if ui.is_pressed(:char('U')) { app.redo() }
   if ui.is_pressed(:char('o')) { app.toggle_order() }
+  if ui.is_pressed(:char('z')) { app.toggle_hiding() }
   if ui.is_pressed(:char('p')) { mode = :reading_plan }
   if ui.is_pressed(:char('?')) { mode = :reading_help }
   key_line("? help  1-3 mark  ! no guess  a add  n next guess  o order  p plan  q quit")
+}
+
+// The grid, or why there's none, and then how many tasks are hidden.
+fn table_area(app: App) {
+  if app.shown_positions().is_empty() {
+    reason = if app.size() == 0 {
+      "There are no tasks yet. Press a to add some."
+    } else {
+      "No task is left to show, since all are done. Press a to add more."
+    }
+
+    ui.column(height: :fill, padding: (2, 1), () => ui.text(reason))
+  } else {
+    ui.canvas((edit frame) => grid.draw(edit frame, app))
+  }
+
+  if report.hidden_note(app.plan.value, app.hides_done) is some(note) {
+    ui.label(" {note} Press z to show all.", style: Style { color: :green })
+  }
 }
 
 fn order_name(app: App) -> Str {
@@ -134,7 +148,7 @@ fn details(words: fn(Size) -> (Text, Text)) {
 // it.
 fn is_confirmed(app: App, edit mode: Mode, keys: Str, question: fn(Size) -> (Text, Text)) -> Bool {
   title_bar(app, order_name(app))
-  ui.canvas((edit frame) => grid.draw(edit frame, app))
+  table_area(app)
   details(question)
   key_line(keys)
 

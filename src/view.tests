@@ -90,14 +90,20 @@ test "the cursor stops at the edges, and a large table scrolls to it" {
 // A line of the whole table: what's beside it, and then four characters for each column.
 data ModelLine { margin: Text, cells: Text }
 
+// The tasks that should have a row, from the top.
+fn model_rows(app: App) -> List<Size> {
+  order = if app.is_reordered { copy app.plan.order } else { app.plan.matrix.tasks() }
+  order.filter(task => not app.hides_done or app.plan.matrix.stages[task] is not :done)
+}
+
 // Takes just the order and the assumptions from the plan, and works out the rest from the marks.
 fn model_lines(app: App) -> List<ModelLine> {
-  (marks, size) = (app.plan.matrix, app.size())
-  order = if app.is_reordered { app.plan.order } else { marks.tasks() }
+  (marks, order) = (app.plan.matrix, model_rows(app))
+  (size, rows) = (order.size, List<Size>.filled_by(order.size, row => row))
   all = closure(marks, (_, _, _) => true)
   firm = closure(marks, (_, _, link) => not link.can_guess)
   boxes = order
-    .map(a => marks.tasks().filter(at => all[a][order[at]] and all[order[at]][a]))
+    .map(a => rows.filter(at => all[a][order[at]] and all[order[at]][a]))
     .map(box => if app.is_reordered and box.size > 1 { box } else { [] })
   (signs, ready) = (model_signs(app), ready_tasks(app.plan.value))
 
@@ -111,7 +117,7 @@ fn model_lines(app: App) -> List<ModelLine> {
 
     task = order.get(row) else break
 
-    is_joint = order.any(other => other != task and firm[task][other] and firm[other][task])
+    is_joint = marks.tasks().any(other => other != task and firm[task][other] and firm[other][task])
     var cells = ""
     for column, source in order {
       cells.add(if is_side(box, column) { "│" } else { " " })
@@ -125,7 +131,7 @@ fn model_lines(app: App) -> List<ModelLine> {
     }
 
     cells.add(if is_side(box, size) { "│" } else { " " })
-    number = "{row + 1}".pad_start("{size}".size)
+    number = "{app.position_of(task) + 1}".pad_start("{app.size()}".size)
     stage = if ready.has(task) { '○' } else { [' ', '◐', '✓'][Int(marks.stages[task])] }
     lines.push(ModelLine { margin: "{signs[task]}{stage}{number} {marks.names[task]}", cells })
   }
@@ -169,9 +175,17 @@ fn model_signs(app: App) -> List<Char> {
 // The screen has to show a window on the model, under the right numbers and with the cursor in it.
 fn expect_model_table(app: App, screen: Str, rows: Size) {
   header = screen.lines()[1]
-  columns = header.words().filter_map(word => word.to_int()).map(number => number - 1)
+  tasks = model_rows(app)
+  if tasks.is_empty() {
+    expect header.is_blank() and screen.contains("No task is left to show")
+    return
+  }
+
+  columns = header.words()
+    .filter_map(word => word.to_int())
+    .map(number => tasks.find(app.task_at(number - 1)) else panic("a hidden task has a column"))
   expect columns == List<Int>.filled_by(columns.size, at => columns[0] + at)
-  expect columns.has(app.position_of(app.cursor.source))
+  expect columns.any(column => tasks[column] == app.cursor.source)
 
   margin_width = "{app.size()}".size + 5
   whole = model_lines(app).map(line => {
@@ -179,8 +193,17 @@ fn expect_model_table(app: App, screen: Str, rows: Size) {
     Text("{line.margin.pad_end(margin_width)}{visible.map(char => "{char}").join("")}".trim_end())
   })
 
-  // The title, the header and four lines at the bottom aren't the table's.
-  height = min(rows - 6, whole.size)
+  // The title, the header and four lines at the bottom aren't the table's. Nor is a fifth, which
+  // counts the hidden tasks.
+  hidden = app.size() - tasks.size
+  expect screen.contains("hidden") == (hidden > 0)
+  if hidden > 0 {
+    expect screen.lines()[rows - 5].starts_with(" {hidden} done task")
+  }
+
+  room = rows - if hidden > 0 { 7 } else { 6 }
+  height = min(room, whole.size)
+  expect screen.lines()[2 + height..2 + room].all(line => line.is_blank())
   shown = screen.lines()[2..2 + height].map(line => Text(line.trim_end()))
   name = " {app.plan.matrix.names[app.cursor.task]} "
   in_whole = whole.find_where(line => line.contains(name)) else panic("the model has every row")
@@ -218,6 +241,18 @@ test "a table with work under way is drawn as the model has it too" (seed: u16) 
   }
 }
 
+test "with done tasks hidden, the rest is drawn as the model has it, wherever it has scrolled" (
+  seed: u16,
+) {
+  sample = in_progress(random_matrix(18, 4 + seed % 12, seed), seed % 18, seed)
+  (columns, rows) = each((100, 40), (40, 14))
+  var trial = Trial.of(sample, (columns, rows))
+  for keys in ["z", "n", "nn", "\x1b[6~\x1b[F", "o", "n", "k\x1b[H", "z"] {
+    screen = trial.press(keys)
+    expect_model_table(trial.app, screen, rows)
+  }
+}
+
 test "the number of tasks to revisit counts the rows that are out of sight too" (seed: u16) {
   var trial = Trial.of(random_matrix(26, 3 + seed % 10, seed), (80, 14))
   trial.press(each("", "o"))
@@ -230,7 +265,7 @@ test "the number of tasks to revisit counts the rows that are out of sight too" 
 
 test "it draws on a screen of any size" (columns: u8, rows: u8, seed: u8) {
   var trial = Trial.of(random_matrix(seed % 12, 4, seed), (columns % 90, rows % 20))
-  for keys in ["njl", "D", "ns", "yw", "nc", "np", "p?", "?a"] { trial.press(keys) }
+  for keys in ["njl", "D", "ns", "yw", "nc", "zsf", "np", "p?", "?a"] { trial.press(keys) }
 }
 
 const escape = "\x1b"
@@ -746,4 +781,45 @@ test "doing the ready tasks of a large box in any order follows the first plan t
   plan = trial.app.plan.value
   text = report.sections(plan).flat_map(section => report.lines(plan, section, 80)).join("\n")
   expect text.count("[done") == 60 and not text.contains("provisional") and plan.assumed.is_empty()
+}
+
+test "z hides the done tasks, and the others keep their numbers and what's left of their boxes" {
+  var trial = Trial.of(matrix_of(6, "ab1? ba3 bc1 cb3 da3 de1? ed3 fe1 a:done d:done"))
+  whole = trial.press("jl")
+  screen = trial.press("z")
+  expect table_in(screen)
+    == """
+      |        2   3   5   6
+      |      ┌───────┐
+      | ○2 b │ ■  [1]│ ·   ·
+      |  3 c │ 3   ■ │ ·   ·
+      |      └───────┘
+      | ○5 e   ·   ·   ■   ·
+      |  6 f   ·   ·   1   ■
+      """.replace("|", "")
+  expect screen.contains("2 done tasks are hidden.") and screen.contains("6 tasks, 2 boxes")
+  expect trial.press("D").contains("2 done tasks are hidden.")
+  expect trial.press("zz") == whole
+}
+
+test "with no task done, z changes nothing on the screen, until one is" {
+  var trial = Trial.of(matrix_of(2, "a:begun"))
+  whole = trial.press("")
+  expect trial.press("z") == whole
+  expect trial.press("f").contains("1 done task is hidden.")
+  expect trial.press("u") == whole
+}
+
+test "with no task left to show, the screen says so, and keys that need a row do nothing" {
+  var trial = Trial.of(matrix_of(2, "ab1? ba3 a:done b:done"))
+  screen = trial.press("nz")
+  expect screen.contains("No task is left to show") and screen.contains("2 done tasks are hidden.")
+  for key in "123!0\x7frDysfcwyhjkln".chars { expect trial.press("{key}") == screen }
+  expect trial.app.revision == 0
+  expect trial.press("z").contains("a relies on b")
+}
+
+test "a z in a name hides nothing" {
+  var trial = Trial.of(matrix_of(2, "a:done"))
+  expect trial.press("az\r\r").contains("✓1 a") and trial.app.plan.matrix.names[2] == "z"
 }

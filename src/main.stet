@@ -120,8 +120,8 @@ fn run_on_screen(edit state: State, path: Path) -> ui.Ending {
   ending
 }
 
-fn print_plan(plan: Plan) {
-  for section in report.sections(plan) {
+fn print_plan(plan: Plan, hides_done: Bool) {
+  for section in report.sections(plan, hides_done) {
     for line in report.lines(plan, section, printed_width) { Console.print(line) }
   }
 }
@@ -145,7 +145,7 @@ fn edit_table(take state: State, path: Path) -> u8 {
     none => 1
     some(:interrupted) => 130  // as a shell reports Ctrl-C
     some(:quit) => {
-      print_plan(state.app.plan.value)
+      print_plan(state.app.plan.value, state.app.hides_done)
       0
     }
   }
@@ -165,6 +165,6 @@ fn main() -> u8 {
     )
   }
 
-  print_plan(Plan.of(matrix))
+  print_plan(Plan.of(matrix), hides_done: false)
   0
 }

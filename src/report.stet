@@ -10,26 +10,30 @@ pub type Section =
   | heading(Text)
   | tasks(List<Size>)
   | check(Cell)
-  | step(place: Size)
-  | guesses(task: Size)
+  | step(place: Size, bracket: Char)
+  | guesses(task: Size, hides_done: Bool)
   | caveat(box: Span)
 
-pub fn sections(plan: Plan) -> List<Section> {
+// Even with `hides_done`, an open assumption keeps its place and its whole list of tasks to
+// revisit, whichever of them are done.
+pub fn sections(plan: Plan, hides_done: Bool = false) -> List<Section> {
   var all: List<Section> = [:heading(summary(plan))]
+  if hidden_note(plan, hides_done) is some(note) { all.push(:heading(note)) }
   if plan.order.is_empty() { return all }
   if plan.order.any(task => plan.matrix.has_begun(task)) {
     all += [Section.heading(""), :heading("NOW")]
     all += now_sections(plan)
   }
 
-  all += [Section.heading(""), :heading("WORKING ORDER")]
-  for place in 0..plan.order.size { all.push(:step(place)) }
+  (shown, boxes) = (plan.shown_order(hides_done), plan.shown_boxes(hides_done))
+  if not shown.is_empty() { all += [Section.heading(""), :heading("WORKING ORDER")] }
+  for row, task in shown { all.push(:step(plan.places[task], bracket_at(row, boxes))) }
   if plan.assumed.is_empty() { return all }
 
   all += [Section.heading(""), :heading("ASSUMPTIONS")]
   guessers = Set.of(plan.assumed.map(cell => cell.task))
   for task in plan.order {
-    if guessers.has(task) { all.push(:guesses(task)) }
+    if guessers.has(task) { all.push(:guesses(task, hides_done)) }
   }
 
   for box in plan.box_spans() {
@@ -77,8 +81,8 @@ pub fn lines(plan: Plan, section: Section, width: Size) -> List<Text> {
     :tasks(tasks) => task_list(plan, tasks, width)
     :check(cell) =>
       hanging("  - ", "{cited(plan, cell.task)} about {cited(plan, cell.source)}", width)
-    :step(place) => step_lines(plan, place, width)
-    :guesses(task) => guess_lines(plan, task, width)
+    :step(place, bracket) => step_lines(plan, place, bracket, width)
+    :guesses(task, hides_done) => guess_lines(plan, task, hides_done, width)
     :caveat(box) => hanging("", caveat(box), width)
   }
 }
@@ -88,7 +92,7 @@ fn caveat(box: Span) -> Text {
     + "so a better set of assumptions may exist."
 }
 
-fn step_lines(plan: Plan, place: Size, width: Size) -> List<Text> {
+fn step_lines(plan: Plan, place: Size, bracket: Char, width: Size) -> List<Text> {
   task = plan.order[place]
   var notes = List<Text>()
   if plan.matrix.is_done(task) {
@@ -104,18 +108,17 @@ fn step_lines(plan: Plan, place: Size, width: Size) -> List<Text> {
   numbers = guessed.map(source => plan.places[source] + 1).sorted().map(number => "{number}")
   if not numbers.is_empty() { notes.push("assume {numbers.join(", ")}") }
 
-  box = plan.box_spans().first_where(span => span.has(place))
   number = "{place + 1}".pad_start("{plan.order.size}".size)
   remark = if notes.is_empty() { "" } else { "  [{notes.join("; ")}]" }
-  hanging("{bracket(box, place)} {number}. ", "{plan.matrix.names[task]}{remark}", width)
+  hanging("{bracket} {number}. ", "{plan.matrix.names[task]}{remark}", width)
 }
 
-fn bracket(box: Span?, place: Size) -> Str {
-  span = box else return " "
-  if place == span.start { "┌" } else if place + 1 == span.end { "└" } else { "│" }
+fn bracket_at(row: Size, boxes: [Span]) -> Char {
+  box = boxes.first_where(span => span.has(row)) else return ' '
+  if row == box.start { '┌' } else if row + 1 == box.end { '└' } else { '│' }
 }
 
-fn guess_lines(plan: Plan, task: Size, width: Size) -> List<Text> {
+fn guess_lines(plan: Plan, task: Size, hides_done: Bool, width: Size) -> List<Text> {
   var all = hanging("", "{cited(plan, task)} begins on assumptions about:", width)
   for source in plan.assumed_by(task) {
     link = plan.matrix.link(task, source) else panic("only a link is assumed")
@@ -124,7 +127,7 @@ fn guess_lines(plan: Plan, task: Size, width: Size) -> List<Text> {
 
   all += hanging("  ", "If one proves wrong, revisit whichever of these have begun:", width)
   all += task_list(plan, plan.built_on(task), width)
-  doubted = plan.put_in_doubt_by(task)
+  doubted = plan.put_in_doubt_by(task).filter(other => plan.matrix.is_shown(other, hides_done))
   if not doubted.is_empty() {
     all += hanging("  ", "Then check again what these tasks assumed about them:", width)
     all += task_list(plan, doubted, width)

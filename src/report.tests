@@ -4,12 +4,12 @@ import ./samples {
   table_a, table_b,
 }
 
-fn all_lines(plan: Plan, width: Size) -> List<Text> {
-  sections(plan).flat_map(section => lines(plan, section, width))
+fn all_lines(plan: Plan, width: Size, hides_done: Bool = false) -> List<Text> {
+  sections(plan, hides_done).flat_map(section => lines(plan, section, width))
 }
 
-fn worded(size: Size, marks: Str, width: Size = 80) -> Text {
-  all_lines(Plan.of(matrix_of(size, marks)), width).join("\n")
+fn worded(size: Size, marks: Str, width: Size = 80, hides_done: Bool = false) -> Text {
+  all_lines(Plan.of(matrix_of(size, marks)), width, hides_done).join("\n")
 }
 
 test "the plan gives the order, and what to revisit for each task's assumptions" {
@@ -123,20 +123,22 @@ fn model_now(plan: Plan) -> Text {
   "NOW {if table.stages.all(stage => stage is :done) and checks == "" { "Nothing is left to do." } else { text }}"
 }
 
-fn model_order(plan: Plan) -> Text {
+fn model_order(plan: Plan, hides_done: Bool) -> Text {
   (table, places) = (plan.reordered, plan.reordered.tasks())
   all = closure(table, (_, _, _) => true)
   firm = closure(table, (_, _, link) => not link.can_guess)
   uses = closure(table, (task, source, _) => not is_assumed(plan, task, source))
   at_risk = places.filter(place => places.any(source => table.assumption(place, source) == :open))
+  shown = places.filter(place => not hides_done or table.stages[place] is not :done)
+  if shown.is_empty() { return "" }
   var text = "WORKING ORDER"
-  for place, name in table.names {
-    box = places.filter(other => all[place][other] and all[other][place])
+  for place in shown {
+    box = shown.filter(other => all[place][other] and all[other][place])
     if box.size > 1 {
       text.add(if box.first() == place { "┌" } else if box.last() == place { "└" } else { "│" })
     }
 
-    text.add("{place + 1}. {name}")
+    text.add("{place + 1}. {table.names[place]}")
 
     var notes = List<Text>()
     if table.stages[place] is :done {
@@ -161,7 +163,7 @@ fn model_order(plan: Plan) -> Text {
   text
 }
 
-fn model_assumptions(plan: Plan) -> Text {
+fn model_assumptions(plan: Plan, hides_done: Bool) -> Text {
   (table, places) = (plan.reordered, plan.reordered.tasks())
   uses = closure(table, (task, source, _) => not is_assumed(plan, task, source))
   labels = places.map(place => "{table.names[place]} ({place + 1})")
@@ -181,9 +183,11 @@ fn model_assumptions(plan: Plan) -> Text {
     text.add("If one proves wrong, revisit whichever of these have begun:")
     text.add(revisited.map(task => labels[task]).join(","))
 
-    doubted = listed.filter(
-      task => not revisited.has(task) and revisited.any(source => is_assumed(plan, task, source))
-    )
+    doubted = listed
+      .filter(
+        task => not revisited.has(task) and revisited.any(source => is_assumed(plan, task, source))
+      )
+      .filter(task => not hides_done or table.stages[task] is not :done)
     if doubted.size > 0 {
       text.add("Then check again what these tasks assumed about them:")
       text.add(doubted.map(task => labels[task]).join(","))
@@ -218,18 +222,26 @@ fn is_unsettled(plan: Plan, place: Size, source_place: Size) -> Bool {
   is_assumed(plan, place, source_place) and plan.reordered.assumption(place, source_place) != :held
 }
 
-fn expect_whole_plan(plan: Plan, width: Size) {
+fn expect_whole_plan(plan: Plan, width: Size, hides_done: Bool = false) {
   // Headings name no task, and aren't wrapped.
-  for section in sections(plan).filter(section => section is not :heading(_)) {
+  for section in sections(plan, hides_done).filter(section => section is not :heading(_)) {
     expect lines(plan, section, width).filter(line => tui.display_width(line) > width) == []
   }
 
+  hidden = if hides_done { plan.matrix.stages.count(stage => stage is :done) } else { 0 }
+  note = match hidden {
+    0 => ""
+    1 => "1 done task is hidden."
+    else => "{hidden} done tasks are hidden."
+  }
+
   model = summary(plan)
+    + note
     + model_now(plan)
-    + model_order(plan)
-    + model_assumptions(plan)
+    + model_order(plan, hides_done)
+    + model_assumptions(plan, hides_done)
     + model_caveats(plan)
-  expect all_lines(plan, width).join("").replace(" ", "") == model.replace(" ", "")
+  expect all_lines(plan, width, hides_done).join("").replace(" ", "") == model.replace(" ", "")
 }
 
 test "the words agree with a plain model, at any width" (seed: u16, width: u8) {
@@ -240,7 +252,77 @@ test "the words agree with a plain model, at any width" (seed: u16, width: u8) {
 
 test "the words agree with the model when work is under way too" (seed: u16, width: u8) {
   sample = in_progress(random_matrix(each(6, 18), 3 + seed % 7, seed), seed % 20, seed)
-  expect_whole_plan(Plan.of(sample), 10 + width)
+  expect_whole_plan(Plan.of(sample), 10 + width, hides_done: each(false, true))
+}
+
+test "with done tasks hidden, an open assumption still names all that it's about" {
+  marks = "a:done b:done c:done d:begun ba1 bc1? cb3 dc2 ea1 fd1"
+  expect worded(6, marks, hides_done: true) == """
+    6 tasks, 1 box, 1 assumption
+    3 done tasks are hidden.
+
+    NOW
+    Under way:
+        d (5)
+    Ready to begin:
+        e (2)
+    Ready to check:
+      - b (3) about c (4)
+
+    WORKING ORDER
+      2. e
+      5. d
+      6. f
+
+    ASSUMPTIONS
+    b (3) begins on assumptions about:
+      - c (4), a weak link
+      If one proves wrong, revisit whichever of these have begun:
+        b (3), c (4), d (5)
+
+    """
+}
+
+test "a heading goes when all that's under it is hidden" {
+  marks = "a:done b:done ab1= ba3 bc1? cb3"
+  expect worded(3, marks).contains("Then check again what these tasks assumed about them:")
+  expect not worded(3, marks, hides_done: true).contains("Then check again")
+  expect worded(2, "a:done b:done ab1= ba3", hides_done: true) == """
+    2 tasks, 1 box, 0 assumptions
+    2 done tasks are hidden.
+
+    NOW
+    Nothing is left to do.
+    """
+}
+
+// These are the harms on either side, without a look at how the plan is laid out.
+test "hiding loses no open assumption or task to revisit, and names no other done task" (
+  seed: u16,
+) {
+  table = in_progress(random_matrix(12, 3 + seed % 9, seed), seed % 14, seed)
+  plan = Plan.of(table)
+  (whole, text) = (all_lines(plan, 500), all_lines(plan, 500, hides_done: true))
+  uses = closure(table, (task, source, _) => not is_guessed(plan, task, source))
+  var needed = table.tasks().filter(task => not table.is_done(task))
+  for task in table.tasks() {
+    for source in table.tasks().filter(source => table.assumption(task, source) == :open) {
+      needed += [source] + table.tasks().filter(other => uses[other][task])
+    }
+  }
+
+  for task, name in table.names {
+    number = plan.places[task] + 1
+    is_named = text.any(line => line.contains("{name} ({number})") or line.contains(" {number}. "))
+    expect is_named == needed.has(task)
+  }
+
+  for at, line in whole {
+    if line.starts_with("  - ") { expect text.has(line) }
+    if line.contains("revisit whichever") { expect text.has(whole[at + 1]) }
+  }
+
+  if not table.stages.has(:done) { expect text == whole }
 }
 
 test "long lists of tasks are printed whole" {

@@ -69,7 +69,7 @@ pub fn show(edit app: App, edit mode: Mode, warning: Text?) {
     :deleting => deletion_screen(edit app, edit mode)
     :beginning => beginning_screen(edit app, edit mode)
     :taking_back => taking_back_screen(edit app, edit mode)
-    :reading_plan => plan_screen(app, edit mode)
+    :reading_plan => plan_screen(edit app, edit mode)
     :reading_help => help_screen(app, edit mode)
   } catch refusal {
     mode = :refused(refusal)
@@ -197,15 +197,16 @@ fn taking_back_screen(edit app: App, edit mode: Mode) fails Refusal {
   }
 }
 
-fn plan_screen(app: App, edit mode: Mode) {
+fn plan_screen(edit app: App, edit mode: Mode) {
   title_bar(app, "plan")
-  sections = report.sections(app.plan.value)
+  sections = report.sections(app.plan.value, app.hides_done)
   ui.with_size((columns, _) => ui.scroll_list("plan", sections.size, at => {
     for line in report.lines(app.plan.value, sections[at], max(columns - 2, 0)) {
       ui.label(" {line}")
     }
   }))
 
+  if ui.is_pressed(:char('z')) { app.toggle_hiding() }
   if ui.is_pressed(:escape) or ui.is_pressed(:char('p')) { mode = :marking }
   key_line("↑ ↓ scroll  Esc table  q quit and print")
 }

@@ -823,3 +823,20 @@ test "a z in a name hides nothing" {
   var trial = Trial.of(matrix_of(2, "a:done"))
   expect trial.press("az\r\r").contains("✓1 a") and trial.app.plan.matrix.names[2] == "z"
 }
+
+test "the plan hides what the table does, and z works there too" {
+  var trial = Trial.of(matrix_of(2, "a:done"))
+  whole = trial.press("p")
+  screen = trial.press(each("z", "pzp"))
+  expect whole.contains("1. a") and not screen.contains("1. a") and screen.contains("2. b")
+  expect screen.lines()[2].trim() == "1 done task is hidden."
+  expect trial.press("z") == whole
+}
+
+test "the plan is still in sight when z shortens it below where it had scrolled to" {
+  var sample = matrix_of(26, "")
+  for task in 0..25 { sample.set_stage(task, :done) }
+  var trial = Trial.of(sample, (60, 12))
+  expect trial.press("p" + "\x1b[B".repeat(40)).contains("26. z")
+  expect trial.press("z").contains("26. z")
+}

@@ -1,4 +1,4 @@
-// whowaits [--print] FILE
+// whowaits [--print] [--hide-done] FILE
 //
 // Shows the table in FILE on the terminal and saves each change, until the user quits. Then it
 // prints the plan.
@@ -26,8 +26,9 @@ claim never uses files except [
 
 // Shows which design tasks wait for one another, and which assumptions would let the work begin.
 data Options {
-  file: cli.File,  // the table, as CSV. A new one is created when you add a task
-  print: Bool,     // just print the plan, without opening the table
+  file: cli.File,   // the table, as CSV. A new one is created when you add a task
+  print: Bool,      // just print the plan, without opening the table
+  hide_done: Bool,  // hide the tasks that are done
 }
 
 Options is cli.Cli { file as "FILE" }
@@ -159,12 +160,11 @@ fn main() -> u8 {
   }
 
   if not options.print {
-    return edit_table(
-      State { app: App.new(matrix), storage: opened, rescue: Rescue.of(path) },
-      path,
-    )
+    var app = App.new(matrix)
+    if options.hide_done { app.toggle_hiding() }
+    return edit_table(State { app, storage: opened, rescue: Rescue.of(path) }, path)
   }
 
-  print_plan(Plan.of(matrix), hides_done: false)
+  print_plan(Plan.of(matrix), options.hide_done)
   0
 }

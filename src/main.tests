@@ -712,3 +712,161 @@ test "a link that's found after its task is done makes that task provisional" wi
       == plan.replace("Soil report (3), a medium", "Soil report (3), a strong")
   })
 }
+
+// What a line of the screen has in these columns, without blanks at the end.
+fn columns_of(line: Str, start: Size, end: Size) -> Text {
+  line.pad_end(end).char_list()[start..end].map(char => "{char}").join("").trim_end()
+}
+
+// The numbers above the columns, which the rows have to have too.
+fn shown_numbers(app: HostProcess) -> Text {
+  lines = screen(app).lines()
+  columns = lines[1].words().list().join(" ")
+  rows = lines[2..].filter(line => line.contains("■") or line.contains("◆"))
+  expect rows.map(line => columns_of(line, 2, 4).replace(" ", "")).join(" ") == columns
+  columns
+}
+
+const all_numbers = "1 2 3 4 5 6 7 8 9 10 11 12"
+
+// Reads the plan under p, and goes back to the table.
+fn plan_on_screen(app: HostProcess) -> Text {
+  press(app, "p", "· plan")
+
+  // The first column is a margin, and the last has the scroll bar.
+  lines = screen(app).lines()[1..23].map(line => columns_of(line, 1, 79))
+  press(app, "p", "? help")
+  lines.join("\n").trim_end()
+}
+
+// The keys that do these tasks of the example, while none is hidden.
+fn doing(rows: [Int]) -> Text { rows.map(row => "{at(row)}sf").join("") }
+
+fn hidden_plan() -> Text { run_command("--print --hide-done ministry.csv").stdout }
+
+test "with nothing done, hiding changes nothing, and writes no file" with scenarios {
+  with_files(() => {
+    app = start_ministry()
+    before = screen(app)
+    expect plan_after(app, "z") == hidden_plan()
+    expect screen(app) == before and shown_numbers(app) == all_numbers
+    expect exit_code(app, "q") == 0 and read_file("ministry.csv") == ministry.utf8()
+  })
+}
+
+test "z hides the done tasks from the table and the plan, and shows them again" with scenarios {
+  with_files(() => {
+    app = start_ministry()
+    whole = plan_after(app, doing([1, 2, 3]))
+    (before, file) = (screen(app), read_file("ministry.csv"))
+    press(app, "z", "3 done tasks are hidden.")
+    expect shown_numbers(app) == "4 5 6 7 8 9 10 11 12"
+
+    // From the first box down, each line has lost just the first three columns.
+    for row, line in before.lines()[5..17] {
+      rest = columns_of(line, 0, 25).pad_end(25) + columns_of(line, 37, 80)
+      expect screen(app).lines()[2 + row].trim_end() == rest.trim_end()
+    }
+
+    expect screen(app).contains("○ 4 Architectural") and screen(app).contains("○ 5 Fire safety")
+    expected = whole
+      .replace("4 assumptions\n", "4 assumptions\n3 done tasks are hidden.\n")
+      .replace(
+        "   1. Site survey  [done]\n   2. Ministry brief  [done]\n   3. Soil report  [done]\n",
+        "",
+      )
+    expect expected.starts_with("12 tasks, 2 boxes, 4 assumptions\n3 done tasks are hidden.\n")
+    expect expected.contains("WORKING ORDER\n┌  4.")
+    expect hidden_plan() == expected and expected.starts_with(plan_on_screen(app))
+
+    press(app, "z", "Site survey")
+    expect shown_numbers(app) == all_numbers and whole.starts_with(plan_on_screen(app))
+    expect read_file("ministry.csv") == file
+  })
+}
+
+test "a task goes as soon as it's done, and undo brings back just that one" with scenarios {
+  with_files(() => {
+    app = start_ministry()
+    press(app, "sf{at(2, 2)}sz", "1 done task is hidden.")
+    expect plan_on_screen(app).lines()[1] == "1 done task is hidden."
+    for key in ["k", "h"] {
+      _ = plan_after(app, key)
+      expect screen(app).contains("Ministry brief is number 2")
+    }
+
+    press(app, "f", "Soil report is number 3")
+    expect not screen(app).contains("Ministry brief")
+    for sign in ["◐", "○"] {
+      press(app, "u", "{sign} 2 Ministry brief")
+      expect shown_numbers(app) == "2 3 4 5 6 7 8 9 10 11 12"
+    }
+  })
+}
+
+test "done tasks are hidden in the order of entry too, and their names stay taken" with scenarios {
+  with_files(() => {
+    app = start_ministry()
+    press(app, "{doing([1, 2, 3])}zo", "as entered")
+    expect shown_numbers(app) == "1 2 3 5 7 8 9 10 11"
+    press(app, at(3, 3), "Cost estimate is number")
+    press(app, "j", "Does Heating and air rely on Cost estimate?")
+    press(app, "aSite survey\r", "another task has that name")
+  })
+}
+
+const first_box_held = "{doing([1, 2, 3, 4, 6, 7, 8, 9])}{at(4, 7)}clc{at(7, 9)}c"
+
+test "q prints what's left, the file keeps all, and --hide-done opens it hidden" with scenarios {
+  with_files(() => {
+    app = start_ministry()
+    expect exit_code(app, "{first_box_held}zq") == 0
+    expected = """
+      12 tasks, 2 boxes, 1 assumption
+      9 done tasks are hidden.
+
+      NOW
+      Ready to begin:
+          Cost estimate (10)
+
+      WORKING ORDER
+      ┌ 10. Cost estimate  [assume 11]
+      └ 11. Budget approval
+        12. Tender documents
+
+      ASSUMPTIONS
+      Cost estimate (10) begins on assumptions about:
+        - Budget approval (11), a weak link
+        If one proves wrong, revisit whichever of these have begun:
+          Cost estimate (10), Budget approval (11), Tender documents (12)
+
+
+      """
+    expect app.terminal_output().replace("\r", "").ends_with(expected)
+    expect hidden_plan() == expected
+
+    expect shown_numbers(start("ministry.csv")) == all_numbers
+    hidden = start("--hide-done ministry.csv")
+    expect shown_numbers(hidden) == "10 11 12"
+      and screen(hidden).contains("Cost estimate is number")
+  })
+}
+
+test "when all is done no row is shown, until a task is added" with scenarios {
+  with_files(() => {
+    app = start_ministry()
+    whole = plan_after(app, "{first_box_held}{doing([10, 11, 12])}{at(10, 11)}cz")
+    empty = screen(app)
+    expect empty.contains("No task is left to show, since all are done.")
+    expect shown_numbers(app) == ""
+    for key in ["1", "r", "D", "w"] {
+      expect plan_after(app, key) == whole and screen(app) == empty
+    }
+
+    expect plan_on_screen(app)
+      == "12 tasks, 2 boxes, 0 assumptions\n12 done tasks are hidden.\n\nNOW\nNothing is left to do."
+
+    press(app, "aHandover\r\r", "Handover is number")
+    expect screen(app).count("■") == 1 and row_of(app, "Handover").starts_with(" ○")
+  })
+}

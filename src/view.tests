@@ -840,3 +840,82 @@ test "the plan is still in sight when z shortens it below where it had scrolled 
   expect trial.press("p" + "\x1b[B".repeat(40)).contains("26. z")
   expect trial.press("z").contains("26. z")
 }
+
+// Where the cursor's row or column should end up, if it was on this task.
+fn model_landing(app: App, task: Size) -> Size {
+  rows = model_rows(app)
+  later = rows.filter(row => app.position_of(row) >= app.position_of(task))
+  if later.is_empty() { rows[rows.size - 1] } else { later[0] }
+}
+
+const cursor_keys: [(Str, Int, Int)] = [
+  ("k", -1, 0),
+  ("j", 1, 0),
+  ("h", 0, -1),
+  ("l", 0, 1),
+  ("\x1b[6~", 10, 0),
+  ("\x1b[H", 0, -99),
+]
+
+// A y that answers no question does nothing.
+const work_keys: [Str] = ["sy", "sy", "sy", "f", "f", "f", "wy", "c", "2", "0", "!", "o"]
+
+test "whatever is pressed, hiding changes no table, order or readiness, and the cursor is in sight" (
+  seed: u16,
+) {
+  var rng = random.new(seed)
+  sample = in_progress(random_matrix(2 + seed % 13, 3 + seed % 7, seed), seed % 9, seed)
+
+  // The twin hides nothing, and makes each change in the same cell.
+  var trial = Trial.of(sample), twin = Trial.of(sample)
+  trial.press("z")
+  for number in 0..40 {
+    (rows, cursor) = (model_rows(trial.app), trial.app.cursor)
+    var from: Cell? = if rows.is_empty() { none } else { cursor }
+    match rng.below(10) {
+      0 => trial.press("z")
+      1 | 2 | 3 => {
+        (key, down, right) = cursor_keys[rng.below(cursor_keys.size)]
+        trial.press(key)
+        if rows.find(cursor.task) is some(row) and rows.find(cursor.source) is some(column) {
+          (task, source) =
+            ((row + down).clamp(0, rows.size - 1), (column + right).clamp(0, rows.size - 1))
+          from = Cell { task: rows[task], source: rows[source] }
+        }
+      }
+      4 => {
+        keys = ["u", "u", "U", "Dy", "aT{number}\r\r"][rng.below(5)]
+        twin.go_to(cursor.task, cursor.source)
+        trial.press(keys)
+        if keys != "Dy" or not rows.is_empty() { twin.press(keys) }
+        from = none
+      }
+      5 => {
+        trial.press("n")
+        from = none
+      }
+      else => {
+        keys = work_keys[rng.below(work_keys.size)]
+        twin.go_to(cursor.task, cursor.source)
+        trial.press(keys)
+        if not rows.is_empty() { twin.press(keys) }
+      }
+    }
+
+    (app, plan) = (trial.app, trial.app.plan.value)
+    expect plan.matrix == twin.app.plan.matrix and app.revision == twin.app.revision
+    expect plan.order == twin.app.plan.order
+      and ready_tasks(plan) == ready_tasks(twin.app.plan.value)
+    if model_rows(app).is_empty() { continue }
+    expect model_rows(app).has(app.cursor.task) and model_rows(app).has(app.cursor.source)
+    if from is some(cell) {
+      expect app.cursor
+        == Cell { task: model_landing(app, cell.task), source: model_landing(app, cell.source) }
+    }
+
+    // No task that the screen says to revisit is out of sight for being done.
+    for task, sign in model_signs(app) {
+      if sign == '↺' { expect model_rows(app).has(task) }
+    }
+  }
+}

@@ -18,10 +18,23 @@ pub type App {
   past: List<Frozen<Version>> = [],
   undone: List<Frozen<Version>> = [],
 }
+  claim is_in_sight(@cursor, @plan.matrix, @hides_done)
+
   // Saving goes by the revision, so a change that left it alone, or reused one, would be lost.
   claim every method {
     @revision > old @revision or (@revision == old @revision and @plan.matrix == old @plan.matrix)
   }
+
+// Neither the cell's row nor its column is hidden, unless all are.
+spec fn is_in_sight(cell: Cell, matrix: Matrix, hides_done: Bool) -> Bool {
+  if hides_done and any stage in matrix.stages { stage is not :done } {
+    is_not_done(cell.task, matrix) and is_not_done(cell.source, matrix)
+  }
+}
+
+spec fn is_not_done(task: Size, matrix: Matrix) -> Bool {
+  task < matrix.size() and matrix.stages[task] is not :done
+}
 
 // An empty table starts in the order of entry, so that rows stay put while it's filled in.
 pub fn App.new(matrix: Matrix) -> App {
@@ -58,6 +71,11 @@ pub fn App.position_of(self, task: Size) -> Size {
 
 // The positions of the tasks that have a row and a column on the screen.
 pub fn App.shown_positions(self) -> List<Size> {
+  claim every position in result { position < @size() }
+  claim every position in 0..@size() {
+    result.has(position) == (not @hides_done or is_not_done(@task_at(position), @plan.matrix))
+  }
+
   @plan.matrix.tasks().filter(position => @plan.matrix.is_shown(@task_at(position), @hides_done))
 }
 
@@ -67,6 +85,9 @@ pub fn App.row_of(self, task: Size) -> Size {
 }
 
 pub fn App.toggle_hiding(edit self) {
+  // The table, the plan, the revision and the steps of undo all stay as they were.
+  claim identical(self, App { ..old self, hides_done: not old @hides_done, cursor: @cursor })
+
   @cursor = shown_cell(@cursor, @plan.value, @is_reordered, not @hides_done)
   @hides_done = not @hides_done
 }
@@ -74,6 +95,8 @@ pub fn App.toggle_hiding(edit self) {
 // If the cell's row is hidden, this goes to the next that's shown, or else to the last, and the
 // same for its column. If none is shown, it stays where it is.
 fn shown_cell(cell: Cell, plan: Plan, is_reordered: Bool, hides_done: Bool) -> Cell {
+  claim is_in_sight(result, plan.matrix, hides_done)
+
   if not hides_done or plan.matrix.size() == 0 { return cell }
   order = if is_reordered { copy plan.order } else { plan.matrix.tasks() }
   Cell {

@@ -170,12 +170,20 @@ pub fn Plan.box_spans(self) -> List<Span> {
 
 // The working order, without the tasks that are hidden.
 pub fn Plan.shown_order(self, hides_done: Bool) -> List<Size> {
+  claim every task, stage in @matrix.stages {
+    result.has(task) == (not hides_done or stage is not :done)
+  }
+
+  claim @is_in_working_order(result)
+
   @order.filter(task => @matrix.is_shown(task, hides_done))
 }
 
 // The boxes that are drawn and printed, as spans of `shown_order`. One with a single task left
 // isn't.
 pub fn Plan.shown_boxes(self, hides_done: Bool) -> List<Span> {
+  claim are_circles(result, @shown_order(hides_done), @needs)
+
   shared_spans(@shown_order(hides_done), @boxes)
 }
 

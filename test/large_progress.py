@@ -9,7 +9,7 @@ import subprocess
 random.seed(1)
 
 
-def plan_of(size, marks, stages):
+def plan_of(size, marks, stages, *options):
     """Returns the plan, and the seconds of processor time that it took."""
     with open("progress.csv", "w") as file:
         print("Task", *(f"T{source}" for source in range(size)), sep=",", file=file)
@@ -19,7 +19,7 @@ def plan_of(size, marks, stages):
             print(f"T{task}", *cells, sep=",", file=file)
 
     before = resource.getrusage(resource.RUSAGE_CHILDREN).ru_utime
-    command = [os.environ["PROGRAM"], "--print", "progress.csv"]
+    command = [os.environ["PROGRAM"], "--print", *options, "progress.csv"]
     plan = subprocess.run(command, check=True, capture_output=True, encoding="utf-8").stdout
     return plan, resource.getrusage(resource.RUSAGE_CHILDREN).ru_utime - before
 
@@ -72,3 +72,20 @@ for (task, source), mark in marks.items():
 for task in order:
     assert ("[done" in notes[task]) == (task < DONE), task
     assert ("provisional" in notes[task]) == (task < DONE and task in provisional), task
+
+# Hiding takes the done tasks out of the working order and the lists to check again, and no more.
+hidden, _ = plan_of(SIZE, marks, stages, "--hide-done")
+hidden_now, _, hidden_rest = hidden.partition("WORKING ORDER")
+assert hidden_now == now.replace("\n", f"\n{DONE} done tasks are hidden.\n", 1)
+
+steps = re.findall(r"^. +(\d+)\. T(\d+)(.*)$", hidden_rest, re.M)
+assert steps == [(str(place[task] + 1), str(task), notes[task]) for task in order if task >= DONE]
+
+sections = [text.partition("ASSUMPTIONS\n")[2].split("\n\n") for text in (rest, hidden_rest)]
+assert len(sections[0]) == len(sections[1]) > 1
+for whole, shown in zip(*sections):
+    revisit, _, check = whole.partition("\n  Then check again")
+    shown_revisit, heading, shown_check = shown.partition("\n  Then check again")
+    assert shown_revisit == revisit
+    assert tasks_in(shown_check) == [task for task in tasks_in(check) if task >= DONE]
+    assert bool(heading) == bool(tasks_in(shown_check))

@@ -37,6 +37,8 @@ A task with `○` is ready to begin, one with `◐` has begun, and one with `✓
     tmp/main --print tmp/ministry.csv    # just prints the plan
     tmp/main tmp/new.csv                 # starts an empty table
 
+Add `--hide-done` to open or print a table with the done tasks hidden.
+
 | Key | What it does |
 |-|-|
 | arrows, `h` `j` `k` `l` | move |
@@ -47,6 +49,7 @@ A task with `○` is ready to begin, one with `◐` has begun, and one with `✓
 | `w` | take back this row's task, and all that's built on it. It asks first |
 | `n` | go to the next suggested or open assumption, and mark the tasks to revisit with `↺` |
 | `o` | switch between working order and the order of entry, in which rows stay put |
+| `z` | hide the tasks that are done, or show them again |
 | `a`, `r`, `D` | add tasks, or rename or delete this row's task. `D` asks first, and `y` confirms |
 | `u`, `U` | undo, redo |
 | `p`, `?` | read the plan, or the help |
@@ -75,6 +78,10 @@ Otherwise, the suggestions are chosen again for the circles that your assumption
 
 In the row of a begun or done task, a new link is an open assumption, and `!` is refused. Tasks that
 began together can't be parted or deleted until they're taken back.
+
+`z` hides the done tasks from the table and the plan, and the others keep their numbers. The plan
+still names a done task that made an open assumption, is the subject of one, or would have to be
+revisited for one. Show the done tasks again to press `c` or `w` for them.
 
 ## How good the suggestions are
 One set is better than another if it has fewer strong assumptions, then medium, then weak.
@@ -112,8 +119,8 @@ long: up to 0.1 s at 60 tasks, on a machine where it otherwise took up to 0.05 s
 ## What's proved
 For the plan that's worked out from any table:
 - Two tasks share a box exactly when each depends on the other, directly or indirectly. This is
-  proved of the ranges of rows that are drawn and printed as boxes. They never overlap, and each has
-  at least two tasks.
+  proved of the ranges of rows that are drawn and printed as boxes, with or without the done tasks.
+  They never overlap, and each has at least two tasks that are shown.
 - The reordered table has every task once, with exactly the links that it had.
 - A link that's marked as impossible to guess is never among the assumptions.
 - Each suggestion is needed, in a box of any size. Without it, a circle would be left that it could
@@ -144,6 +151,14 @@ open assumption, or is worked out together with it and just as far along:
   aside.
 
 When these steps are refused, and that they do all that they should, is only tested.
+
+For hiding the done tasks:
+- The cursor is never in a hidden row or column, as long as any is shown. Where it moves to is only
+  tested.
+- Hiding or showing them changes only the cursor, and not the table, its plan, the revision number
+  that tells when to save, or the steps of undo. That `z` does nothing more is only tested.
+- The rows that are given to the screen, and the tasks for the printed working order, lack the done
+  tasks while they're hidden, and no others. The latter stay in working order.
 
 For editing and saving:
 - The table that's given to the screen has exactly the links that were marked, in either order, and
@@ -180,6 +195,8 @@ and comes at the end.
   is tested at 60 tasks, and was measured by hand at 1,000.
 - That the screen and the printed plan show what was worked out. Both are compared in full with plain
   models on tables of up to 26 tasks, and the printed plan also on one of 1,000.
+- That with done tasks hidden, the printed plan keeps every open assumption and task to revisit, and
+  names no other done task, and that each key changes the table as it would with all of them shown.
 - The keys, undo, and reading and saving the file, also with a full disk, a power cut or a second
   person at work on it.
 - That the file or a copy has the last mark, however the program is stopped and whatever others have

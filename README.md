@@ -71,7 +71,8 @@ each link on a task that isn't done becomes an open assumption, `{1}`. Once that
 are worked out together begin and finish as one.
 
 The plan then starts with what's under way, ready to begin and ready to check. It notes a done task as
-provisional for as long as an open assumption could send you back to it.
+provisional for as long as it's among those to revisit for an open assumption. A task whose own
+assumption held against a provisional result isn't noted, though it may have to be checked again.
 
 If you begin only ready tasks and change no mark, no row moves and the same links are assumed.
 Otherwise, the suggestions are chosen again for the circles that your assumptions leave.
@@ -117,69 +118,64 @@ assumptions. Once you've left the plan, the boxes are searched twice, so a key t
 long: up to 0.1 s at 60 tasks, on a machine where it otherwise took up to 0.05 s.
 
 ## What's proved
-For the plan that's worked out from any table:
-- Two tasks share a box exactly when each depends on the other, directly or indirectly. This is
-  proved of the ranges of rows that are drawn and printed as boxes, with or without the done tasks.
-  They never overlap, and each has at least two tasks that are shown.
+The proofs cover what the program works out, and what each step does to the table. It's only tested
+that each key runs the right step, that the screen and the printed plan show what was worked out,
+and that a table is turned into a file's text and back correctly.
+
+The plan, for any table:
+- Two tasks share a box exactly when each depends on the other, directly or indirectly. Boxes never
+  overlap, and each has at least two tasks that are shown.
 - The reordered table has every task once, with exactly the links that it had.
-- A link that's marked as impossible to guess is never among the assumptions.
-- Each suggestion is needed, in a box of any size. Without it, a circle would be left that it could
-  have opened and that no open or held assumption has, even if every weaker guessable link were
-  assumed too. It's always about a later task in the same box.
+- A link that's marked as impossible to guess is never an assumption.
+- Whatever a task needs comes earlier, or is assumed, or is worked out together with it.
+- Two tasks are worked out together exactly when links that can't be guessed tie them in a circle.
+- Each suggestion is needed: it opens a circle that would stay closed without it, even if you also
+  assumed every weaker link that can be guessed. It's always about a later task in the same box.
 - The plan's assumptions are exactly the suggested and the open ones.
-- Whatever a task needs comes earlier, or is assumed, or is worked out together with it. Two tasks
-  are in a range to be worked out together exactly when links that can't be guessed tie them in a
-  circle.
 - The tasks to revisit are exactly the one that assumed and those that use its results, directly or
-  indirectly. The list for a second check has exactly the other tasks that assumed one of their
-  results, even if that held. For an open assumption, both have only begun or done tasks. Both lists
-  are in working order, with no task twice.
-- A task counts as provisional exactly when it's among those to revisit for an open assumption.
+  indirectly. The tasks to check again are exactly the others that assumed one of those results, even
+  if that held. Both lists are in working order, and for an open assumption they have only begun or
+  done tasks.
+- A task is provisional exactly when it's among those to revisit for an open assumption.
 
-These proofs stop at the plan's ranges and lists, before they're drawn or put into words.
+Following the work has one main rule. Whatever a begun or done task relies on is done, or is an open
+assumption, or is worked out together with it and just as far along.
+- A table that breaks the rule never passes the check that's made when a file is opened.
+- Beginning a task, finishing one and recording that an assumption held all keep the rule.
+- Taking a task back keeps it too, as long as the plan suggests no assumption for a begun or done
+  task. That it never does is only tested.
+- None of those four steps changes a link's strength or its `!`.
+- Those steps close an open assumption only if it's the one that held, or its task is taken back.
+  Changing a link's strength never closes one.
 
-For following the work, the rule is that whatever a begun or done task relies on is done, or is an
-open assumption, or is worked out together with it and just as far along:
-- The check that's made of a file's states passes no table that breaks the rule.
-- Beginning a task, finishing one and recording that an assumption held all keep the rule. So does
-  taking a task back, provided that no begun task has a suggestion. That proviso is only tested, and
-  so is that marking, clearing and deleting keep the rule.
-- None of those four steps changes a link's strength or its `!`. An open assumption stays open through
-  them, unless it's the one that held, or its task is among those to take back. A change of strength
-  keeps it open too.
-- The program only takes a task back when `y` is pressed while that question is open, undo and redo
-  aside.
+It's only tested that marking, clearing and deleting keep the rule, that the four steps do all that
+they should, and that they're refused at the right times.
 
-When these steps are refused, and that they do all that they should, is only tested.
-
-For hiding the done tasks:
+Hiding the done tasks:
+- The table and the working order leave out the done tasks, and no others. The rest of the working
+  order keeps its sequence. What the plan's other lists leave out is only tested.
+- Hiding or showing them doesn't change the table, what's worked out from it, or the steps of undo,
+  and doesn't count as a change to save.
 - The cursor is never in a hidden row or column, as long as any is shown. Where it moves to is only
   tested.
-- Hiding or showing them changes only the cursor, and not the table, its plan, the revision number
-  that tells when to save, or the steps of undo. That `z` does nothing more is only tested.
-- The rows that are given to the screen, and the tasks for the printed working order, lack the done
-  tasks while they're hidden, and no others. The latter stay in working order.
 
-For editing and saving:
-- The table that's given to the screen has exactly the links that were marked, in either order, and
-  switching the order changes none of them.
+Editing:
+- The table has exactly the links that you marked, in either order.
 - Setting a link changes just the cell under the cursor. Adding or renaming a task changes no mark
-  and no other name, and deleting a task takes just its own row and column. That each key makes just
-  one of these edits, and the right one, is only tested.
-- The program only deletes a task when `y` is pressed while the question is open. Undo and redo,
-  which go back to tables that you've had, don't ask. That the question names the right task, and
-  that other keys close it, is only tested.
-- Each change to the table, even an undo, raises the revision number that tells when to save.
-- The program replaces or removes a file only through the library calls that first check it for
-  someone else's change. Their check is trusted, and can miss another program's write in the instant
-  that follows it. A save or a removal has them compare the file with what this run knew it to hold,
-  or with what it tried to write, and a save never takes someone else's contents for its own.
-- Once the table has changed, a save only counts if it has just written the current table to the
-  file, or found it there. Only then is a copy removed. Every other save tries to keep a copy, and
-  gets its name only if the table was written or found there too.
+  and no other name. Deleting a task takes just its own row and column.
+- A task is only deleted or taken back when you press `y` at that question, though undo and redo
+  don't ask. That the question names the right task, and that other keys close it, is only tested.
 
-How a table is turned into a file's text is only tested, and so is that a save follows each change
-and comes at the end.
+Saving:
+- Every change to the table, even an undo, is noted as one to save. When the save happens is only
+  tested.
+- Before the program replaces or removes a file, it checks that the file holds just what this run
+  read or wrote there. The check itself is a library's, which is trusted, and can miss another
+  program's write in the instant after it.
+- Your changes only count as saved if the current table has just been written to the file, or found
+  there.
+- A save that fails tries to keep a copy, which only counts as kept on the same terms. The copy is
+  only cleared away after a save that succeeds. The warning that tells you of it is only tested.
 
 ## What's only tested
 - That following the plan changes neither the order nor the assumptions, in boxes of up to 60 tasks,

@@ -870,3 +870,37 @@ test "when all is done no row is shown, until a task is added" with scenarios {
     expect screen(app).count("■") == 1 and row_of(app, "Handover").starts_with(" ○")
   })
 }
+
+const first_box_done = doing([1, 2, 3, 4, 6, 7, 8, 9])
+
+// The plan from its heading ASSUMPTIONS on.
+fn assumptions_in(plan: Str) -> Text {
+  plan.cut_text("\nASSUMPTIONS\n").1 else panic("the plan has no section ASSUMPTIONS")
+}
+
+test "a done task is still to be checked again while it's hidden" with scenarios {
+  with_files(() => {
+    app = start_ministry()
+    whole = plan_after(app, "{first_box_done}{at(4, 7)}clcz")
+    ending = "  Then check again what these tasks assumed about them:\n"
+      + "    Architectural plans (4)\n\nCost estimate (10) begins"
+    expect hidden_plan().contains(ending) and assumptions_in(hidden_plan()) == assumptions_in(whole)
+    expect hidden_plan().contains(
+      "WORKING ORDER\n┌ 10. Cost estimate  [assume 11]\n└ 11. Budget approval\n"
+        + "  12. Tender documents\n\n"
+    )
+
+    expect plan_on_screen(app).contains(ending)
+    expect exit_code(app, "q") == 0
+    expect app.terminal_output().replace("\r", "").ends_with(hidden_plan())
+  })
+}
+
+test "so is a done task that assumed the results of one that hasn't begun" with scenarios {
+  with_files(() => {
+    write_file("abc.csv", "Task,A,B,C\nA,,1,\nB,3,,\nC,2?,,done\n")
+    hidden = assumptions_in(run_command("--print --hide-done abc.csv").stdout)
+    expect hidden.contains("assumed about them:\n    C (3)\n")
+    expect hidden == assumptions_in(run_command("--print abc.csv").stdout)
+  })
+}

@@ -44,6 +44,18 @@ pub fn sections(plan: Plan, hides_done: Bool = false) -> List<Section> {
   all
 }
 
+// Hiding changes no entry under "Ready to check" or ASSUMPTIONS. `lines` isn't told what's hidden,
+// so it words them the same too.
+pub proof fn hiding_keeps_warnings(plan: Plan) {
+  claim if sections(plan, true) returns hidden and sections(plan, false) returns whole {
+    warnings_in(hidden) == warnings_in(whole)
+  }
+}
+
+spec fn warnings_in(all: [Section]) -> [Section] {
+  all.filter(section => section is not :heading(_) | :step(_, _))
+}
+
 fn now_sections(plan: Plan) -> List<Section> {
   var all = List<Section>()
   under_way = plan.order.filter(task => plan.matrix.stages[task] is :begun)

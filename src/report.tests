@@ -325,6 +325,22 @@ test "hiding loses no open assumption or task to revisit, and names no other don
   if not table.stages.has(:done) { expect text == whole }
 }
 
+// The plan's paragraphs, without the working order and the line that counts the hidden tasks.
+fn beside_the_order(lines: [Text]) -> List<Text> {
+  lines
+    .filter(line => not line.ends_with(" hidden."))
+    .split_where(line => line.is_empty())
+    .map(paragraph => paragraph.join("\n"))
+    .filter(paragraph => not paragraph.starts_with("WORKING ORDER"))
+}
+
+test "hiding changes no word of the plan outside the working order" (seed: u16, width: u8) {
+  table = in_progress(random_matrix(each(6, 18), 3 + seed % 9, seed), seed % 20, seed)
+  plan = Plan.of(table)
+  expect beside_the_order(all_lines(plan, 10 + width, hides_done: true))
+    == beside_the_order(all_lines(plan, 10 + width))
+}
+
 test "long lists of tasks are printed whole" {
   plan = Plan.of(random_matrix(26, 2, 1))
   expect plan.order.any(task => plan.assumed_by(task).size > 10 and plan.built_on(task).size > 20)

@@ -1,11 +1,7 @@
 # Notes
 
 ## Open questions
-- **While done tasks are hidden, may the plan name one for the sake of an open assumption?** I asked
-  that it not name them, but rules 6 and 11 come first. So "Ready to check" and ASSUMPTIONS still
-  name a done task that made an open assumption, is the subject of one, or would have to be revisited
-  for one. It has no row, and isn't in the working order. Leaving it out would mean changing those
-  two rules.
+None.
 
 ## Rules that must always hold
 1. Two tasks share a box exactly when each depends on the other, directly or indirectly.
@@ -36,6 +32,7 @@
     assume never change. Adding or deleting a task counts as a change of marks.
 13. Hiding the done tasks never changes the file, the working order, or which tasks are ready.
 14. The cursor is never in a hidden row or column.
+15. Hiding the done tasks never changes ASSUMPTIONS or "Ready to check".
 
 ## Other rules
 - If every link in a circle is impossible to guess, its tasks are to be worked out together, and the
@@ -87,7 +84,7 @@
   least two. The summary, the words below the table and the questions count hidden tasks and links
   too, and notes such as "assume 7" keep a hidden task's number.
 - While done tasks are hidden, the line after the plan's summary says how many. They're left out of
-  the working order and the tasks to check again, and a heading with nothing left under it is omitted.
+  the working order, whose heading is omitted if nothing is left under it.
 - `z` works on the table and under `p`. It isn't saved, and isn't a step of undo. The plan that `q`
   prints hides what the screen did.
 - A task can't rely on itself, so keys that mark do nothing on the diagonal.

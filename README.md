@@ -80,9 +80,9 @@ Otherwise, the suggestions are chosen again for the circles that your assumption
 In the row of a begun or done task, a new link is an open assumption, and `!` is refused. Tasks that
 began together can't be parted or deleted until they're taken back.
 
-`z` hides the done tasks from the table and the plan, and the others keep their numbers. The plan
-still names a done task that made an open assumption, is the subject of one, or would have to be
-revisited for one. Show the done tasks again to press `c` or `w` for them.
+`z` hides the done tasks from the table and the working order, and the others keep their numbers.
+ASSUMPTIONS and "Ready to check" stay the same, word for word, so they may name hidden tasks. Show
+the done tasks again to press `c` or `w` for them.
 
 ## How good the suggestions are
 One set is better than another if it has fewer strong assumptions, then medium, then weak.
@@ -153,7 +153,8 @@ they should, and that they're refused at the right times.
 
 Hiding the done tasks:
 - The table and the working order leave out the done tasks, and no others. The rest of the working
-  order keeps its sequence. What the plan's other lists leave out is only tested.
+  order keeps its sequence.
+- The entries under "Ready to check" and ASSUMPTIONS are the same whether or not they're hidden.
 - Hiding or showing them doesn't change the table, what's worked out from it, or the steps of undo,
   and doesn't count as a change to save.
 - The cursor is never in a hidden row or column, as long as any is shown. Where it moves to is only
@@ -191,8 +192,8 @@ Saving:
   is tested at 60 tasks, and was measured by hand at 1,000.
 - That the screen and the printed plan show what was worked out. Both are compared in full with plain
   models on tables of up to 26 tasks, and the printed plan also on one of 1,000.
-- That with done tasks hidden, the printed plan keeps every open assumption and task to revisit, and
-  names no other done task, and that each key changes the table as it would with all of them shown.
+- That with done tasks hidden, the printed plan has the same words outside its working order, and
+  that each key changes the table as it would with all of them shown.
 - The keys, undo, and reading and saving the file, also with a full disk, a power cut or a second
   person at work on it.
 - That the file or a copy has the last mark, however the program is stopped and whatever others have

@@ -882,15 +882,16 @@ test "a done task is still to be checked again while it's hidden" with scenarios
   with_files(() => {
     app = start_ministry()
     whole = plan_after(app, "{first_box_done}{at(4, 7)}clcz")
-    ending = "  Then check again what these tasks assumed about them:\n"
-      + "    Architectural plans (4)\n\nCost estimate (10) begins"
-    expect hidden_plan().contains(ending) and assumptions_in(hidden_plan()) == assumptions_in(whole)
+    ending =
+      "  Then check again what these tasks assumed about them:\n" + "    Architectural plans (4)"
+    expect hidden_plan().contains("{ending}\n\nCost estimate (10) begins")
+    expect assumptions_in(hidden_plan()) == assumptions_in(whole)
     expect hidden_plan().contains(
       "WORKING ORDER\n┌ 10. Cost estimate  [assume 11]\n└ 11. Budget approval\n"
         + "  12. Tender documents\n\n"
     )
 
-    expect plan_on_screen(app).contains(ending)
+    expect plan_on_screen(app).ends_with(ending)
     expect exit_code(app, "q") == 0
     expect app.terminal_output().replace("\r", "").ends_with(hidden_plan())
   })

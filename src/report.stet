@@ -11,37 +11,14 @@ pub type Section =
   | tasks(List<Size>)
   | check(Cell)
   | step(place: Size, bracket: Char)
-  | guesses(task: Size, hides_done: Bool)
+  | guesses(task: Size)
   | caveat(box: Span)
 
-// Even with `hides_done`, an open assumption keeps its place and its whole list of tasks to
-// revisit, whichever of them are done.
+// `hides_done` leaves the done tasks out of the working order, and of nothing else.
 pub fn sections(plan: Plan, hides_done: Bool = false) -> List<Section> {
   var all: List<Section> = [:heading(summary(plan))]
   if hidden_note(plan, hides_done) is some(note) { all.push(:heading(note)) }
-  if plan.order.is_empty() { return all }
-  if plan.order.any(task => plan.matrix.has_begun(task)) {
-    all += [Section.heading(""), :heading("NOW")]
-    all += now_sections(plan)
-  }
-
-  (shown, boxes) = (plan.shown_order(hides_done), plan.shown_boxes(hides_done))
-  if not shown.is_empty() { all += [Section.heading(""), :heading("WORKING ORDER")] }
-  for row, task in shown { all.push(:step(plan.places[task], bracket_at(row, boxes))) }
-  if plan.assumed.is_empty() { return all }
-
-  all += [Section.heading(""), :heading("ASSUMPTIONS")]
-  guessers = Set.of(plan.assumed.map(cell => cell.task))
-  for task in plan.order {
-    if guessers.has(task) { all.push(:guesses(task, hides_done)) }
-  }
-
-  for box in plan.box_spans() {
-    has_suggestion = plan.suggested.any(cell => box.has(plan.places[cell.task]))
-    if box.end - box.start > max_exact_size and has_suggestion { all.push(:caveat(box)) }
-  }
-
-  all
+  all + now_sections(plan) + order_sections(plan, hides_done) + assumption_sections(plan)
 }
 
 // Hiding changes no entry under "Ready to check" or ASSUMPTIONS. `lines` isn't told what's hidden,
@@ -57,6 +34,7 @@ spec fn warnings_in(all: [Section]) -> [Section] {
 }
 
 fn now_sections(plan: Plan) -> List<Section> {
+  if not plan.order.any(task => plan.matrix.has_begun(task)) { return [] }
   var all = List<Section>()
   under_way = plan.order.filter(task => plan.matrix.stages[task] is :begun)
   if not under_way.is_empty() { all += [Section.heading("Under way:"), :tasks(under_way)] }
@@ -71,7 +49,34 @@ fn now_sections(plan: Plan) -> List<Section> {
     all.push(:check(cell))
   }
 
-  if all.is_empty() { [:heading("Nothing is left to do.")] } else { all }
+  if all.is_empty() { all.push(:heading("Nothing is left to do.")) }
+  [Section.heading(""), :heading("NOW")] + all
+}
+
+fn order_sections(plan: Plan, hides_done: Bool) -> List<Section> {
+  claim warnings_in(result).is_empty()
+
+  (shown, boxes) = (plan.shown_order(hides_done), plan.shown_boxes(hides_done))
+  if shown.is_empty() { return [] }
+  var all: List<Section> = [:heading(""), :heading("WORKING ORDER")]
+  for row, task in shown { all.push(:step(plan.places[task], bracket_at(row, boxes))) }
+  all
+}
+
+fn assumption_sections(plan: Plan) -> List<Section> {
+  if plan.assumed.is_empty() { return [] }
+  var all: List<Section> = [:heading(""), :heading("ASSUMPTIONS")]
+  guessers = Set.of(plan.assumed.map(cell => cell.task))
+  for task in plan.order {
+    if guessers.has(task) { all.push(:guesses(task)) }
+  }
+
+  for box in plan.box_spans() {
+    has_suggestion = plan.suggested.any(cell => box.has(plan.places[cell.task]))
+    if box.end - box.start > max_exact_size and has_suggestion { all.push(:caveat(box)) }
+  }
+
+  all
 }
 
 pub fn summary(plan: Plan) -> Text {
@@ -94,7 +99,7 @@ pub fn lines(plan: Plan, section: Section, width: Size) -> List<Text> {
     :check(cell) =>
       hanging("  - ", "{cited(plan, cell.task)} about {cited(plan, cell.source)}", width)
     :step(place, bracket) => step_lines(plan, place, bracket, width)
-    :guesses(task, hides_done) => guess_lines(plan, task, hides_done, width)
+    :guesses(task) => guess_lines(plan, task, width)
     :caveat(box) => hanging("", caveat(box), width)
   }
 }
@@ -130,7 +135,7 @@ fn bracket_at(row: Size, boxes: [Span]) -> Char {
   if row == box.start { '┌' } else if row + 1 == box.end { '└' } else { '│' }
 }
 
-fn guess_lines(plan: Plan, task: Size, hides_done: Bool, width: Size) -> List<Text> {
+fn guess_lines(plan: Plan, task: Size, width: Size) -> List<Text> {
   var all = hanging("", "{cited(plan, task)} begins on assumptions about:", width)
   for source in plan.assumed_by(task) {
     link = plan.matrix.link(task, source) else panic("only a link is assumed")
@@ -139,7 +144,7 @@ fn guess_lines(plan: Plan, task: Size, hides_done: Bool, width: Size) -> List<Te
 
   all += hanging("  ", "If one proves wrong, revisit whichever of these have begun:", width)
   all += task_list(plan, plan.built_on(task), width)
-  doubted = plan.put_in_doubt_by(task).filter(other => plan.matrix.is_shown(other, hides_done))
+  doubted = plan.put_in_doubt_by(task)
   if not doubted.is_empty() {
     all += hanging("  ", "Then check again what these tasks assumed about them:", width)
     all += task_list(plan, doubted, width)

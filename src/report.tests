@@ -163,7 +163,7 @@ fn model_order(plan: Plan, hides_done: Bool) -> Text {
   text
 }
 
-fn model_assumptions(plan: Plan, hides_done: Bool) -> Text {
+fn model_assumptions(plan: Plan) -> Text {
   (table, places) = (plan.reordered, plan.reordered.tasks())
   uses = closure(table, (task, source, _) => not is_assumed(plan, task, source))
   labels = places.map(place => "{table.names[place]} ({place + 1})")
@@ -183,11 +183,9 @@ fn model_assumptions(plan: Plan, hides_done: Bool) -> Text {
     text.add("If one proves wrong, revisit whichever of these have begun:")
     text.add(revisited.map(task => labels[task]).join(","))
 
-    doubted = listed
-      .filter(
-        task => not revisited.has(task) and revisited.any(source => is_assumed(plan, task, source))
-      )
-      .filter(task => not hides_done or table.stages[task] is not :done)
+    doubted = listed.filter(
+      task => not revisited.has(task) and revisited.any(source => is_assumed(plan, task, source))
+    )
     if doubted.size > 0 {
       text.add("Then check again what these tasks assumed about them:")
       text.add(doubted.map(task => labels[task]).join(","))
@@ -239,7 +237,7 @@ fn expect_whole_plan(plan: Plan, width: Size, hides_done: Bool = false) {
     + note
     + model_now(plan)
     + model_order(plan, hides_done)
-    + model_assumptions(plan, hides_done)
+    + model_assumptions(plan)
     + model_caveats(plan)
   expect all_lines(plan, width, hides_done).join("").replace(" ", "") == model.replace(" ", "")
 }
@@ -283,10 +281,10 @@ test "with done tasks hidden, an open assumption still names all that it's about
     """
 }
 
-test "a heading goes when all that's under it is hidden" {
+test "only the working order's heading goes when all that's under it is done and hidden" {
   marks = "a:done b:done ab1= ba3 bc1? cb3"
-  expect worded(3, marks).contains("Then check again what these tasks assumed about them:")
-  expect not worded(3, marks, hides_done: true).contains("Then check again")
+  expect worded(3, marks, hides_done: each(false, true))
+    .contains("Then check again what these tasks assumed about them:\n    a (1)\n")
   expect worded(2, "a:done b:done ab1= ba3", hides_done: true) == """
     2 tasks, 1 box, 0 assumptions
     2 done tasks are hidden.
@@ -297,7 +295,7 @@ test "a heading goes when all that's under it is hidden" {
 }
 
 // These are the harms on either side, without a look at how the plan is laid out.
-test "hiding loses no open assumption or task to revisit, and names no other done task" (
+test "hiding loses no open assumption or task to revisit or check, and names no other done task" (
   seed: u16,
 ) {
   table = in_progress(random_matrix(12, 3 + seed % 9, seed), seed % 14, seed)
@@ -309,6 +307,12 @@ test "hiding loses no open assumption or task to revisit, and names no other don
     for source in table.tasks().filter(source => table.assumption(task, source) == :open) {
       needed += [source] + table.tasks().filter(other => uses[other][task])
     }
+  }
+
+  for guesser in plan.assumed.map(cell => cell.task) {
+    at_stake = table.tasks().filter(task => table.has_begun(task) or not table.has_begun(guesser))
+    revisited = at_stake.filter(task => uses[task][guesser])
+    needed += at_stake.filter(task => revisited.any(source => is_guessed(plan, task, source)))
   }
 
   for task, name in table.names {

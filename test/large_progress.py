@@ -73,7 +73,7 @@ for task in order:
     assert ("[done" in notes[task]) == (task < DONE), task
     assert ("provisional" in notes[task]) == (task < DONE and task in provisional), task
 
-# Hiding takes the done tasks out of the working order and the lists to check again, and no more.
+# Hiding takes the done tasks out of the working order, and no more.
 hidden, _ = plan_of(SIZE, marks, stages, "--hide-done")
 hidden_now, _, hidden_rest = hidden.partition("WORKING ORDER")
 assert hidden_now == now.replace("\n", f"\n{DONE} done tasks are hidden.\n", 1)
@@ -81,11 +81,5 @@ assert hidden_now == now.replace("\n", f"\n{DONE} done tasks are hidden.\n", 1)
 steps = re.findall(r"^. +(\d+)\. T(\d+)(.*)$", hidden_rest, re.M)
 assert steps == [(str(place[task] + 1), str(task), notes[task]) for task in order if task >= DONE]
 
-sections = [text.partition("ASSUMPTIONS\n")[2].split("\n\n") for text in (rest, hidden_rest)]
-assert len(sections[0]) == len(sections[1]) > 1
-for whole, shown in zip(*sections):
-    revisit, _, check = whole.partition("\n  Then check again")
-    shown_revisit, heading, shown_check = shown.partition("\n  Then check again")
-    assert shown_revisit == revisit
-    assert tasks_in(shown_check) == [task for task in tasks_in(check) if task >= DONE]
-    assert bool(heading) == bool(tasks_in(shown_check))
+whole, shown = (text.partition("ASSUMPTIONS\n")[2] for text in (rest, hidden_rest))
+assert shown == whole and "Then check again" in whole

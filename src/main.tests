@@ -905,3 +905,16 @@ test "so is a done task that assumed the results of one that hasn't begun" with 
     expect hidden == assumptions_in(run_command("--print abc.csv").stdout)
   })
 }
+
+test "the line about hidden tasks counts the assumptions that are ready to check" with scenarios {
+  with_files(() => {
+    app = start_ministry()
+    advice = "Press z to show all."
+    press(app, "{doing([1, 2, 3, 4, 6])}z", " 6 done tasks are hidden. {advice}")
+    press(app, "sf", " 7 done tasks are hidden, with 1 assumption to check. {advice}")
+    press(app, "sfsf", " 9 done tasks are hidden, with 3 assumptions to check. {advice}")
+    press(app, "sfsfsf", " 12 done tasks are hidden, with 4 assumptions to check. {advice}")
+    expect plan_on_screen(app).lines()[1] == "12 done tasks are hidden."
+    press(app, "zncncncncz", " 12 done tasks are hidden. {advice}")
+  })
+}

@@ -819,6 +819,31 @@ test "with no task left to show, the screen says so, and keys that need a row do
   expect trial.press("z").contains("a relies on b")
 }
 
+test "while tasks are hidden, the table counts just what the plan has ready to check" (seed: u16) {
+  sample = in_progress(random_matrix(2 + seed % 9, 2 + seed % 5, seed), seed % 14, seed)
+  var trial = Trial.of(sample)
+  for keys in ["z", "sy", "f", "D", "j", "o", "u"] {
+    screen = trial.press(keys)
+    plan = trial.app.plan.value
+    printed = report.sections(plan).flat_map(section => report.lines(plan, section, 80))
+    now = printed.join("\n").cut_text("WORKING ORDER").0
+    checks = match now.count("\n  - ") {
+      0 => ""
+      1 => ", with 1 assumption to check"
+      count => ", with {count} assumptions to check"
+    }
+
+    expected = match plan.matrix.stages.count(stage => stage is :done) {
+      0 => none
+      1 => some(" 1 done task is hidden{checks}. Press z to show all.")
+      count => some(" {count} done tasks are hidden{checks}. Press z to show all.")
+    }
+
+    line = screen.lines().first_where(text => text.contains("hidden"))
+    expect line?.trim_end() == expected
+  }
+}
+
 test "a z in a name hides nothing" {
   var trial = Trial.of(matrix_of(2, "a:done"))
   expect trial.press("az\r\r").contains("✓1 a") and trial.app.plan.matrix.names[2] == "z"

@@ -81,8 +81,9 @@ In the row of a begun or done task, a new link is an open assumption, and `!` is
 began together can't be parted or deleted until they're taken back.
 
 `z` hides the done tasks from the table and the working order, and the others keep their numbers.
-ASSUMPTIONS and "Ready to check" stay the same, word for word, so they may name hidden tasks. Show
-the done tasks again to press `c` or `w` for them.
+ASSUMPTIONS and "Ready to check" stay the same, word for word, so they may name hidden tasks. The
+line below the table that counts the hidden tasks also counts the assumptions that are ready to
+check. Show the done tasks again to press `c` or `w` for them.
 
 ## How good the suggestions are
 One set is better than another if it has fewer strong assumptions, then medium, then weak.
@@ -193,7 +194,8 @@ Saving:
 - That the screen and the printed plan show what was worked out. Both are compared in full with plain
   models on tables of up to 26 tasks, and the printed plan also on one of 1,000.
 - That with done tasks hidden, the printed plan has the same words outside its working order, and
-  that each key changes the table as it would with all of them shown.
+  that each key changes the table as it would with all of them shown. The count of assumptions to
+  check is compared with the plan's list.
 - The keys, undo, and reading and saving the file, also with a full disk, a power cut or a second
   person at work on it.
 - That the file or a copy has the last mark, however the program is stopped and whatever others have

@@ -17,7 +17,7 @@ pub type Section =
 // `hides_done` leaves the done tasks out of the working order, and of nothing else.
 pub fn sections(plan: Plan, hides_done: Bool = false) -> List<Section> {
   var all: List<Section> = [:heading(summary(plan))]
-  if hidden_note(plan, hides_done) is some(note) { all.push(:heading(note)) }
+  if hidden_count(plan, hides_done) is some(words) { all.push(:heading("{words}.")) }
   all + now_sections(plan) + order_sections(plan, hides_done) + assumption_sections(plan)
 }
 
@@ -42,8 +42,7 @@ fn now_sections(plan: Plan) -> List<Section> {
   ready = plan.order.filter(task => progress.is_ready(plan, task))
   if not ready.is_empty() { all += [Section.heading("Ready to begin:"), :tasks(ready)] }
 
-  // No suggestion is about a done task.
-  checks = plan.assumed.keys().filter(cell => plan.matrix.is_done(cell.source))
+  checks = ready_checks(plan)
   if not checks.is_empty() { all.push(:heading("Ready to check:")) }
   for cell in checks.sorted_by(cell => (plan.places[cell.task], plan.places[cell.source])) {
     all.push(:check(cell))
@@ -51,6 +50,11 @@ fn now_sections(plan: Plan) -> List<Section> {
 
   if all.is_empty() { all.push(:heading("Nothing is left to do.")) }
   [Section.heading(""), :heading("NOW")] + all
+}
+
+// No suggestion is about a done task, so these are all open assumptions.
+fn ready_checks(plan: Plan) -> List<Cell> {
+  plan.assumed.keys().filter(cell => plan.matrix.is_done(cell.source))
 }
 
 fn order_sections(plan: Plan, hides_done: Bool) -> List<Section> {
@@ -86,10 +90,18 @@ pub fn summary(plan: Plan) -> Text {
 }
 
 // Says how many tasks are hidden, if any are.
-pub fn hidden_note(plan: Plan, hides_done: Bool) -> Text? {
+fn hidden_count(plan: Plan, hides_done: Bool) -> Text? {
   count = plan.order.size - plan.shown_order(hides_done).size
   if count == 0 { return none }
-  "{count.with_noun("done task is", "done tasks are")} hidden."
+  "{count.with_noun("done task is", "done tasks are")} hidden"
+}
+
+// The line below the table. An assumption that's ready to check is always in a hidden column.
+pub fn hidden_note(plan: Plan, hides_done: Bool) -> Text? {
+  hidden = try hidden_count(plan, hides_done)
+  checks = ready_checks(plan).size
+  if checks == 0 { return "{hidden}." }
+  "{hidden}, with {checks.with_noun("assumption", "assumptions")} to check."
 }
 
 pub fn lines(plan: Plan, section: Section, width: Size) -> List<Text> {

@@ -813,7 +813,8 @@ test "with no task done, z changes nothing on the screen, until one is" {
 test "with no task left to show, the screen says so, and keys that need a row do nothing" {
   var trial = Trial.of(matrix_of(2, "ab1? ba3 a:done b:done"))
   screen = trial.press("nz")
-  expect screen.contains("No task is left to show") and screen.contains("2 done tasks are hidden.")
+  expect screen.contains("No task is left to show")
+  expect screen.contains("2 done tasks are hidden, with 1 assumption to check.")
   for key in "123!0\x7frDysfcwyhjkln".chars { expect trial.press("{key}") == screen }
   expect trial.app.revision == 0
   expect trial.press("z").contains("a relies on b")

@@ -918,3 +918,69 @@ test "the line about hidden tasks counts the assumptions that are ready to check
     press(app, "zncncncncz", " 12 done tasks are hidden. {advice}")
   })
 }
+
+const old_plan_warning =
+  "The file has changed since you opened it, so this plan may be out of date."
+
+fn is_warned(app: HostProcess) -> Bool { screen(app).contains(old_plan_warning) }
+
+// Types the keys and q, and returns what's printed once the screen has been left.
+fn printed_after(app: HostProcess, keys: Str = "") -> Text {
+  expect exit_code(app, "{keys}q") == 0
+  output = app.terminal_output().split_text("\x1b[?1049l").last() else ""
+  output.replace("\r", "")
+}
+
+test "someone who has only looked is warned of another's change, on the screen and by q"
+    with scenarios {
+  with_files(() => {
+    (looker, marker) = (start_ministry(), start("ministry.csv"))
+    original = plan_after(looker, each("", "p", "?", "r\x1b"))
+    expect exit_code(marker, "n!q") == 0
+    theirs = read_file("ministry.csv")
+    expect becomes_true(2s, () => is_warned(looker))
+    expect printed_after(looker) == "{old_plan_warning}\n\n{original}"
+    expect read_file("ministry.csv") == theirs and copies() == []
+  })
+}
+
+test "q warns even if the file is removed just before it" with scenarios {
+  with_files(() => {
+    app = start_ministry()
+    original = plan_after(app, "")
+    scenarios.remove_file("ministry.csv")
+    expect printed_after(app) == "{old_plan_warning}\n\n{original}"
+    expect read_file("ministry.csv") is none and copies() == []
+  })
+}
+
+test "the warning goes when the file has its old bytes again" with scenarios {
+  with_files(() => {
+    app = start_and_lose_file()
+    expect becomes_true(2s, () => is_warned(app))
+    write_file("pair.csv", pair)
+    expect becomes_true(2s, () => not is_warned(app))
+    expect printed_after(app) == run_command("--print pair.csv").stdout
+  })
+}
+
+test "a new file is only warned of once someone else has made it" with scenarios {
+  with_files(() => {
+    (first, second) = (start("new.csv"), start("new.csv"))
+    scenarios.wait(3s)
+    expect not is_warned(first) and printed_after(first) == "0 tasks, 0 boxes, 0 assumptions\n"
+    expect read_file("new.csv") is none
+    write_file("new.csv", each("", pair))
+    expect becomes_true(2s, () => is_warned(second))
+  })
+}
+
+test "from my first change on, the warning about saving takes over" with scenarios {
+  with_files(() => {
+    app = start_and_lose_file()
+    expect becomes_true(2s, () => is_warned(app))
+    press(app, "n2", "Not saved")
+    expect not is_warned(app) and exit_code(app, "q") == 1 and not is_warned(app)
+    expect saved("pair.csv") == their_pair and copies() == [marked_pair]
+  })
+}

@@ -984,3 +984,52 @@ test "from my first change on, the warning about saving takes over" with scenari
     expect saved("pair.csv") == their_pair and copies() == [marked_pair]
   })
 }
+
+type FileState = as_opened | replaced | with_blank_line | damaged | removed | unreadable
+type Meanwhile = look(u8) | pause | leave_file(FileState)
+
+fn change_pair(from: FileState, to: FileState) {
+  if from is not :removed { scenarios.remove_file("pair.csv") }
+  match to {
+    :as_opened => write_file("pair.csv", pair)
+    :replaced => write_file("pair.csv", their_pair)
+    :with_blank_line => write_file("pair.csv", "{pair}\n")
+    :damaged => write_file("pair.csv", [0xff, 0xfe])
+    :removed => {}
+    :unreadable => {
+      write_file("pair.csv", pair)
+      main_host().run_function(() => file_details.chmod("pair.csv", 0))
+    }
+  }
+}
+
+// None of these changes the table.
+const looking_keys: [Str] = ["n", "j", "o", "z", "p", "u", "f", "Dn"]
+
+test "whatever others do to the file, the plan is said to be old just when it has other bytes" (
+  events: List<Meanwhile>,
+  is_in_a_hurry: Bool,
+) with scenarios {
+  with_files(() => {
+    original = run_command("--print pair.csv").stdout
+    app = start("pair.csv")
+    var file = FileState.as_opened
+    for event in events.first_items(8) {
+      match event {
+        :look(choice) => app.type_text(looking_keys[choice % looking_keys.size])
+        :pause => scenarios.wait(600ms)
+        :leave_file(next) => change_pair(replace(edit file, next), next)
+      }
+    }
+
+    is_same = file is :as_opened
+    if not is_in_a_hurry {
+      scenarios.wait(2s)
+      expect is_warned(app) == not is_same
+    }
+
+    files = main_host().edit_disk(disk => disk.files)
+    expect printed_after(app) == if is_same { original } else { "{old_plan_warning}\n\n{original}" }
+    expect main_host().edit_disk(disk => disk.files) == files
+  })
+}

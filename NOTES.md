@@ -33,6 +33,7 @@ None.
 13. Hiding the done tasks never changes the file, the working order, or which tasks are ready.
 14. The cursor is never in a hidden row or column.
 15. Hiding the done tasks never changes ASSUMPTIONS or "Ready to check".
+16. `q` never prints the plan of a table that the file no longer holds without saying so.
 
 ## Other rules
 - If every link in a circle is impossible to guess, its tasks are to be worked out together, and the
@@ -114,8 +115,9 @@ None.
 - From my first change on, the file is checked every second and at the end, so someone who saves over
   my marks, or removes the file, causes that warning too.
 - Two people's changes to one file aren't merged. Whoever's table isn't the one in the file gets a
-  warning and a copy, even if the other only added to it. Someone who has only looked isn't told, and
-  goes on seeing and printing the table as it was opened.
+  warning and a copy, even if the other only added to it.
+- Until my first change, the file is checked every second and at `q`. Any difference in its bytes
+  counts, even in one that holds the same table. A table that came through a pipe is never out of date.
 - A mark is accepted even when no file at all can be written, with a warning, and is printed at the
   end. On a full disk, a hang-up then loses it.
 - A hang-up ends the program after five seconds, even if it hasn't caught up with the keys by then.

@@ -64,6 +64,11 @@ a copy with a name such as `unsaved-ministry-3fa91c20.csv`. That's in the workin
 `~/.local/state/whowaits` if it can't be written there. A warning on the screen names it, and you
 can open it like any other table.
 
+If you've changed nothing, and the file is changed, removed or made unreadable, the screen warns
+within two seconds that the plan may be out of date. The plan that `q` prints then begins with the
+same warning. The table isn't loaded again, so quit and open it again to see the new one. The warning
+goes if the file gets its old bytes back.
+
 ## Following the work
 A task is ready when each of its links is on a done task or is a suggested assumption. When it begins,
 each link on a task that isn't done becomes an open assumption, `{1}`. Once that task is done, press
@@ -178,6 +183,9 @@ Saving:
   there.
 - A save that fails tries to keep a copy, which only counts as kept on the same terms. The copy is
   only cleared away after a save that succeeds. The warning that tells you of it is only tested.
+- A look at the file only finds it unchanged if it has just read the bytes that this run last read or
+  saved there, or if the table came through a pipe. That the screen and `q` look, and warn just when
+  they should, is only tested.
 
 ## What's only tested
 - That following the plan changes neither the order nor the assumptions, in boxes of up to 60 tasks,

@@ -40,14 +40,17 @@ const save_delay = 250ms
 const watch_period = 1s
 const printed_width = 80
 
+const out_of_date = "The file has changed since you opened it, so this plan may be out of date."
+
 type State {
   app: App,
   storage: Storage,
   rescue: Rescue,
   mode: view.Mode = :marking,
   saved_revision: Int = 0,
-  failure: io.Error? = none,  // why the latest save failed, if it did
-  kept_in: Path? = none,      // where that save kept a copy, if it could
+  failure: io.Error? = none,   // why the latest save failed, if it did
+  kept_in: Path? = none,       // where that save kept a copy, if it could
+  is_up_to_date: Bool = true,  // what `watch` last found
 }
 
 // Someone who has only looked at the table has no marks to lose.
@@ -80,7 +83,6 @@ fn State.save(edit self, path: Path) {
 // After a failure the work goes on, and the save is tried again. After a success it's repeated more
 // slowly, to notice if someone else saves over the table.
 fn State.autosave(edit self, path: Path) {
-  if not @has_marked() { return }
   is_due = if @saved_revision == @app.revision {
     ui.every("watch", watch_period)
   } else {
@@ -90,7 +92,13 @@ fn State.autosave(edit self, path: Path) {
   if is_due { @save(path) }
 }
 
+// Until the first change there's nothing to save, so the file is only looked at.
+fn State.watch(edit self, path: Path) {
+  if ui.every("watch", watch_period) { @is_up_to_date = @storage.is_up_to_date(path) }
+}
+
 fn State.warning(self) -> Text? {
+  if not @has_marked() and not @is_up_to_date { return out_of_date }
   failure = try @failure
   match @kept_in {
     some(place) => "Not saved: {failure}. Your table is kept in {place.display()}"
@@ -107,7 +115,7 @@ fn run_on_screen(edit state: State, path: Path) -> ui.Ending {
       options,
       (edit draft, edit provider) => with ui.View = edit provider {
         view.show(edit draft.app, edit draft.mode, draft.warning())
-        draft.autosave(path)
+        if draft.has_marked() { draft.autosave(path) } else { draft.watch(path) }
       },
     )
 
@@ -146,6 +154,7 @@ fn edit_table(take state: State, path: Path) -> u8 {
     none => 1
     some(:interrupted) => 130  // as a shell reports Ctrl-C
     some(:quit) => {
+      if not state.storage.is_up_to_date(path) { Console.print("{out_of_date}\n") }
       print_plan(state.app.plan.value, state.app.hides_done)
       0
     }

@@ -13,7 +13,12 @@ pub Unreadable is Shown {
 
 // What this run last saw in the file. A save that failed may have reached the file all the same,
 // so its bytes are kept too, to tell them from someone else's.
-pub type Storage { known: Snapshot, unconfirmed: List<u8>? = none, mode: Int? = none }
+pub type Storage {
+  known: Snapshot,
+  unconfirmed: List<u8>? = none,
+  mode: Int? = none,
+  is_from_stream: Bool = false,
+}
 
 // For a file that isn't there yet, and that only this user should read.
 pub fn Storage.of_new_private_file() -> Storage {
@@ -34,7 +39,28 @@ pub fn open(path: Path, must_exist: Bool) -> (Storage, Matrix) fails Unreadable 
     fail Unreadable { message: "{path.display()}, line {e.line}: {reason}" }
   }
 
-  (Storage { known }, matrix)
+  (Storage { known, is_from_stream: is_stream(path) }, matrix)
+}
+
+// A pipe or a device can't be read a second time, and trying to could wait for ever.
+fn is_stream(path: Path) -> Bool {
+  stat = io.stat(path) catch _ { return false }
+  stat is some(found) and found.kind is not :file | :folder
+}
+
+// Whether the file can be read, and holds just what this run last saw in it. A table that came
+// through a pipe has no file that could change.
+pub fn Storage.is_up_to_date(self, path: Path) -> Bool {
+  claim if result and not @is_from_stream {
+    any file_changes.snapshot(source) returned found {
+      source == path and found.bytes == @known.bytes
+    }
+  }
+
+  if @is_from_stream { return true }
+  if is_stream(path) { return false }
+  current = file_changes.snapshot(path) catch _ { return false }
+  current.bytes == @known.bytes
 }
 
 // Fails with `changed`, and writes nothing, if someone else has changed the file. For a table that

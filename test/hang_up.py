@@ -1,25 +1,15 @@
 #!/usr/bin/env python3
 # Closes a real terminal on a table that someone else has changed, and looks for the marks. Only the
 # built program is held to the limits in package.stet.
-import fcntl
 import os
-import pty
-import select
 import signal
-import struct
-import termios
 from pathlib import Path
+
+from terminals import PROGRAM, start, wait_for
 
 OURS = "Task,Plans,Figures\nPlans,,{}\nFigures,3!,\n"
 THEIRS = "Task,Plans,Figures\nPlans,,3\nFigures,1,\n"
 signal.alarm(120)
-
-
-def wait_for(terminal, text):
-    seen = b""
-    while text not in seen:
-        assert select.select([terminal], [], [], 20)[0], (text, seen)
-        seen += os.read(terminal, 4096)
 
 
 def check(case, copy_folder, removes_working_folder):
@@ -29,13 +19,7 @@ def check(case, copy_folder, removes_working_folder):
     table = top / "shared/pair.csv"
     table.write_text(OURS.format(1))
 
-    child, terminal = pty.fork()
-    if child == 0:
-        fcntl.ioctl(0, termios.TIOCSWINSZ, struct.pack("4H", 24, 80, 0, 0))
-        os.chdir(top / "work")
-        program = os.environ["PROGRAM"]
-        os.execve(program, [program, table], {"HOME": str(top / "home"), "TERM": "xterm"})
-
+    child, terminal = start([PROGRAM, table], top / "work", top / "home")
     wait_for(terminal, b"Figures")
     table.write_text(THEIRS)
     if removes_working_folder:

@@ -172,7 +172,21 @@ fn copy_paths() -> List<Text> {
 // What each copy of an unsaved table holds.
 fn copies() -> List<Text> { copy_paths().filter_map(path => saved(path)) }
 
-type Stop = quit | ctrl_c | terminate | hang_up
+const leave_screen = "\x1b[?1049l"
+
+// Nothing stays suspended on a simulated machine, so this kills it as soon as it leaves the screen.
+fn suspend_and_kill(app: HostProcess) {
+  app.type_text("\x1a")
+  for _ in 0..1000 {
+    if app.terminal_output().contains(leave_screen) { break }
+    _ = tasks.sleep(1ms)
+  }
+
+  expect app.terminal_output().contains(leave_screen)
+  app.signal(:kill)
+}
+
+type Stop = quit | ctrl_c | terminate | hang_up | kill_while_suspended
 
 fn stop(app: HostProcess, how: Stop) {
   match how {
@@ -180,6 +194,7 @@ fn stop(app: HostProcess, how: Stop) {
     :ctrl_c => app.type_text("\x03")
     :terminate => app.signal(:term)
     :hang_up => app.signal(:hup)
+    :kill_while_suspended => suspend_and_kill(app)
   }
 
   expect app.wait_for_exit(10s) is not none
@@ -191,6 +206,16 @@ test "the last mark is saved however the program ends" with scenarios {
     press_unsaved(app, "n2", "[2]")
     expect read_file("pair.csv") == pair
     stop(app, each(Stop.all))
+    expect saved("pair.csv") == marked_pair and copies() == []
+  })
+}
+
+test "Ctrl-Z saves first on every screen, and keys that come with it change nothing after that"
+    with scenarios {
+  with_files(() => {
+    app = start("pair.csv")
+    app.type_text("n2{each("", "p", "?", "r", "ax", "f", "Dn", "\x1a3")}")
+    suspend_and_kill(app)
     expect saved("pair.csv") == marked_pair and copies() == []
   })
 }
@@ -927,7 +952,7 @@ fn is_warned(app: HostProcess) -> Bool { screen(app).contains(old_plan_warning) 
 // Types the keys and q, and returns what's printed once the screen has been left.
 fn printed_after(app: HostProcess, keys: Str = "") -> Text {
   expect exit_code(app, "{keys}q") == 0
-  output = app.terminal_output().split_text("\x1b[?1049l").last() else ""
+  output = app.terminal_output().split_text(leave_screen).last() else ""
   output.replace("\r", "")
 }
 

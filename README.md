@@ -54,6 +54,7 @@ Add `--hide-done` to open or print a table with the done tasks hidden.
 | `u`, `U` | undo, redo |
 | `p`, `?` | read the plan, or the help |
 | `q` | quit, and print the plan |
+| Ctrl-Z | save, and suspend the program until `fg` |
 
 Every change is saved as you make it. The file is comma-separated UTF-8 that a spreadsheet can open,
 with the tasks' names in its first row and first column, and marks such as `2` or `3!` in its cells.
@@ -210,5 +211,7 @@ Saving:
   done to those files. A kill or a power cut can lose the changes of about the last quarter of a
   second. A hang-up ends the program after five seconds, and so can lose marks that it hasn't caught
   up with by then, as when dozens are typed ahead into a table of 1,000 tasks.
+- That the file or a copy has the last mark before Ctrl-Z suspends the program. A stop that's sent by
+  another program, as by `kill -STOP`, doesn't wait for a save.
 
 Indexes and arithmetic that aren't proved safe are checked at run time.

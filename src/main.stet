@@ -92,6 +92,15 @@ fn State.autosave(edit self, path: Path) {
   if is_due { @save(path) }
 }
 
+// The library suspends the program at a Ctrl-Z that the view doesn't take, and no timer runs after
+// that. A signal mustn't cut this save short, since the last one would have to wait for `fg`.
+fn State.save_before_suspending(edit self, path: Path) {
+  ui.intercept_keys(event => {
+    if event is :key(:char('z'), :ctrl) { as_cleanup(() => @save(path)) }
+    false
+  })
+}
+
 // Until the first change there's nothing to save, so the file is only looked at.
 fn State.watch(edit self, path: Path) {
   if ui.every("watch", watch_period) { @is_up_to_date = @storage.is_up_to_date(path) }
@@ -116,6 +125,7 @@ fn run_on_screen(edit state: State, path: Path) -> ui.Ending {
       (edit draft, edit provider) => with ui.View = edit provider {
         view.show(edit draft.app, edit draft.mode, draft.warning())
         if draft.has_marked() { draft.autosave(path) } else { draft.watch(path) }
+        draft.save_before_suspending(path)
       },
     )
 

@@ -512,6 +512,44 @@ test "a left arrow that a slow line splits in two deletes no task" with scenario
   })
 }
 
+// Types the two pieces of a key as a slow line might deliver them.
+fn type_split(app: HostProcess, front: Str, rest: Str, gap: Duration = 150ms) {
+  app.type_text(front)
+  _ = tasks.sleep(gap)
+  app.type_text(rest)
+}
+
+test "a key that a slow line splits in two marks no link, and the next key works" with scenarios {
+  with_files(() => {
+    app = start_ministry()
+    press(app, "n", "Assume it")
+    before = screen(app)
+    (opening, front, rest) = each(
+      ("", "\x1b", "[3~"),
+      ("", "\x1b[", "3~"),
+      ("", "\x1b", "[2~"),
+      ("", "\x1b", "[D"),
+      ("p", "\x1b", "[3~"),
+      ("r", "\x1b", "[3~"),
+    )
+    type_split(app, "{opening}{front}", rest)
+    scenarios.wait(1s)
+    expect read_file("ministry.csv") == ministry.utf8() and screen(app) == before
+    press(app, "2", "relies on Structural figures (medium)")
+  })
+}
+
+test "a digit after a lone Esc marks the link, and a whole Delete clears it" with scenarios {
+  with_files(() => {
+    app = start_ministry()
+    type_split(app, "n\x1b", "3")
+    scenarios.wait(1s)
+    expect saved_mark("Architectural plans", "Structural figures") == "3"
+    _ = plan_after(app, "\x1b[3~")
+    expect saved_mark("Architectural plans", "Structural figures") == ""
+  })
+}
+
 const survey_question = "Delete Site survey and its 2 links? y deletes it, any other key keeps it."
 
 test "D asks first, y deletes the task, and undo brings it back" with scenarios {

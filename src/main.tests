@@ -539,6 +539,53 @@ test "a key that a slow line splits in two marks no link, and the next key works
   })
 }
 
+// Types the key in pieces. The gap after `cut` bytes is too long for the library to wait out, and
+// the later ones are drawn.
+fn type_in_pieces(app: HostProcess, key: Str, cut: Size, gaps: [u8]) {
+  app.type_text(key[..cut])
+  _ = tasks.sleep(if cut <= 2 { 150ms } else { 1.5s })
+  for at, byte in key.bytes[cut..] {
+    app.type_bytes([byte])
+    _ = tasks.sleep([0ms, 150ms, 1m][(gaps.get(at) else 0) % 3])
+  }
+}
+
+test "however keys are cut up, and on any screen, no piece of one acts as a key of its own" (
+  keys: List<(List<u8>, u8, u8)>,
+  gaps: List<u8>,
+  screen_choice: u8,
+) with scenarios {
+  with_files(() => {
+    app = start("pair.csv")
+    press(app, "n3", "Figures (strong)")
+    (before, file) = (screen(app), saved("pair.csv"))
+    app.type_text(["", "p", "?", "r", "a", "D", "f", "\x1b"][screen_choice % 8])
+    for (numbers, last, cut) in keys.first_items(3) {
+      middle = numbers.first_items(5).map(choice => "{Char(";0123456789"[choice % 11])}").join("")
+      var key = "\x1b[{middle}{Char("~DAsuaqrn!y\r\x7f"[last % 13])}"
+      size = key.size
+      if key == "\x1b[200~" { key.add("\x1b[201~") }  // That begins a paste, which has to end.
+      type_in_pieces(app, key, 1 + cut % (size - 1), gaps)
+    }
+
+    // A name that's being typed has to be as it was, too. Enter and Esc then close what's open.
+    scenarios.wait(1s)
+    press(app, "\r\x1b", "Figures (strong)")
+    expect screen(app) == before and saved("pair.csv") == file
+    expect exit_code(app, "2q") == 0 and saved("pair.csv") == marked_pair
+  })
+}
+
+test "Ctrl-C and Ctrl-Z work after the front of a key" with scenarios {
+  with_files(() => {
+    app = start("pair.csv")
+    (front, rest) = each(("\x1b", "["), ("\x1b", "[1;"), ("\x1b[", "3"), ("\x1b[3", ""))
+    type_split(app, "n2{front}", rest)
+    stop(app, each(Stop.ctrl_c, :kill_while_suspended))
+    expect saved("pair.csv") == marked_pair
+  })
+}
+
 test "a digit after a lone Esc marks the link, and a whole Delete clears it" with scenarios {
   with_files(() => {
     app = start_ministry()

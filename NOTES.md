@@ -103,6 +103,9 @@
 - Only a plain `y` confirms a question. Any other key, or a paste, closes it and does nothing else,
   but Ctrl-C stops the program. A key that the terminal library doesn't know, such as the keypad's 5,
   is ignored there as anywhere.
+- What's left of a split key is dropped on every screen, even from a name that's being typed, and
+  even if its last character is `q`. A paste, Ctrl-C, Ctrl-Z or a key that the library doesn't know
+  counts as that last character. So does an Esc, which may begin another split key too.
 - Below the table, names that don't fit are shortened with `…`, the longer one first, so that the
   rest of the sentence stays whole. How to answer a question moves to the second line before its
   name is shortened.

@@ -70,6 +70,18 @@ within two seconds that the plan may be out of date. The plan that `q` prints th
 same warning. The table isn't loaded again, so quit and open it again to see the new one. The warning
 goes if the file gets its old bytes back.
 
+## On a slow line
+A terminal sends Delete as Esc and `[3~`, and the arrows in a like way, and a slow line can part
+those characters. When Esc and then `[` aren't read as part of a whole key, however far apart they
+come, any digits and `;` that follow do nothing, and nor does the one key after them. Ctrl-C and
+Ctrl-Z still work. The rule has limits:
+- The key that was split is lost, so press it again.
+- Its Esc or its `[` may still close a question, and a lone Esc still closes the plan, the help or a
+  dialog, with any name that you were typing.
+- If you type Esc and then `[` yourself, or Alt-`[`, your next digits and one more key are lost too.
+- It doesn't cover keys that are sent another way, such as Esc and `OD`, which is the left arrow on some
+  terminals. If that's split, it may ask about deleting a task, but only `y` deletes one.
+
 ## Following the work
 A task is ready when each of its links is on a done task or is a suggested assumption. When it begins,
 each link on a task that isn't done becomes an open assumption, `{1}`. Once that task is done, press
@@ -207,6 +219,7 @@ Saving:
   check is compared with the plan's list.
 - The keys, undo, and reading and saving the file, also with a full disk, a power cut or a second
   person at work on it.
+- That no piece of a split key acts as a key of its own, with drawn keys, cuts and gaps.
 - That the file or a copy has the last mark, however the program is stopped and whatever others have
   done to those files. A kill or a power cut can lose the changes of about the last quarter of a
   second. A hang-up ends the program after five seconds, and so can lose marks that it hasn't caught

@@ -13,6 +13,7 @@ import ./plan { Plan }
 import ./report
 import ./rescue { Rescue }
 import ./sheet
+import ./split_keys { Fragment }
 import ./storage { Storage }
 import ./view
 
@@ -47,6 +48,7 @@ type State {
   storage: Storage,
   rescue: Rescue,
   mode: view.Mode = :marking,
+  fragment: Fragment = :nothing,
   saved_revision: Int = 0,
   failure: io.Error? = none,   // why the latest save failed, if it did
   kept_in: Path? = none,       // where that save kept a copy, if it could
@@ -123,7 +125,7 @@ fn run_on_screen(edit state: State, path: Path) -> ui.Ending {
       edit state,
       options,
       (edit draft, edit provider) => with ui.View = edit provider {
-        view.show(edit draft.app, edit draft.mode, draft.warning())
+        view.show(edit draft.app, edit draft.mode, edit draft.fragment, draft.warning())
         if draft.has_marked() { draft.autosave(path) } else { draft.watch(path) }
         draft.save_before_suspending(path)
       },

@@ -504,9 +504,10 @@ test "a left arrow that a slow line splits in two deletes no task" with scenario
     app.type_text("[D")
     scenarios.wait(1s)
     expect screen(app).contains("12 tasks") and read_file("ministry.csv") == ministry.utf8()
-    expect screen(app).contains("Delete Architectural plans and its 11 links?")
-    expect screen(app).contains("y deletes it, any other key keeps it.")
+    expect not screen(app).contains("Delete")
 
+    press(app, "D", "Delete Architectural plans and its 11 links?")
+    expect screen(app).contains("y deletes it, any other key keeps it.")
     press(app, "q", "Assume it")
     expect app.wait_for_exit(1s) is none and screen(app).contains("12 tasks")
   })
@@ -569,8 +570,8 @@ test "however keys are cut up, and on any screen, no piece of one acts as a key 
     }
 
     // A name that's being typed has to be as it was, too. Enter and Esc then close what's open.
+    app.type_text("\r\x1b")
     scenarios.wait(1s)
-    press(app, "\r\x1b", "Figures (strong)")
     expect screen(app) == before and saved("pair.csv") == file
     expect exit_code(app, "2q") == 0 and saved("pair.csv") == marked_pair
   })

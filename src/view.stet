@@ -6,6 +6,7 @@ import ./grid
 import ./matrix { Matrix, NameProblem, Strength }
 import ./progress { Refusal }
 import ./report
+import ./split_keys { Fragment }
 
 // How far Page Up and Page Down move the cursor.
 const page_rows = 10
@@ -49,7 +50,7 @@ pub type Mode =
 pub data Naming { is_new_task: Bool, typed: Text = "", problem: NameProblem? = none }
 
 // This runs again after every key or timer, so it changes the state only inside a handler.
-pub fn show(edit app: App, edit mode: Mode, warning: Text?) {
+pub fn show(edit app: App, edit mode: Mode, edit fragment: Fragment, warning: Text?) {
   // A task is only deleted by the key that confirms it, once the question is open.
   claim before Matrix.remove_task(_, _) {
     last ui.is_pressed(key: :char('y'), mods: :plain) returned true
@@ -64,6 +65,7 @@ pub fn show(edit app: App, edit mode: Mode, warning: Text?) {
 
   claim if old mode is not :taking_back { progress.take_back never called }
 
+  split_keys.drop_leftovers(edit fragment)
   match mode {
     :marking | :refused(_) | :naming(_) => table_screen(edit app, edit mode)
     :deleting => deletion_screen(edit app, edit mode)
@@ -77,7 +79,9 @@ pub fn show(edit app: App, edit mode: Mode, warning: Text?) {
 
   if ui.is_pressed(:char('q')) { ui.quit() }
   if warning is some(text) { ui.text(text, style: Style { color: :red, bold: true }) }
-  if edit mode is :naming(naming) and is_naming_done(edit app, edit naming) { mode = :marking }
+  if edit mode is :naming(naming) and is_naming_done(edit app, edit naming, edit fragment) {
+    mode = :marking
+  }
 }
 
 fn table_screen(edit app: App, edit mode: Mode) fails Refusal {
@@ -279,9 +283,10 @@ fn progress_keys(edit app: App, edit mode: Mode) fails Refusal {
 }
 
 // Draws the dialog that asks for a name. It stays open after a new task, for the next one.
-fn is_naming_done(edit app: App, edit naming: Naming) -> Bool {
+fn is_naming_done(edit app: App, edit naming: Naming, edit fragment: Fragment) -> Bool {
   var is_done = false
   ui.dialog("naming", if naming.is_new_task { "Add tasks" } else { "Rename the task" }, () => {
+    split_keys.notice_unknown(edit fragment)
     if ui.text_input("name", edit naming.typed) { is_done = submit_name(edit app, edit naming) }
     if ui.is_pressed(:escape) { is_done = true }
     if naming.problem is some(problem) {

@@ -7,7 +7,7 @@ import ./samples {
   closure, in_progress, is_guessed, matrix_of, project_matrix, random_matrix, ready_tasks, shuffled,
 }
 
-data Trial { app: App, session: ui.Session, mode: Mode = :marking }
+data Trial { app: App, session: ui.Session, mode: Mode = :marking, fragment: Fragment = :nothing }
 
 fn Trial.of(sample: Matrix, size: (Int, Int) = (80, 24)) -> Trial {
   Trial { app: App.new(sample), session: ui.Session.new(size) }
@@ -19,7 +19,7 @@ fn Trial.press(edit self, keys: Str) -> ignorable Text { @frame_after(keys).text
 fn Trial.frame_after(edit self, keys: Str) -> tui.Frame {
   @session.send_keys(keys)
   @session.render((edit provider) => with ui.View = edit provider {
-    show(edit @app, edit @mode, warning: none)
+    show(edit @app, edit @mode, edit @fragment, warning: none)
   })
 }
 

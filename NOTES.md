@@ -111,8 +111,8 @@
   name is shortened.
 - Undo reaches back to when the file was opened. Undo and redo ask nothing, even when they take back
   a task that I added, or repeat a deletion that I confirmed.
-- The file keeps the order of entry, and isn't written until something changes. Saving puts `Task`
-  in its first cell, and a `'` before a name that a spreadsheet would take for a number or a formula.
+- The file keeps the order of entry, and isn't written until something changes. Saving puts a `'`
+  before a name that a spreadsheet would take for a number or a formula.
 - A file's columns are matched to its rows by name, and `0` counts as an empty cell. A file with a
   mistake is refused with its line number, and left alone.
 - A file's states are a mistake if they break rule 10, if a task that hasn't begun has an assumption,

@@ -59,6 +59,10 @@ Add `--hide-done` to open or print a table with the done tasks hidden.
 Every change is saved as you make it. The file is comma-separated UTF-8 that a spreadsheet can open,
 with the tasks' names in its first row and first column, and marks such as `2` or `3!` in its cells.
 It has `begun` or `done` on the diagonal, `1?` for an open assumption and `1=` for one that held.
+A save puts `Task` in the file's first cell, in place of any title that was there.
+
+Keys that you type while the terminal takes no output wait until it does, and are lost if it's then
+closed.
 
 If the file can't be saved, or someone else has changed it, it's left alone, and your changes go to
 a copy with a name such as `unsaved-ministry-3fa91c20.csv`. That's in the working folder, or in

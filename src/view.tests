@@ -741,8 +741,9 @@ test "a firm link between tasks that began together can be cleared if others sti
   expect trial.app.plan.matrix == matrix_of(3, rest)
 }
 
-// Puts the cursor on this cell, without drawing.
+// Puts the cursor on this cell, without drawing. A table whose tasks were all deleted has no cell.
 fn Trial.go_to(edit self, task: Size, source: Size) {
+  if @app.size() == 0 { return }
   (row, column) = (@app.position_of(@app.cursor.task), @app.position_of(@app.cursor.source))
   @app.move_by(@app.position_of(task) - row, @app.position_of(source) - column)
 }

@@ -2,9 +2,9 @@
 
 ## Open questions
 - **Does rule 17 cover a stop that another program sends, as by `kill -STOP` or `kill -TSTP`?** It's
-  taken to mean Ctrl-Z. A stop from outside can leave the changes of about the last quarter of a second
-  unsaved until the program goes on. SIGSTOP can't be caught, so covering it would mean that each key
-  waits for the disk.
+  taken to mean Ctrl-Z. A stop from outside can leave the changes of about the last quarter of a
+  second unsaved until the program goes on. SIGSTOP can't be caught, so covering it would mean that
+  each change waits for the disk.
 
 ## Rules that must always hold
 1. Two tasks share a box exactly when each depends on the other, directly or indirectly.
@@ -125,7 +125,8 @@
 - Two people's changes to one file aren't merged. Whoever's table isn't the one in the file gets a
   warning and a copy, even if the other only added to it.
 - Until my first change, the file is checked every second and at `q`. Any difference in its bytes
-  counts, even in one that holds the same table. A table that came through a pipe is never out of date.
+  counts, even in one that holds the same table. A table that came through a pipe is never out of
+  date.
 - A mark is accepted even when no file at all can be written, with a warning, and is printed at the
   end. On a full disk, a hang-up then loses it.
 - A hang-up ends the program after five seconds, even if it hasn't caught up with the keys by then.

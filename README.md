@@ -177,7 +177,7 @@ they should, and that they're refused at the right times.
 Hiding the done tasks:
 - The table and the working order leave out the done tasks, and no others. The rest of the working
   order keeps its sequence.
-- The entries under "Ready to check" and ASSUMPTIONS are the same whether or not they're hidden.
+- The entries under "Ready to check" and ASSUMPTIONS are the same as with every task shown.
 - Hiding or showing them doesn't change the table, what's worked out from it, or the steps of undo,
   and doesn't count as a change to save.
 - The cursor is never in a hidden row or column, as long as any is shown. Where it moves to is only

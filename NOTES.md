@@ -1,10 +1,7 @@
 # Notes
 
 ## Open questions
-- **Does rule 17 cover a stop that another program sends, as by `kill -STOP` or `kill -TSTP`?** It's
-  taken to mean Ctrl-Z. A stop from outside can leave the changes of about the last quarter of a
-  second unsaved until the program goes on. SIGSTOP can't be caught, so covering it would mean that
-  each change waits for the disk.
+None.
 
 ## Rules that must always hold
 1. Two tasks share a box exactly when each depends on the other, directly or indirectly.
@@ -37,8 +34,8 @@
 14. The cursor is never in a hidden row or column.
 15. Hiding the done tasks never changes ASSUMPTIONS or "Ready to check".
 16. `q` never prints the plan of a table that the file no longer holds without saying so.
-17. While the program is suspended, my last change is in the file or in a copy, if either can be
-    written.
+17. While Ctrl-Z has the program suspended, my last change is in the file or in a copy, if either can
+    be written.
 
 ## Other rules
 - If every link in a circle is impossible to guess, its tasks are to be worked out together, and the

@@ -1144,3 +1144,120 @@ test "whatever others do to the file, the plan is said to be old just when it ha
     expect main_host().edit_disk(disk => disk.files) == files
   })
 }
+
+test "a title in the file's first cell stays while I only look, and goes at the first save"
+    with scenarios {
+  with_files(() => {
+    titled = "Health ministry,Plans,Figures\nPlans,,1\nFigures,3,\n"
+    write_file("titled.csv", titled)
+    expect exit_code(start("titled.csv"), "nozpq") == 0 and read_file("titled.csv") == titled
+    expect exit_code(start("titled.csv"), "sq") == 0
+    expect saved("titled.csv") == "Task,Plans,Figures\nPlans,begun,1?\nFigures,3,\n"
+  })
+}
+
+test "names that are the same in capitals are refused, in the dialog and in a file" with scenarios {
+  with_files(() => {
+    write_file("one.csv", "Task,Maße\nMaße,\n")
+    app = start("one.csv")
+    press(app, "aMasse\r", "Sorry, another task has that name.")
+    expect screen(app).contains("Masse") and screen(app).contains("1 task,")
+
+    write_file("two.csv", "Task,Maße,Masse\nMaße,,\nMasse,,\n")
+    stderr = "whowaits: \"two.csv\", line 3: another task has that name\n"
+    expect run_command("--print two.csv") == CommandResult { exit_code: 1, stderr }
+  })
+}
+
+// Plans is done on an open assumption, Costs has this link on Plans, and Tender is built on Costs.
+fn chain_with(mark: Str) -> Text {
+  "Task,Plans,Figures,Costs,Tender\nPlans,done,1?,,\nFigures,3,,,\n"
+    + "Costs,{mark},,done,\nTender,,,3,done\n"
+}
+
+test "a task whose assumption held against a provisional result is only to be checked again"
+    with scenarios {
+  with_files(() => {
+    write_file("chain.csv", chain_with("2="))
+    expect run_command("--print chain.csv").stdout.cut_text("WORKING ORDER\n").1 == """
+      ┌ 1. Plans  [done, provisional; assume 2]
+      └ 2. Figures
+        3. Costs  [done; assume 1]
+        4. Tender  [done]
+
+      ASSUMPTIONS
+      Plans (1) begins on assumptions about:
+        - Figures (2), a weak link
+        If one proves wrong, revisit whichever of these have begun:
+          Plans (1)
+        Then check again what these tasks assumed about them:
+          Costs (3)
+
+
+      """
+  })
+}
+
+test "a task is no longer provisional once the task that it was built on is deleted"
+    with scenarios {
+  with_files(() => {
+    write_file("chain.csv", chain_with("2"))
+    before = run_command("--print chain.csv").stdout
+    expect before.contains("3. Costs  [done, provisional]\n  4. Tender  [done, provisional]\n")
+    expect before.ends_with("have begun:\n    Plans (1), Costs (3), Tender (4)\n\n")
+
+    app = start("chain.csv")
+    press(app, "jjD", "Delete Costs and its 2 links?")
+    after = printed_after(app, "y")
+    expect after.contains("WORKING ORDER\n  1. Tender  [done]\n")
+    expect after.ends_with("have begun:\n    Plans (2)\n\n")
+  })
+}
+
+test "a wrong command line is refused in one line" with scenarios {
+  with_files(() => {
+    result = run_command(each("", "pair.csv bad.csv", "--nope", "--nope pair.csv"))
+    expect result.exit_code == 2 and result.stdout == ""
+    expect result.stderr.lines().size == 1 and result.stderr.ends_with("(see --help)\n")
+  })
+}
+
+test "a left arrow that's split into Esc and OD asks about deleting, and n keeps the task"
+    with scenarios {
+  with_files(() => {
+    app = start_ministry()
+    press(app, "n", "Architectural plans relies on Structural figures")
+    before = screen(app)
+    type_split(app, "\x1b", "OD")
+    press(app, "", "Delete Architectural plans and its 11 links?")
+    press(app, "n", "Assume it")
+    expect screen(app) == before
+    expect exit_code(app, "q") == 0 and read_file("ministry.csv") == ministry.utf8()
+  })
+}
+
+test "a saved file that's moved away is kept in a copy until it's moved back" with scenarios {
+  with_files(() => {
+    app = start_ministry()
+    _ = plan_after(app, "sf")
+    main_host().run_function(() => io.rename("ministry.csv", "moved.csv"))
+    expect becomes_true(2s, () => screen(app).contains("Not saved") and copies().size == 1)
+    main_host().run_function(() => io.rename("moved.csv", "ministry.csv"))
+    expect becomes_true(2s, () => not screen(app).contains("Not saved") and copies() == [])
+    expect exit_code(app, "q") == 0
+  })
+}
+
+test "q warns if a folder has taken the file's place, and still hides the done tasks"
+    with scenarios {
+  with_files(() => {
+    expect exit_code(start_ministry(), "sfq") == 0
+    plan = hidden_plan()
+    expect plan.starts_with("12 tasks, 2 boxes, 4 assumptions\n1 done task is hidden.\n")
+
+    app = start("--hide-done ministry.csv")
+    scenarios.remove_file("ministry.csv")
+    main_host().run_function(() => io.make_folders("ministry.csv"))
+    expect printed_after(app) == "{old_plan_warning}\n\n{plan}"
+  })
+}

@@ -130,7 +130,7 @@ pub fn App.move_by(edit self, rows: Int, columns: Int) {
 
 // Goes in reading order, and from the last assumption that's shown back to the first.
 pub fn App.go_to_next_assumption(edit self) {
-  shown = @plan.assumed.keys().filter(
+  shown = @plan.unsettled.keys().filter(
     cell => @plan.matrix.is_shown(cell.task, @hides_done)
       and @plan.matrix.is_shown(cell.source, @hides_done)
   )

@@ -1,7 +1,7 @@
 // Compares the commands that follow the work with a plain model, in which cells are as in a file.
 import random
 import ./matrix { Assumption, Stage }
-import ./samples { closure, in_progress, is_guessed, matrix_of, random_matrix, ready_tasks }
+import ./samples { closure, in_progress, is_assumed, matrix_of, random_matrix, ready_tasks }
 import ./sheet
 import ./states
 
@@ -116,7 +116,7 @@ fn expect_nothing_unaccounted_for(plan: Plan) {
     for source in table.tasks().filter(source => table.link(task, source) is not none) {
       is_open = table.assumption(task, source) == :open
       expect table.is_done(source) or is_open or (partners.has(source) and table.has_begun(source))
-      expect plan.assumed.has(Cell { task, source }) == is_open
+      expect plan.unsettled.has(Cell { task, source }) == is_open
     }
   }
 }
@@ -259,7 +259,7 @@ test "the cursor passes over hidden tasks, and over the assumptions in their row
   }
 
   app.go_to_next_assumption()
-  expect app.place() == "bd" and app.plan.assumed.size == 2
+  expect app.place() == "bd" and app.plan.unsettled.size == 2
 }
 
 test "after a deletion the cursor goes to the row that was shown above, or else below" {

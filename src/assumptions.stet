@@ -5,54 +5,55 @@ import ./circles { Needs }
 import ./links { Cell }
 import ./matrix { Matrix }
 
-// `assumed` has the links to suggest. `kept` has those that are neither suggested nor recorded, and
-// `firm` has those that are impossible to guess.
-pub data Choice { assumed: Set<Cell>, kept: Needs, firm: Needs }
+// `suggested` has the links to suggest. `kept` has those that are neither suggested nor recorded,
+// and `firm` has those that are impossible to guess.
+pub data Choice { suggested: Set<Cell>, kept: Needs, firm: Needs }
 
 // Keeps every firm link, and then the others from the strongest to the weakest, assuming each one
 // that would close a circle. So whatever order is proposed, an assumption is the weakest guessable
 // link in a circle that no other assumption opens. The order only decides among equal strengths.
 // A recorded link has opened its circles already, so it counts as an empty cell.
 pub fn choose(matrix: Matrix, proposed: [Size]) -> Choice {
-  claim every cell in result.assumed { is_guessable(matrix, cell) }
-  claim links.are_kept(result.kept, matrix, result.assumed) and links.are_firm(result.firm, matrix)
+  claim every cell in result.suggested { is_guessable(matrix, cell) }
+  claim links.are_kept(result.kept, matrix, result.suggested)
+    and links.are_firm(result.firm, matrix)
   claim has_only_circles_of(result.kept, result.firm)
-  claim every cell in result.assumed { is_needed(matrix, result.assumed, result.firm, cell) }
+  claim every cell in result.suggested { is_needed(matrix, result.suggested, result.firm, cell) }
 
   firm = links.firm(matrix)
   cells = guessable_by_priority(matrix, proposed)
-  var reaches = List.filled_by(matrix.size(), task => firm.reach(task)), assumed = Set<Cell>()
+  var reaches = List.filled_by(matrix.size(), task => firm.reach(task)), suggested = Set<Cell>()
   spec var least = firm_level
   proof closure_extends(firm, reaches)
-  proof firm_links_justify(matrix, firm, reaches, assumed)
+  proof firm_links_justify(matrix, firm, reaches, suggested)
   for at, cell in cells {
     // Keeping a link never closes a circle.
     invariant adds_no_circle(reaches, firm)
-    invariant every done in cells[..at] { assumed.has(done) or reaches[done.task][done.source] }
+    invariant every done in cells[..at] { suggested.has(done) or reaches[done.task][done.source] }
 
     // Each assumption so far has a circle of links that were kept before it, and so are no weaker.
-    invariant is_justified(matrix, firm, reaches, assumed, least)
+    invariant is_justified(matrix, firm, reaches, suggested, least)
 
-    proof weaker_links_justify(matrix, firm, reaches, assumed, least, level(matrix, cell))
+    proof weaker_links_justify(matrix, firm, reaches, suggested, least, level(matrix, cell))
     spec least = level(matrix, cell)
 
     // This holds for any link between tasks that are worked out together, so none is assumed.
     if reaches[cell.task][cell.source] { continue }
     if reaches[cell.source][cell.task] {
-      assumed.add(cell)
+      suggested.add(cell)
     } else {
       spec before = reaches
       keep(edit reaches, cell)
       proof keeping_adds_no_circle(before, reaches, firm, cell)
-      proof keeping_is_justified(matrix, firm, before, reaches, assumed, cell)
+      proof keeping_is_justified(matrix, firm, before, reaches, suggested, cell)
     }
   }
 
-  kept = links.kept(matrix, assumed)
-  proof all_links_are_covered(matrix, cells, assumed, reaches, firm, kept)
+  kept = links.kept(matrix, suggested)
+  proof all_links_are_covered(matrix, cells, suggested, reaches, firm, kept)
   proof only_firm_circles(reaches, firm, kept)
-  proof justified_is_needed(matrix, firm, reaches, assumed, least)
-  Choice { assumed, kept, firm }
+  proof justified_is_needed(matrix, firm, reaches, suggested, least)
+  Choice { suggested, kept, firm }
 }
 
 pub spec fn is_guessable(matrix: Matrix, cell: Cell) -> Bool {
@@ -74,20 +75,21 @@ pub spec fn has_only_circles_of(kept: Needs, firm: Needs) -> Bool {
 
 // Whether keeping this link would close a circle that isn't one of firm links, even if every weaker
 // link that can be guessed were assumed as well.
-pub spec fn is_needed(matrix: Matrix, assumed: Set<Cell>, firm: Needs, cell: Cell) -> Bool {
+pub spec fn is_needed(matrix: Matrix, suggested: Set<Cell>, firm: Needs, cell: Cell) -> Bool {
   opaque
   not firm.depends(cell.task, cell.source) and every rest: Needs {
-    if has_kept_links(rest, matrix, assumed, level(matrix, cell)) {
+    if has_kept_links(rest, matrix, suggested, level(matrix, cell)) {
       rest.depends(cell.source, cell.task)
     }
   }
 }
 
-// Whether `needs` has every link of level `least` or higher that isn't assumed.
-pub spec fn has_kept_links(needs: Needs, matrix: Matrix, assumed: Set<Cell>, least: Int) -> Bool {
+// Whether `needs` has every link of level `least` or higher that isn't suggested.
+pub spec fn has_kept_links(needs: Needs, matrix: Matrix, suggested: Set<Cell>, least: Int) -> Bool {
   needs.size() == matrix.size() and every task in 0..matrix.size() {
     every source in 0..matrix.size() {
-      if level(matrix, Cell { task, source }) >= least and not assumed.has(Cell { task, source }) {
+      if level(matrix, Cell { task, source }) >= least
+          and not suggested.has(Cell { task, source }) {
         needs.sources[task].has(source)
       }
     }

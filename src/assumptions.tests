@@ -7,7 +7,9 @@ import ./samples {
 
 fn chosen(size: Size, marks: Str) -> List<Text> {
   sample = matrix_of(size, marks)
-  Plan.of(sample).assumed.map(cell => sample.names[cell.task] + sample.names[cell.source]).sorted()
+  Plan.of(sample).suggested
+    .map(cell => sample.names[cell.task] + sample.names[cell.source])
+    .sorted()
 }
 
 test "the weaker link of a circle is assumed, and a link outside any circle never is" {
@@ -49,7 +51,7 @@ fn opens_every_circle(sample: Matrix, cells: [Cell]) -> Bool {
 }
 
 // A task, or a circle of firm links, with the other tasks that it needs. Sets of tasks are bits.
-data Start { tasks: Int, firm_sources: Int = 0, guesses: List<(Int, Strength)> = [] }
+data Start { tasks: Int, firm_sources: Int = 0, guessable: List<(Int, Strength)> = [] }
 
 fn starts_in(sample: Matrix) -> List<Start> {
   firm = closure(sample, (_, _, link) => not link.can_guess)
@@ -61,7 +63,7 @@ fn starts_in(sample: Matrix) -> List<Start> {
       for source in sample.tasks().filter(source => not knot.has(source)) {
         link = sample.link(task, source) else continue
         if link.can_guess {
-          start.guesses.push((1 << source, link.strength))
+          start.guessable.push((1 << source, link.strength))
         } else {
           start.firm_sources |= 1 << source
         }
@@ -84,7 +86,7 @@ fn least_tally(sample: Matrix) -> List<Int> {
     for start in starts {
       if (left & start.tasks) != start.tasks or (left & start.firm_sources) != 0 { continue }
       var counts = least[left - start.tasks] else continue
-      for (source, strength) in start.guesses {
+      for (source, strength) in start.guessable {
         if (left & source) != 0 { counts[2 - Int(strength)] += 1 }
       }
 
@@ -98,8 +100,8 @@ fn least_tally(sample: Matrix) -> List<Int> {
 
 test "no other set of guessable links opens the circles with weaker or fewer guesses" (seed: u16) {
   sample = random_matrix(5, 3, seed)
-  assumed = Plan.of(sample).assumed.keys()
-  expect opens_every_circle(sample, assumed) and tally(sample, assumed) == least_tally(sample)
+  suggested = Plan.of(sample).suggested.keys()
+  expect opens_every_circle(sample, suggested) and tally(sample, suggested) == least_tally(sample)
 
   var subsets: List<List<Cell>> = [[]]
   for task in 0..5 {
@@ -111,7 +113,7 @@ test "no other set of guessable links opens the circles with weaker or fewer gue
   }
 
   for other in subsets {
-    if tally(sample, other) < tally(sample, assumed) {
+    if tally(sample, other) < tally(sample, suggested) {
       expect not opens_every_circle(sample, other)
     }
   }
@@ -120,8 +122,8 @@ test "no other set of guessable links opens the circles with weaker or fewer gue
 // Moving one task at a time misses the best set in some of these, even among those of 14 tasks.
 test "a box of up to 14 tasks gets the best set" {
   sample = random_matrix(each(8..=14), each(2, 3), each(0..12))
-  assumed = Plan.of(sample).assumed.keys()
-  expect opens_every_circle(sample, assumed) and tally(sample, assumed) == least_tally(sample)
+  suggested = Plan.of(sample).suggested.keys()
+  expect opens_every_circle(sample, suggested) and tally(sample, suggested) == least_tally(sample)
 }
 
 test "each box gets its best set, however large the table is" (seed: u16) {
@@ -132,9 +134,9 @@ test "each box gets its best set, however large the table is" (seed: u16) {
     for source in late { sample.set_link(task, source, none) }
   }
 
-  assumed = Plan.of(sample).assumed.keys()
+  suggested = Plan.of(sample).suggested.keys()
   for tasks in [early, late] {
-    expect tally(sample, assumed.filter(cell => tasks.has(cell.task)))
+    expect tally(sample, suggested.filter(cell => tasks.has(cell.task)))
       == least_tally(sample.select(tasks))
   }
 }
@@ -143,7 +145,7 @@ test "boxes of 15 and 16 tasks come within 5% of the best sets, in strong guesse
   var found = List<List<Int>>(), best = List<List<Int>>()
   for seed in 0..24 {
     sample = random_matrix(15 + seed % 2, 3, seed / 2)
-    found.push(tally(sample, Plan.of(sample).assumed.keys()))
+    found.push(tally(sample, Plan.of(sample).suggested.keys()))
     best.push(least_tally(sample))
   }
 
@@ -153,20 +155,20 @@ test "boxes of 15 and 16 tasks come within 5% of the best sets, in strong guesse
 
 test "in a large box too, each assumption is the weakest guessable link of its own circle" {
   sample = random_matrix(each(15, 16, 24), each(3, 4, 8), each(0..6))
-  assumed = Plan.of(sample).assumed
-  expect opens_every_circle(sample, assumed.keys())
-  for cell in assumed {
-    guessed = sample.link(cell.task, cell.source) else panic("an empty cell was chosen")
+  suggested = Plan.of(sample).suggested
+  expect opens_every_circle(sample, suggested.keys())
+  for cell in suggested {
+    own_link = sample.link(cell.task, cell.source) else panic("an empty cell was chosen")
     rest = closure(
       sample,
-      (task, source, link) => not assumed.has(Cell { task, source })
-        and (not link.can_guess or Int(link.strength) >= Int(guessed.strength)),
+      (task, source, link) => not suggested.has(Cell { task, source })
+        and (not link.can_guess or Int(link.strength) >= Int(own_link.strength)),
     )
-    expect guessed.can_guess and rest[cell.source][cell.task] and not rest[cell.task][cell.source]
+    expect own_link.can_guess and rest[cell.source][cell.task] and not rest[cell.task][cell.source]
   }
 }
 
-fn chosen_tally(sample: Matrix) -> List<Int> { tally(sample, Plan.of(sample).assumed.keys()) }
+fn chosen_tally(sample: Matrix) -> List<Int> { tally(sample, Plan.of(sample).suggested.keys()) }
 
 test "a box of 15 tasks that two strong assumptions can open gets two" {
   expect chosen_tally(table_a()) == [2, 0, 0]
@@ -193,7 +195,7 @@ test "a box gets its fewest strong assumptions in any order of entry" (seed: u16
 
 test "60 tasks with four strong links on later ones get at most four assumptions" {
   seed = each(0..40)
-  expect Plan.of(shuffled(project_matrix(60, 4, [strong_link], seed), seed)).assumed.size <= 4
+  expect Plan.of(shuffled(project_matrix(60, 4, [strong_link], seed), seed)).suggested.size <= 4
 }
 
 // A link that's strong or firm. Tasks that are worked out together all go by the first of them.
@@ -215,19 +217,17 @@ fn ties_in(sample: Matrix) -> List<Tie> {
   ties
 }
 
-// One link of any circle has to be guessed, so this takes a circle and tries each of its links.
-fn can_open(size: Size, ties: [Tie], guesses: Int) -> Bool {
+// One link of any circle has to be assumed, so this takes a circle and tries each of its links.
+fn can_open(size: Size, ties: [Tie], cuts: Int) -> Bool {
   needs = graph.Graph.from_edges(size, ties.map(tie => (tie.task, tie.source)))
     else panic("these are tasks")
   start = needs.cycles().find_where(group => group is not none) else return true
-  if guesses == 0 { return false }
+  if cuts == 0 { return false }
   circle = needs.shortest_path(start, end => end == start) else panic("it's in a circle")
   for step in 1..circle.size {
     at = ties.find_where(tie => (tie.task, tie.source) == (circle[step - 1], circle[step]))
       else panic("a circle is made of ties")
-    if ties[at].can_guess and can_open(size, ties[..at] + ties[at + 1..], guesses - 1) {
-      return true
-    }
+    if ties[at].can_guess and can_open(size, ties[..at] + ties[at + 1..], cuts - 1) { return true }
   }
 
   false
@@ -236,9 +236,9 @@ fn can_open(size: Size, ties: [Tie], guesses: Int) -> Bool {
 test "if four strong assumptions can open a box of up to 60 tasks, it gets the fewest" (seed: u16) {
   kinds = if seed % 2 == 0 { mostly_strong } else { mostly_strong[..1] }
   sample = shuffled(project_matrix(each(15, 35, 60), 3 + seed % 7, kinds, seed), seed)
-  assumed = Plan.of(sample).assumed.keys()
-  strong = tally(sample, assumed)[0]
-  expect opens_every_circle(sample, assumed)
+  suggested = Plan.of(sample).suggested.keys()
+  strong = tally(sample, suggested)[0]
+  expect opens_every_circle(sample, suggested)
   expect strong == 0 or not can_open(sample.size(), ties_in(sample), min(strong - 1, 4))
 }
 
@@ -347,7 +347,7 @@ fn expect_same_plan_to_the_end(take sample: Matrix) {
   for task in first.order.filter(task => not first.matrix.has_begun(task)) {
     do_task(edit sample, task)
     plan = Plan.of(sample)
-    expect plan.order == first.order and plan.assumed == first.assumed
+    expect plan.order == first.order and plan.unsettled == first.unsettled
   }
 }
 

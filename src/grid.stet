@@ -107,7 +107,7 @@ pub fn draw(edit frame: Frame, app: App) {
 // On an assumption, this marks the tasks to revisit if it proves wrong, and those whose own
 // assumptions are then in doubt.
 fn draw_names(edit frame: Frame, app: App, layout: Layout, window: Window) {
-  is_on_assumption = app.plan.assumed.has(app.cursor)
+  is_on_assumption = app.plan.unsettled.has(app.cursor)
   revisited = if is_on_assumption { app.plan.built_on(app.cursor.task) } else { [] }
   doubted = if is_on_assumption { app.plan.put_in_doubt_by(app.cursor.task) } else { [] }
   for row in window.rows {

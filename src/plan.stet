@@ -1,4 +1,8 @@
 // All that follows from a table: its boxes, the assumptions and the working order.
+//
+// An assumed link is in one of three states. The plan has *suggested* it, or a task has begun on it
+// and it's *open*, or it has *held*. Open and held ones are *recorded* in the table. Suggested and
+// open ones are *unsettled*, since they may yet prove wrong.
 part proofs/plan
 
 import ./assumptions
@@ -15,7 +19,7 @@ pub type Plan {
   pub readonly reordered: Matrix,
   pub readonly suggested: Set<Cell>,
   pub readonly recorded: List<Cell>,  // the open and held assumptions
-  pub readonly assumed: Set<Cell>,    // the suggested and open ones, which may yet prove wrong
+  pub readonly unsettled: Set<Cell>,  // the suggested and open ones
   pub readonly needs: Needs,
   pub readonly firm: Needs,
   pub readonly kept: Needs,
@@ -56,7 +60,7 @@ pub type Plan {
   // Every open assumption is in the plan, and no held one.
   claim every cell: Cell { @recorded.has(cell) == links.is_recorded(@matrix, cell) }
   claim every cell: Cell {
-    @assumed.has(cell) == (@suggested.has(cell) or links.is_open(@matrix, cell))
+    @unsettled.has(cell) == (@suggested.has(cell) or links.is_open(@matrix, cell))
   }
 
   // A link that's impossible to guess is never suggested, and `Link` doesn't let it be recorded.
@@ -96,9 +100,9 @@ pub fn Plan.of(matrix: Matrix) -> Plan {
   boxes = needs.groups()
   recorded = links.recorded(matrix, needs)
   proposed = proposal.order_for(matrix, boxes, recorded)
-  assumptions.Choice { assumed: suggested, kept, firm } = assumptions.choose(matrix, proposed)
+  assumptions.Choice { suggested, kept, firm } = assumptions.choose(matrix, proposed)
   open = recorded.filter(cell => matrix.assumption(cell.task, cell.source) == :open)
-  assumed = suggested.union(Set.of(open))
+  unsettled = suggested.union(Set.of(open))
   steps = kept.groups()
   order = sorted_tasks(boxes, steps)
   places = assumptions.places_in(order)
@@ -133,7 +137,7 @@ pub fn Plan.of(matrix: Matrix) -> Plan {
     reordered,
     suggested,
     recorded,
-    assumed,
+    unsettled,
     needs,
     firm,
     kept,
@@ -262,59 +266,59 @@ pub fn Plan.together_with(self, task: Size) -> List<Size> {
 }
 
 // The tasks that `task` has a suggested or open assumption about, in working order.
-pub fn Plan.assumed_by(self, task: Size) -> List<Size> {
+pub fn Plan.unsettled_sources(self, task: Size) -> List<Size> {
   claim every source in 0..@matrix.size() {
-    result.has(source) == @assumed.has(Cell { task, source })
+    result.has(source) == @unsettled.has(Cell { task, source })
   }
 
   claim @is_in_working_order(result)
 
-  @order.filter(source => @assumed.has(Cell { task, source }))
+  @order.filter(source => @unsettled.has(Cell { task, source }))
 }
 
 // Whether `task` goes without the real results of `source`, by a suggested, open or held
 // assumption.
-pub fn Plan.is_guessed(self, task: Size, source: Size) -> Bool {
+pub fn Plan.is_assumed(self, task: Size, source: Size) -> Bool {
   @matrix.assumption(task, source) is not none or @suggested.has(Cell { task, source })
 }
 
-// Whether `task` may be on the lists for an assumption of `guesser`. Once that has begun, its
+// Whether `task` may be on the lists for an assumption of `assumer`. Once that has begun, its
 // assumptions are open ones, and their lists have only the tasks that have begun too.
-fn Plan.is_at_stake(self, task: Size, guesser: Size) -> Bool {
-  require task < @matrix.size(), guesser < @matrix.size()
-  claim result == (@matrix.stages[guesser] is :not_begun or @matrix.stages[task] is :begun | :done)
+fn Plan.is_at_stake(self, task: Size, assumer: Size) -> Bool {
+  require task < @matrix.size(), assumer < @matrix.size()
+  claim result == (@matrix.stages[assumer] is :not_begun or @matrix.stages[task] is :begun | :done)
 
-  @matrix.has_begun(task) or not @matrix.has_begun(guesser)
+  @matrix.has_begun(task) or not @matrix.has_begun(assumer)
 }
 
-pub fn Plan.is_built_on(self, task: Size, guesser: Size) -> Bool {
-  require task < @matrix.size(), guesser < @matrix.size()
-  claim result == (@kept.depends(task, guesser) and @is_at_stake(task, guesser))
+pub fn Plan.is_built_on(self, task: Size, assumer: Size) -> Bool {
+  require task < @matrix.size(), assumer < @matrix.size()
+  claim result == (@kept.depends(task, assumer) and @is_at_stake(task, assumer))
 
-  @uses[task][guesser] and @is_at_stake(task, guesser)
+  @uses[task][assumer] and @is_at_stake(task, assumer)
 }
 
-// The tasks to revisit if an assumption of `guesser` proves wrong, in working order: that task, and
+// The tasks to revisit if an assumption of `assumer` proves wrong, in working order: that task, and
 // all that use its results, directly or indirectly.
-pub fn Plan.built_on(self, guesser: Size) -> List<Size> {
-  require guesser < @matrix.size()
-  claim every task in 0..@matrix.size() { result.has(task) == @is_built_on(task, guesser) }
+pub fn Plan.built_on(self, assumer: Size) -> List<Size> {
+  require assumer < @matrix.size()
+  claim every task in 0..@matrix.size() { result.has(task) == @is_built_on(task, assumer) }
   claim @is_in_working_order(result)
 
   // Whoever is left out uses nothing from the tasks that are revisited, except by an assumption.
-  claim result.has(guesser)
+  claim result.has(assumer)
   claim every task in 0..@matrix.size() {
     every source in 0..@matrix.size() {
       if result.has(source)
           and @matrix.link(task, source) is not none
-          and @is_at_stake(task, guesser) {
-        result.has(task) or @is_guessed(task, source)
+          and @is_at_stake(task, assumer) {
+        result.has(task) or @is_assumed(task, source)
       }
     }
   }
 
-  proof circles.users_depend(@kept, guesser)
-  @order.filter(task => @is_built_on(task, guesser))
+  proof circles.users_depend(@kept, assumer)
+  @order.filter(task => @is_built_on(task, assumer))
 }
 
 // Whether a task is on the list to revisit for an open assumption.
@@ -328,43 +332,43 @@ pub fn Plan.is_provisional(self, task: Size) -> Bool {
   )
 }
 
-// The tasks that aren't built on `guesser`, but have assumed a result that is, in working order. An
+// The tasks that aren't built on `assumer`, but have assumed a result that is, in working order. An
 // assumption that held counts too, since that result may now change.
-pub fn Plan.put_in_doubt_by(self, guesser: Size) -> List<Size> {
-  require guesser < @matrix.size()
+pub fn Plan.put_in_doubt_by(self, assumer: Size) -> List<Size> {
+  require assumer < @matrix.size()
   claim every task in 0..@matrix.size() {
     every source in 0..@matrix.size() {
-      if @is_guessed(task, source)
-          and @is_built_on(source, guesser)
-          and @is_at_stake(task, guesser) {
-        @is_built_on(task, guesser) or result.has(task)
+      if @is_assumed(task, source)
+          and @is_built_on(source, assumer)
+          and @is_at_stake(task, assumer) {
+        @is_built_on(task, assumer) or result.has(task)
       }
     }
   }
 
   // Nobody else is asked to check.
   claim every task in result {
-    @is_at_stake(task, guesser)
-      and not @is_built_on(task, guesser)
+    @is_at_stake(task, assumer)
+      and not @is_built_on(task, assumer)
       and any source in 0..@matrix.size() {
-        @is_guessed(task, source) and @is_built_on(source, guesser)
+        @is_assumed(task, source) and @is_built_on(source, assumer)
       }
   }
 
   claim @is_in_working_order(result)
 
-  // A task that isn't built on `guesser` can only have assumed a source that is.
+  // A task that isn't built on `assumer` can only have assumed a source that is.
   prove every task in 0..@matrix.size() {
     every source in @needs.sources[task] {
-      if @uses[source][guesser] and not @uses[task][guesser] { @is_guessed(task, source) }
+      if @uses[source][assumer] and not @uses[task][assumer] { @is_assumed(task, source) }
     }
   } by {
-    circles.users_depend(@kept, guesser)
+    circles.users_depend(@kept, assumer)
   }
 
   @order.filter(
-    task => @is_at_stake(task, guesser)
-      and not @uses[task][guesser]
-      and @needs.sources[task].any(source => @is_built_on(source, guesser))
+    task => @is_at_stake(task, assumer)
+      and not @uses[task][assumer]
+      and @needs.sources[task].any(source => @is_built_on(source, assumer))
   )
 }

@@ -6,7 +6,7 @@ test "a circle is boxed after what it needs, and begins with the task that assum
   plan = Plan.of(matrix_of(4, "ab2 bc3 cb1 bd2"))
   expect names(plan, plan.order) == "dcba"
   expect plan.box_spans() == [Span { start: 1, end: 3 }] and plan.joint_spans().is_empty()
-  expect plan.assumed.size == 1 and plan.assumed_by(2) == [1]
+  expect plan.unsettled.size == 1 and plan.unsettled_sources(2) == [1]
   expect names(plan, plan.built_on(2)) == "cba"
 }
 
@@ -19,14 +19,14 @@ test "tasks in a circle of firm links are worked out together, inside their box"
 
 test "a task that only assumed a revisited result has that assumption checked again" {
   plan = Plan.of(matrix_of(3, "ab1 ba3 bc1 cb3"))
-  expect plan.assumed_by(0) == [1] and plan.assumed_by(1) == [2]
+  expect plan.unsettled_sources(0) == [1] and plan.unsettled_sources(1) == [2]
   expect names(plan, plan.built_on(1)) == "bc" and names(plan, plan.put_in_doubt_by(1)) == "a"
   expect names(plan, plan.built_on(0)) == "abc" and plan.put_in_doubt_by(0).is_empty()
 }
 
 test "an empty table has an empty plan" {
   plan = Plan.of(Matrix.new())
-  expect plan.order.is_empty() and plan.box_spans().is_empty() and plan.assumed.is_empty()
+  expect plan.order.is_empty() and plan.box_spans().is_empty() and plan.unsettled.is_empty()
 }
 
 fn is_shared(spans: [Span], a: Size, b: Size) -> Bool {
@@ -45,7 +45,7 @@ test "the spans and the assumptions agree with a plain model" (seed: u8) {
       expect is_shared(joints, a, b) == (firm[a][b] and firm[b][a])
 
       is_awaited = plan.reordered.link(a, b) is not none and b > a and not is_shared(joints, a, b)
-      expect plan.assumed.has(Cell { task, source }) == is_awaited
+      expect plan.unsettled.has(Cell { task, source }) == is_awaited
     }
   }
 }
@@ -53,7 +53,7 @@ test "the spans and the assumptions agree with a plain model" (seed: u8) {
 test "following the doubts from a wrong assumption finds all who depend on it" (seed: u8) {
   plan = Plan.of(random_matrix(7, 3, seed))
   all = closure(plan.matrix, (_, _, _) => true)
-  for wrong in plan.assumed {
+  for wrong in plan.unsettled {
     var doubted: List<Size> = [wrong.task], revisited = Set<Size>(), at = 0
     while at < doubted.size {
       revisited.extend(plan.built_on(doubted[at]))
@@ -68,7 +68,7 @@ test "following the doubts from a wrong assumption finds all who depend on it" (
 test "a circle that an open or held assumption has opened gets no suggestion, but is still a box" {
   (marks, open) = each(("b:begun ba3?", 1), ("a:done b:done ba3=", 0))
   plan = Plan.of(matrix_of(2, "ab1 {marks}"))
-  expect plan.suggested.is_empty() and plan.assumed.size == open
+  expect plan.suggested.is_empty() and plan.unsettled.size == open
   expect names(plan, plan.order) == "ba" and plan.box_spans() == [Span { start: 0, end: 2 }]
 }
 

@@ -19,7 +19,7 @@ pub fn order_for(matrix: Matrix, boxes: [Group], recorded: [Cell]) -> List<Size>
   links.record(edit unassumed, recorded, none)
   first = first_order(unassumed, boxes, knots)
   choice = assumptions.choose(unassumed, first)
-  if recorded.all(cell => choice.assumed.has(cell)) { return first }
+  if recorded.all(cell => choice.suggested.has(cell)) { return first }
   order_for_rest(matrix, boxes, knots, first_steps: choice.kept.groups())
 }
 

@@ -4,8 +4,8 @@ fn search_in(sample: Matrix) -> Search { Search.of(sample, links.firm(sample).gr
 
 // What the assumptions cost that are chosen for this order.
 fn Search.cost_after(self, order: [Size]) -> Cost {
-  assumed = assumptions.choose(@box, @tasks_in(order)).assumed.keys()
-  assumed.sum(cell => cost_of(@box.link(cell.task, cell.source) else panic("it's a link")))
+  suggested = assumptions.choose(@box, @tasks_in(order)).suggested.keys()
+  suggested.sum(cell => cost_of(@box.link(cell.task, cell.source) else panic("it's a link")))
 }
 
 // In a table this large there's no time for polishing, which would hide a poor start.

@@ -11,7 +11,7 @@ pub type Section =
   | tasks(List<Size>)
   | check(Cell)
   | step(place: Size, bracket: Char)
-  | guesses(task: Size)
+  | assumptions_of(task: Size)
   | caveat(box: Span)
 
 // `hides_done` leaves the done tasks out of the working order, and of nothing else.
@@ -54,7 +54,7 @@ fn now_sections(plan: Plan) -> List<Section> {
 
 // No suggestion is about a done task, so these are all open assumptions.
 fn ready_checks(plan: Plan) -> List<Cell> {
-  plan.assumed.keys().filter(cell => plan.matrix.is_done(cell.source))
+  plan.unsettled.keys().filter(cell => plan.matrix.is_done(cell.source))
 }
 
 fn order_sections(plan: Plan, hides_done: Bool) -> List<Section> {
@@ -68,11 +68,11 @@ fn order_sections(plan: Plan, hides_done: Bool) -> List<Section> {
 }
 
 fn assumption_sections(plan: Plan) -> List<Section> {
-  if plan.assumed.is_empty() { return [] }
+  if plan.unsettled.is_empty() { return [] }
   var all: List<Section> = [:heading(""), :heading("ASSUMPTIONS")]
-  guessers = Set.of(plan.assumed.map(cell => cell.task))
+  assumers = Set.of(plan.unsettled.map(cell => cell.task))
   for task in plan.order {
-    if guessers.has(task) { all.push(:guesses(task)) }
+    if assumers.has(task) { all.push(:assumptions_of(task)) }
   }
 
   for box in plan.box_spans() {
@@ -86,7 +86,7 @@ fn assumption_sections(plan: Plan) -> List<Section> {
 pub fn summary(plan: Plan) -> Text {
   tasks = plan.order.size.with_noun("task", "tasks")
   boxes = plan.box_spans().size.with_noun("box", "boxes")
-  "{tasks}, {boxes}, {plan.assumed.size.with_noun("assumption", "assumptions")}"
+  "{tasks}, {boxes}, {plan.unsettled.size.with_noun("assumption", "assumptions")}"
 }
 
 // Says how many tasks are hidden, if any are.
@@ -111,7 +111,7 @@ pub fn lines(plan: Plan, section: Section, width: Size) -> List<Text> {
     :check(cell) =>
       hanging("  - ", "{cited(plan, cell.task)} about {cited(plan, cell.source)}", width)
     :step(place, bracket) => step_lines(plan, place, bracket, width)
-    :guesses(task) => guess_lines(plan, task, width)
+    :assumptions_of(task) => assumption_lines(plan, task, width)
     :caveat(box) => hanging("", caveat(box), width)
   }
 }
@@ -133,8 +133,8 @@ fn step_lines(plan: Plan, place: Size, bracket: Char, width: Size) -> List<Text>
   }
 
   // An assumption that held is still why the task can come before its source.
-  guessed = plan.needs.sources[task].filter(source => plan.is_guessed(task, source))
-  numbers = guessed.map(source => plan.places[source] + 1).sorted().map(number => "{number}")
+  assumed = plan.needs.sources[task].filter(source => plan.is_assumed(task, source))
+  numbers = assumed.map(source => plan.places[source] + 1).sorted().map(number => "{number}")
   if not numbers.is_empty() { notes.push("assume {numbers.join(", ")}") }
 
   number = "{place + 1}".pad_start("{plan.order.size}".size)
@@ -147,9 +147,9 @@ fn bracket_at(row: Size, boxes: [Span]) -> Char {
   if row == box.start { '┌' } else if row + 1 == box.end { '└' } else { '│' }
 }
 
-fn guess_lines(plan: Plan, task: Size, width: Size) -> List<Text> {
+fn assumption_lines(plan: Plan, task: Size, width: Size) -> List<Text> {
   var all = hanging("", "{cited(plan, task)} begins on assumptions about:", width)
-  for source in plan.assumed_by(task) {
+  for source in plan.unsettled_sources(task) {
     link = plan.matrix.link(task, source) else panic("only a link is assumed")
     all += hanging("  - ", "{cited(plan, source)}, a {link.strength.name} link", width)
   }

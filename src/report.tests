@@ -1,6 +1,6 @@
 import ./matrix { Link }
 import ./samples {
-  closure, do_task, in_progress, is_guessed, matrix_of, numbered_matrix, random_matrix, ready_tasks,
+  closure, do_task, in_progress, is_assumed, matrix_of, numbered_matrix, random_matrix, ready_tasks,
   table_a, table_b,
 }
 
@@ -127,7 +127,7 @@ fn model_order(plan: Plan, hides_done: Bool) -> Text {
   (table, places) = (plan.reordered, plan.reordered.tasks())
   all = closure(table, (_, _, _) => true)
   firm = closure(table, (_, _, link) => not link.can_guess)
-  uses = closure(table, (task, source, _) => not is_assumed(plan, task, source))
+  uses = closure(table, (task, source, _) => not is_assumed_at(plan, task, source))
   at_risk = places.filter(place => places.any(source => table.assumption(place, source) == :open))
   shown = places.filter(place => not hides_done or table.stages[place] is not :done)
   if shown.is_empty() { return "" }
@@ -143,7 +143,7 @@ fn model_order(plan: Plan, hides_done: Bool) -> Text {
     var notes = List<Text>()
     if table.stages[place] is :done {
       notes.push(
-        if at_risk.any(guesser => uses[place][guesser]) { "done, provisional" } else { "done" }
+        if at_risk.any(assumer => uses[place][assumer]) { "done, provisional" } else { "done" }
       )
     }
 
@@ -152,7 +152,7 @@ fn model_order(plan: Plan, hides_done: Bool) -> Text {
       notes.push("work out {joint[0] + 1}–{joint[joint.size - 1] + 1} together")
     }
 
-    assumed = places.filter(source => is_assumed(plan, place, source))
+    assumed = places.filter(source => is_assumed_at(plan, place, source))
     if assumed.size > 0 {
       notes.push("assume {assumed.map(source => "{source + 1}").join(",")}")
     }
@@ -165,26 +165,26 @@ fn model_order(plan: Plan, hides_done: Bool) -> Text {
 
 fn model_assumptions(plan: Plan) -> Text {
   (table, places) = (plan.reordered, plan.reordered.tasks())
-  uses = closure(table, (task, source, _) => not is_assumed(plan, task, source))
+  uses = closure(table, (task, source, _) => not is_assumed_at(plan, task, source))
   labels = places.map(place => "{table.names[place]} ({place + 1})")
   var text = ""
-  for guesser in places {
-    if not places.any(source => is_unsettled(plan, guesser, source)) { continue }
+  for assumer in places {
+    if not places.any(source => is_unsettled_at(plan, assumer, source)) { continue }
     if text == "" { text.add("ASSUMPTIONS") }
-    text.add("{labels[guesser]} begins on assumptions about:")
+    text.add("{labels[assumer]} begins on assumptions about:")
     for source in places {
-      if is_unsettled(plan, guesser, source) and table.link(guesser, source) is some(link) {
+      if is_unsettled_at(plan, assumer, source) and table.link(assumer, source) is some(link) {
         text.add("- {labels[source]}, a {link.strength.name} link")
       }
     }
 
-    listed = places.filter(task => table.has_begun(task) or not table.has_begun(guesser))
-    revisited = listed.filter(task => uses[task][guesser])
+    listed = places.filter(task => table.has_begun(task) or not table.has_begun(assumer))
+    revisited = listed.filter(task => uses[task][assumer])
     text.add("If one proves wrong, revisit whichever of these have begun:")
     text.add(revisited.map(task => labels[task]).join(","))
 
     doubted = listed.filter(
-      task => not revisited.has(task) and revisited.any(source => is_assumed(plan, task, source))
+      task => not revisited.has(task) and revisited.any(source => is_assumed_at(plan, task, source))
     )
     if doubted.size > 0 {
       text.add("Then check again what these tasks assumed about them:")
@@ -202,7 +202,7 @@ fn model_caveats(plan: Plan) -> Text {
   for first in places {
     box = places.filter(other => all[first][other] and all[other][first])
     has_suggestion =
-      box.any(a => not plan.reordered.has_begun(a) and box.any(b => is_assumed(plan, a, b)))
+      box.any(a => not plan.reordered.has_begun(a) and box.any(b => is_assumed_at(plan, a, b)))
     if box[0] == first and box.size > 14 and has_suggestion {
       text.add("Box {first + 1}–{box[box.size - 1] + 1} has more than 14 tasks, ")
       text.add("so a better set of assumptions may exist.")
@@ -212,12 +212,13 @@ fn model_caveats(plan: Plan) -> Text {
   text
 }
 
-fn is_assumed(plan: Plan, place: Size, source_place: Size) -> Bool {
-  is_guessed(plan, plan.order[place], plan.order[source_place])
+fn is_assumed_at(plan: Plan, place: Size, source_place: Size) -> Bool {
+  is_assumed(plan, plan.order[place], plan.order[source_place])
 }
 
-fn is_unsettled(plan: Plan, place: Size, source_place: Size) -> Bool {
-  is_assumed(plan, place, source_place) and plan.reordered.assumption(place, source_place) != :held
+fn is_unsettled_at(plan: Plan, place: Size, source_place: Size) -> Bool {
+  is_assumed_at(plan, place, source_place)
+    and plan.reordered.assumption(place, source_place) != :held
 }
 
 fn expect_whole_plan(plan: Plan, width: Size, hides_done: Bool = false) {
@@ -301,7 +302,7 @@ test "hiding loses no open assumption or task to revisit or check, and names no 
   table = in_progress(random_matrix(12, 3 + seed % 9, seed), seed % 14, seed)
   plan = Plan.of(table)
   (whole, text) = (all_lines(plan, 500), all_lines(plan, 500, hides_done: true))
-  uses = closure(table, (task, source, _) => not is_guessed(plan, task, source))
+  uses = closure(table, (task, source, _) => not is_assumed(plan, task, source))
   var needed = table.tasks().filter(task => not table.is_done(task))
   for task in table.tasks() {
     for source in table.tasks().filter(source => table.assumption(task, source) == :open) {
@@ -309,10 +310,10 @@ test "hiding loses no open assumption or task to revisit or check, and names no 
     }
   }
 
-  for guesser in plan.assumed.map(cell => cell.task) {
-    at_stake = table.tasks().filter(task => table.has_begun(task) or not table.has_begun(guesser))
-    revisited = at_stake.filter(task => uses[task][guesser])
-    needed += at_stake.filter(task => revisited.any(source => is_guessed(plan, task, source)))
+  for assumer in plan.unsettled.map(cell => cell.task) {
+    at_stake = table.tasks().filter(task => table.has_begun(task) or not table.has_begun(assumer))
+    revisited = at_stake.filter(task => uses[task][assumer])
+    needed += at_stake.filter(task => revisited.any(source => is_assumed(plan, task, source)))
   }
 
   for task, name in table.names {
@@ -347,9 +348,11 @@ test "hiding changes no word of the plan outside the working order" (seed: u16, 
 
 test "long lists of tasks are printed whole" {
   plan = Plan.of(random_matrix(26, 2, 1))
-  expect plan.order.any(task => plan.assumed_by(task).size > 10 and plan.built_on(task).size > 20)
   expect plan.order.any(
-    task => plan.assumed_by(task).size > 0 and plan.put_in_doubt_by(task).size > 15
+    task => plan.unsettled_sources(task).size > 10 and plan.built_on(task).size > 20
+  )
+  expect plan.order.any(
+    task => plan.unsettled_sources(task).size > 0 and plan.put_in_doubt_by(task).size > 15
   )
   expect_whole_plan(plan, each(12, 80, 500))
 }

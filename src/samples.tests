@@ -156,7 +156,7 @@ pub fn in_progress(take sample: Matrix, count: Size, seed: Int) -> Matrix {
 }
 
 // A model of whether `task` goes without the real results of `source`.
-pub fn is_guessed(plan: Plan, task: Size, source: Size) -> Bool {
+pub fn is_assumed(plan: Plan, task: Size, source: Size) -> Bool {
   mark = plan.matrix.link(task, source)?.mark() else ""
   mark.ends_with("?") or mark.ends_with("=") or plan.suggested.has(links.Cell { task, source })
 }

@@ -4,7 +4,7 @@ import extra/tui
 import ./links { Cell }
 import ./matrix { Link, Matrix }
 import ./samples {
-  closure, in_progress, is_guessed, matrix_of, project_matrix, random_matrix, ready_tasks, shuffled,
+  closure, in_progress, is_assumed, matrix_of, project_matrix, random_matrix, ready_tasks, shuffled,
 }
 
 data Trial { app: App, session: ui.Session, mode: Mode = :marking, fragment: Fragment = :nothing }
@@ -124,7 +124,7 @@ fn model_lines(app: App) -> List<ModelLine> {
       cells.add(match marks.link(task, source) {
         some(link) if link.mark().ends_with("?") => "\{{link.mark()[..1]}}"
         some(link) if link.mark().ends_with("=") => "({link.mark()[..1]})"
-        some(link) if app.plan.assumed.has(Cell { task, source }) => "[{link.mark()}]"
+        some(link) if app.plan.unsettled.has(Cell { task, source }) => "[{link.mark()}]"
         some(link) => " {link.mark()}".pad_end(3)
         none => if task != source { " · " } else if is_joint { " ◆ " } else { " ■ " }
       })
@@ -161,13 +161,13 @@ fn model_edge(above: [Size], below: [Size], size: Size) -> Text {
 // What's beside each task if the assumption under the cursor proves wrong.
 fn model_signs(app: App) -> List<Char> {
   (plan, marks) = (app.plan.value, app.plan.matrix)
-  uses = closure(marks, (task, source, _) => not is_guessed(plan, task, source))
+  uses = closure(marks, (task, source, _) => not is_assumed(plan, task, source))
   is_open = app.link()?.assumption == :open
   listed = marks.tasks()
     .filter(task => plan.suggested.has(app.cursor) or (is_open and marks.has_begun(task)))
   revisited = listed.filter(task => uses[task][app.cursor.task])
   marks.tasks().map(task => {
-    is_doubted = listed.has(task) and revisited.any(source => is_guessed(plan, task, source))
+    is_doubted = listed.has(task) and revisited.any(source => is_assumed(plan, task, source))
     if revisited.has(task) { '↺' } else if is_doubted { '?' } else { ' ' }
   })
 }
@@ -256,7 +256,7 @@ test "with done tasks hidden, the rest is drawn as the model has it, wherever it
 test "the number of tasks to revisit counts the rows that are out of sight too" (seed: u16) {
   var trial = Trial.of(random_matrix(26, 3 + seed % 10, seed), (80, 14))
   trial.press(each("", "o"))
-  for _ in 0..min(trial.app.plan.assumed.size, 5) {
+  for _ in 0..min(trial.app.plan.unsettled.size, 5) {
     screen = trial.press("n")
     count = model_signs(trial.app).count(sign => sign == '↺')
     expect screen.contains("revisit the {count} tasks marked ↺. The plan lists them.")
@@ -281,7 +281,7 @@ test "tasks are added one after another, and then their links are marked" {
 test "marking a suggestion as impossible to guess moves the assumption, but not the cursor" {
   var trial = Trial.of(matrix_of(2, "ab1 ba3"))
   trial.press("n!")
-  expect trial.app.plan.assumed.keys() == [Cell { task: 1, source: 0 }]
+  expect trial.app.plan.unsettled.keys() == [Cell { task: 1, source: 0 }]
   trial.press("2")
   expect trial.app.plan.matrix == matrix_of(2, "ab2! ba3")
   trial.press("0")
@@ -781,7 +781,9 @@ test "doing the ready tasks of a large box in any order follows the first plan t
 
   plan = trial.app.plan.value
   text = report.sections(plan).flat_map(section => report.lines(plan, section, 80)).join("\n")
-  expect text.count("[done") == 60 and not text.contains("provisional") and plan.assumed.is_empty()
+  expect text.count("[done") == 60
+    and not text.contains("provisional")
+    and plan.unsettled.is_empty()
 }
 
 test "z hides the done tasks, and the others keep their numbers and what's left of their boxes" {

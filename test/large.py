@@ -40,13 +40,13 @@ for bracket, number, name, notes in re.findall(r"^(.) +(\d+)\. T(\d+)(.*)$", pla
 assert sorted(place.values()) == list(range(1, SIZE + 1)), "each task has a place of its own"
 
 sources = [[] for _ in range(SIZE)]
-users, guessers = [[] for _ in range(SIZE)], [[] for _ in range(SIZE)]
+users, assumers = [[] for _ in range(SIZE)], [[] for _ in range(SIZE)]
 for (task, source), mark in marks.items():
     sources[task].append(source)
     is_awaited = place[source] > place[task] and together[source] != together[task]
     assert is_awaited == (place[source] in assumed_places[task]), (task, source)
     assert not (is_awaited and mark.endswith("!")), (task, source)
-    (guessers if is_awaited else users)[source].append(task)
+    (assumers if is_awaited else users)[source].append(task)
 
 
 def reach(start, links):
@@ -80,14 +80,14 @@ listed = []
 for section in sections:
     heading, _, lists = section.partition("If one proves wrong")
     revisit, _, check = lists.partition("Then check again")
-    guesser, *assumed = cited(heading)
-    listed.append(guesser)
+    assumer, *assumed = cited(heading)
+    listed.append(assumer)
 
-    built_on = reach(guesser, users)
-    doubted = {task for source in built_on for task in guessers[source]} - built_on
-    assert [place[source] for source in assumed] == assumed_places[guesser], guesser
-    assert cited(revisit) == in_order(built_on), guesser
-    assert cited(check) == in_order(doubted), guesser
+    built_on = reach(assumer, users)
+    doubted = {task for source in built_on for task in assumers[source]} - built_on
+    assert [place[source] for source in assumed] == assumed_places[assumer], assumer
+    assert cited(revisit) == in_order(built_on), assumer
+    assert cited(check) == in_order(doubted), assumer
 
 assert listed == in_order(task for task in range(SIZE) if assumed_places[task])
 

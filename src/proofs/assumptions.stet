@@ -91,14 +91,14 @@ spec fn covers(reaches: [List<Bool>], kept: Needs) -> Bool {
 proof fn all_links_are_covered(
   matrix: Matrix,
   cells: [Cell],
-  assumed: Set<Cell>,
+  suggested: Set<Cell>,
   reaches: [List<Bool>],
   firm: Needs,
   kept: Needs,
 ) {
-  require links.are_firm(firm, matrix), links.are_kept(kept, matrix, assumed)
+  require links.are_firm(firm, matrix), links.are_kept(kept, matrix, suggested)
   require lists_guessable(matrix, cells), adds_no_circle(reaches, firm)
-  require every cell in cells { assumed.has(cell) or reaches[cell.task][cell.source] }
+  require every cell in cells { suggested.has(cell) or reaches[cell.task][cell.source] }
   claim covers(reaches, kept)
   prove every task in 0..reaches.size {
     every source in kept.sources[task] { reaches[task][source] }

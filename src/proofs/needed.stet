@@ -30,7 +30,7 @@ spec fn is_justified(
   matrix: Matrix,
   firm: Needs,
   reaches: [List<Bool>],
-  assumed: Set<Cell>,
+  suggested: Set<Cell>,
   least: Int,
 ) -> Bool {
   opaque
@@ -41,7 +41,7 @@ spec fn is_justified(
         if reaches[a][b] { is_chained(matrix, reaches, least, a, b) }
       }
     }
-    and every cell in assumed {
+    and every cell in suggested {
       is_guessable(matrix, cell)
         and reaches[cell.source][cell.task]
         and not firm.depends(cell.task, cell.source)
@@ -91,10 +91,10 @@ proof fn firm_links_justify(
   matrix: Matrix,
   firm: Needs,
   reaches: [List<Bool>],
-  assumed: Set<Cell>,
+  suggested: Set<Cell>,
 ) {
-  require links.are_firm(firm, matrix), circles.is_closure(firm, reaches), assumed.is_empty()
-  claim is_justified(matrix, firm, reaches, assumed, firm_level)
+  require links.are_firm(firm, matrix), circles.is_closure(firm, reaches), suggested.is_empty()
+  claim is_justified(matrix, firm, reaches, suggested, firm_level)
   prove every task in 0..reaches.size {
     every source in firm.sources[task] { reaches[task][source] }
   } by {
@@ -118,12 +118,12 @@ proof fn weaker_links_justify(
   matrix: Matrix,
   firm: Needs,
   reaches: [List<Bool>],
-  assumed: Set<Cell>,
+  suggested: Set<Cell>,
   higher: Int,
   lower: Int,
 ) {
-  require is_justified(matrix, firm, reaches, assumed, higher), lower <= higher
-  claim is_justified(matrix, firm, reaches, assumed, lower)
+  require is_justified(matrix, firm, reaches, suggested, higher), lower <= higher
+  claim is_justified(matrix, firm, reaches, suggested, lower)
 }
 
 proof fn keeping_is_justified(
@@ -131,13 +131,13 @@ proof fn keeping_is_justified(
   firm: Needs,
   before: [List<Bool>],
   after: [List<Bool>],
-  assumed: Set<Cell>,
+  suggested: Set<Cell>,
   cell: Cell,
 ) {
-  require is_justified(matrix, firm, before, assumed, level(matrix, cell))
+  require is_justified(matrix, firm, before, suggested, level(matrix, cell))
   require is_guessable(matrix, cell), has_gained(before, after, cell), includes(after, before)
   require after[cell.task][cell.source]
-  claim is_justified(matrix, firm, after, assumed, level(matrix, cell))
+  claim is_justified(matrix, firm, after, suggested, level(matrix, cell))
 
   least = level(matrix, cell)
   prove every a in 0..after.size {
@@ -156,7 +156,7 @@ proof fn keeping_is_justified(
     if not before[a][b] { chains_join(matrix, after, a, cell, b) }
   }
 
-  prove every other in assumed {
+  prove every other in suggested {
     is_chained(matrix, after, level(matrix, other), other.source, other.task)
   } by {
     own = level(matrix, other)
@@ -168,14 +168,14 @@ proof fn justified_is_needed(
   matrix: Matrix,
   firm: Needs,
   reaches: [List<Bool>],
-  assumed: Set<Cell>,
+  suggested: Set<Cell>,
   least: Int,
 ) {
-  require is_justified(matrix, firm, reaches, assumed, least), adds_no_circle(reaches, firm)
-  claim every cell in assumed { is_needed(matrix, assumed, firm, cell) }
-  prove every cell in assumed { is_needed(matrix, assumed, firm, cell) } by {
+  require is_justified(matrix, firm, reaches, suggested, least), adds_no_circle(reaches, firm)
+  claim every cell in suggested { is_needed(matrix, suggested, firm, cell) }
+  prove every cell in suggested { is_needed(matrix, suggested, firm, cell) } by {
     prove every rest: Needs {
-      if has_kept_links(rest, matrix, assumed, level(matrix, cell)) {
+      if has_kept_links(rest, matrix, suggested, level(matrix, cell)) {
         has_reached_links(rest, matrix, reaches, level(matrix, cell))
       }
     }

@@ -37,7 +37,7 @@ fn cells_of(table: Matrix) -> List<List<Text>> {
   }))
 }
 
-fn partners_of(table: Matrix, task: Size) -> List<Size> {
+fn model_knot(table: Matrix, task: Size) -> List<Size> {
   firm = closure(table, (_, _, link) => not link.can_guess)
   table.tasks().filter(other => firm[task][other] and firm[other][task])
 }
@@ -45,24 +45,24 @@ fn partners_of(table: Matrix, task: Size) -> List<Size> {
 // The cells after the command, or none if it should be refused.
 fn model(table: Matrix, command: Command, cursor: Cell) -> List<List<Text>>? {
   (task, source, tasks) = (cursor.task, cursor.source, table.tasks())
-  partners = partners_of(table, task)
+  knot = model_knot(table, task)
   var cells = cells_of(table)
   (stage, mark) = (copy cells[task][task], copy cells[task][source])
   match command {
     :begin => {
       if stage != "" { return none }
-      awaited = tasks.filter(other => not partners.has(other) and cells[other][other] != "done")
-      for partner in partners {
-        cells[partner][partner] = "begun"
+      awaited = tasks.filter(other => not knot.has(other) and cells[other][other] != "done")
+      for member in knot {
+        cells[member][member] = "begun"
         for other in awaited {
-          if cells[partner][other].ends_with("!") { return none }
-          if cells[partner][other] != "" { cells[partner][other].add("?") }
+          if cells[member][other].ends_with("!") { return none }
+          if cells[member][other] != "" { cells[member][other].add("?") }
         }
       }
     }
     :finish => {
       if stage != "begun" { return none }
-      for partner in partners { cells[partner][partner] = "done" }
+      for member in knot { cells[member][member] = "done" }
     }
     :hold => {
       if not mark.ends_with("?") or cells[source][source] != "done" { return none }
@@ -78,7 +78,7 @@ fn model(table: Matrix, command: Command, cursor: Cell) -> List<List<Text>>? {
       }
     }
     :mark => if task != source {
-      is_open = stage != "" and not partners.has(source)
+      is_open = stage != "" and not knot.has(source)
       cells[task][source] = if mark != "" { "2{mark[1..]}" } else if is_open { "2?" } else { "2" }
     }
     :toggle_guess => {
@@ -96,11 +96,11 @@ fn model(table: Matrix, command: Command, cursor: Cell) -> List<List<Text>>? {
     :clear => if task != source {
       var cleared = copy table
       cleared.set_link(task, source, none)
-      if stage != "" and partners_of(cleared, task) != partners { return none }
+      if stage != "" and model_knot(cleared, task) != knot { return none }
       cells[task][source] = ""
     }
     :delete => {
-      if stage != "" and partners.size > 1 { return none }
+      if stage != "" and knot.size > 1 { return none }
       _ = cells.remove(task)
       for edit row in cells { _ = row.remove(task) }
     }
@@ -112,10 +112,10 @@ fn model(table: Matrix, command: Command, cursor: Cell) -> List<List<Text>>? {
 fn expect_nothing_unaccounted_for(plan: Plan) {
   table = plan.matrix
   for task in table.tasks().filter(task => table.has_begun(task)) {
-    partners = partners_of(table, task)
+    knot = model_knot(table, task)
     for source in table.tasks().filter(source => table.link(task, source) is not none) {
       is_open = table.assumption(task, source) == :open
-      expect table.is_done(source) or is_open or (partners.has(source) and table.has_begun(source))
+      expect table.is_done(source) or is_open or (knot.has(source) and table.has_begun(source))
       expect plan.unsettled.has(Cell { task, source }) == is_open
     }
   }

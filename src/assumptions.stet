@@ -37,7 +37,7 @@ pub fn choose(matrix: Matrix, proposed: [Size]) -> Choice {
     proof weaker_links_justify(matrix, firm, reaches, suggested, least, level(matrix, cell))
     spec least = level(matrix, cell)
 
-    // This holds for any link between tasks that are worked out together, so none is assumed.
+    // This holds for any link inside a knot, so none is assumed.
     if reaches[cell.task][cell.source] { continue }
     if reaches[cell.source][cell.task] {
       suggested.add(cell)

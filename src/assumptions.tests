@@ -50,7 +50,7 @@ fn opens_every_circle(sample: Matrix, cells: [Cell]) -> Bool {
   sample.tasks().all(a => sample.tasks().all(b => firm[a][b] or not (left[a][b] and left[b][a])))
 }
 
-// A task, or a circle of firm links, with the other tasks that it needs. Sets of tasks are bits.
+// A knot, with the other tasks that it needs. Sets of tasks are bits.
 data Start { tasks: Int, firm_sources: Int = 0, guessable: List<(Int, Strength)> = [] }
 
 fn starts_in(sample: Matrix) -> List<Start> {
@@ -198,36 +198,39 @@ test "60 tasks with four strong links on later ones get at most four assumptions
   expect Plan.of(shuffled(project_matrix(60, 4, [strong_link], seed), seed)).suggested.size <= 4
 }
 
-// A link that's strong or firm. Tasks that are worked out together all go by the first of them.
-data Tie { task: Int, source: Int, can_guess: Bool }
+// A link that's strong or firm. The tasks of a knot all go by the first of them.
+data HardLink { task: Int, source: Int, can_guess: Bool }
 
-fn ties_in(sample: Matrix) -> List<Tie> {
+fn hard_links_in(sample: Matrix) -> List<HardLink> {
   firm = closure(sample, (_, _, link) => not link.can_guess)
   firsts = sample.tasks().map(a => sample.tasks().filter(b => firm[a][b] and firm[b][a])[0])
-  var ties = List<Tie>()
+  var hard_links = List<HardLink>()
   for a, task in firsts {
     for b, source in firsts {
       link = sample.link(a, b) else continue
       if task != source and (link.strength is :strong or not link.can_guess) {
-        ties.push(Tie { task, source, can_guess: link.can_guess })
+        hard_links.push(HardLink { task, source, can_guess: link.can_guess })
       }
     }
   }
 
-  ties
+  hard_links
 }
 
 // One link of any circle has to be assumed, so this takes a circle and tries each of its links.
-fn can_open(size: Size, ties: [Tie], cuts: Int) -> Bool {
-  needs = graph.Graph.from_edges(size, ties.map(tie => (tie.task, tie.source)))
+fn can_open(size: Size, hard_links: [HardLink], cuts: Int) -> Bool {
+  needs = graph.Graph.from_edges(size, hard_links.map(link => (link.task, link.source)))
     else panic("these are tasks")
   start = needs.cycles().find_where(group => group is not none) else return true
   if cuts == 0 { return false }
   circle = needs.shortest_path(start, end => end == start) else panic("it's in a circle")
   for step in 1..circle.size {
-    at = ties.find_where(tie => (tie.task, tie.source) == (circle[step - 1], circle[step]))
-      else panic("a circle is made of ties")
-    if ties[at].can_guess and can_open(size, ties[..at] + ties[at + 1..], cuts - 1) { return true }
+    at = hard_links.find_where(link => (link.task, link.source) == (circle[step - 1], circle[step]))
+      else panic("a circle is made of links")
+    if hard_links[at].can_guess
+        and can_open(size, hard_links[..at] + hard_links[at + 1..], cuts - 1) {
+      return true
+    }
   }
 
   false
@@ -239,7 +242,7 @@ test "if four strong assumptions can open a box of up to 60 tasks, it gets the f
   suggested = Plan.of(sample).suggested.keys()
   strong = tally(sample, suggested)[0]
   expect opens_every_circle(sample, suggested)
-  expect strong == 0 or not can_open(sample.size(), ties_in(sample), min(strong - 1, 4))
+  expect strong == 0 or not can_open(sample.size(), hard_links_in(sample), min(strong - 1, 4))
 }
 
 // The links on tasks that were entered later.
@@ -325,7 +328,7 @@ test "off the plan, the circles that are left get their fewest strong assumption
   (left, suggested) = (circles_left(sample), Plan.of(sample).suggested.keys())
   expect opens_every_circle(left, suggested)
   expect suggested.is_empty()
-    or not can_open(left.size(), ties_in(left), min(suggested.size - 1, 4))
+    or not can_open(left.size(), hard_links_in(left), min(suggested.size - 1, 4))
 }
 
 test "an assumption elsewhere changes a large box's suggestions only for better ones" (seed: u16) {

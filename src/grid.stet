@@ -132,7 +132,7 @@ fn stage_sign(plan: Plan, task: Size) -> (Text, Style) {
 }
 
 fn draw_cells(edit frame: Frame, app: App, layout: Layout, window: Window) {
-  joints = app.plan.joint_spans()
+  knots = app.plan.knot_spans()
   for row in window.rows {
     for column in window.columns {
       (position, source_position) = (layout.positions[row], layout.positions[column])
@@ -145,7 +145,7 @@ fn draw_cells(edit frame: Frame, app: App, layout: Layout, window: Window) {
         some(link) =>
           (" {link.mark()}".pad_end(3), Style { color: if link.can_guess { :usual } else { :red } })
         none if row != column => (" · ", Style { dim: true })
-        none if joints.any(joint => joint.has(app.plan.places[cell.task])) =>
+        none if knots.any(knot => knot.has(app.plan.places[cell.task])) =>
           (" ◆ ", Style { color: :red })
         none => (" ■ ", Style { dim: true })
       }

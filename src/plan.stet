@@ -1,5 +1,8 @@
 // All that follows from a table: its boxes, the assumptions and the working order.
 //
+// A *knot* is a circle of firm links. No assumption can open it, so its tasks are worked out
+// together. A task that's in no such circle is a knot by itself.
+//
 // An assumed link is in one of three states. The plan has *suggested* it, or a task has begun on it
 // and it's *open*, or it has *held*. Open and held ones are *recorded* in the table. Suggested and
 // open ones are *unsettled*, since they may yet prove wrong.
@@ -24,12 +27,12 @@ pub type Plan {
   pub readonly firm: Needs,
   pub readonly kept: Needs,
   boxes: List<Group>,
-  steps: List<Group>,      // Tasks with the same step are worked out together.
+  knots: List<Group>,      // sorted by these, a task comes after those whose results it uses
   uses: List<List<Bool>>,  // whether one task is built on the real results of another
 }
   claim links.are_all(@needs, @matrix) and links.are_firm(@firm, @matrix)
   claim links.are_kept(@kept, @matrix, @suggested) and circles.is_closure(@kept, @uses)
-  claim @boxes.size == @matrix.size() and @steps.size == @matrix.size()
+  claim @boxes.size == @matrix.size() and @knots.size == @matrix.size()
 
   claim circles.has_links_of(@kept, @firm)
 
@@ -74,24 +77,24 @@ pub type Plan {
     @places[cell.task] < @places[cell.source] and @boxes[cell.task] == @boxes[cell.source]
   }
 
-  // What a task needs comes earlier, or is assumed, or is worked out together with it.
+  // What a task needs comes earlier, or is assumed, or is in its knot.
   claim every task, place in @places {
     every source, source_place in @places {
       @matrix.link(task, source) is none
         or source_place < place
         or @suggested.has(Cell { task, source })
         or @matrix.assumption(task, source) is not none
-        or @steps[task] == @steps[source]
+        or @knots[task] == @knots[source]
     }
   }
 
-  // Tasks are worked out together exactly when links that can't be guessed tie them in a circle.
-  claim every a, step in @steps {
-    every b, other in @steps {
-      (step == other) == (@firm.depends(a, b) and @firm.depends(b, a))
+  // Two tasks share a knot exactly when each depends on the other by links that can't be guessed.
+  claim every a, knot in @knots {
+    every b, other in @knots {
+      (knot == other) == (@firm.depends(a, b) and @firm.depends(b, a))
     }
   }
-  claim keeps_together(@order, @steps)
+  claim keeps_together(@order, @knots)
 
 pub fn Plan.of(matrix: Matrix) -> Plan {
   claim result.matrix == matrix
@@ -103,15 +106,15 @@ pub fn Plan.of(matrix: Matrix) -> Plan {
   assumptions.Choice { suggested, kept, firm } = assumptions.choose(matrix, proposed)
   open = recorded.filter(cell => matrix.assumption(cell.task, cell.source) == :open)
   unsettled = suggested.union(Set.of(open))
-  steps = kept.groups()
-  order = sorted_tasks(boxes, steps)
+  knots = kept.groups()
+  order = sorted_tasks(boxes, knots)
   places = assumptions.places_in(order)
   reordered = matrix.select(order)
   uses = List.filled_by(matrix.size(), task => kept.reach(task))
   prove every task in 0..matrix.size() {
     every source in 0..matrix.size() {
       if kept.sources[task].has(source) {
-        boxes[source] <= boxes[task] and steps[source] <= steps[task]
+        boxes[source] <= boxes[task] and knots[source] <= knots[task]
       }
     }
   } by {
@@ -121,9 +124,9 @@ pub fn Plan.of(matrix: Matrix) -> Plan {
   proof firm_links_are_kept(matrix, suggested, firm, kept)
   proof circles.more_links_depend(firm, kept)
   proof circles.more_links_depend(kept, needs)
-  proof steps_stay_together(order, boxes, steps)
+  proof knots_stay_together(order, boxes, knots)
   prove every cell in suggested {
-    boxes[cell.task] == boxes[cell.source] and steps[cell.task] < steps[cell.source]
+    boxes[cell.task] == boxes[cell.source] and knots[cell.task] < knots[cell.source]
   } by {
     prove assumptions.has_kept_links(kept, matrix, suggested, assumptions.level(matrix, cell))
     prove kept.depends(cell.source, cell.task) and not firm.depends(cell.task, cell.source)
@@ -142,22 +145,22 @@ pub fn Plan.of(matrix: Matrix) -> Plan {
     firm,
     kept,
     boxes,
-    steps,
+    knots,
     uses,
   }
 }
 
-fn sorted_tasks(boxes: [Group], steps: [Group]) -> List<Size> {
-  require boxes.size == steps.size
+fn sorted_tasks(boxes: [Group], knots: [Group]) -> List<Size> {
+  require boxes.size == knots.size
   claim assumptions.is_ordering(result) and result.size == boxes.size
   claim every place, task in result {
     every later in place..result.size {
-      (boxes[task], steps[task]) <= (boxes[result[later]], steps[result[later]])
+      (boxes[task], knots[task]) <= (boxes[result[later]], knots[result[later]])
     }
   }
 
   tasks = List<Size>.filled_by(boxes.size, task => task)
-  tasks.sorted_by(task => (boxes[task], steps[task]))
+  tasks.sorted_by(task => (boxes[task], knots[task]))
 }
 
 // The places from `start` up to, but not including, `end`.
@@ -191,11 +194,11 @@ pub fn Plan.shown_boxes(self, hides_done: Bool) -> List<Span> {
   shared_spans(@shown_order(hides_done), @boxes)
 }
 
-// The tasks that are drawn and printed as worked out together.
-pub fn Plan.joint_spans(self) -> List<Span> {
+// The knots of two or more tasks, which are drawn and printed as worked out together.
+pub fn Plan.knot_spans(self) -> List<Span> {
   claim are_circles(result, @order, @firm)
 
-  shared_spans(@order, @steps)
+  shared_spans(@order, @knots)
 }
 
 // Two places share a span exactly when each of their tasks depends on the other.
@@ -250,19 +253,19 @@ spec fn Plan.is_in_working_order(self, tasks: [Size]) -> Bool {
   }
 }
 
-pub fn Plan.are_together(self, task: Size, other: Size) -> Bool {
+pub fn Plan.share_knot(self, task: Size, other: Size) -> Bool {
   claim result == (@firm.depends(task, other) and @firm.depends(other, task))
 
-  @steps[task] == @steps[other]
+  @knots[task] == @knots[other]
 }
 
-// The task, and those that are worked out together with it.
-pub fn Plan.together_with(self, task: Size) -> List<Size> {
+// The task and the others in its knot, in working order.
+pub fn Plan.knot_of(self, task: Size) -> List<Size> {
   require task < @matrix.size()
   claim every other in result { other < @matrix.size() }
-  claim every other in 0..@matrix.size() { result.has(other) == @are_together(task, other) }
+  claim every other in 0..@matrix.size() { result.has(other) == @share_knot(task, other) }
 
-  @order.filter(other => @are_together(task, other))
+  @order.filter(other => @share_knot(task, other))
 }
 
 // The tasks that `task` has a suggested or open assumption about, in working order.

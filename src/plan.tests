@@ -5,7 +5,7 @@ fn names(plan: Plan, tasks: [Size]) -> Text { tasks.map(task => plan.matrix.name
 test "a circle is boxed after what it needs, and begins with the task that assumes" {
   plan = Plan.of(matrix_of(4, "ab2 bc3 cb1 bd2"))
   expect names(plan, plan.order) == "dcba"
-  expect plan.box_spans() == [Span { start: 1, end: 3 }] and plan.joint_spans().is_empty()
+  expect plan.box_spans() == [Span { start: 1, end: 3 }] and plan.knot_spans().is_empty()
   expect plan.unsettled.size == 1 and plan.unsettled_sources(2) == [1]
   expect names(plan, plan.built_on(2)) == "cba"
 }
@@ -14,7 +14,7 @@ test "tasks in a circle of firm links are worked out together, inside their box"
   plan = Plan.of(matrix_of(3, "ab1! ba1! ac2 cb1"))
   expect names(plan, plan.order) == "cab"
   expect plan.box_spans() == [Span { start: 0, end: 3 }]
-  expect plan.joint_spans() == [Span { start: 1, end: 3 }]
+  expect plan.knot_spans() == [Span { start: 1, end: 3 }]
 }
 
 test "a task that only assumed a revisited result has that assumption checked again" {
@@ -37,14 +37,14 @@ test "the spans and the assumptions agree with a plain model" (seed: u8) {
   plan = Plan.of(random_matrix(seed % 11, 2 + seed % 5, seed))
   all = closure(plan.reordered, (_, _, _) => true)
   firm = closure(plan.reordered, (_, _, link) => not link.can_guess)
-  (boxes, joints) = (plan.box_spans(), plan.joint_spans())
+  (boxes, knots) = (plan.box_spans(), plan.knot_spans())
   for a, task in plan.order {
     for b, source in plan.order {
       if a == b { continue }
       expect is_shared(boxes, a, b) == (all[a][b] and all[b][a])
-      expect is_shared(joints, a, b) == (firm[a][b] and firm[b][a])
+      expect is_shared(knots, a, b) == (firm[a][b] and firm[b][a])
 
-      is_awaited = plan.reordered.link(a, b) is not none and b > a and not is_shared(joints, a, b)
+      is_awaited = plan.reordered.link(a, b) is not none and b > a and not is_shared(knots, a, b)
       expect plan.unsettled.has(Cell { task, source }) == is_awaited
     }
   }

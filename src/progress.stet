@@ -17,31 +17,31 @@ pub type Refusal =
   | not_open
   | not_done(Size)
   | firmness_settled(Size)
-  | began_together(Size)
+  | knot_has_begun(Size)
 
-// The links that become open assumptions if `task` begins, with those that it's worked out with.
+// The links that become open assumptions if `task` begins, with the rest of its knot.
 fn awaited(plan: Plan, task: Size) -> List<Cell> {
   require task < plan.matrix.size()
   claim every cell: Cell { result.has(cell) == is_awaited(plan, task, cell) }
 
-  partners = plan.together_with(task)
+  knot = plan.knot_of(task)
   var cells = List<Cell>()
-  for earlier, partner in partners {
+  for earlier, member in knot {
     invariant every cell: Cell {
-      cells.has(cell) == (is_awaited(plan, task, cell) and partners[..earlier].has(cell.task))
+      cells.has(cell) == (is_awaited(plan, task, cell) and knot[..earlier].has(cell.task))
     }
 
-    sources = plan.needs.sources[partner]
+    sources = plan.needs.sources[member]
     for at, source in sources {
       invariant every cell: Cell {
         cells.has(cell)
           == (is_awaited(plan, task, cell)
-            and (partners[..earlier].has(cell.task)
-              or (cell.task == partner and sources[..at].has(cell.source))))
+            and (knot[..earlier].has(cell.task)
+              or (cell.task == member and sources[..at].has(cell.source))))
       }
 
-      if not plan.matrix.is_done(source) and not plan.are_together(task, source) {
-        cells.push(Cell { task: partner, source })
+      if not plan.matrix.is_done(source) and not plan.share_knot(task, source) {
+        cells.push(Cell { task: member, source })
       }
     }
   }
@@ -54,8 +54,8 @@ spec fn is_awaited(plan: Plan, task: Size, cell: Cell) -> Bool {
     and cell.source < plan.matrix.size()
     and plan.matrix.link(cell.task, cell.source) is not none
     and plan.matrix.stages[cell.source] is not :done
-    and states.are_tied(plan.firm, task, cell.task)
-    and not states.are_tied(plan.firm, task, cell.source)
+    and states.share_knot(plan.firm, task, cell.task)
+    and not states.share_knot(plan.firm, task, cell.source)
 }
 
 pub fn is_ready(plan: Plan, task: Size) -> Bool {
@@ -88,7 +88,7 @@ pub fn begin(plan: Plan, task: Size) -> Matrix fails Refusal {
 
   check_can_begin(plan, task)
   var matrix = plan.matrix
-  set_stages(edit matrix, plan.together_with(task), :begun)
+  set_stages(edit matrix, plan.knot_of(task), :begun)
   links.record(edit matrix, awaited(plan, task), :open)
   proof beginning_is_safe(plan, task, matrix)
   matrix
@@ -106,7 +106,7 @@ pub fn finish(plan: Plan, task: Size) -> Matrix fails Refusal {
   }
 
   var matrix = plan.matrix
-  set_stages(edit matrix, plan.together_with(task), :done)
+  set_stages(edit matrix, plan.knot_of(task), :done)
   matrix
 }
 
@@ -172,7 +172,7 @@ pub fn take_back(plan: Plan, task: Size) -> Matrix fails Refusal {
 
 // A task that has begun has gone without whatever it's now found to need, even if that's done.
 pub fn assumption_for_new_link(plan: Plan, cell: Cell) -> Assumption? {
-  if plan.matrix.has_begun(cell.task) and not plan.are_together(cell.task, cell.source) {
+  if plan.matrix.has_begun(cell.task) and not plan.share_knot(cell.task, cell.source) {
     :open
   } else {
     none
@@ -183,24 +183,24 @@ pub fn check_can_toggle_guessable(plan: Plan, task: Size) fails Refusal {
   if plan.matrix.has_begun(task) { fail Refusal.firmness_settled(task) }
 }
 
-// Tasks that began together stay tied as long as other firm links lead to this link's source.
+// A knot that has begun stays whole as long as other firm links lead to this link's source.
 pub fn check_can_clear(plan: Plan, cell: Cell) fails Refusal {
   if cell.task == cell.source
       or not plan.matrix.has_begun(cell.task)
-      or not plan.are_together(cell.task, cell.source) {
+      or not plan.share_knot(cell.task, cell.source) {
     return
   }
 
   var cleared = copy plan.matrix
   cleared.set_link(cell.task, cell.source, none)
   if not links.firm(cleared).reach(cell.task)[cell.source] {
-    fail Refusal.began_together(cell.task)
+    fail Refusal.knot_has_begun(cell.task)
   }
 }
 
 pub fn check_can_remove(plan: Plan, task: Size) fails Refusal {
-  if plan.matrix.has_begun(task) and plan.together_with(task).size > 1 {
-    fail Refusal.began_together(task)
+  if plan.matrix.has_begun(task) and plan.knot_of(task).size > 1 {
+    fail Refusal.knot_has_begun(task)
   }
 }
 

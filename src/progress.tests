@@ -15,13 +15,13 @@ test "a task is ready if it hasn't begun, and each link is on a done task or is 
 }
 
 test "tasks that are worked out together are ready, begin and finish as one" {
-  tied = "ab1! bc1! ca1! ba2"
-  expect ready(4, "{tied} cd1") == "d" and ready(4, "{tied} cd1 d:done") == "abc"
-  expect unsuggested_count(plan_of(4, "{tied} bd1 cd1"), 0) == 2
+  knot = "ab1! bc1! ca1! ba2"
+  expect ready(4, "{knot} cd1") == "d" and ready(4, "{knot} cd1 d:done") == "abc"
+  expect unsuggested_count(plan_of(4, "{knot} bd1 cd1"), 0) == 2
 
-  begun = begin(plan_of(4, "{tied} cd1"), each(0..3))
-  expect begun == matrix_of(4, "{tied} cd1? a:begun b:begun c:begun")
-  expect finish(Plan.of(begun), each(0..3)) == matrix_of(4, "{tied} cd1? a:done b:done c:done")
+  begun = begin(plan_of(4, "{knot} cd1"), each(0..3))
+  expect begun == matrix_of(4, "{knot} cd1? a:begun b:begun c:begun")
+  expect finish(Plan.of(begun), each(0..3)) == matrix_of(4, "{knot} cd1? a:done b:done c:done")
 }
 
 test "a task begins on an open assumption for each source that isn't done" {

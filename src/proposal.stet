@@ -20,7 +20,7 @@ pub fn order_for(matrix: Matrix, boxes: [Group], recorded: [Cell]) -> List<Size>
   first = first_order(unassumed, boxes, knots)
   choice = assumptions.choose(unassumed, first)
   if recorded.all(cell => choice.suggested.has(cell)) { return first }
-  order_for_rest(matrix, boxes, knots, first_steps: choice.kept.groups())
+  order_for_rest(matrix, boxes, knots, first_knots: choice.kept.groups())
 }
 
 // Searches each box by itself.
@@ -33,7 +33,7 @@ fn order_for_rest(
   matrix: Matrix,
   boxes: [Group],
   knots: [Group],
-  first_steps: [Group],
+  first_knots: [Group],
 ) -> List<Size> {
   circles_left = links.kept(matrix, Set()).groups()
   var order = matrix.tasks().filter(task => matrix.has_begun(task))
@@ -45,7 +45,7 @@ fn order_for_rest(
       order += searched(matrix, waiting, knots)
     } else {
       for circle in grouped(waiting, circles_left) {
-        order += searched_again(matrix, circle, knots, first_steps)
+        order += searched_again(matrix, circle, knots, first_knots)
       }
     }
   }
@@ -68,17 +68,16 @@ fn searched_again(
   matrix: Matrix,
   tasks: [Size],
   knots: [Group],
-  first_steps: [Group],
+  first_knots: [Group],
 ) -> List<Size> {
   search = Search.of(matrix.select(tasks), tasks.map(task => knots[task]))
   found = search.good_order(matrix.size())
-  first = found.sorted_by(item => first_steps[tasks[search.items[item][0]]])
+  first = found.sorted_by(item => first_knots[tasks[search.items[item][0]]])
   search.tasks_in(search.cheaper(search.trimmed(first), search.trimmed(found)))
     .map(task => tasks[task])
 }
 
-// One box, as a table of its own in the order of entry. The tasks in a circle of firm links, a
-// knot, move as one item, and each other task is an item by itself.
+// One box, as a table of its own in the order of entry. Each knot moves as one item.
 data Search { box: Matrix, items: List<List<Size>>, costs: List<List<Cost>> }
 
 fn Search.of(take box: Matrix, knots: [Group]) -> Search {
@@ -114,8 +113,8 @@ fn Search.better_start(self, quick: [Size]) -> List<Size> {
 
 // An order whose links on later items are just the assumptions that `order` needs.
 fn Search.trimmed(self, order: [Size]) -> List<Size> {
-  steps = assumptions.choose(@box, @tasks_in(order)).kept.groups()
-  order.sorted_by(item => steps[@items[item][0]])
+  knots = assumptions.choose(@box, @tasks_in(order)).kept.groups()
+  order.sorted_by(item => knots[@items[item][0]])
 }
 
 // A tie goes to `first`.

@@ -128,8 +128,8 @@ fn step_lines(plan: Plan, place: Size, bracket: Char, width: Size) -> List<Text>
     notes.push(if plan.is_provisional(task) { "done, provisional" } else { "done" })
   }
 
-  if plan.joint_spans().first_where(span => span.has(place)) is some(joint) {
-    notes.push("work out {joint.start + 1}–{joint.end} together")
+  if plan.knot_spans().first_where(span => span.has(place)) is some(knot) {
+    notes.push("work out {knot.start + 1}–{knot.end} together")
   }
 
   // An assumption that held is still why the task can come before its source.
@@ -228,7 +228,7 @@ pub fn describe(plan: Plan, cell: Cell, is_reordered: Bool, width: Size) -> (Tex
     // Some of the marks may be out of sight. There are at least two, since the source has one.
     count = plan.built_on(cell.task).size
     "Assume it. If it's wrong, revisit the {count} tasks marked ↺. The plan lists them."
-  } else if plan.joint_spans().any(joint => joint.has(place) and joint.has(source_place)) {
+  } else if plan.knot_spans().any(knot => knot.has(place) and knot.has(source_place)) {
     "No guess can open their circle, so they're worked out together."
   } else if link.can_guess {
     "That is done first, so nothing has to be guessed."
@@ -249,12 +249,12 @@ fn fitted(width: Size, first: Str, second: Str, sentence: fn(Str, Str) -> Text) 
 fn company(plan: Plan, place: Size, is_reordered: Bool) -> Text {
   box = plan.box_spans().first_where(span => span.has(place)) else return "It's in no circle."
   others = (box.end - box.start - 1).with_noun("other task", "other tasks")
-  joint = plan.joint_spans().first_where(span => span.has(place))
+  knot = plan.knot_spans().first_where(span => span.has(place))
     else return "It shares a box with {others}."
   rows = if is_reordered {
-    "{joint.start + 1}–{joint.end}"
+    "{knot.start + 1}–{knot.end}"
   } else {
-    plan.order[joint.start..joint.end].sorted().map(task => "{task + 1}").join(", ")
+    plan.order[knot.start..knot.end].sorted().map(task => "{task + 1}").join(", ")
   }
 
   "It shares a box with {others}. Work out {rows} together."
@@ -304,7 +304,7 @@ pub fn refusal_reason(matrix: Matrix, refusal: Refusal, width: Size) -> (Text, T
       (source, "isn't done yet.", "An assumption can only be checked against a finished result.")
     :firmness_settled(task) =>
       (task, "has begun.", "What it can guess is settled, unless you press w to take it back.")
-    :began_together(task) => (
+    :knot_has_begun(task) => (
       task,
       "began together with other tasks.",
       "They can't be parted or deleted until you press w to take them back.",

@@ -147,9 +147,9 @@ fn model_order(plan: Plan, hides_done: Bool) -> Text {
       )
     }
 
-    joint = places.filter(other => firm[place][other] and firm[other][place])
-    if joint.size > 1 {
-      notes.push("work out {joint[0] + 1}–{joint[joint.size - 1] + 1} together")
+    knot = places.filter(other => firm[place][other] and firm[other][place])
+    if knot.size > 1 {
+      notes.push("work out {knot[0] + 1}–{knot[knot.size - 1] + 1} together")
     }
 
     assumed = places.filter(source => is_assumed_at(plan, place, source))
@@ -399,7 +399,7 @@ fn described(plan: Plan, task: Size, source: Size) -> (Text, Text) {
   describe(plan, Cell { task, source }, is_reordered: true, width: 80)
 }
 
-test "each circle is counted, and a link between two joint steps is no part of either" {
+test "each circle is counted, and a link between two knots is no part of either" {
   plan = Plan.of(matrix_of(4, "ab1! ba1! cd1! dc1! ca2"))
   expect summary(plan) == "4 tasks, 2 boxes, 0 assumptions"
   expect described(plan, 2, 0).1.contains("done first")

@@ -166,12 +166,12 @@ pub fn ready_tasks(plan: Plan) -> List<Size> {
   (marks, tasks) = (plan.matrix, plan.order)
   firm = closure(marks, (_, _, link) => not link.can_guess)
   tasks.filter(task => {
-    partners = tasks.filter(other => firm[task][other] and firm[other][task])
-    marks.stages[task] is :not_begun and partners.all(partner => tasks.all(source => {
-      marks.link(partner, source) is none
-        or partners.has(source)
+    knot = tasks.filter(other => firm[task][other] and firm[other][task])
+    marks.stages[task] is :not_begun and knot.all(member => tasks.all(source => {
+      marks.link(member, source) is none
+        or knot.has(source)
         or marks.stages[source] is :done
-        or plan.suggested.has(links.Cell { task: partner, source })
+        or plan.suggested.has(links.Cell { task: member, source })
     }))
   })
 }

@@ -5,14 +5,13 @@ import ./circles { Group, Needs }
 import ./links
 import ./matrix { Matrix }
 
-// Whether links that can't be guessed tie these tasks in a circle, so that they're worked out as
-// one.
-pub spec fn are_tied(firm: Needs, a: Int, b: Int) -> Bool {
+// Whether each task depends on the other by links that can't be guessed.
+pub spec fn share_knot(firm: Needs, a: Int, b: Int) -> Bool {
   firm.depends(a, b) and firm.depends(b, a)
 }
 
-// Whatever a begun or done task relies on is done, or is on record as an open assumption, or began
-// together with it. `firm` has the table's links that can't be guessed.
+// Whatever a begun or done task relies on is done, or is on record as an open assumption, or is in
+// its knot and just as far along. `firm` has the table's links that can't be guessed.
 pub spec fn is_accounted_for(matrix: Matrix, firm: Needs) -> Bool {
   every task in 0..matrix.size() {
     every source in 0..matrix.size() { is_cell_accounted_for(matrix, firm, task, source) }
@@ -22,7 +21,7 @@ pub spec fn is_accounted_for(matrix: Matrix, firm: Needs) -> Bool {
 pub spec fn is_cell_accounted_for(matrix: Matrix, firm: Needs, task: Size, source: Size) -> Bool {
   task < matrix.size()
     and source < matrix.size()
-    and if are_tied(firm, task, source) {
+    and if share_knot(firm, task, source) {
       matrix.stages[task] == matrix.stages[source]
     } else {
       matrix.stages[task] is :not_begun
@@ -32,12 +31,12 @@ pub spec fn is_cell_accounted_for(matrix: Matrix, firm: Needs, task: Size, sourc
     }
 }
 
-pub table Problem  | message: Str {
-  ahead_of_partner | "is worked out together with this task, so it has to be just as far along"
-  assumed_partner  | "is worked out together with this task, so it can't be assumed"
-  assumed_early    | "can't be assumed by a task that hasn't begun"
-  not_done         | "isn't done, so this task's link on it has to be an open assumption"
-  circular         | "is built on this task's results, so it can't have been done first"
+pub table Problem | message: Str {
+  ahead_of_knot   | "is worked out together with this task, so it has to be just as far along"
+  assumed_in_knot | "is worked out together with this task, so it can't be assumed"
+  assumed_early   | "can't be assumed by a task that hasn't begun"
+  not_done        | "isn't done, so this task's link on it has to be an open assumption"
+  circular        | "is built on this task's results, so it can't have been done first"
 }
 
 // The problem's message follows the name of `source`.
@@ -62,7 +61,7 @@ pub fn first_fault(matrix: Matrix) -> Fault? {
       invariant every earlier in 0..source { is_checked(matrix, knots, task, earlier) }
 
       found = if knots[task] == knots[source] {
-        problem_with_partner(matrix, task, source)
+        problem_in_knot(matrix, task, source)
       } else {
         problem_with_source(
           matrix,
@@ -80,9 +79,9 @@ pub fn first_fault(matrix: Matrix) -> Fault? {
   none
 }
 
-fn problem_with_partner(matrix: Matrix, task: Size, partner: Size) -> Problem? {
-  if Int(matrix.stages[task]) > Int(matrix.stages[partner]) { return :ahead_of_partner }
-  if matrix.assumption(task, partner) is not none { :assumed_partner } else { none }
+fn problem_in_knot(matrix: Matrix, task: Size, other: Size) -> Problem? {
+  if Int(matrix.stages[task]) > Int(matrix.stages[other]) { return :ahead_of_knot }
+  if matrix.assumption(task, other) is not none { :assumed_in_knot } else { none }
 }
 
 fn problem_with_source(matrix: Matrix, task: Size, source: Size, is_in_circle: Bool) -> Problem? {

@@ -117,7 +117,8 @@ fn model_lines(app: App) -> List<ModelLine> {
 
     task = order.get(row) else break
 
-    is_joint = marks.tasks().any(other => other != task and firm[task][other] and firm[other][task])
+    is_in_knot =
+      marks.tasks().any(other => other != task and firm[task][other] and firm[other][task])
     var cells = ""
     for column, source in order {
       cells.add(if is_side(box, column) { "│" } else { " " })
@@ -126,7 +127,7 @@ fn model_lines(app: App) -> List<ModelLine> {
         some(link) if link.mark().ends_with("=") => "({link.mark()[..1]})"
         some(link) if app.plan.unsettled.has(Cell { task, source }) => "[{link.mark()}]"
         some(link) => " {link.mark()}".pad_end(3)
-        none => if task != source { " · " } else if is_joint { " ◆ " } else { " ■ " }
+        none => if task != source { " · " } else if is_in_knot { " ◆ " } else { " ■ " }
       })
     }
 
@@ -505,9 +506,9 @@ test "in either order, the rows to work out together are those in a circle of fi
   trial.press(each("", "o") + "k".repeat(12) + "h".repeat(12))
   firm = closure(trial.app.shown(), (_, _, link) => not link.can_guess)
   for row in 0..12 {
-    tied = trial.app.shown().tasks().filter(other => firm[row][other] and firm[other][row])
+    knot = trial.app.shown().tasks().filter(other => firm[row][other] and firm[other][row])
     named = trial.press("").cut_text("Work out ").1.map(rest => numbers_in(rest.cut_text(" tog").0))
-    expect named == if tied.size > 1 { tied.map(other => other + 1) } else { none }
+    expect named == if knot.size > 1 { knot.map(other => other + 1) } else { none }
     trial.press("jl")
   }
 }
@@ -697,7 +698,7 @@ fn Trial.on_first_link(size: Size, marks: Str) -> Trial {
 }
 
 test "in a begun task's row, a new link is an open assumption, and a new strength keeps its state" {
-  tied = "a:begun b:begun c:begun ac1! cb1! ba1!"
+  knot = "a:begun b:begun c:begun ac1! cb1! ba1!"
   (rest, before, after) = each(
     ("a:begun", "", "ab2?"),
     ("a:done b:done", "", "ab2?"),
@@ -706,7 +707,7 @@ test "in a begun task's row, a new link is an open assumption, and a new strengt
     ("a:done b:done", "ab1?", "ab2?"),
     ("a:done b:done", "ab1=", "ab2="),
     ("b:done", "", "ab2"),
-    (tied, "", "ab2"),
+    (knot, "", "ab2"),
   )
   var trial = Trial.on_first_link(3, "{rest} {before}")
   trial.press("2")

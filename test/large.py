@@ -26,15 +26,15 @@ with open("large.csv", "w") as file:
 command = [os.environ["PROGRAM"], "--print", "large.csv"]
 plan = subprocess.run(command, check=True, capture_output=True, encoding="utf-8").stdout
 
-place, box_of, together, assumed_places = {}, {}, {}, {}
+place, box_of, knot_of, assumed_places = {}, {}, {}, {}
 for bracket, number, name, notes in re.findall(r"^(.) +(\d+)\. T(\d+)(.*)$", plan, re.M):
     task = int(name)
     place[task] = int(number)
     if bracket in " ┌":
         box = task
     box_of[task] = box
-    joint = re.search(r"work out (\d+)", notes)
-    together[task] = int(joint[1]) if joint else place[task]
+    knot = re.search(r"work out (\d+)", notes)
+    knot_of[task] = int(knot[1]) if knot else place[task]
     assumed_places[task] = [int(n) for n in re.findall(r"\d+", notes.partition("assume")[2])]
 
 assert sorted(place.values()) == list(range(1, SIZE + 1)), "each task has a place of its own"
@@ -43,7 +43,7 @@ sources = [[] for _ in range(SIZE)]
 users, assumers = [[] for _ in range(SIZE)], [[] for _ in range(SIZE)]
 for (task, source), mark in marks.items():
     sources[task].append(source)
-    is_awaited = place[source] > place[task] and together[source] != together[task]
+    is_awaited = place[source] > place[task] and knot_of[source] != knot_of[task]
     assert is_awaited == (place[source] in assumed_places[task]), (task, source)
     assert not (is_awaited and mark.endswith("!")), (task, source)
     (assumers if is_awaited else users)[source].append(task)

@@ -1,4 +1,4 @@
-// Why the runs of the working order are its boxes and its steps.
+// Why the runs of the working order are its boxes and its knots.
 part of plan
 
 // Whether the tasks of each group are next to one another in the order.
@@ -23,21 +23,21 @@ spec fn are_runs(spans: [Span], order: [Size], groups: [Group], size: Int) -> Bo
   }
 }
 
-proof fn steps_stay_together(order: [Size], boxes: [Group], steps: [Group]) {
-  require boxes.size == steps.size, every task in order { task < boxes.size }
+proof fn knots_stay_together(order: [Size], boxes: [Group], knots: [Group]) {
+  require boxes.size == knots.size, every task in order { task < boxes.size }
   require every place, task in order {
     every later in place..order.size {
-      (boxes[task], steps[task]) <= (boxes[order[later]], steps[order[later]])
+      (boxes[task], knots[task]) <= (boxes[order[later]], knots[order[later]])
     }
   }
 
-  require every a, step in steps {
-    every b, other in steps {
-      if step == other { boxes[a] == boxes[b] }
+  require every a, knot in knots {
+    every b, other in knots {
+      if knot == other { boxes[a] == boxes[b] }
     }
   }
 
-  claim keeps_together(order, steps)
+  claim keeps_together(order, knots)
 }
 
 proof fn firm_links_are_kept(matrix: Matrix, suggested: Set<Cell>, firm: Needs, kept: Needs) {

@@ -1,13 +1,13 @@
 // Why beginning a task, or taking one back, leaves nothing that the work relies on unaccounted for.
 part of progress
 
-// Whether `after` is the plan's table, with `task` and its partners begun.
+// Whether `after` is the plan's table, with the knot of `task` begun.
 spec fn is_begun(plan: Plan, task: Size, after: Matrix) -> Bool {
   task < plan.matrix.size()
     and after.size() == plan.matrix.size()
     and every user in 0..after.size() {
       after.stages[user]
-          == (if states.are_tied(plan.firm, task, user) {
+          == (if states.share_knot(plan.firm, task, user) {
             :begun
           } else {
             plan.matrix.stages[user]
@@ -70,7 +70,7 @@ proof fn cell_stays_accounted_for(plan: Plan, task: Size, after: Matrix, user: S
   require states.is_cell_accounted_for(plan.matrix, plan.firm, user, source)
   claim states.is_cell_accounted_for(after, plan.firm, user, source)
 
-  if states.are_tied(plan.firm, user, source) {
+  if states.share_knot(plan.firm, user, source) {
     circles.more_links_depend(plan.firm, plan.kept)
     circles.depends_through(plan.kept, user, source, task)
   } else if plan.matrix.has_begun(user)

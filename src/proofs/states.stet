@@ -19,7 +19,7 @@ proof fn checks_suffice(matrix: Matrix, firm: Needs, knots: [Group]) {
   require links.are_firm(firm, matrix), knots.size == matrix.size()
   require every a in 0..knots.size {
     every b in 0..knots.size {
-      (knots[a] == knots[b]) == are_tied(firm, a, b) and is_checked(matrix, knots, a, b)
+      (knots[a] == knots[b]) == share_knot(firm, a, b) and is_checked(matrix, knots, a, b)
     }
   }
 

@@ -224,8 +224,8 @@ fn can_open(size: Size, hard_links: [HardLink], cuts: Int) -> Bool {
   start = needs.cycles().find_where(group => group is not none) else return true
   if cuts == 0 { return false }
   circle = needs.shortest_path(start, end => end == start) else panic("it's in a circle")
-  for step in 1..circle.size {
-    at = hard_links.find_where(link => (link.task, link.source) == (circle[step - 1], circle[step]))
+  for leg in 1..circle.size {
+    at = hard_links.find_where(link => (link.task, link.source) == (circle[leg - 1], circle[leg]))
       else panic("a circle is made of links")
     if hard_links[at].can_guess
         and can_open(size, hard_links[..at] + hard_links[at + 1..], cuts - 1) {

@@ -53,11 +53,11 @@ fn bit(item: Size) -> u64 { u64(1) << item }
 
 fn first(set: u64) -> Size { set.trailing_zeros() }
 
-// Each step is an item and its source.
+// Each leg is an item and its source.
 type Circle = List<(Size, Size)>
 
 // What's left of the graph once at most `cuts` cuts have opened every circle among `items`, if they
-// can. One step of any circle has to be cut, so this tries each step of a shortest one.
+// can. One leg of any circle has to be cut, so this tries each leg of a shortest one.
 fn opened(take graph: Graph, items: u64, cuts: Int) -> Graph? {
   core = graph.without_dead_ends(items, suspects: items)
   circle = graph.shortest_circle(core) else return graph
@@ -70,7 +70,7 @@ fn opened(take graph: Graph, items: u64, cuts: Int) -> Graph? {
       if opened(graph, core, cuts - count) is some(open) { return open }
     }
 
-    // This step is ruled out, so no later try needs to cut it.
+    // This leg is ruled out, so no later try needs to cut it.
     graph.set(item, source, too_many)
   }
 
@@ -89,7 +89,7 @@ fn Graph.has_more_circles_than(self, cuts: Int, start: Circle, items: u64) -> Bo
   true
 }
 
-// Whether the step just before or after this one is in all of its circles, and takes no more cuts.
+// Whether the leg just before or after this one is in all of its circles, and takes no more cuts.
 fn Graph.has_stand_in(self, item: Size, source: Size, items: u64) -> Bool {
   (before, after) = (@users[item] & items, @sources[source] & items)
   count = @counts[item][source]
@@ -116,8 +116,8 @@ fn Graph.shortest_circle(self, items: u64) -> Circle? {
   var shortest: Circle? = none, left = items
   while left != 0 {
     item = first(left)
-    max_steps = if shortest is some(circle) { circle.size - 1 } else { max_size }
-    if @circle_through(item, left, max_steps) is some(circle) { shortest = circle }
+    max_legs = if shortest is some(circle) { circle.size - 1 } else { max_size }
+    if @circle_through(item, left, max_legs) is some(circle) { shortest = circle }
     left = @without_dead_ends(left & ~bit(item), suspects: @sources[item] | @users[item])
   }
 
@@ -125,9 +125,9 @@ fn Graph.shortest_circle(self, items: u64) -> Circle? {
 }
 
 // A shortest one, found breadth first.
-fn Graph.circle_through(self, start: Size, items: u64, max_steps: Int) -> Circle? {
+fn Graph.circle_through(self, start: Size, items: u64, max_legs: Int) -> Circle? {
   var layers = [u64(0); max_size], layer = bit(start), unseen = items & ~bit(start)
-  for depth in 0..max_steps {
+  for depth in 0..max_legs {
     layers[depth] = layer
     var reached = u64(0)
     while layer != 0 {
@@ -144,11 +144,11 @@ fn Graph.circle_through(self, start: Size, items: u64, max_steps: Int) -> Circle
   none
 }
 
-// `layers[n]` has the items that are n steps from `start`, and one in the last layer leads back.
+// `layers[n]` has the items that are n legs from `start`, and one in the last layer leads back.
 fn Graph.trace_back(self, start: Size, layers: [u64]) -> Circle {
   var source = start
-  List.filled_by(layers.size, steps => {
-    item = first(layers[layers.size - 1 - steps] & @users[source])
+  List.filled_by(layers.size, legs => {
+    item = first(layers[layers.size - 1 - legs] & @users[source])
     (item, replace(edit source, item))
   })
 }

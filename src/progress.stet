@@ -1,5 +1,5 @@
 // What the keys that follow the work do to the table, and which keys are refused once it has begun.
-// A step takes the plan of a table, and returns the table as it should be afterward.
+// A command takes the plan of a table, and returns the table as it should be afterward.
 part proofs/progress
 
 import ./circles
@@ -83,7 +83,7 @@ pub fn check_can_begin(plan: Plan, task: Size) fails Refusal {
 
 pub fn begin(plan: Plan, task: Size) -> Matrix fails Refusal {
   claim if succeeds {
-    is_safe_step(plan, result) and keeps_open(plan.matrix, result)
+    is_safe_outcome(plan, result) and keeps_open(plan.matrix, result)
   }
 
   check_can_begin(plan, task)
@@ -96,7 +96,7 @@ pub fn begin(plan: Plan, task: Size) -> Matrix fails Refusal {
 
 pub fn finish(plan: Plan, task: Size) -> Matrix fails Refusal {
   claim if succeeds {
-    is_safe_step(plan, result) and keeps_open(plan.matrix, result)
+    is_safe_outcome(plan, result) and keeps_open(plan.matrix, result)
   }
 
   match plan.matrix.stages[task] {
@@ -112,7 +112,7 @@ pub fn finish(plan: Plan, task: Size) -> Matrix fails Refusal {
 
 // Records that the open assumption in this cell held.
 pub fn hold(plan: Plan, cell: Cell) -> Matrix fails Refusal {
-  claim if succeeds { is_safe_step(plan, result) }
+  claim if succeeds { is_safe_outcome(plan, result) }
   claim if succeeds {
     every other: Cell {
       if links.is_open(plan.matrix, other) and other != cell { links.is_open(result, other) }
@@ -135,7 +135,7 @@ pub fn take_back(plan: Plan, task: Size) -> Matrix fails Refusal {
     links.have_same_marks(plan.matrix, result) and not result.has_begun(task)
   }
 
-  claim if succeeds and suggests_nothing_begun(plan) { is_safe_step(plan, result) }
+  claim if succeeds and suggests_nothing_begun(plan) { is_safe_outcome(plan, result) }
   claim if succeeds {
     every cell: Cell {
       if links.is_open(plan.matrix, cell) and not plan.is_built_on(cell.task, task) {
@@ -214,7 +214,7 @@ fn set_stages(edit matrix: Matrix, tasks: [Size], stage: Stage) {
 }
 
 // No mark has changed, and all that the work relies on is still accounted for.
-spec fn is_safe_step(plan: Plan, after: Matrix) -> Bool {
+spec fn is_safe_outcome(plan: Plan, after: Matrix) -> Bool {
   links.have_same_marks(plan.matrix, after)
     and if states.is_accounted_for(plan.matrix, plan.firm) {
       states.is_accounted_for(after, plan.firm)

@@ -106,7 +106,7 @@ fn rounds_for(box_size: Size, table_size: Size) -> Int {
 }
 
 // An order may call for assumptions that aren't needed. So it's the set that's left of `quick`'s,
-// and not that order's own cost, which the order of entry and every later step have to beat.
+// and not that order's own cost, which the order of entry and the rest of the search have to beat.
 fn Search.better_start(self, quick: [Size]) -> List<Size> {
   @cheaper(@trimmed(quick), quick.sorted_by(item => @items[item][0]))
 }

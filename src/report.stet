@@ -10,7 +10,7 @@ pub type Section =
   | heading(Text)
   | tasks(List<Size>)
   | check(Cell)
-  | step(place: Size, bracket: Char)
+  | order_entry(place: Size, bracket: Char)
   | assumptions_of(task: Size)
   | caveat(box: Span)
 
@@ -30,7 +30,7 @@ pub proof fn hiding_keeps_warnings(plan: Plan) {
 }
 
 spec fn warnings_in(all: [Section]) -> [Section] {
-  all.filter(section => section is not :heading(_) | :step(_, _))
+  all.filter(section => section is not :heading(_) | :order_entry(_, _))
 }
 
 fn now_sections(plan: Plan) -> List<Section> {
@@ -63,7 +63,10 @@ fn order_sections(plan: Plan, hides_done: Bool) -> List<Section> {
   (shown, boxes) = (plan.shown_order(hides_done), plan.shown_boxes(hides_done))
   if shown.is_empty() { return [] }
   var all: List<Section> = [:heading(""), :heading("WORKING ORDER")]
-  for row, task in shown { all.push(:step(plan.places[task], bracket_at(row, boxes))) }
+  for row, task in shown {
+    all.push(:order_entry(plan.places[task], bracket_at(row, boxes)))
+  }
+
   all
 }
 
@@ -110,7 +113,7 @@ pub fn lines(plan: Plan, section: Section, width: Size) -> List<Text> {
     :tasks(tasks) => task_list(plan, tasks, width)
     :check(cell) =>
       hanging("  - ", "{cited(plan, cell.task)} about {cited(plan, cell.source)}", width)
-    :step(place, bracket) => step_lines(plan, place, bracket, width)
+    :order_entry(place, bracket) => order_entry_lines(plan, place, bracket, width)
     :assumptions_of(task) => assumption_lines(plan, task, width)
     :caveat(box) => hanging("", caveat(box), width)
   }
@@ -121,7 +124,7 @@ fn caveat(box: Span) -> Text {
     + "so a better set of assumptions may exist."
 }
 
-fn step_lines(plan: Plan, place: Size, bracket: Char, width: Size) -> List<Text> {
+fn order_entry_lines(plan: Plan, place: Size, bracket: Char, width: Size) -> List<Text> {
   task = plan.order[place]
   var notes = List<Text>()
   if plan.matrix.is_done(task) {

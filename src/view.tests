@@ -389,7 +389,7 @@ fn ModelTable.of(sample: Matrix) -> ModelTable {
 }
 
 type Edit = mark(u8) | toggle_guess | clear | add | rename | delete
-type Step = move(u8) | change(Edit) | undo | redo
+type Action = move(u8) | change(Edit) | undo | redo
 
 // Returns the keys that make this edit, with the cursor on `task` and `source`.
 fn ModelTable.apply(edit self, change: Edit, task: Text, source: Text, new_name: Text) -> Text {
@@ -439,14 +439,14 @@ fn renamed(name: Str, from: Str, to: Str) -> Text {
   if name == from { to } else { name }
 }
 
-// The table has more tasks than the steps can delete, so the cursor is always on one.
-fn expect_model_edits(seed: u8, steps: [Step]) {
+// The table has more tasks than the actions can delete, so the cursor is always on one.
+fn expect_model_edits(seed: u8, actions: [Action]) {
   sample = random_matrix(10, 3, seed)
   var trial = Trial.of(sample, (40, 12)), at = 0
   var versions: List<ModelTable> = [ModelTable.of(sample)]
   trial.press("nj")
-  for number, step in steps.first_items(9) {
-    match step {
+  for number, action in actions.first_items(9) {
+    match action {
       :move(choice) => trial.press(["h", "j", "k", "l", "n", "o"][choice % 6])
       :change(change) => {
         (names, cursor) = (trial.app.plan.matrix.names, trial.app.cursor)
@@ -472,8 +472,11 @@ fn expect_model_edits(seed: u8, steps: [Step]) {
   }
 }
 
-test "each edit changes what's under the cursor and nothing else" (seed: u8, steps: List<Step>) {
-  expect_model_edits(seed, steps)
+test "each edit changes what's under the cursor and nothing else" (
+  seed: u8,
+  actions: List<Action>,
+) {
+  expect_model_edits(seed, actions)
 }
 
 test "each kind of edit finds its task in a reordered table, and can be undone and redone" {

@@ -78,8 +78,8 @@ hidden, _ = plan_of(SIZE, marks, stages, "--hide-done")
 hidden_now, _, hidden_rest = hidden.partition("WORKING ORDER")
 assert hidden_now == now.replace("\n", f"\n{DONE} done tasks are hidden.\n", 1)
 
-steps = re.findall(r"^. +(\d+)\. T(\d+)(.*)$", hidden_rest, re.M)
-assert steps == [(str(place[task] + 1), str(task), notes[task]) for task in order if task >= DONE]
+entries = re.findall(r"^. +(\d+)\. T(\d+)(.*)$", hidden_rest, re.M)
+assert entries == [(str(place[task] + 1), str(task), notes[task]) for task in order if task >= DONE]
 
 whole, shown = (text.partition("ASSUMPTIONS\n")[2] for text in (rest, hidden_rest))
 assert shown == whole and "Then check again" in whole

@@ -24,7 +24,7 @@ spec fn is_begun(plan: Plan, task: Size, after: Matrix) -> Bool {
 proof fn beginning_is_safe(plan: Plan, task: Size, after: Matrix) {
   require is_begun(plan, task, after), links.have_same_marks(plan.matrix, after)
   require not plan.matrix.has_begun(task)
-  claim is_safe_step(plan, after)
+  claim is_safe_outcome(plan, after)
 }
 
 // Whether `after` is the plan's table, with `task` and all that's built on it taken back.
@@ -48,7 +48,7 @@ spec fn is_taken_back(plan: Plan, task: Size, after: Matrix) -> Bool {
 proof fn taking_back_is_safe(plan: Plan, task: Size, after: Matrix) {
   require is_taken_back(plan, task, after), links.have_same_marks(plan.matrix, after)
   require plan.matrix.has_begun(task)
-  claim if suggests_nothing_begun(plan) { is_safe_step(plan, after) }
+  claim if suggests_nothing_begun(plan) { is_safe_outcome(plan, after) }
 
   if suggests_nothing_begun(plan) and states.is_accounted_for(plan.matrix, plan.firm) {
     prove every user in 0..after.size() {

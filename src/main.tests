@@ -11,7 +11,15 @@ import server/scenarios {
   write_file,
 }
 
-const pair = "Task,Plans,Figures\nPlans,,1\nFigures,3!,\n"
+// A file in which two tasks rely on each other. Each argument is the mark in that task's row.
+fn pair_with(plans: Str, figures: Str = "3!") -> Text {
+  "Task,Plans,Figures\nPlans,,{plans}\nFigures,{figures},\n"
+}
+
+// The file as it's opened, after the keys n and 2, and as someone else might save it.
+const pair = pair_with("1")
+const marked_pair = pair_with("2")
+const their_pair = pair_with("3", figures: "1")
 
 const ministry: [u8] = embed "../examples/ministry.csv"
 
@@ -149,8 +157,6 @@ test "the example's boxes are small, so its plan says nothing of a better set" w
 // Returns the file without its byte-order mark and carriage returns.
 fn saved(file: Str) -> Text? { read_file(file)?.trim_prefix("\u{feff}").replace("\r", "") }
 
-const marked_pair = "Task,Plans,Figures\nPlans,,2\nFigures,3!,\n"
-
 test "a new table is saved without being asked, and opens again" with scenarios {
   with_files(() => {
     app = start("new.csv")
@@ -225,14 +231,13 @@ test "each change and each undo is saved, in the order of entry" with scenarios 
     app = start("pair.csv")
     for (keys, mark) in [("n0", ""), ("u", "1"), ("2", "2"), ("u3", "3"), ("uU0", "")] {
       app.type_text(keys)
-      expected = "Task,Plans,Figures\nPlans,,{mark}\nFigures,3!,\n"
-      expect becomes_true(1s, () => saved("pair.csv") == expected)
+      expect becomes_true(1s, () => saved("pair.csv") == pair_with(mark))
     }
 
     // This puts Figures first in the working order.
     app.type_text("1jh0")
     expect exit_code(app, "q") == 0 and screen(app).contains("1. Figures")
-    expect saved("pair.csv") == "Task,Plans,Figures\nPlans,,1\nFigures,,\n"
+    expect saved("pair.csv") == pair_with("1", figures: "")
   })
 }
 
@@ -253,11 +258,11 @@ test "of two people who mark one file at once, one saves, and the other gets the
 
     is_first_refused = screen(first).contains("Not saved")
     (refused, accepted) = if is_first_refused { (first, second) } else { (second, first) }
-    (printed, kept) = if is_first_refused { (2, 3) } else { (3, 2) }
+    (printed, kept) = if is_first_refused { ("2", "3") } else { ("3", "2") }
     expect exit_code(accepted, "q") == 0 and exit_code(refused, "q") == 1
-    expect saved("pair.csv") == "Task,Plans,Figures\nPlans,,{kept}\nFigures,3!,\n"
+    expect saved("pair.csv") == pair_with(kept)
     expect screen(refused).contains("Plans,,{printed}")
-    expect copies() == ["Task,Plans,Figures\nPlans,,{printed}\nFigures,3!,\n"]
+    expect copies() == [pair_with(printed)]
   })
 }
 
@@ -271,8 +276,6 @@ test "a save that failed is tried again" with scenarios {
     expect saved("pair.csv") == marked_pair
   })
 }
-
-const their_pair = "Task,Plans,Figures\nPlans,,3\nFigures,1,\n"
 
 // Opens the table, which someone else then changes.
 fn start_and_lose_file() -> HostProcess {
@@ -358,7 +361,7 @@ test "each run that can't save has a copy of its own" with scenarios {
     first.type_text("n2")
     press(second, "n0", "Not saved")
     for app in [first, second] { stop(app, :hang_up) }
-    expect copies().sorted() == ["Task,Plans,Figures\nPlans,,\nFigures,3!,\n", marked_pair]
+    expect copies().sorted() == [pair_with(""), marked_pair]
   })
 }
 
@@ -444,7 +447,7 @@ test "whatever others do to the files, my last table ends up in one, and theirs 
       match event {
         :mark(strength) => {
           press_unsaved(app, "{strength.digit}", "({strength.name})")
-          mine = "Task,Plans,Figures\nPlans,,{strength.digit}\nFigures,3!,\n"
+          mine = pair_with("{strength.digit}")
         }
         :pause => scenarios.wait(600ms)
         :overwrite_table => put_theirs(edit theirs, "pair.csv", their_pair)
@@ -718,6 +721,7 @@ test "at first two tasks are ready, and beginning one is saved and can be undone
   })
 }
 
+// Does the first two tasks, and begins Architectural plans from the row of Fire safety.
 const begin_plans = "sfjsfjjjs"
 
 test "tasks that are worked out together begin on open assumptions, and open again the same"
@@ -743,13 +747,14 @@ test "tasks that are worked out together begin on open assumptions, and open aga
   })
 }
 
-const finish_first_box = "kfksfjjjsfjsfjsfjsf"
+// Does every task up to the end of the first box, which leaves three assumptions to check.
+const first_box_done = "{begin_plans}{at(4)}f{doing([3, 6, 7, 8, 9])}"
 
 test "results are provisional until the assumptions behind them have held" with scenarios {
   with_files(() => {
     app = start_ministry()
     rows = rows_of(app)
-    plan = plan_after(app, begin_plans + finish_first_box)
+    plan = plan_after(app, first_box_done)
     expect rows_of(app) == rows
     expect now_in(plan)
       == "Ready to begin: Cost estimate (10) Ready to check: "
@@ -771,7 +776,7 @@ test "results are provisional until the assumptions behind them have held" with 
 test "taking a task back opens what held about it, and is one step of undo" with scenarios {
   with_files(() => {
     app = start_ministry()
-    checked = plan_after(app, "{begin_plans}{finish_first_box}{at(4, 7)}clc")
+    checked = plan_after(app, "{first_box_done}{at(4, 7)}clc")
     file = saved("ministry.csv")
     press(app, "{at(7)}w", "Take back Structural figures and 1 task built on it?")
     plan = plan_after(app, "y")
@@ -926,7 +931,7 @@ test "done tasks are hidden in the order of entry too, and their names stay take
   })
 }
 
-const first_box_held = "{doing([1, 2, 3, 4, 6, 7, 8, 9])}{at(4, 7)}clc{at(7, 9)}c"
+const first_box_held = "{first_box_done}{at(4, 7)}clc{at(7, 9)}c"
 
 test "q prints what's left, the file keeps all, and --hide-done opens it hidden" with scenarios {
   with_files(() => {
@@ -981,8 +986,6 @@ test "when all is done no row is shown, until a task is added" with scenarios {
     expect screen(app).count("■") == 1 and row_of(app, "Handover").starts_with(" ○")
   })
 }
-
-const first_box_done = doing([1, 2, 3, 4, 6, 7, 8, 9])
 
 // The plan from its heading ASSUMPTIONS on.
 fn assumptions_in(plan: Str) -> Text {

@@ -4,7 +4,7 @@ import ./samples {
   table_a, table_b,
 }
 
-fn all_lines(plan: Plan, width: Size, hides_done: Bool = false) -> List<Text> {
+pub fn all_lines(plan: Plan, width: Size, hides_done: Bool = false) -> List<Text> {
   sections(plan, hides_done).flat_map(section => lines(plan, section, width))
 }
 

@@ -3,6 +3,7 @@ import random
 import extra/tui
 import ./links { Cell }
 import ./matrix { Link, Matrix }
+import ./report { all_lines }
 import ./samples {
   closure, in_progress, is_assumed, matrix_of, project_matrix, random_matrix, ready_tasks, shuffled,
 }
@@ -521,14 +522,13 @@ test "the plan scrolls to its end, and takes no marks" {
   var trial = Trial.of(sample, (60, 12))
   expect trial.press("lp3Dy").contains("WORKING ORDER") and trial.app.plan.matrix == sample
 
-  plan = trial.app.plan.value
-  all_lines = report.sections(plan).flat_map(section => report.lines(plan, section, 58))
+  printed = all_lines(trial.app.plan.value, 58)
   var seen = Set<Text>()
-  for _ in all_lines {
+  for _ in printed {
     for line in trial.press("\x1b[B").lines() { seen.add(line) }
   }
 
-  for line in all_lines[1..] { expect seen.keys().any(shown => shown.contains(line)) }
+  for line in printed[1..] { expect seen.keys().any(shown => shown.contains(line)) }
   expect trial.press(escape).contains("working order")
 }
 
@@ -784,7 +784,7 @@ test "doing the ready tasks of a large box in any order follows the first plan t
   }
 
   plan = trial.app.plan.value
-  text = report.sections(plan).flat_map(section => report.lines(plan, section, 80)).join("\n")
+  text = all_lines(plan, 80).join("\n")
   expect text.count("[done") == 60
     and not text.contains("provisional")
     and plan.unsettled.is_empty()
@@ -833,7 +833,7 @@ test "while tasks are hidden, the table counts just what the plan has ready to c
   for keys in ["z", "sy", "f", "D", "j", "o", "u"] {
     screen = trial.press(keys)
     plan = trial.app.plan.value
-    printed = report.sections(plan).flat_map(section => report.lines(plan, section, 80))
+    printed = all_lines(plan, 80)
     now = printed.join("\n").cut_text("WORKING ORDER").0
     checks = match now.count("\n  - ") {
       0 => ""

@@ -173,7 +173,7 @@ fn edit_table(take state: State, path: Path) -> u8 {
   }
 }
 
-fn main() -> u8 {
+pub fn main() -> u8 {
   options = cli.read<Options>("whowaits") catch e { return cli.report(e) }
   path = options.file.path()
   (opened, matrix) = storage.open(path, must_exist: options.print) catch e {

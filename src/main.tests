@@ -1,71 +1,20 @@
-// These tests run the real main on a simulated machine, where waiting takes no time.
-import csv
+// The command line, opening a file, and what's printed.
 import file_details
 import sim
 import tasks
 import unix { SignalKind }
-import extra/tui
-import ./matrix { Strength }
 import server/scenarios {
-  CommandResult, HostProcess, becomes_true, main_host, read_file, run_command, start_command,
-  write_file,
+  CommandResult, HostProcess, becomes_true, main_host, read_file, run_command, write_file,
 }
-
-// A file in which two tasks rely on each other. Each argument is the mark in that task's row.
-fn pair_with(plans: Str, figures: Str = "3!") -> Text {
-  "Task,Plans,Figures\nPlans,,{plans}\nFigures,{figures},\n"
+import ./matrix { Strength }
+import ./tests/helpers/machine {
+  Stop, copies, copy_paths, exit_code, file_name, marked_pair, pair, pair_with, press,
+  press_unsaved, printed_after, saved, screen, start, start_and_lose_file, stop, suspend_and_kill,
+  their_pair, type_split, with_files,
 }
-
-// The file as it's opened, after the keys n and 2, and as someone else might save it.
-const pair = pair_with("1")
-const marked_pair = pair_with("2")
-const their_pair = pair_with("3", figures: "1")
-
-const ministry: [u8] = embed "../examples/ministry.csv"
-
-fn with_files(scene: fn()) {
-  files = [("pair.csv", pair), ("bad.csv", "Task,a,b\na,,9\nb,,\n")]
-  scenarios.run(
-    main,
-    autostart: false,
-    settings: ["HOME=/home/ann"],
-    files: files.map(x => (x.0, x.1.bytes)),
-    scene,
-  )
-}
-
-fn screen(app: HostProcess) -> Text {
-  var pane = tui.Pane.new(80, 24, 0)
-  _ = pane.push(app.terminal_output().bytes)
-  pane.frame(0).text()
-}
-
-// Types the keys, and waits for the screen to show the text.
-fn press(app: HostProcess, keys: Str, expected: Str) {
-  app.type_text(keys)
-  expect becomes_true(1s, () => screen(app).contains(expected))
-}
-
-// Like `press`, but returns before the change is saved. `press` first looks again after 400 ms.
-fn press_unsaved(app: HostProcess, keys: Str, expected: Str) {
-  app.type_text(keys)
-  for _ in 0..40 {
-    _ = tasks.sleep(save_delay / 10)
-    if screen(app).contains(expected) { return }
-  }
-
-  expect screen(app).contains(expected)
-}
-
-fn start(file: Str) -> HostProcess {
-  app = start_command(file, has_terminal: true)
-  press(app, "", "Who Waits for Whom")
-  app
-}
-
-fn exit_code(app: HostProcess, keys: Str) -> Int? {
-  app.type_text(keys)
-  app.wait_for_exit(10s)
+import ./tests/helpers/ministry {
+  at, begin_plans, doing, first_box_done, first_box_held, hidden_plan, ministry, plan_after, row_of,
+  saved_mark, start_ministry,
 }
 
 test "it shows the file's table until q or Ctrl-C" with scenarios {
@@ -154,9 +103,6 @@ test "the example's boxes are small, so its plan says nothing of a better set" w
   })
 }
 
-// Returns the file without its byte-order mark and carriage returns.
-fn saved(file: Str) -> Text? { read_file(file)?.trim_prefix("\u{feff}").replace("\r", "") }
-
 test "a new table is saved without being asked, and opens again" with scenarios {
   with_files(() => {
     app = start("new.csv")
@@ -165,45 +111,6 @@ test "a new table is saved without being asked, and opens again" with scenarios 
     app.signal(:kill)
     expect screen(start("new.csv")).contains("2 tasks, 1 box, 1 assumption")
   })
-}
-
-fn file_name(path: Str) -> Str { path.cut_last('/').1 else path }
-
-fn copy_paths() -> List<Text> {
-  main_host()
-    .edit_disk(disk => disk.files.keys())
-    .filter(path => file_name(path).starts_with("unsaved-"))
-}
-
-// What each copy of an unsaved table holds.
-fn copies() -> List<Text> { copy_paths().filter_map(path => saved(path)) }
-
-const leave_screen = "\x1b[?1049l"
-
-// Nothing stays suspended on a simulated machine, so this kills it as soon as it leaves the screen.
-fn suspend_and_kill(app: HostProcess) {
-  app.type_text("\x1a")
-  for _ in 0..1000 {
-    if app.terminal_output().contains(leave_screen) { break }
-    _ = tasks.sleep(1ms)
-  }
-
-  expect app.terminal_output().contains(leave_screen)
-  app.signal(:kill)
-}
-
-type Stop = quit | ctrl_c | terminate | hang_up | kill_while_suspended
-
-fn stop(app: HostProcess, how: Stop) {
-  match how {
-    :quit => app.type_text("q")
-    :ctrl_c => app.type_text("\x03")
-    :terminate => app.signal(:term)
-    :hang_up => app.signal(:hup)
-    :kill_while_suspended => suspend_and_kill(app)
-  }
-
-  expect app.wait_for_exit(10s) is not none
 }
 
 test "the last mark is saved however the program ends" with scenarios {
@@ -275,13 +182,6 @@ test "a save that failed is tried again" with scenarios {
     expect becomes_true(1s, () => not screen(app).contains("Not saved"))
     expect saved("pair.csv") == marked_pair
   })
-}
-
-// Opens the table, which someone else then changes.
-fn start_and_lose_file() -> HostProcess {
-  app = start("pair.csv")
-  write_file("pair.csv", their_pair)
-  app
 }
 
 test "after someone else's change, the last mark is in a copy however the program ends"
@@ -493,11 +393,6 @@ test "no key with Alt changes the table, or leaves the screen that it's pressed 
   })
 }
 
-fn start_ministry() -> HostProcess {
-  write_file("ministry.csv", ministry)
-  start("ministry.csv")
-}
-
 test "a left arrow that a slow line splits in two deletes no task" with scenarios {
   with_files(() => {
     app = start_ministry()
@@ -514,13 +409,6 @@ test "a left arrow that a slow line splits in two deletes no task" with scenario
     press(app, "q", "Assume it")
     expect app.wait_for_exit(1s) is none and screen(app).contains("12 tasks")
   })
-}
-
-// Types the two pieces of a key as a slow line might deliver them.
-fn type_split(app: HostProcess, front: Str, rest: Str, gap: Duration = 150ms) {
-  app.type_text(front)
-  _ = tasks.sleep(gap)
-  app.type_text(rest)
 }
 
 test "a key that a slow line splits in two marks no link, and the next key works" with scenarios {
@@ -663,18 +551,6 @@ test "a file whose done task relies on one that isn't is refused, unless that's 
   })
 }
 
-// The keys that go to a cell of the example, by the numbers on the screen.
-fn at(row: Int, column: Int = 1) -> Text {
-  "\x1b[5~\x1b[5~\x1b[H" + "j".repeat(row - 1) + "l".repeat(column - 1)
-}
-
-// Types the keys, waits until they're saved, and returns the file's plan.
-fn plan_after(app: HostProcess, keys: Str) -> Text {
-  app.type_text(keys)
-  scenarios.wait(1s)
-  run_command("--print ministry.csv").stdout
-}
-
 // The lines of the section NOW, as one.
 fn now_in(plan: Str) -> Text {
   rest = plan.cut_text("\nNOW\n").1 else panic("the plan has no section NOW")
@@ -687,21 +563,10 @@ fn noted(plan: Str, words: Str) -> Text {
   lines.map(line => line.cut('.').0.last_bytes(2).trim()).join(" ")
 }
 
-// The line of the table that has this task's row.
-fn row_of(app: HostProcess, name: Str) -> Text {
-  screen(app).lines().first_where(line => line.contains(" {name}  ")) else panic("it has no row")
-}
-
 fn rows_of(app: HostProcess) -> List<Text> {
   screen(app)
     .lines()[2..17]
     .map(line => line.char_list()[2..].first_items(23).map(char => "{char}").join(""))
-}
-
-fn saved_mark(task: Str, source: Str) -> Text {
-  rows = csv.rows(saved("ministry.csv") else "", ',') catch _ { panic("it isn't CSV") }
-  row = rows.first_where(cells => cells[0] == task) else panic("it has no such row")
-  row[rows[0].find_where(name => name == source) else panic("it has no such column")]
 }
 
 test "at first two tasks are ready, and beginning one is saved and can be undone" with scenarios {
@@ -720,9 +585,6 @@ test "at first two tasks are ready, and beginning one is saved and can be undone
     expect plan_after(app, "u") == first
   })
 }
-
-// Does the first two tasks, and begins Architectural plans from the row of Fire safety.
-const begin_plans = "sfjsfjjjs"
 
 test "tasks that are worked out together begin on open assumptions, and open again the same"
     with scenarios {
@@ -746,9 +608,6 @@ test "tasks that are worked out together begin on open assumptions, and open aga
     expect plan_after(reopened, "n") == plan and screen(reopened) == before
   })
 }
-
-// Does every task up to the end of the first box, which leaves three assumptions to check.
-const first_box_done = "{begin_plans}{at(4)}f{doing([3, 6, 7, 8, 9])}"
 
 test "results are provisional until the assumptions behind them have held" with scenarios {
   with_files(() => {
@@ -855,11 +714,6 @@ fn plan_on_screen(app: HostProcess) -> Text {
   lines.join("\n").trim_end()
 }
 
-// The keys that do these tasks of the example, while none is hidden.
-fn doing(rows: [Int]) -> Text { rows.map(row => "{at(row)}sf").join("") }
-
-fn hidden_plan() -> Text { run_command("--print --hide-done ministry.csv").stdout }
-
 test "with nothing done, hiding changes nothing, and writes no file" with scenarios {
   with_files(() => {
     app = start_ministry()
@@ -930,8 +784,6 @@ test "done tasks are hidden in the order of entry too, and their names stay take
     press(app, "aSite survey\r", "another task has that name")
   })
 }
-
-const first_box_held = "{first_box_done}{at(4, 7)}clc{at(7, 9)}c"
 
 test "q prints what's left, the file keeps all, and --hide-done opens it hidden" with scenarios {
   with_files(() => {
@@ -1037,13 +889,6 @@ const old_plan_warning =
   "The file has changed since you opened it, so this plan may be out of date."
 
 fn is_warned(app: HostProcess) -> Bool { screen(app).contains(old_plan_warning) }
-
-// Types the keys and q, and returns what's printed once the screen has been left.
-fn printed_after(app: HostProcess, keys: Str = "") -> Text {
-  expect exit_code(app, "{keys}q") == 0
-  output = app.terminal_output().split_text(leave_screen).last() else ""
-  output.replace("\r", "")
-}
 
 test "someone who has only looked is warned of another's change, on the screen and by q"
     with scenarios {

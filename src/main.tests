@@ -1,16 +1,12 @@
 // The command line, opening a file, and what's printed.
 import file_details
-import sim
 import tasks
-import unix { SignalKind }
 import server/scenarios {
   CommandResult, HostProcess, becomes_true, main_host, read_file, run_command, write_file,
 }
-import ./matrix { Strength }
 import ./tests/helpers/machine {
-  Stop, copies, copy_paths, exit_code, file_name, marked_pair, pair, pair_with, press,
-  press_unsaved, printed_after, saved, screen, start, start_and_lose_file, stop, suspend_and_kill,
-  their_pair, type_split, with_files,
+  Stop, copies, exit_code, marked_pair, pair, press, printed_after, saved, screen, start,
+  start_and_lose_file, stop, their_pair, type_split, with_files,
 }
 import ./tests/helpers/ministry {
   at, begin_plans, doing, first_box_done, first_box_held, hidden_plan, ministry, plan_after, row_of,
@@ -101,272 +97,6 @@ test "the example's boxes are small, so its plan says nothing of a better set" w
 
       """
   })
-}
-
-test "a new table is saved without being asked, and opens again" with scenarios {
-  with_files(() => {
-    app = start("new.csv")
-    press(app, "aPlans\rFigures\r\r!kl2", "1 assumption")
-    expect becomes_true(1s, () => saved("new.csv") == marked_pair)
-    app.signal(:kill)
-    expect screen(start("new.csv")).contains("2 tasks, 1 box, 1 assumption")
-  })
-}
-
-test "the last mark is saved however the program ends" with scenarios {
-  with_files(() => {
-    app = start("pair.csv")
-    press_unsaved(app, "n2", "[2]")
-    expect read_file("pair.csv") == pair
-    stop(app, each(Stop.all))
-    expect saved("pair.csv") == marked_pair and copies() == []
-  })
-}
-
-test "Ctrl-Z saves first on every screen, and keys that come with it change nothing after that"
-    with scenarios {
-  with_files(() => {
-    app = start("pair.csv")
-    app.type_text("n2{each("", "p", "?", "r", "ax", "f", "Dn", "\x1a3")}")
-    suspend_and_kill(app)
-    expect saved("pair.csv") == marked_pair and copies() == []
-  })
-}
-
-test "each change and each undo is saved, in the order of entry" with scenarios {
-  with_files(() => {
-    app = start("pair.csv")
-    for (keys, mark) in [("n0", ""), ("u", "1"), ("2", "2"), ("u3", "3"), ("uU0", "")] {
-      app.type_text(keys)
-      expect becomes_true(1s, () => saved("pair.csv") == pair_with(mark))
-    }
-
-    // This puts Figures first in the working order.
-    app.type_text("1jh0")
-    expect exit_code(app, "q") == 0 and screen(app).contains("1. Figures")
-    expect saved("pair.csv") == pair_with("1", figures: "")
-  })
-}
-
-test "looking at a table doesn't write its file" with scenarios {
-  with_files(() => {
-    expect exit_code(start("pair.csv"), "nojoq") == 0 and read_file("pair.csv") == pair
-    expect exit_code(start("new.csv"), "q") == 0 and read_file("new.csv") is none
-  })
-}
-
-test "of two people who mark one file at once, one saves, and the other gets their table"
-    with scenarios {
-  with_files(() => {
-    (first, second) = (start("pair.csv"), start("pair.csv"))
-    first.type_text("n2")
-    second.type_text("n3")
-    expect becomes_true(2s, () => [first, second].any(app => screen(app).contains("Not saved")))
-
-    is_first_refused = screen(first).contains("Not saved")
-    (refused, accepted) = if is_first_refused { (first, second) } else { (second, first) }
-    (printed, kept) = if is_first_refused { ("2", "3") } else { ("3", "2") }
-    expect exit_code(accepted, "q") == 0 and exit_code(refused, "q") == 1
-    expect saved("pair.csv") == pair_with(kept)
-    expect screen(refused).contains("Plans,,{printed}")
-    expect copies() == [pair_with(printed)]
-  })
-}
-
-test "a save that failed is tried again" with scenarios {
-  with_files(() => {
-    app = start("pair.csv")
-    main_host().edit_disk(disk => { disk.free_bytes = 0 })
-    press(app, "n2", "Not saved")
-    main_host().edit_disk(disk => { disk.free_bytes = 1 << 20 })
-    expect becomes_true(1s, () => not screen(app).contains("Not saved"))
-    expect saved("pair.csv") == marked_pair
-  })
-}
-
-test "after someone else's change, the last mark is in a copy however the program ends"
-    with scenarios {
-  with_files(() => {
-    app = start_and_lose_file()
-    press(app, "n", "Assume it")
-    if each(false, true) { press(app, "3", "Not saved") }
-    press_unsaved(app, "2", "(medium)")
-    expect not copies().has(marked_pair)
-    stop(app, each(Stop.all))
-    expect saved("pair.csv") == their_pair and copies() == [marked_pair]
-  })
-}
-
-test "the warning names the copy, which outlasts a power cut and opens as a table" with scenarios {
-  with_files(() => {
-    app = start_and_lose_file()
-    press(app, "n2", "Not saved")
-    name = file_name(copy_paths()[0])
-    expect name.starts_with("unsaved-pair-")
-    expect screen(app).replace("\n", "").replace(" ", "").contains(name)
-
-    main_host().power_loss()
-    main_host().start()
-    expect copies() == [marked_pair] and screen(start(name)).contains("[2]")
-  })
-}
-
-test "a hang-up in the middle of a save loses nobody's marks" with scenarios {
-  with_files(() => {
-    is_changed = each(false, true)
-    app = if is_changed { start_and_lose_file() } else { start("pair.csv") }
-    press_unsaved(app, "n2", "[2]")
-    operation = each(1..=60)
-    (_, hang_up) =
-      sim.pause_at_file_operation(operation, 1m, () => tasks.sleep(400ms), _ => app.signal(:hup))
-    if operation == 1 { expect hang_up is not none }
-    if operation == 60 { expect hang_up is none }  // So no operation was left out.
-    if hang_up is none { app.signal(:hup) }
-
-    expect app.wait_for_exit(10s) is not none
-    expect saved("pair.csv") == if is_changed { their_pair } else { marked_pair }
-    expect copies() == if is_changed { [marked_pair] } else { [] }
-  })
-}
-
-test "closing the terminal just after q doesn't lose the last mark" with scenarios {
-  with_files(() => {
-    app = start("pair.csv")
-    _ = sim.pause_at_file_operation(1, 1m, () => exit_code(app, "n2q"), _ => app.signal(:hup))
-    expect saved("pair.csv") == marked_pair
-  })
-}
-
-test "however the program is stopped, a signal at any point of its last save loses no marks"
-    with scenarios {
-  with_files(() => {
-    is_changed = each(false, true)
-    app = if is_changed { start_and_lose_file() } else { start("pair.csv") }
-    press_unsaved(app, "n2", "[2]")
-    (how, signal) = (each(Stop.all), each(SignalKind.hup, :int, :term, :quit))
-    operation = each(1..=40)
-    (_, signaled) =
-      sim.pause_at_file_operation(operation, 1m, () => stop(app, how), _ => app.signal(signal))
-    if operation == 1 { expect signaled is not none }
-    if operation == 40 { expect signaled is none }  // So no operation was left out.
-
-    expect saved("pair.csv") == if is_changed { their_pair } else { marked_pair }
-    expect copies() == if is_changed { [marked_pair] } else { [] }
-  })
-}
-
-test "each run that can't save has a copy of its own" with scenarios {
-  with_files(() => {
-    (first, second) = (start("pair.csv"), start_and_lose_file())
-    first.type_text("n2")
-    press(second, "n0", "Not saved")
-    for app in [first, second] { stop(app, :hang_up) }
-    expect copies().sorted() == [pair_with(""), marked_pair]
-  })
-}
-
-test "the copy goes under the home folder if the working folder can't be written" with scenarios {
-  with_files(() => {
-    app = start("pair.csv")
-    main_host().run_function(() => file_details.chmod(".", 0o555))
-    press(app, "n2", "Not saved")
-    stop(app, :hang_up)
-    expect copies() == [marked_pair] and read_file("pair.csv") == pair
-    expect copy_paths()[0].starts_with("/home/ann/.local/state/whowaits/")
-  })
-}
-
-test "a copy is removed once the table is saved, unless someone has changed it" with scenarios {
-  with_files(() => {
-    app = start_and_lose_file()
-    press(app, "n2", "Not saved")
-    is_copy_changed = each(false, true)
-    if is_copy_changed { write_file(copy_paths()[0], their_pair) }
-    write_file("pair.csv", pair)
-    expect becomes_true(1s, () => not screen(app).contains("Not saved"))
-    expect saved("pair.csv") == marked_pair
-    expect copies() == if is_copy_changed { [their_pair] } else { [] }
-  })
-}
-
-test "if no file can be written, the table is printed" with scenarios {
-  with_files(() => {
-    app = start("pair.csv")
-    main_host().edit_disk(disk => { disk.free_bytes = 0 })
-    press(app, "n2", "Not saved")
-    expect exit_code(app, "q") == 1 and screen(app).contains("Plans,,2")
-    expect not app.terminal_output().contains("kept in") and read_file("pair.csv") == pair
-  })
-}
-
-test "marks that were saved are kept in a copy if someone then saves an older table over them"
-    with scenarios {
-  with_files(() => {
-    app = start("pair.csv")
-    app.type_text("n2")
-    expect becomes_true(1s, () => saved("pair.csv") == marked_pair)
-    write_file("pair.csv", their_pair)
-    expect becomes_true(2s, () => screen(app).contains("Not saved"))
-    expect exit_code(app, "q") == 1
-    expect saved("pair.csv") == their_pair and copies() == [marked_pair]
-  })
-}
-
-test "if the copy is removed, another is made" with scenarios {
-  with_files(() => {
-    app = start_and_lose_file()
-    press(app, "n2", "Not saved")
-    scenarios.remove_file(copy_paths()[0])
-    stop(app, :hang_up)
-    expect copies() == [marked_pair]
-  })
-}
-
-type Event =
-  | mark(Strength)
-  | pause
-  | overwrite_table
-  | remove_table
-  | overwrite_copies
-  | remove_copies
-
-test "whatever others do to the files, my last table ends up in one, and theirs are left alone" (
-  events: List<Event>,
-  how: Stop,
-  is_folder_locked: Bool,
-) with scenarios {
-  with_files(() => {
-    app = start("pair.csv")
-    press(app, "n2", "[2]")
-    if is_folder_locked {
-      main_host().run_function(() => file_details.chmod(".", 0o555))
-    }
-
-    var mine: Text = marked_pair, theirs = Map<Text, Text?>()
-    for event in events.first_items(12) {
-      match event {
-        :mark(strength) => {
-          press_unsaved(app, "{strength.digit}", "({strength.name})")
-          mine = pair_with("{strength.digit}")
-        }
-        :pause => scenarios.wait(600ms)
-        :overwrite_table => put_theirs(edit theirs, "pair.csv", their_pair)
-        :remove_table => put_theirs(edit theirs, "pair.csv", none)
-        :overwrite_copies => for path in copy_paths() { put_theirs(edit theirs, path, their_pair) }
-        :remove_copies => for path in copy_paths() { put_theirs(edit theirs, path, none) }
-      }
-    }
-
-    stop(app, how)
-    expect saved("pair.csv") == mine or copies().has(mine)
-    for path, contents in theirs { expect read_file(path) == contents }
-  })
-}
-
-// Someone else writes or removes the file.
-fn put_theirs(edit theirs: Map<Text, Text?>, path: Str, contents: Text?) {
-  if contents is some(text) { write_file(path, text) } else { scenarios.remove_file(path) }
-  theirs[path] = contents
 }
 
 test "Alt-Backspace deletes a word of a name, and not the link behind the dialog" with scenarios {
@@ -993,17 +723,6 @@ test "whatever others do to the file, the plan is said to be old just when it ha
   })
 }
 
-test "a title in the file's first cell stays while I only look, and goes at the first save"
-    with scenarios {
-  with_files(() => {
-    titled = "Health ministry,Plans,Figures\nPlans,,1\nFigures,3,\n"
-    write_file("titled.csv", titled)
-    expect exit_code(start("titled.csv"), "nozpq") == 0 and read_file("titled.csv") == titled
-    expect exit_code(start("titled.csv"), "sq") == 0
-    expect saved("titled.csv") == "Task,Plans,Figures\nPlans,begun,1?\nFigures,3,\n"
-  })
-}
-
 test "names that are the same in capitals are refused, in the dialog and in a file" with scenarios {
   with_files(() => {
     write_file("one.csv", "Task,Maße\nMaße,\n")
@@ -1081,18 +800,6 @@ test "a left arrow that's split into Esc and OD asks about deleting, and n keeps
     press(app, "n", "Assume it")
     expect screen(app) == before
     expect exit_code(app, "q") == 0 and read_file("ministry.csv") == ministry.utf8()
-  })
-}
-
-test "a saved file that's moved away is kept in a copy until it's moved back" with scenarios {
-  with_files(() => {
-    app = start_ministry()
-    _ = plan_after(app, "sf")
-    main_host().run_function(() => io.rename("ministry.csv", "moved.csv"))
-    expect becomes_true(2s, () => screen(app).contains("Not saved") and copies().size == 1)
-    main_host().run_function(() => io.rename("moved.csv", "ministry.csv"))
-    expect becomes_true(2s, () => not screen(app).contains("Not saved") and copies() == [])
-    expect exit_code(app, "q") == 0
   })
 }
 

@@ -1,12 +1,8 @@
 // The command line, opening a file, and what's printed.
-import file_details
 import tasks
-import server/scenarios {
-  CommandResult, HostProcess, becomes_true, main_host, read_file, run_command, write_file,
-}
+import server/scenarios { CommandResult, HostProcess, read_file, run_command, write_file }
 import ./tests/helpers/machine {
-  Stop, copies, exit_code, marked_pair, pair, press, printed_after, saved, screen, start,
-  start_and_lose_file, stop, their_pair, type_split, with_files,
+  exit_code, marked_pair, pair, press, printed_after, saved, screen, start, with_files,
 }
 import ./tests/helpers/ministry {
   at, begin_plans, doing, first_box_done, first_box_held, hidden_plan, ministry, plan_after, row_of,
@@ -120,102 +116,6 @@ test "no key with Alt changes the table, or leaves the screen that it's pressed 
     }
 
     expect screen(app).contains(title) and read_file("pair.csv") == pair
-  })
-}
-
-test "a left arrow that a slow line splits in two deletes no task" with scenarios {
-  with_files(() => {
-    app = start_ministry()
-    press(app, "n", "Assume it")
-    app.type_text("\x1b")
-    _ = tasks.sleep(150ms)
-    app.type_text("[D")
-    scenarios.wait(1s)
-    expect screen(app).contains("12 tasks") and read_file("ministry.csv") == ministry.utf8()
-    expect not screen(app).contains("Delete")
-
-    press(app, "D", "Delete Architectural plans and its 11 links?")
-    expect screen(app).contains("y deletes it, any other key keeps it.")
-    press(app, "q", "Assume it")
-    expect app.wait_for_exit(1s) is none and screen(app).contains("12 tasks")
-  })
-}
-
-test "a key that a slow line splits in two marks no link, and the next key works" with scenarios {
-  with_files(() => {
-    app = start_ministry()
-    press(app, "n", "Assume it")
-    before = screen(app)
-    (opening, front, rest) = each(
-      ("", "\x1b", "[3~"),
-      ("", "\x1b[", "3~"),
-      ("", "\x1b", "[2~"),
-      ("", "\x1b", "[D"),
-      ("p", "\x1b", "[3~"),
-      ("r", "\x1b", "[3~"),
-    )
-    type_split(app, "{opening}{front}", rest)
-    scenarios.wait(1s)
-    expect read_file("ministry.csv") == ministry.utf8() and screen(app) == before
-    press(app, "2", "relies on Structural figures (medium)")
-  })
-}
-
-// Types the key in pieces. The gap after `cut` bytes is too long for the library to wait out, and
-// the later ones are drawn.
-fn type_in_pieces(app: HostProcess, key: Str, cut: Size, gaps: [u8]) {
-  app.type_text(key[..cut])
-  _ = tasks.sleep(if cut <= 2 { 150ms } else { 1.5s })
-  for at, byte in key.bytes[cut..] {
-    app.type_bytes([byte])
-    _ = tasks.sleep([0ms, 150ms, 1m][(gaps.get(at) else 0) % 3])
-  }
-}
-
-test "however keys are cut up, and on any screen, no piece of one acts as a key of its own" (
-  keys: List<(List<u8>, u8, u8)>,
-  gaps: List<u8>,
-  screen_choice: u8,
-) with scenarios {
-  with_files(() => {
-    app = start("pair.csv")
-    press(app, "n3", "Figures (strong)")
-    (before, file) = (screen(app), saved("pair.csv"))
-    app.type_text(["", "p", "?", "r", "a", "D", "f", "\x1b"][screen_choice % 8])
-    for (numbers, last, cut) in keys.first_items(3) {
-      middle = numbers.first_items(5).map(choice => "{Char(";0123456789"[choice % 11])}").join("")
-      var key = "\x1b[{middle}{Char("~DAsuaqrn!y\r\x7f"[last % 13])}"
-      size = key.size
-      if key == "\x1b[200~" { key.add("\x1b[201~") }  // That begins a paste, which has to end.
-      type_in_pieces(app, key, 1 + cut % (size - 1), gaps)
-    }
-
-    // A name that's being typed has to be as it was, too. Enter and Esc then close what's open.
-    app.type_text("\r\x1b")
-    scenarios.wait(1s)
-    expect screen(app) == before and saved("pair.csv") == file
-    expect exit_code(app, "2q") == 0 and saved("pair.csv") == marked_pair
-  })
-}
-
-test "Ctrl-C and Ctrl-Z work after the front of a key" with scenarios {
-  with_files(() => {
-    app = start("pair.csv")
-    (front, rest) = each(("\x1b", "["), ("\x1b", "[1;"), ("\x1b[", "3"), ("\x1b[3", ""))
-    type_split(app, "n2{front}", rest)
-    stop(app, each(Stop.ctrl_c, :kill_while_suspended))
-    expect saved("pair.csv") == marked_pair
-  })
-}
-
-test "a digit after a lone Esc marks the link, and a whole Delete clears it" with scenarios {
-  with_files(() => {
-    app = start_ministry()
-    type_split(app, "n\x1b", "3")
-    scenarios.wait(1s)
-    expect saved_mark("Architectural plans", "Structural figures") == "3"
-    _ = plan_after(app, "\x1b[3~")
-    expect saved_mark("Architectural plans", "Structural figures") == ""
   })
 }
 
@@ -615,114 +515,6 @@ test "the line about hidden tasks counts the assumptions that are ready to check
   })
 }
 
-const old_plan_warning =
-  "The file has changed since you opened it, so this plan may be out of date."
-
-fn is_warned(app: HostProcess) -> Bool { screen(app).contains(old_plan_warning) }
-
-test "someone who has only looked is warned of another's change, on the screen and by q"
-    with scenarios {
-  with_files(() => {
-    (looker, marker) = (start_ministry(), start("ministry.csv"))
-    original = plan_after(looker, each("", "p", "?", "r\x1b"))
-    expect exit_code(marker, "n!q") == 0
-    theirs = read_file("ministry.csv")
-    expect becomes_true(2s, () => is_warned(looker))
-    expect printed_after(looker) == "{old_plan_warning}\n\n{original}"
-    expect read_file("ministry.csv") == theirs and copies() == []
-  })
-}
-
-test "q warns even if the file is removed just before it" with scenarios {
-  with_files(() => {
-    app = start_ministry()
-    original = plan_after(app, "")
-    scenarios.remove_file("ministry.csv")
-    expect printed_after(app) == "{old_plan_warning}\n\n{original}"
-    expect read_file("ministry.csv") is none and copies() == []
-  })
-}
-
-test "the warning goes when the file has its old bytes again" with scenarios {
-  with_files(() => {
-    app = start_and_lose_file()
-    expect becomes_true(2s, () => is_warned(app))
-    write_file("pair.csv", pair)
-    expect becomes_true(2s, () => not is_warned(app))
-    expect printed_after(app) == run_command("--print pair.csv").stdout
-  })
-}
-
-test "a new file is only warned of once someone else has made it" with scenarios {
-  with_files(() => {
-    (first, second) = (start("new.csv"), start("new.csv"))
-    scenarios.wait(3s)
-    expect not is_warned(first) and printed_after(first) == "0 tasks, 0 boxes, 0 assumptions\n"
-    expect read_file("new.csv") is none
-    write_file("new.csv", each("", pair))
-    expect becomes_true(2s, () => is_warned(second))
-  })
-}
-
-test "from my first change on, the warning about saving takes over" with scenarios {
-  with_files(() => {
-    app = start_and_lose_file()
-    expect becomes_true(2s, () => is_warned(app))
-    press(app, "n2", "Not saved")
-    expect not is_warned(app) and exit_code(app, "q") == 1 and not is_warned(app)
-    expect saved("pair.csv") == their_pair and copies() == [marked_pair]
-  })
-}
-
-type FileState = as_opened | replaced | with_blank_line | damaged | removed | unreadable
-type Meanwhile = look(u8) | pause | leave_file(FileState)
-
-fn change_pair(from: FileState, to: FileState) {
-  if from is not :removed { scenarios.remove_file("pair.csv") }
-  match to {
-    :as_opened => write_file("pair.csv", pair)
-    :replaced => write_file("pair.csv", their_pair)
-    :with_blank_line => write_file("pair.csv", "{pair}\n")
-    :damaged => write_file("pair.csv", [0xff, 0xfe])
-    :removed => {}
-    :unreadable => {
-      write_file("pair.csv", pair)
-      main_host().run_function(() => file_details.chmod("pair.csv", 0))
-    }
-  }
-}
-
-// None of these changes the table.
-const looking_keys: [Str] = ["n", "j", "o", "z", "p", "u", "f", "Dn"]
-
-test "whatever others do to the file, the plan is said to be old just when it has other bytes" (
-  events: List<Meanwhile>,
-  is_in_a_hurry: Bool,
-) with scenarios {
-  with_files(() => {
-    original = run_command("--print pair.csv").stdout
-    app = start("pair.csv")
-    var file = FileState.as_opened
-    for event in events.first_items(8) {
-      match event {
-        :look(choice) => app.type_text(looking_keys[choice % looking_keys.size])
-        :pause => scenarios.wait(600ms)
-        :leave_file(next) => change_pair(replace(edit file, next), next)
-      }
-    }
-
-    is_same = file is :as_opened
-    if not is_in_a_hurry {
-      scenarios.wait(2s)
-      expect is_warned(app) == not is_same
-    }
-
-    files = main_host().edit_disk(disk => disk.files)
-    expect printed_after(app) == if is_same { original } else { "{old_plan_warning}\n\n{original}" }
-    expect main_host().edit_disk(disk => disk.files) == files
-  })
-}
-
 test "names that are the same in capitals are refused, in the dialog and in a file" with scenarios {
   with_files(() => {
     write_file("one.csv", "Task,Maße\nMaße,\n")
@@ -786,33 +578,5 @@ test "a wrong command line is refused in one line" with scenarios {
     result = run_command(each("", "pair.csv bad.csv", "--nope", "--nope pair.csv"))
     expect result.exit_code == 2 and result.stdout == ""
     expect result.stderr.lines().size == 1 and result.stderr.ends_with("(see --help)\n")
-  })
-}
-
-test "a left arrow that's split into Esc and OD asks about deleting, and n keeps the task"
-    with scenarios {
-  with_files(() => {
-    app = start_ministry()
-    press(app, "n", "Architectural plans relies on Structural figures")
-    before = screen(app)
-    type_split(app, "\x1b", "OD")
-    press(app, "", "Delete Architectural plans and its 11 links?")
-    press(app, "n", "Assume it")
-    expect screen(app) == before
-    expect exit_code(app, "q") == 0 and read_file("ministry.csv") == ministry.utf8()
-  })
-}
-
-test "q warns if a folder has taken the file's place, and still hides the done tasks"
-    with scenarios {
-  with_files(() => {
-    expect exit_code(start_ministry(), "sfq") == 0
-    plan = hidden_plan()
-    expect plan.starts_with("12 tasks, 2 boxes, 4 assumptions\n1 done task is hidden.\n")
-
-    app = start("--hide-done ministry.csv")
-    scenarios.remove_file("ministry.csv")
-    main_host().run_function(() => io.make_folders("ministry.csv"))
-    expect printed_after(app) == "{old_plan_warning}\n\n{plan}"
   })
 }

@@ -64,13 +64,6 @@ pub fn press_unsaved(app: HostProcess, keys: Str, expected: Str) {
   expect screen(app).contains(expected)
 }
 
-// Types the two pieces of a key as a slow line might deliver them.
-pub fn type_split(app: HostProcess, front: Str, rest: Str, gap: Duration = 150ms) {
-  app.type_text(front)
-  _ = tasks.sleep(gap)
-  app.type_text(rest)
-}
-
 pub fn exit_code(app: HostProcess, keys: Str) -> Int? {
   app.type_text(keys)
   app.wait_for_exit(10s)

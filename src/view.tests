@@ -1,36 +1,13 @@
-// A Session runs the view with no terminal.
+// What's on every screen, and the screens of the plan and the help.
 import random
-import extra/tui
 import ./links { Cell }
-import ./matrix { Link, Matrix }
+import ./matrix { Link }
 import ./report { all_lines }
 import ./samples {
-  closure, in_progress, is_assumed, matrix_of, project_matrix, random_matrix, ready_tasks, shuffled,
+  closure, in_progress, matrix_of, project_matrix, random_matrix, ready_tasks, shuffled,
 }
-
-data Trial { app: App, session: ui.Session, mode: Mode = :marking, fragment: Fragment = :nothing }
-
-fn Trial.of(sample: Matrix, size: (Int, Int) = (80, 24)) -> Trial {
-  Trial { app: App.new(sample), session: ui.Session.new(size) }
-}
-
-// Returns the text on the screen after these keys are typed.
-fn Trial.press(edit self, keys: Str) -> ignorable Text { @frame_after(keys).text() }
-
-fn Trial.frame_after(edit self, keys: Str) -> tui.Frame {
-  @session.send_keys(keys)
-  @session.render((edit provider) => with ui.View = edit provider {
-    show(edit @app, edit @mode, edit @fragment, warning: none)
-  })
-}
-
-// The lines of the table, which are those from the second to the first that's blank.
-fn table_in(screen: Str) -> Text {
-  screen.lines()[1..]
-    .split_where(line => line.is_blank())[0]
-    .map(line => line.trim_end())
-    .join("\n")
-}
+import ./tests/helpers/screen_model { expect_model_table, model_rows, model_signs }
+import ./tests/helpers/trial { Trial, escape, table_in }
 
 test "rows and columns are reordered together, and each circle is boxed" {
   var trial = Trial.of(matrix_of(5, "ab3! ba2! ac1 cd3 dc1 de2"))
@@ -86,131 +63,6 @@ test "the cursor stops at the edges, and a large table scrolls to it" {
   expect screen.contains(" ←↑ ")
   trial.press("\x1b[5~\x1b[H")
   expect trial.app.cursor == Cell { task: 15, source: 0 }
-}
-
-// A line of the whole table: what's beside it, and then four characters for each column.
-data ModelLine { margin: Text, cells: Text }
-
-// The tasks that should have a row, from the top.
-fn model_rows(app: App) -> List<Size> {
-  order = if app.is_reordered { copy app.plan.order } else { app.plan.matrix.tasks() }
-  order.filter(task => not app.hides_done or app.plan.matrix.stages[task] is not :done)
-}
-
-// Takes just the order and the assumptions from the plan, and works out the rest from the marks.
-fn model_lines(app: App) -> List<ModelLine> {
-  (marks, order) = (app.plan.matrix, model_rows(app))
-  (size, rows) = (order.size, List<Size>.filled_by(order.size, row => row))
-  all = closure(marks, (_, _, _) => true)
-  firm = closure(marks, (_, _, link) => not link.can_guess)
-  boxes = order
-    .map(a => rows.filter(at => all[a][order[at]] and all[order[at]][a]))
-    .map(box => if app.is_reordered and box.size > 1 { box } else { [] })
-  (signs, ready) = (model_signs(app), ready_tasks(app.plan.value))
-
-  var lines = List<ModelLine>()
-  for row in 0..=size {
-    above = if row > 0 { boxes[row - 1] } else { [] }
-    box = if row < size { boxes[row] } else { [] }
-    if above != box {
-      lines.push(ModelLine { margin: "", cells: model_edge(above, box, size) })
-    }
-
-    task = order.get(row) else break
-
-    is_in_knot =
-      marks.tasks().any(other => other != task and firm[task][other] and firm[other][task])
-    var cells = ""
-    for column, source in order {
-      cells.add(if is_side(box, column) { "│" } else { " " })
-      cells.add(match marks.link(task, source) {
-        some(link) if link.mark().ends_with("?") => "\{{link.mark()[..1]}}"
-        some(link) if link.mark().ends_with("=") => "({link.mark()[..1]})"
-        some(link) if app.plan.unsettled.has(Cell { task, source }) => "[{link.mark()}]"
-        some(link) => " {link.mark()}".pad_end(3)
-        none => if task != source { " · " } else if is_in_knot { " ◆ " } else { " ■ " }
-      })
-    }
-
-    cells.add(if is_side(box, size) { "│" } else { " " })
-    number = "{app.position_of(task) + 1}".pad_start("{app.size()}".size)
-    stage = if ready.has(task) { '○' } else { [' ', '◐', '✓'][Int(marks.stages[task])] }
-    lines.push(ModelLine { margin: "{signs[task]}{stage}{number} {marks.names[task]}", cells })
-  }
-
-  lines
-}
-
-fn is_side(box: [Size], column: Size) -> Bool { box.first() == column or box.last() == column - 1 }
-
-// The line between two rows, whose boxes have these columns.
-fn model_edge(above: [Size], below: [Size], size: Size) -> Text {
-  var edge = ""
-  for column in 0..=size {
-    edge.add(match (is_side(above, column), is_side(below, column)) {
-      (true, true) => "┼"
-      (true, false) => if above.has(column) { "└" } else { "┘" }
-      (false, true) => if below.has(column) { "┌" } else { "┐" }
-      else => if above.has(column) or below.has(column) { "─" } else { " " }
-    })
-
-    edge.add(if above.has(column) or below.has(column) { "───" } else { "   " })
-  }
-
-  edge
-}
-
-// What's beside each task if the assumption under the cursor proves wrong.
-fn model_signs(app: App) -> List<Char> {
-  (plan, marks) = (app.plan.value, app.plan.matrix)
-  uses = closure(marks, (task, source, _) => not is_assumed(plan, task, source))
-  is_open = app.link()?.assumption == :open
-  listed = marks.tasks()
-    .filter(task => plan.suggested.has(app.cursor) or (is_open and marks.has_begun(task)))
-  revisited = listed.filter(task => uses[task][app.cursor.task])
-  marks.tasks().map(task => {
-    is_doubted = listed.has(task) and revisited.any(source => is_assumed(plan, task, source))
-    if revisited.has(task) { '↺' } else if is_doubted { '?' } else { ' ' }
-  })
-}
-
-// The screen has to show a window on the model, under the right numbers and with the cursor in it.
-fn expect_model_table(app: App, screen: Str, rows: Size) {
-  header = screen.lines()[1]
-  tasks = model_rows(app)
-  if tasks.is_empty() {
-    expect header.is_blank() and screen.contains("No task is left to show")
-    return
-  }
-
-  columns = header.words()
-    .filter_map(word => word.to_int())
-    .map(number => tasks.find(app.task_at(number - 1)) else panic("a hidden task has a column"))
-  expect columns == List<Int>.filled_by(columns.size, at => columns[0] + at)
-  expect columns.any(column => tasks[column] == app.cursor.source)
-
-  margin_width = "{app.size()}".size + 5
-  whole = model_lines(app).map(line => {
-    visible = line.cells.char_list()[4 * columns[0]..4 * (columns[0] + columns.size) + 1]
-    Text("{line.margin.pad_end(margin_width)}{visible.map(char => "{char}").join("")}".trim_end())
-  })
-
-  // The title, the header and four lines at the bottom aren't the table's. Nor is a fifth, which
-  // counts the hidden tasks.
-  hidden = app.size() - tasks.size
-  expect screen.contains("hidden") == (hidden > 0)
-  if hidden > 0 {
-    expect screen.lines()[rows - 5].starts_with(" {hidden} done task")
-  }
-
-  room = rows - if hidden > 0 { 7 } else { 6 }
-  height = min(room, whole.size)
-  expect screen.lines()[2 + height..2 + room].all(line => line.is_blank())
-  shown = screen.lines()[2..2 + height].map(line => Text(line.trim_end()))
-  name = " {app.plan.matrix.names[app.cursor.task]} "
-  in_whole = whole.find_where(line => line.contains(name)) else panic("the model has every row")
-  in_shown = shown.find_where(line => line.contains(name)) else panic("the cursor's row is hidden")
-  expect shown == whole[in_whole - in_shown..].first_items(height)
 }
 
 test "the table is drawn as a plain model has it, in either order and wherever it has scrolled" (
@@ -269,8 +121,6 @@ test "it draws on a screen of any size" (columns: u8, rows: u8, seed: u8) {
   var trial = Trial.of(random_matrix(seed % 12, 4, seed), (columns % 90, rows % 20))
   for keys in ["njl", "D", "ns", "yw", "nc", "zsf", "np", "p?", "?a"] { trial.press(keys) }
 }
-
-const escape = "\x1b"
 
 test "tasks are added one after another, and then their links are marked" {
   var trial = Trial.of(Matrix.new())
@@ -626,12 +476,6 @@ test "on every screen and at any width, the whole first line is reversed" (width
   expect runs.sum(run => tui.display_width(run.text)) == columns
 }
 
-// The two lines below the table.
-fn Trial.details_after(edit self, keys: Str) -> Text {
-  lines = @press(keys).lines()
-  lines[lines.size - 3..lines.size - 1].map(line => line.trim()).join("\n")
-}
-
 test "s begins a ready task at once, f finishes it, and each is one step of undo" {
   var trial = Trial.of(matrix_of(2, "ab1 ba3"))
   for (keys, marks) in [
@@ -693,13 +537,6 @@ test "c says why it's refused, until the assumption's source is done" {
   expect trial.app.plan.matrix == matrix_of(2, "ab1= ba3 a:done b:done")
 }
 
-// The tasks are in the order of entry, and the cursor is on a's row and b's column.
-fn Trial.on_first_link(size: Size, marks: Str) -> Trial {
-  var trial = Trial.of(matrix_of(size, marks))
-  trial.press("o\x1b[5~\x1b[Hl")
-  trial
-}
-
 test "in a begun task's row, a new link is an open assumption, and a new strength keeps its state" {
   knot = "a:begun b:begun c:begun ac1! cb1! ba1!"
   (rest, before, after) = each(
@@ -743,13 +580,6 @@ test "a firm link between tasks that began together can be cleared if others sti
   var trial = Trial.on_first_link(3, "ab1! {rest}")
   expect trial.details_after("0l0").starts_with("a began together")
   expect trial.app.plan.matrix == matrix_of(3, rest)
-}
-
-// Puts the cursor on this cell, without drawing. A table whose tasks were all deleted has no cell.
-fn Trial.go_to(edit self, task: Size, source: Size) {
-  if @app.size() == 0 { return }
-  (row, column) = (@app.position_of(@app.cursor.task), @app.position_of(@app.cursor.source))
-  @app.move_by(@app.position_of(task) - row, @app.position_of(source) - column)
 }
 
 test "doing the ready tasks of a large box in any order follows the first plan to its end" {

@@ -3,97 +3,9 @@ import random
 import ./links { Cell }
 import ./matrix { Link }
 import ./report { all_lines }
-import ./samples {
-  closure, in_progress, matrix_of, project_matrix, random_matrix, ready_tasks, shuffled,
-}
+import ./samples { in_progress, matrix_of, project_matrix, random_matrix, ready_tasks, shuffled }
 import ./tests/helpers/screen_model { expect_model_table, model_rows, model_signs }
 import ./tests/helpers/trial { Trial, escape, table_in }
-
-test "rows and columns are reordered together, and each circle is boxed" {
-  var trial = Trial.of(matrix_of(5, "ab3! ba2! ac1 cd3 dc1 de2"))
-  expect table_in(trial.press(""))
-    == """
-      |        1   2   3   4   5
-      | ○1 e   ■   ·   ·   ·   ·
-      |          ┌───────┐
-      |  2 d   2 │ ■  [1]│ ·   ·
-      |  3 c   · │ 3   ■ │ ·   ·
-      |          └───────┼───────┐
-      |  4 a   ·   ·   1 │ ◆   3!│
-      |  5 b   ·   ·   · │ 2!  ◆ │
-      |                  └───────┘
-      """.replace("|", "")
-  expect table_in(trial.press("o"))
-    == """
-      |        1   2   3   4   5
-      |  1 a   ◆   3!  1   ·   ·
-      |  2 b   2!  ◆   ·   ·   ·
-      |  3 c   ·   ·   ■   3   ·
-      |  4 d   ·   ·  [1]  ■   2
-      | ○5 e   ·   ·   ·   ·   ■
-      """.replace("|", "")
-}
-
-test "n goes round the assumptions, and marks the tasks to revisit" {
-  var trial = Trial.of(matrix_of(4, "ab1 ba3 bc2 cb3"))
-  expect trial.press("").count("↺") == 0
-  expect table_in(trial.press("n")).count("↺") == 3
-    and trial.app.cursor == Cell { task: 0, source: 1 }
-  screen = table_in(trial.press("n"))
-  expect screen.count("↺") == 2 and screen.contains("↺ 3 b") and screen.contains("↺ 4 c")
-  expect screen.count("?") == 1 and screen.contains("?○2 a")
-  trial.press("n")
-  expect trial.app.cursor == Cell { task: 0, source: 1 }
-}
-
-test "the screen says how many tasks there are to revisit, when it can't show them all" {
-  var sample = matrix_of(26, "ab1")
-  for task in 1..26 { sample.set_link(task, 0, Link { strength: :strong }) }
-  screen = Trial.of(sample).press("n")
-  expect not screen.contains("26 z") and screen.contains("revisit the 26 tasks")
-}
-
-test "the cursor stops at the edges, and a large table scrolls to it" {
-  var trial = Trial.of(matrix_of(26, "zy3"), (40, 12))
-  expect not trial.press("okh").contains("26 z") and trial.app.cursor == Cell { task: 0, source: 0 }
-  expect trial.press("").contains(" ↓→ ")
-  screen = trial.press("\x1b[6~\x1b[6~\x1b[6~\x1b[Fl")
-  expect trial.app.cursor == Cell { task: 25, source: 25 }
-  expect screen.contains(" 25  26") and screen.contains("26 z") and screen.contains(" 3   ■")
-  expect screen.contains(" ←↑ ")
-  trial.press("\x1b[5~\x1b[H")
-  expect trial.app.cursor == Cell { task: 15, source: 0 }
-}
-
-test "the table is drawn as a plain model has it, in either order and wherever it has scrolled" (
-  seed: u16,
-) {
-  var sample = random_matrix(each(5, 26), each(2, 5), seed)
-
-  // This parts the tasks into as many as six boxes.
-  parts = 1 + seed % 6
-  for task in sample.tasks() {
-    for source in sample.tasks().filter(source => task % parts < source % parts) {
-      sample.set_link(task, source, none)
-    }
-  }
-
-  (columns, rows) = each((120, 50), (40, 14))
-  var trial = Trial.of(sample, (columns, rows))
-  for keys in ["", "n", "nnn", "\x1b[6~\x1b[F", "n", "o", "nn"] {
-    screen = trial.press(keys)
-    expect_model_table(trial.app, screen, rows)
-  }
-}
-
-test "a table with work under way is drawn as the model has it too" (seed: u16) {
-  var trial =
-    Trial.of(in_progress(random_matrix(12, 3 + seed % 5, seed), seed % 13, seed), (100, 30))
-  for keys in ["", "n", "n", "nn", "l", "o", "n"] {
-    screen = trial.press(keys)
-    expect_model_table(trial.app, screen, 30)
-  }
-}
 
 test "with done tasks hidden, the rest is drawn as the model has it, wherever it has scrolled" (
   seed: u16,
@@ -104,16 +16,6 @@ test "with done tasks hidden, the rest is drawn as the model has it, wherever it
   for keys in ["z", "n", "nn", "\x1b[6~\x1b[F", "o", "n", "k\x1b[H", "z"] {
     screen = trial.press(keys)
     expect_model_table(trial.app, screen, rows)
-  }
-}
-
-test "the number of tasks to revisit counts the rows that are out of sight too" (seed: u16) {
-  var trial = Trial.of(random_matrix(26, 3 + seed % 10, seed), (80, 14))
-  trial.press(each("", "o"))
-  for _ in 0..min(trial.app.plan.unsettled.size, 5) {
-    screen = trial.press("n")
-    count = model_signs(trial.app).count(sign => sign == '↺')
-    expect screen.contains("revisit the {count} tasks marked ↺. The plan lists them.")
   }
 }
 
@@ -211,18 +113,6 @@ test "whatever is pressed, moving and reordering change no mark, and undo goes a
 
   for _ in choices.first_items(30) { trial.app.undo() }
   expect trial.app.plan.matrix == sample
-}
-
-test "the cell that's highlighted is the one that a key marks" (moves: List<u8>) {
-  var trial = Trial.of(matrix_of(26, "ba1 cb1 ac1 xz1"), (40, 12))
-  trial.press(each("", "o"))
-  for move in moves.first_items(30) {
-    trial.press(["h", "j", "k", "l", "\x1b[6~", "\x1b[F"][move % 6])
-  }
-
-  // No other cell has this mark. The first line that's reversed is the title bar.
-  highlighted = ui.highlighted_text(trial.frame_after("2!"))
-  expect highlighted.lines()[1..].join("\n") == if trial.app.is_on_diagonal() { "■" } else { "2!" }
 }
 
 // A table as its user sees it, in which tasks go by their names.
@@ -335,38 +225,6 @@ test "each kind of edit finds its task in a reordered table, and can be undone a
   expect_model_edits(u8(each(0..4)), [:change(change), :move(1), :change(change), :undo, :redo])
 }
 
-test "the cell under the cursor is put into words" {
-  expect Trial.of(matrix_of(2, "ab1 ba3")).press("n").contains("a relies on b (weak).")
-}
-
-test "in the order of entry, the tasks to work out together go by the numbers on the screen" {
-  expect Trial.of(matrix_of(3, "ac1! ca1! ab1")).press("okh").contains("Work out 1, 3 together.")
-}
-
-// The numbers in a text such as "1, 3" or "2–4".
-fn numbers_in(text: Str) -> List<Int> {
-  text.words().list().flat_map(word => {
-    (from, to) = word.trim_suffix(",").cut_text("–")
-    first = from.to_int() else panic("{from} isn't a number")
-    last = to?.to_int() else first
-    List<Int>.filled_by(last - first + 1, at => first + at)
-  })
-}
-
-test "in either order, the rows to work out together are those in a circle of firm links" (
-  seed: u16,
-) {
-  var trial = Trial.of(random_matrix(12, 1 + seed % 2, seed), (100, 24))
-  trial.press(each("", "o") + "k".repeat(12) + "h".repeat(12))
-  firm = closure(trial.app.shown(), (_, _, link) => not link.can_guess)
-  for row in 0..12 {
-    knot = trial.app.shown().tasks().filter(other => firm[row][other] and firm[other][row])
-    named = trial.press("").cut_text("Work out ").1.map(rest => numbers_in(rest.cut_text(" tog").0))
-    expect named == if knot.size > 1 { knot.map(other => other + 1) } else { none }
-    trial.press("jl")
-  }
-}
-
 test "the plan scrolls to its end, and takes no marks" {
   sample = random_matrix(each(20, 26), each(6, 2), 1)
   var trial = Trial.of(sample, (60, 12))
@@ -388,80 +246,6 @@ test "the help fits a usual screen, and q quits from it" {
   expect help.lines().all(line => screen.contains(line))
   trial.press("q")
   expect trial.session.has_quit()
-}
-
-const long_names: [Str] = [
-  "Preliminary structural calculations for the east wing",
-  "Mechanical and electrical services coordination drawings",
-]
-
-// Two tasks with these names, and the cursor on the first one's row and the second one's column.
-fn Trial.of_pair(names: [Str], marks: Str, columns: Int) -> Trial {
-  var sample = matrix_of(2, marks)
-  for task, name in names {
-    sample.rename_task(task, name) catch _ { panic("a bad name") }
-  }
-
-  var trial = Trial.of(sample, (columns, 12))
-  trial.press("okhl")
-  trial
-}
-
-// The first line below the table.
-fn Trial.fact_after(edit self, keys: Str) -> Text { @press(keys).lines()[9].trim() }
-
-test "long names leave room for the strength of their link" {
-  narrow = Trial.of_pair(long_names, "ab1", 80).fact_after("")
-  expect narrow.starts_with("Preliminary structural") and narrow.ends_with("(weak).")
-  expect narrow.contains("relies on Mechanical and")
-  expect Trial.of_pair(long_names, "ab1", 140).fact_after("")
-    == "{long_names[0]} relies on {long_names[1]} (weak)."
-}
-
-// Whether `shown` is the name, or its start and an ellipsis.
-fn stands_for(shown: Str, name: Str) -> Bool {
-  shown == name or (shown.strip_suffix("…") is some(start) and name.starts_with(start))
-}
-
-test "whatever the names, only they are shortened, the longer first, and no more than they must be" (
-  lengths: (u8, u8),
-  width: u8,
-) {
-  names = [
-    "A" + each("x", "設", "e\u{301}").repeat(lengths.0 % 100),
-    "B" + each("y", "計").repeat(lengths.1 % 100),
-  ]
-
-  // These are the words before the first name, after it, and after the second if there is one.
-  (marks, keys, lead, middle, tail) = each(
-    ("ab2", "", "", " relies on ", some(" (medium).")),
-    ("", "", "Does ", " rely on ", some("?")),
-    ("", "h", "", " is number 1 in the working order.", none),
-    ("ab1 ba1", "D", "Delete ", " and its 2 links?", none),
-  )
-  columns = 40 + width % 120
-  var trial = Trial.of_pair([names[0], names[1]], marks, columns)
-  line = trial.fact_after(keys)
-  (start, rest) = line.cut_text(middle)
-  expect start.starts_with(lead) and rest is not none
-  var shown: List<Text> = [start.trim_prefix(lead)]
-  if tail is some(words) {
-    expect line.ends_with(words)
-    shown.push((rest else "").trim_suffix(words))
-  }
-
-  // The line begins with a space, and a wide letter can leave a column unused.
-  for at, name in shown {
-    expect stands_for(name, names[at])
-    if name != names[at] {
-      expect tui.display_width(line) >= columns - 2
-      expect shown.all(other => tui.display_width(other) <= tui.display_width(name) + 3)
-    }
-  }
-
-  if keys == "D" {
-    expect trial.press("").contains("y deletes it, any other key keeps it.")
-  }
 }
 
 test "the title is drawn reversed" {

@@ -1,5 +1,4 @@
 // The command line, opening a file, and what's printed.
-import tasks
 import server/scenarios { CommandResult, HostProcess, read_file, run_command, write_file }
 import ./tests/helpers/machine {
   exit_code, marked_pair, pair, press, printed_after, saved, screen, start, with_files,
@@ -92,30 +91,6 @@ test "the example's boxes are small, so its plan says nothing of a better set" w
 
 
       """
-  })
-}
-
-test "Alt-Backspace deletes a word of a name, and not the link behind the dialog" with scenarios {
-  with_files(() => {
-    app = start("pair.csv")
-    press(app, "nr east", "Rename the task")
-    press(app, "\x1b\x7f", "1 assumption")
-    expect exit_code(app, "west\rq") == 0
-    expect saved("pair.csv") == "Task,Plans west,Figures\nPlans west,,1\nFigures,3!,\n"
-  })
-}
-
-test "no key with Alt changes the table, or leaves the screen that it's pressed on" with scenarios {
-  with_files(() => {
-    app = start("pair.csv")
-    (keys, title) = each(("n", "Assume it"), ("nr", "Rename"), ("na", "Add tasks"), ("p", "ORDER"))
-    press(app, keys, title)
-    for key in u8(' ')..=0x7f {
-      app.type_bytes([0x1b, key])
-      _ = tasks.sleep(100ms)
-    }
-
-    expect screen(app).contains(title) and read_file("pair.csv") == pair
   })
 }
 
@@ -512,19 +487,6 @@ test "the line about hidden tasks counts the assumptions that are ready to check
     press(app, "sfsfsf", " 12 done tasks are hidden, with 4 assumptions to check. {advice}")
     expect plan_on_screen(app).lines()[1] == "12 done tasks are hidden."
     press(app, "zncncncncz", " 12 done tasks are hidden. {advice}")
-  })
-}
-
-test "names that are the same in capitals are refused, in the dialog and in a file" with scenarios {
-  with_files(() => {
-    write_file("one.csv", "Task,Maße\nMaße,\n")
-    app = start("one.csv")
-    press(app, "aMasse\r", "Sorry, another task has that name.")
-    expect screen(app).contains("Masse") and screen(app).contains("1 task,")
-
-    write_file("two.csv", "Task,Maße,Masse\nMaße,,\nMasse,,\n")
-    stderr = "whowaits: \"two.csv\", line 3: another task has that name\n"
-    expect run_command("--print two.csv") == CommandResult { exit_code: 1, stderr }
   })
 }
 

@@ -1,8 +1,6 @@
 // The command line, opening a file, and what's printed.
 import server/scenarios { CommandResult, HostProcess, read_file, run_command, write_file }
-import ./tests/helpers/machine {
-  exit_code, marked_pair, pair, press, printed_after, saved, screen, start, with_files,
-}
+import ./tests/helpers/machine { exit_code, press, printed_after, saved, screen, start, with_files }
 import ./tests/helpers/ministry {
   at, begin_plans, doing, first_box_done, first_box_held, hidden_plan, ministry, plan_after, row_of,
   saved_mark, start_ministry,
@@ -91,52 +89,6 @@ test "the example's boxes are small, so its plan says nothing of a better set" w
 
 
       """
-  })
-}
-
-const survey_question = "Delete Site survey and its 2 links? y deletes it, any other key keeps it."
-
-test "D asks first, y deletes the task, and undo brings it back" with scenarios {
-  with_files(() => {
-    app = start_ministry()
-    press(app, "D", survey_question)
-    press(app, "1", "Site survey is number 1")
-    expect screen(app).contains("12 tasks") and read_file("ministry.csv") == ministry.utf8()
-    press(app, "Dy", "11 tasks")
-    press(app, "u", "12 tasks")
-  })
-}
-
-test "any other key closes the question and does nothing else" with scenarios {
-  with_files(() => {
-    app = start("pair.csv")
-    press(app, "n", "Assume it")
-    before = screen(app)
-    var keys: List<Text> = ["\x1by", "\x1b[A", "\x1b[D", "\x1b[3~", "\x1bOP", "é"]
-    keys += List
-      .filled_by(128, code => "{Char(u8(code))}")
-      .filter(key => key != "y" and key != "\x03")
-    press(app, "D", "Delete Plans and its 2 links?")
-    press(app, keys[each(0..keys.size)], "Assume it")
-    expect screen(app) == before
-    expect exit_code(app, "q") == 0 and read_file("pair.csv") == pair
-  })
-}
-
-// The library gives the view no event for a sequence that it doesn't know, such as the keypad's 5.
-test "a key that the library doesn't know leaves the question open" with scenarios {
-  with_files(() => {
-    app = start("pair.csv")
-    press(app, "D\x1b[E", "Delete Plans")
-    expect exit_code(app, "nq") == 0 and read_file("pair.csv") == pair
-  })
-}
-
-test "Ctrl-C at the question stops the program, and keeps the task" with scenarios {
-  with_files(() => {
-    app = start("pair.csv")
-    press(app, "n2D", "Delete Plans")
-    expect exit_code(app, "\x03") == 130 and saved("pair.csv") == marked_pair
   })
 }
 

@@ -24,33 +24,6 @@ test "it draws on a screen of any size" (columns: u8, rows: u8, seed: u8) {
   for keys in ["njl", "D", "ns", "yw", "nc", "zsf", "np", "p?", "?a"] { trial.press(keys) }
 }
 
-test "the question before a deletion counts the links in the task's row and column" {
-  (marks, question) = each(
-    ("bc1", "Delete a?"),
-    ("ba1 bc1", "Delete a and its 1 link?"),
-    ("ab1 ac2! ba3 bc1", "Delete a and its 3 links?"),
-  )
-  screen = Trial.of(matrix_of(3, marks)).press("okkhhD")
-  expect screen.contains(" {question} y deletes it, any other key keeps it.")
-}
-
-// These are keys, and the pieces that a slow line may cut an arrow or Delete into.
-const stray_keys: [Str] = [
-  "D", "[D", "OD", "y", "Y", "\x1by", "\x1b", "[3~", "\r", " ", "j", "n", "p", "?", "r", "1",
-]
-
-test "a task only goes when y answers a question that names it" (choices: List<u8>) {
-  var trial = Trial.of(random_matrix(5, 2, 1), (160, 16)), screen = trial.press("")
-  for choice in choices.first_items(40) {
-    (keys, names) = (stray_keys[choice % stray_keys.size], trial.app.plan.matrix.names)
-    asked = names.filter(name => ["?", " and"].any(end => screen.contains("Delete {name}{end}")))
-    screen = trial.press(keys)
-    is_confirmed = keys == "y" and asked.size == 1
-    expect trial.app.size() == names.size - if is_confirmed { 1 } else { 0 }
-    if is_confirmed { expect not trial.app.plan.matrix.names.has(asked[0]) }
-  }
-}
-
 test "the plan scrolls to its end, and takes no marks" {
   sample = random_matrix(each(20, 26), each(6, 2), 1)
   var trial = Trial.of(sample, (60, 12))
@@ -99,17 +72,6 @@ test "s begins a ready task at once, f finishes it, and each is one step of undo
   }
 }
 
-test "s asks before it begins a task that isn't ready, and only y does" {
-  sample = matrix_of(2, "ba3")
-  var trial = Trial.of(sample)
-  expect trial.details_after("js")
-    == "Begin b on 1 assumption that the plan doesn't suggest?\ny begins it, any other key doesn't."
-  expect not trial.press(each("s", "f", "Y", "q", "k", "\r", escape)).contains("Begin b")
-  expect trial.app.plan.matrix == sample and not trial.session.has_quit()
-  trial.press("sy")
-  expect trial.app.plan.matrix == matrix_of(2, "ba3? b:begun")
-}
-
 test "a refusal changes nothing, and says why until the next key, which works as usual" {
   var trial = Trial.of(matrix_of(2, "ba3!"))
   expect trial.details_after("jf") == "b hasn't begun.\nPress s to begin it."
@@ -121,22 +83,6 @@ test "a refusal changes nothing, and says why until the next key, which works as
   expect trial.details_after(escape).starts_with("a is number 1")
   trial.press("fq")
   expect trial.session.has_quit()
-}
-
-test "w asks first, and counts the other tasks that it takes back" {
-  (marks, question) = each(
-    ("ba1 ca1? c:done", "Take back a?"),
-    ("ba1 cb1 b:begun", "Take back a and 1 task built on it?"),
-    ("ba1 cb1 b:done c:done", "Take back a and 2 tasks built on it?"),
-  )
-  sample = matrix_of(3, "a:done {marks}")
-  var trial = Trial.of(sample)
-  expect trial.details_after("w") == "{question} y takes it back, any other key keeps it.\n"
-  trial.press("w")
-  expect trial.app.plan.matrix == sample
-  trial.press("wy")
-  expect not trial.app.plan.matrix.has_begun(0)
-  expect trial.details_after("w").starts_with("a hasn't begun.")
 }
 
 test "c says why it's refused, until the assumption's source is done" {

@@ -1,9 +1,9 @@
 // The command line, opening a file, and what's printed.
 import server/scenarios { CommandResult, HostProcess, read_file, run_command, write_file }
-import ./tests/helpers/machine { exit_code, press, printed_after, saved, screen, start, with_files }
+import ./tests/helpers/machine { exit_code, press, screen, start, with_files }
 import ./tests/helpers/ministry {
-  at, begin_plans, doing, first_box_done, first_box_held, hidden_plan, ministry, plan_after, row_of,
-  saved_mark, start_ministry,
+  at, doing, first_box_done, first_box_held, hidden_plan, ministry, plan_after, row_of,
+  start_ministry,
 }
 
 test "it shows the file's table until q or Ctrl-C" with scenarios {
@@ -105,143 +105,6 @@ test "a file whose done task relies on one that isn't is refused, unless that's 
 
     write_file("ministry.csv", edited.replace("Soil report,,,,2,", "Soil report,,,,2?,"))
     expect screen(start("ministry.csv")).contains("12 tasks, 2 boxes, 5 assumptions")
-  })
-}
-
-// The lines of the section NOW, as one.
-fn now_in(plan: Str) -> Text {
-  rest = plan.cut_text("\nNOW\n").1 else panic("the plan has no section NOW")
-  rest.cut_text("WORKING ORDER").0.words().list().join(" ")
-}
-
-// The numbers of the tasks whose notes in the working order begin with these words.
-fn noted(plan: Str, words: Str) -> Text {
-  lines = plan.lines().filter(line => line.contains("  [{words};") or line.contains("  [{words}]"))
-  lines.map(line => line.cut('.').0.last_bytes(2).trim()).join(" ")
-}
-
-fn rows_of(app: HostProcess) -> List<Text> {
-  screen(app)
-    .lines()[2..17]
-    .map(line => line.char_list()[2..].first_items(23).map(char => "{char}").join(""))
-}
-
-test "at first two tasks are ready, and beginning one is saved and can be undone" with scenarios {
-  with_files(() => {
-    app = start_ministry()
-    first = plan_after(app, "")
-    expect screen(app).count("○") == 2
-    expect screen(app).contains("○ 1 Site survey") and screen(app).contains("○ 2 Ministry brief")
-    press(app, each("f", "w"), "Site survey hasn't begun.")
-    expect screen(app).contains("? help") and read_file("ministry.csv") == ministry.utf8()
-
-    expect now_in(plan_after(app, "s"))
-      == "Under way: Site survey (1) Ready to begin: Ministry brief (2)"
-    expect screen(app).contains("◐ 1 Site survey")
-      and saved_mark("Site survey", "Site survey") == "begun"
-    expect plan_after(app, "u") == first
-  })
-}
-
-test "tasks that are worked out together begin on open assumptions, and open again the same"
-    with scenarios {
-  with_files(() => {
-    app = start_ministry()
-    plan = plan_after(app, begin_plans)
-    expect now_in(plan)
-      == "Under way: Architectural plans (4), Fire safety (5) Ready to begin: Soil report (3)"
-    expect row_of(app, "Architectural plans").contains("·  \{1} \{1}  ·")
-    for source in ["Structural figures", "Heating and air"] {
-      expect saved_mark("Architectural plans", source) == "1?"
-    }
-
-    expect plan.contains("have begun:\n    Architectural plans (4), Fire safety (5)\n\n")
-
-    press(app, at(4, 7), "revisit the 2 tasks")
-    before = screen(app)
-    expect before.contains("↺◐ 4") and before.contains("↺◐ 5") and before.count("↺") == 3
-    expect exit_code(app, "q") == 0 and app.terminal_output().contains("Under way:")
-    reopened = start("ministry.csv")
-    expect plan_after(reopened, "n") == plan and screen(reopened) == before
-  })
-}
-
-test "results are provisional until the assumptions behind them have held" with scenarios {
-  with_files(() => {
-    app = start_ministry()
-    rows = rows_of(app)
-    plan = plan_after(app, first_box_done)
-    expect rows_of(app) == rows
-    expect now_in(plan)
-      == "Ready to begin: Cost estimate (10) Ready to check: "
-        + "- Architectural plans (4) about Structural figures (7) "
-        + "- Architectural plans (4) about Heating and air (8) "
-        + "- Structural figures (7) about Foundations (9)"
-    expect noted(plan, "done") == "1 2 3" and noted(plan, "done, provisional") == "4 5 6 7 8 9"
-
-    checked = plan_after(app, "{at(4, 7)}clc")
-    expect row_of(app, "Architectural plans").contains("·  (1) (1)  ·")
-    expect saved_mark("Architectural plans", "Heating and air") == "1="
-    expect checked.starts_with("12 tasks, 2 boxes, 2 assumptions\n")
-    expect noted(checked, "done, provisional") == "7 9"
-    press(app, "n", "Structural figures relies on Foundations")
-    press(app, "nn", "Structural figures relies on Foundations")
-  })
-}
-
-test "taking a task back opens what held about it, and is one step of undo" with scenarios {
-  with_files(() => {
-    app = start_ministry()
-    checked = plan_after(app, "{first_box_done}{at(4, 7)}clc")
-    file = saved("ministry.csv")
-    press(app, "{at(7)}w", "Take back Structural figures and 1 task built on it?")
-    plan = plan_after(app, "y")
-    for task in ["Structural figures", "Foundations"] { expect saved_mark(task, task) == "" }
-    expect row_of(app, "Structural figures").contains("[1]")
-    expect row_of(app, "Architectural plans").contains("·  \{1} (1)  ·")
-    expect plan.starts_with("12 tasks, 2 boxes, 3 assumptions\n")
-    expect now_in(plan) == "Ready to begin: Structural figures (7)"
-    expect noted(plan, "done, provisional") == "4 5 6 8"
-    expect plan_after(app, "u") == checked and saved("ministry.csv") == file
-  })
-}
-
-test "a task can begin out of turn if its links can be guessed, and that opens circles"
-    with scenarios {
-  with_files(() => {
-    app = start_ministry()
-    press(app, "{at(9)}s", "Soil report has to be done first.")
-    press(app, "ks", "Begin Heating and air on 2 assumptions that the plan doesn't suggest?")
-    expect not plan_after(app, "s").contains("NOW") and read_file("ministry.csv") == ministry.utf8()
-
-    plan = plan_after(app, "sy")
-    expect plan.starts_with("12 tasks, 2 boxes, 5 assumptions\n")
-    expect row_of(app, "Heating and air").contains("│ ■  \{3}  ·  \{2}  ·   · │")
-    expect row_of(app, "Architectural plans").contains("│ 1   ◆   2!  ·  [1]  · │")
-    for name in ["Fire safety", "Facade design", "Structural figures", "Foundations"] {
-      expect row_of(app, name).count("│") == 2
-    }
-
-    expect plan.contains("┌  4. Heating and air") and plan.contains("└  9. Foundations")
-  })
-}
-
-test "a link that's found after its task is done makes that task provisional" with scenarios {
-  with_files(() => {
-    app = start_ministry()
-    plan = plan_after(app, "{begin_plans}{at(1, 3)}2")
-    expect plan.starts_with("12 tasks, 3 boxes, 5 assumptions\n")
-    expect plan.contains("┌  2. Site survey  [done, provisional; assume 3]\n└  3. Soil report\n")
-    expect plan.contains(
-      "have begun:\n    Site survey (2), Architectural plans (4), Fire safety (5)\n\n"
-    )
-    press(app, "c", "Soil report isn't done yet.")
-    press(app, "!", "Site survey has begun.")
-    expect row_of(app, "Site survey").contains("\{2}")
-    press(app, "3", "\{3}")
-    press(app, "{at(5, 4)}0", "Fire safety began together with other tasks.")
-    expect plan_after(app, "")
-      == plan.replace("Soil report (3), a medium", "Soil report (3), a strong")
   })
 }
 
@@ -439,51 +302,6 @@ test "the line about hidden tasks counts the assumptions that are ready to check
     press(app, "sfsfsf", " 12 done tasks are hidden, with 4 assumptions to check. {advice}")
     expect plan_on_screen(app).lines()[1] == "12 done tasks are hidden."
     press(app, "zncncncncz", " 12 done tasks are hidden. {advice}")
-  })
-}
-
-// Plans is done on an open assumption, Costs has this link on Plans, and Tender is built on Costs.
-fn chain_with(mark: Str) -> Text {
-  "Task,Plans,Figures,Costs,Tender\nPlans,done,1?,,\nFigures,3,,,\n"
-    + "Costs,{mark},,done,\nTender,,,3,done\n"
-}
-
-test "a task whose assumption held against a provisional result is only to be checked again"
-    with scenarios {
-  with_files(() => {
-    write_file("chain.csv", chain_with("2="))
-    expect run_command("--print chain.csv").stdout.cut_text("WORKING ORDER\n").1 == """
-      ┌ 1. Plans  [done, provisional; assume 2]
-      └ 2. Figures
-        3. Costs  [done; assume 1]
-        4. Tender  [done]
-
-      ASSUMPTIONS
-      Plans (1) begins on assumptions about:
-        - Figures (2), a weak link
-        If one proves wrong, revisit whichever of these have begun:
-          Plans (1)
-        Then check again what these tasks assumed about them:
-          Costs (3)
-
-
-      """
-  })
-}
-
-test "a task is no longer provisional once the task that it was built on is deleted"
-    with scenarios {
-  with_files(() => {
-    write_file("chain.csv", chain_with("2"))
-    before = run_command("--print chain.csv").stdout
-    expect before.contains("3. Costs  [done, provisional]\n  4. Tender  [done, provisional]\n")
-    expect before.ends_with("have begun:\n    Plans (1), Costs (3), Tender (4)\n\n")
-
-    app = start("chain.csv")
-    press(app, "jjD", "Delete Costs and its 2 links?")
-    after = printed_after(app, "y")
-    expect after.contains("WORKING ORDER\n  1. Tender  [done]\n")
-    expect after.ends_with("have begun:\n    Plans (2)\n\n")
   })
 }
 

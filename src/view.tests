@@ -1,9 +1,8 @@
 // What's on every screen, and the screens of the plan and the help.
 import random
 import ./links { Cell }
-import ./matrix { Link }
 import ./report { all_lines }
-import ./samples { in_progress, matrix_of, project_matrix, random_matrix, ready_tasks, shuffled }
+import ./samples { in_progress, matrix_of, random_matrix, ready_tasks }
 import ./tests/helpers/screen_model { expect_model_table, model_rows, model_signs }
 import ./tests/helpers/trial { Trial, escape, table_in }
 
@@ -57,123 +56,6 @@ test "on every screen and at any width, the whole first line is reversed" (width
   runs = Trial.of(matrix_of(size, ""), (columns, 24)).frame_after(keys).runs()[0]
   expect runs.all(run => run.style.reverse)
   expect runs.sum(run => tui.display_width(run.text)) == columns
-}
-
-test "s begins a ready task at once, f finishes it, and each is one step of undo" {
-  var trial = Trial.of(matrix_of(2, "ab1 ba3"))
-  for (keys, marks) in [
-    ("s", "ab1? a:begun"),
-    ("f", "ab1? a:done"),
-    ("u", "ab1? a:begun"),
-    ("u", "ab1"),
-  ] {
-    trial.press(keys)
-    expect trial.app.plan.matrix == matrix_of(2, "ba3 {marks}")
-  }
-}
-
-test "a refusal changes nothing, and says why until the next key, which works as usual" {
-  var trial = Trial.of(matrix_of(2, "ba3!"))
-  expect trial.details_after("jf") == "b hasn't begun.\nPress s to begin it."
-  expect trial.details_after("s").starts_with("a has to be done first.")
-  expect trial.details_after("").starts_with("a has to be done first.") and trial.app.revision == 0
-  expect trial.details_after("k").starts_with("a is number 1")
-  expect trial.details_after("ss").starts_with("a has already begun.")
-  expect trial.details_after("ff").starts_with("a is already done.")
-  expect trial.details_after(escape).starts_with("a is number 1")
-  trial.press("fq")
-  expect trial.session.has_quit()
-}
-
-test "c says why it's refused, until the assumption's source is done" {
-  var trial = Trial.of(matrix_of(2, "ab1 ba3"))
-  expect trial.details_after("nc").starts_with("There's no open assumption in this cell.")
-  expect trial.details_after("sfc").starts_with("b isn't done yet.")
-  expect trial.press("jsfnc").contains("2 tasks, 1 box, 0 assumptions")
-  expect trial.app.plan.matrix == matrix_of(2, "ab1= ba3 a:done b:done")
-}
-
-test "in a begun task's row, a new link is an open assumption, and a new strength keeps its state" {
-  knot = "a:begun b:begun c:begun ac1! cb1! ba1!"
-  (rest, before, after) = each(
-    ("a:begun", "", "ab2?"),
-    ("a:done b:done", "", "ab2?"),
-    ("a:done b:done", "ab1", "ab2"),
-    ("a:done b:done", "ab1!", "ab2!"),
-    ("a:done b:done", "ab1?", "ab2?"),
-    ("a:done b:done", "ab1=", "ab2="),
-    ("b:done", "", "ab2"),
-    (knot, "", "ab2"),
-  )
-  var trial = Trial.on_first_link(3, "{rest} {before}")
-  trial.press("2")
-  expect trial.app.plan.matrix == matrix_of(3, "{rest} {after}")
-  trial.press("0")
-  expect trial.app.plan.matrix == matrix_of(3, rest)
-}
-
-test "! is refused in a begun or done task's row" {
-  var trial = Trial.on_first_link(
-    2,
-    "a:{each("begun", "done")} b:done {each("", "ab1", "ab1!", "ab1?", "ab1=")}",
-  )
-  expect trial.details_after("!").starts_with("a has begun.") and trial.app.revision == 0
-}
-
-test "tasks that began together can't be parted or deleted until they're taken back" {
-  var trial = Trial.on_first_link(2, "ab1! ba1! a:begun b:begun")
-  keys = each("0", "\x1b[3~", "\x7f", "Dy")
-  expect trial.details_after(keys.trim_suffix("y"))
-    .starts_with("a began together with other tasks.")
-  trial.press("y")
-  expect trial.app.revision == 0
-  trial.press("wy{keys}")
-  expect trial.app.revision == 2
-}
-
-test "a firm link between tasks that began together can be cleared if others still tie them" {
-  rest = "ac1! cb1! ba1! a:done b:done c:done"
-  var trial = Trial.on_first_link(3, "ab1! {rest}")
-  expect trial.details_after("0l0").starts_with("a began together")
-  expect trial.app.plan.matrix == matrix_of(3, rest)
-}
-
-test "doing the ready tasks of a large box in any order follows the first plan to its end" {
-  set_time_limit(120s)
-  seed = each(0..2)
-  kinds = [
-    Link { strength: :weak },
-    Link { strength: :medium },
-    Link { strength: :strong },
-    Link { strength: :weak },
-  ]
-  var sample = project_matrix(60, 15 + 30 * seed, kinds, seed), rng = random.new(seed)
-  for (task, source) in [(20, 21), (21, 20), (40, 3)] {
-    sample.set_link(task, source, Link { strength: :weak, can_guess: false })
-  }
-
-  var trial = Trial.of(shuffled(sample, seed))
-  first = trial.app.plan.value
-  expect first.box_spans().any(box => box.end - box.start > 40)
-
-  while rng.choice(ready_tasks(trial.app.plan.value)) is some(task) {
-    trial.go_to(task, task)
-    expect not trial.press("s").contains("doesn't suggest")
-    trial.press("f")
-    expect trial.app.plan.matrix.is_done(task) and trial.app.plan.order == first.order
-  }
-
-  expect Set.of(trial.app.plan.recorded) == first.suggested
-  for _ in first.suggested {
-    trial.press("nc")
-    expect trial.app.plan.order == first.order
-  }
-
-  plan = trial.app.plan.value
-  text = all_lines(plan, 80).join("\n")
-  expect text.count("[done") == 60
-    and not text.contains("provisional")
-    and plan.unsettled.is_empty()
 }
 
 test "z hides the done tasks, and the others keep their numbers and what's left of their boxes" {

@@ -1,9 +1,9 @@
 #!/usr/bin/env python3
 # Prints the plan for a table of 1,000 tasks, and checks it against the table.
-import os
 import random
 import re
-import subprocess
+
+from tables import print_plan
 
 SIZE = 1000
 random.seed(1)
@@ -16,15 +16,7 @@ for task in range(SIZE):
         if source != task:
             marks[task, source] = random.choice("123") + ("!" if random.random() < 0.2 else "")
 
-rows = random.sample(range(SIZE), SIZE)
-with open("large.csv", "w") as file:
-    print("Task", *(f"T{source}" for source in range(SIZE)), sep=",", file=file)
-    for task in rows:
-        cells = (marks.get((task, source), "") for source in range(SIZE))
-        print(f"T{task}", *cells, sep=",", file=file)
-
-command = [os.environ["PROGRAM"], "--print", "large.csv"]
-plan = subprocess.run(command, check=True, capture_output=True, encoding="utf-8").stdout
+plan, _ = print_plan(marks, random.sample(range(SIZE), SIZE), range(SIZE))
 
 place, box_of, knot_of, assumed_places = {}, {}, {}, {}
 for bracket, number, name, notes in re.findall(r"^(.) +(\d+)\. T(\d+)(.*)$", plan, re.M):

@@ -1,27 +1,11 @@
 #!/usr/bin/env python3
 # Prints the plan for large tables in which work has begun out of turn, and checks it against them.
-import os
 import random
 import re
-import resource
-import subprocess
+
+from tables import dense, print_plan, ring
 
 random.seed(1)
-
-
-def plan_of(size, marks, stages, *options):
-    """Returns the plan, and the seconds of processor time that it took."""
-    with open("progress.csv", "w") as file:
-        print("Task", *(f"T{source}" for source in range(size)), sep=",", file=file)
-        for task in range(size):
-            cells = [marks.get((task, source), "") for source in range(size)]
-            cells[task] = stages.get(task, "")
-            print(f"T{task}", *cells, sep=",", file=file)
-
-    before = resource.getrusage(resource.RUSAGE_CHILDREN).ru_utime
-    command = [os.environ["PROGRAM"], "--print", *options, "progress.csv"]
-    plan = subprocess.run(command, check=True, capture_output=True, encoding="utf-8").stdout
-    return plan, resource.getrusage(resource.RUSAGE_CHILDREN).ru_utime - before
 
 
 def tasks_in(text):
@@ -29,16 +13,14 @@ def tasks_in(text):
 
 
 # A key is slowest when the plan has just been left, since a box is then searched twice.
-rings = [{(a, (a + step) % 60): "3" for a in range(60) for step in (1, leap)} for leap in (2, 7, 11)]
-dense = {(a, b): random.choice("123") for a in range(60) for b in range(60) if a != b}
-for marks in rings + [dense]:
+for marks in [ring(leap) for leap in (2, 7, 11)] + [dense()]:
     marks = {cell: mark + "?" * (cell[0] == 0) for cell, mark in marks.items()}
-    _, seconds = plan_of(60, marks, {0: "begun"})
+    _, seconds = print_plan(marks | {(0, 0): "begun"}, range(60), range(60))
     assert seconds < 0.25, seconds
 
 # Of 1,000 tasks, 600 were done in the order of entry, and ten more are under way.
 SIZE, DONE, BEGUN = 1000, 600, 610
-stages = {task: "done" if task < DONE else "begun" for task in range(BEGUN)}
+stages = {(task, task): "done" if task < DONE else "begun" for task in range(BEGUN)}
 marks = {}
 for task in range(SIZE):
     for source in random.sample(range(max(task - 30, 0), min(task + 10, SIZE)), 3):
@@ -47,7 +29,7 @@ for task in range(SIZE):
             has_held = source < DONE and (task < 400 or random.random() < 0.9)
             marks[task, source] = random.choice("123") + ("=" if has_held else "?") * is_assumed
 
-plan, _ = plan_of(SIZE, marks, stages)
+plan, _ = print_plan(marks | stages, range(SIZE), range(SIZE))
 now, _, rest = plan.partition("WORKING ORDER")
 _, under_way, ready, checks = re.split("Under way:|Ready to begin:|Ready to check:", now)
 notes = {int(task): words for task, words in re.findall(r"^. +\d+\. T(\d+)(.*)$", rest, re.M)}
@@ -74,7 +56,7 @@ for task in order:
     assert ("provisional" in notes[task]) == (task < DONE and task in provisional), task
 
 # Hiding takes the done tasks out of the working order, and no more.
-hidden, _ = plan_of(SIZE, marks, stages, "--hide-done")
+hidden, _ = print_plan(marks | stages, range(SIZE), range(SIZE), "--hide-done")
 hidden_now, _, hidden_rest = hidden.partition("WORKING ORDER")
 assert hidden_now == now.replace("\n", f"\n{DONE} done tasks are hidden.\n", 1)
 

@@ -49,6 +49,9 @@ pub fn App.new(matrix: Matrix) -> App {
 
 pub fn App.size(self) -> Size { @plan.matrix.size() }
 
+// Whether the table has had any change since it was opened, even one that's been undone.
+pub fn App.was_edited(self) -> Bool { @revision > 0 }
+
 // The table in the order that it's shown in, hidden tasks and all.
 pub fn App.shown(self) -> read Matrix {
   claim result.size() == @size()

@@ -6,6 +6,7 @@ import server/scenarios {
   HostProcess, becomes_true, main_host, read_file, start_command, write_file,
 }
 import /src/main
+import /src/saver { save_delay }
 
 // A file in which two tasks rely on each other. Each argument is the mark in that task's row.
 pub fn pair_with(plans: Str, figures: Str = "3!") -> Text {
@@ -57,7 +58,7 @@ pub fn press(app: HostProcess, keys: Str, expected: Str) {
 pub fn press_unsaved(app: HostProcess, keys: Str, expected: Str) {
   app.type_text(keys)
   for _ in 0..40 {
-    _ = tasks.sleep(25ms)
+    _ = tasks.sleep(save_delay / 10)
     if screen(app).contains(expected) { return }
   }
 

@@ -18,7 +18,7 @@ pub type App {
   past: List<Frozen<Version>> = [],
   undone: List<Frozen<Version>> = [],
 }
-  claim is_in_sight(@cursor, @plan.matrix, @hides_done)
+  claim is_cell_shown(@cursor, @plan.matrix, @hides_done)
 
   // Saving goes by the revision, so a change that left it alone, or reused one, would be lost.
   claim every method {
@@ -26,7 +26,7 @@ pub type App {
   }
 
 // Neither the cell's row nor its column is hidden, unless all are.
-spec fn is_in_sight(cell: Cell, matrix: Matrix, hides_done: Bool) -> Bool {
+spec fn is_cell_shown(cell: Cell, matrix: Matrix, hides_done: Bool) -> Bool {
   if hides_done and any stage in matrix.stages { stage is not :done } {
     is_not_done(cell.task, matrix) and is_not_done(cell.source, matrix)
   }
@@ -52,8 +52,8 @@ pub fn App.size(self) -> Size { @plan.matrix.size() }
 // Whether the table has had any change since it was opened, even one that's been undone.
 pub fn App.was_edited(self) -> Bool { @revision > 0 }
 
-// The table in the order that it's shown in, hidden tasks and all.
-pub fn App.shown(self) -> read Matrix {
+// The whole table in the screen's order, hidden tasks and all. A position is a row of this.
+pub fn App.arranged(self) -> read Matrix {
   claim result.size() == @size()
   claim every row in 0..@size() {
     result.names[row] == @plan.matrix.names[@task_at(row)] and every column in 0..@size() {
@@ -68,9 +68,7 @@ pub fn App.task_at(self, position: Size) -> Size {
   if @is_reordered { @plan.order[position] } else { position }
 }
 
-pub fn App.position_of(self, task: Size) -> Size {
-  if @is_reordered { @plan.places[task] } else { task }
-}
+pub fn App.position_of(self, task: Size) -> Size { @plan.position_of(task, @is_reordered) }
 
 // The positions of the tasks that have a row and a column on the screen.
 pub fn App.shown_positions(self) -> List<Size> {
@@ -79,12 +77,13 @@ pub fn App.shown_positions(self) -> List<Size> {
     result.has(position) == (not @hides_done or is_not_done(@task_at(position), @plan.matrix))
   }
 
-  @plan.matrix.tasks().filter(position => @plan.matrix.is_shown(@task_at(position), @hides_done))
+  @plan.shown_tasks(@hides_done, @is_reordered).map(task => @position_of(task))
 }
 
 // How many rows are shown before this task's, which is also how many columns are.
 pub fn App.row_of(self, task: Size) -> Size {
-  @shown_positions().count(position => position < @position_of(task))
+  @plan.shown_tasks(@hides_done, @is_reordered)
+    .count(other => @position_of(other) < @position_of(task))
 }
 
 pub fn App.toggle_hiding(edit self) {
@@ -98,21 +97,23 @@ pub fn App.toggle_hiding(edit self) {
 // If the cell's row is hidden, this goes to the next that's shown, or else to the last, and the
 // same for its column. If none is shown, it stays where it is.
 fn shown_cell(cell: Cell, plan: Plan, is_reordered: Bool, hides_done: Bool) -> Cell {
-  claim is_in_sight(result, plan.matrix, hides_done)
+  claim is_cell_shown(result, plan.matrix, hides_done)
 
-  if not hides_done or plan.matrix.size() == 0 { return cell }
-  order = if is_reordered { copy plan.order } else { plan.matrix.tasks() }
+  shown = plan.shown_tasks(hides_done, is_reordered)
+  if shown.is_empty() { return cell }
   Cell {
-    task: nearest_not_done(cell.task, order, plan.matrix),
-    source: nearest_not_done(cell.source, order, plan.matrix),
+    task: nearest_shown(cell.task, shown, plan, is_reordered),
+    source: nearest_shown(cell.source, shown, plan, is_reordered),
   }
 }
 
-fn nearest_not_done(task: Size, order: [Size], matrix: Matrix) -> Size {
-  position = order.find(task) else panic("the cursor is on a task")
-  next = order[position..].first_where(other => not matrix.is_done(other))
-  if next is some(found) { return found }
-  order.last_where(other => not matrix.is_done(other)) else task
+fn nearest_shown(task: Size, shown: [Size], plan: Plan, is_reordered: Bool) -> Size {
+  require not shown.is_empty()
+  claim shown.has(result)
+
+  position = plan.position_of(task, is_reordered)
+  shown.first_where(other => plan.position_of(other, is_reordered) >= position)
+    else shown[shown.size - 1]
 }
 
 pub fn App.toggle_order(edit self) {

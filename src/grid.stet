@@ -62,7 +62,7 @@ fn Window.of(app: App, layout: Layout, width: Size, height: Size) -> Window {
 }
 
 // Points to where the table goes on past the screen.
-fn hidden_parts(window: Window, size: Size) -> Text {
+fn scroll_arrows(window: Window, size: Size) -> Text {
   last = Size(size - 1)
   var arrows = ""
   if not window.columns.has(0) { arrows.add("←") }
@@ -76,14 +76,14 @@ fn hidden_parts(window: Window, size: Size) -> Text {
 pub fn draw(edit frame: Frame, app: App) {
   layout = Layout.of(app)
   longest =
-    layout.positions.map(position => tui.display_width(app.shown().names[position])).max() else 0
+    layout.positions.map(position => tui.display_width(app.arranged().names[position])).max() else 0
   margin = digits(app) + 4
   spare = frame.columns - (layout.positions.size * layout.pitch + 1)
   names_width = min(margin + longest, max(spare, frame.columns / 3))
   height = max(frame.rows - 1, 0)
   window = Window.of(app, layout, frame.columns - names_width, height)
 
-  frame.put(2, 0, hidden_parts(window, layout.positions.size), box_style)
+  frame.put(2, 0, scroll_arrows(window, layout.positions.size), box_style)
 
   var names = Frame.new((names_width, height))
   draw_names(edit names, app, layout, window)
@@ -113,7 +113,7 @@ fn draw_names(edit frame: Frame, app: App, layout: Layout, window: Window) {
   for row in window.rows {
     position = layout.positions[row]
     (task, line) = (app.task_at(position), layout.row_lines[row] - window.top)
-    label = "{"{position + 1}".pad_start(digits(app))} {app.shown().names[position]}"
+    label = "{"{position + 1}".pad_start(digits(app))} {app.arranged().names[position]}"
     style = Style { bold: task == app.cursor.task, underline: task == app.cursor.source }
     if revisited.has(task) { frame.put(0, line, "↺", assumed_style) }
     if doubted.has(task) { frame.put(0, line, "?", assumed_style) }
@@ -137,7 +137,7 @@ fn draw_cells(edit frame: Frame, app: App, layout: Layout, window: Window) {
     for column in window.columns {
       (position, source_position) = (layout.positions[row], layout.positions[column])
       cell = Cell { task: app.task_at(position), source: app.task_at(source_position) }
-      (text, style) = match app.shown().link(position, source_position) {
+      (text, style) = match app.arranged().link(position, source_position) {
         some(link) if link.assumption == :open => ("\{{link.strength.digit}}", assumed_style)
         some(link) if link.assumption == :held =>
           ("({link.strength.digit})", Style { color: :green })

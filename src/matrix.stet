@@ -69,6 +69,7 @@ pub fn Matrix.has_begun(self, task: Size) -> Bool { @stages[task] is not :not_be
 
 pub fn Matrix.is_done(self, task: Size) -> Bool { @stages[task] is :done }
 
+// A task is shown unless it's hidden, even if it has scrolled off the screen.
 pub fn Matrix.is_shown(self, task: Size, hides_done: Bool) -> Bool {
   not (hides_done and @is_done(task))
 }

@@ -175,23 +175,31 @@ pub fn Plan.box_spans(self) -> List<Span> {
   shared_spans(@order, @boxes)
 }
 
-// The working order, without the tasks that are hidden.
-pub fn Plan.shown_order(self, hides_done: Bool) -> List<Size> {
+// Where the task comes in the working order, or else in the order of entry, counting hidden tasks.
+pub fn Plan.position_of(self, task: Size, is_reordered: Bool) -> Size {
+  if is_reordered { @places[task] } else { task }
+}
+
+// The tasks that aren't hidden, in working order or else in the order of entry. The screen, its
+// cursor and the printed plan all go by this list.
+pub fn Plan.shown_tasks(self, hides_done: Bool, is_reordered: Bool = true) -> List<Size> {
+  claim every task in result { task < @matrix.size() }
   claim every task, stage in @matrix.stages {
     result.has(task) == (not hides_done or stage is not :done)
   }
 
-  claim @is_in_working_order(result)
+  claim if is_reordered { @is_in_working_order(result) }
 
-  @order.filter(task => @matrix.is_shown(task, hides_done))
+  order = if is_reordered { copy @order } else { @matrix.tasks() }
+  order.filter(task => @matrix.is_shown(task, hides_done))
 }
 
-// The boxes that are drawn and printed, as spans of `shown_order`. One with a single task left
+// The boxes that are drawn and printed, as spans of `shown_tasks`. One with a single task left
 // isn't.
 pub fn Plan.shown_boxes(self, hides_done: Bool) -> List<Span> {
-  claim are_circles(result, @shown_order(hides_done), @needs)
+  claim are_circles(result, @shown_tasks(hides_done), @needs)
 
-  shared_spans(@shown_order(hides_done), @boxes)
+  shared_spans(@shown_tasks(hides_done), @boxes)
 }
 
 // The knots of two or more tasks, which are drawn and printed as worked out together.

@@ -17,7 +17,7 @@ pub type Section =
 // `hides_done` leaves the done tasks out of the working order, and of nothing else.
 pub fn sections(plan: Plan, hides_done: Bool = false) -> List<Section> {
   var all: List<Section> = [:heading(summary(plan))]
-  if hidden_count(plan, hides_done) is some(words) { all.push(:heading("{words}.")) }
+  if hidden_tasks_phrase(plan, hides_done) is some(words) { all.push(:heading("{words}.")) }
   all + now_sections(plan) + order_sections(plan, hides_done) + assumption_sections(plan)
 }
 
@@ -60,7 +60,7 @@ fn ready_checks(plan: Plan) -> List<Cell> {
 fn order_sections(plan: Plan, hides_done: Bool) -> List<Section> {
   claim warnings_in(result).is_empty()
 
-  (shown, boxes) = (plan.shown_order(hides_done), plan.shown_boxes(hides_done))
+  (shown, boxes) = (plan.shown_tasks(hides_done), plan.shown_boxes(hides_done))
   if shown.is_empty() { return [] }
   var all: List<Section> = [:heading(""), :heading("WORKING ORDER")]
   for row, task in shown {
@@ -93,15 +93,15 @@ pub fn summary(plan: Plan) -> Text {
 }
 
 // Says how many tasks are hidden, if any are.
-fn hidden_count(plan: Plan, hides_done: Bool) -> Text? {
-  count = plan.order.size - plan.shown_order(hides_done).size
+fn hidden_tasks_phrase(plan: Plan, hides_done: Bool) -> Text? {
+  count = plan.order.size - plan.shown_tasks(hides_done).size
   if count == 0 { return none }
   "{count.with_noun("done task is", "done tasks are")} hidden"
 }
 
 // The line below the table. An assumption that's ready to check is always in a hidden column.
 pub fn hidden_note(plan: Plan, hides_done: Bool) -> Text? {
-  hidden = try hidden_count(plan, hides_done)
+  hidden = try hidden_tasks_phrase(plan, hides_done)
   checks = ready_checks(plan).size
   if checks == 0 { return "{hidden}." }
   "{hidden}, with {checks.with_noun("assumption", "assumptions")} to check."

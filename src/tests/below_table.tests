@@ -46,9 +46,9 @@ test "in either order, the rows to work out together are those in a circle of fi
 ) {
   var trial = Trial.of(random_matrix(12, 1 + seed % 2, seed), (100, 24))
   trial.press(each("", "o") + "k".repeat(12) + "h".repeat(12))
-  firm = closure(trial.app.shown(), (_, _, link) => not link.can_guess)
+  firm = closure(trial.app.arranged(), (_, _, link) => not link.can_guess)
   for row in 0..12 {
-    knot = trial.app.shown().tasks().filter(other => firm[row][other] and firm[other][row])
+    knot = trial.app.arranged().tasks().filter(other => firm[row][other] and firm[other][row])
     named = trial.press("").cut_text("Work out ").1.map(rest => numbers_in(rest.cut_text(" tog").0))
     expect named == if knot.size > 1 { knot.map(other => other + 1) } else { none }
     trial.press("jl")

@@ -2,6 +2,7 @@
 import extra/term_ui as ui
 import extra/tui { Style }
 import ./app { App }
+import ./details
 import ./grid
 import ./matrix { Matrix, NameProblem, Strength }
 import ./progress { Refusal }
@@ -94,10 +95,10 @@ fn table_screen(edit app: App, edit mode: Mode) fails Refusal {
   title_bar(app, order_name(app))
   table_area(app)
   if not app.shown_positions().is_empty() {
-    details(width => if mode is :refused(refusal) {
-      report.refusal_reason(app.plan.matrix, refusal, width)
+    detail_lines(width => if mode is :refused(refusal) {
+      details.refusal_reason(app.plan.matrix, refusal, width)
     } else {
-      report.describe(app.plan.value, app.cursor, app.is_reordered, width)
+      details.describe(app.plan.value, app.cursor, app.is_reordered, width)
     })
 
     movement_keys(edit app)
@@ -129,7 +130,7 @@ fn table_area(app: App) {
     ui.canvas((edit frame) => grid.draw(edit frame, app))
   }
 
-  if report.hidden_note(app.plan.value, app.hides_done) is some(note) {
+  if details.hidden_note(app.plan.value, app.hides_done) is some(note) {
     ui.label(" {note} Press z to show all.", style: Style { color: :green })
   }
 }
@@ -139,7 +140,7 @@ fn order_name(app: App) -> Str {
 }
 
 // The two lines below the table, which `words` fits to the width that it's given.
-fn details(words: fn(Size) -> (Text, Text)) {
+fn detail_lines(words: fn(Size) -> (Text, Text)) {
   ui.separator()
   ui.with_size(height: :fixed(2), (columns, _) => {
     (first, second) = words(max(columns - 1, 0))
@@ -153,7 +154,7 @@ fn details(words: fn(Size) -> (Text, Text)) {
 fn is_confirmed(app: App, edit mode: Mode, keys: Str, question: fn(Size) -> (Text, Text)) -> Bool {
   title_bar(app, order_name(app))
   table_area(app)
-  details(question)
+  detail_lines(question)
   key_line(keys)
 
   // Any other key only closes the question, even q or Ctrl-Z.
@@ -173,7 +174,7 @@ fn deletion_screen(edit app: App, edit mode: Mode) fails Refusal {
     app,
     edit mode,
     "y delete  Esc keep",
-    width => report.deletion_question(app.plan.matrix, app.cursor.task, width),
+    width => details.deletion_question(app.plan.matrix, app.cursor.task, width),
   ) {
     app.remove_task()
   }
@@ -184,7 +185,7 @@ fn beginning_screen(edit app: App, edit mode: Mode) fails Refusal {
     app,
     edit mode,
     "y begin  Esc wait",
-    width => report.beginning_question(app.plan.value, app.cursor.task, width),
+    width => details.beginning_question(app.plan.value, app.cursor.task, width),
   ) {
     app.begin_task()
   }
@@ -195,7 +196,7 @@ fn taking_back_screen(edit app: App, edit mode: Mode) fails Refusal {
     app,
     edit mode,
     "y take back  Esc keep",
-    width => report.taking_back_question(app.plan.value, app.cursor.task, width),
+    width => details.taking_back_question(app.plan.value, app.cursor.task, width),
   ) {
     app.take_back_task()
   }

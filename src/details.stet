@@ -72,36 +72,41 @@ fn company(plan: Plan, place: Size, is_reordered: Bool) -> Text {
   "It shares a box with {others}. Work out {rows} together."
 }
 
-pub fn deletion_question(matrix: Matrix, task: Size, width: Size) -> (Text, Text) {
+// What's asked before a command on the cursor's task. `keys` goes on the screen's last line.
+pub table Question | keys: Str               | answers: Str {
+  delete           | "y delete  Esc keep"    | "y deletes it, any other key keeps it."
+  begin            | "y begin  Esc wait"     | "y begins it, any other key doesn't."
+  take_back        | "y take back  Esc keep" | "y takes it back, any other key keeps it."
+}
+
+// How to answer goes on the second line if it doesn't fit on the first.
+pub fn ask(plan: Plan, question: Question, task: Size, width: Size) -> (Text, Text) {
+  (verb, stakes) = match question {
+    :delete => ("Delete", links_lost(plan.matrix, task))
+    :begin => ("Begin", assumptions_made(plan, task))
+    :take_back => ("Take back", others_taken_back(plan, task))
+  }
+
+  asked = with_name(width, plan.matrix.names[task], name => "{verb} {name}{stakes}?")
+  whole = "{asked} {question.answers}"
+  if tui.display_width(whole) <= width { (whole, "") } else { (asked, question.answers) }
+}
+
+fn links_lost(matrix: Matrix, task: Size) -> Text {
   in_row = matrix.tasks().count(other => matrix.link(task, other) is not none)
   in_column = matrix.tasks().count(other => matrix.link(other, task) is not none)
   count = in_row + in_column
-  links = if count == 0 { "" } else { " and its {count.with_noun("link", "links")}" }
-  question = with_name(width, matrix.names[task], name => "Delete {name}{links}?")
-  with_answers(question, "y deletes it, any other key keeps it.", width)
+  if count == 0 { "" } else { " and its {count.with_noun("link", "links")}" }
 }
 
-pub fn beginning_question(plan: Plan, task: Size, width: Size) -> (Text, Text) {
-  count = progress.unsuggested_count(plan, task).with_noun("assumption", "assumptions")
-  question = with_name(
-    width,
-    plan.matrix.names[task],
-    name => "Begin {name} on {count} that the plan doesn't suggest?",
-  )
-  with_answers(question, "y begins it, any other key doesn't.", width)
+fn assumptions_made(plan: Plan, task: Size) -> Text {
+  count = progress.unsuggested_count(plan, task)
+  " on {count.with_noun("assumption", "assumptions")} that the plan doesn't suggest"
 }
 
-pub fn taking_back_question(plan: Plan, task: Size, width: Size) -> (Text, Text) {
+fn others_taken_back(plan: Plan, task: Size) -> Text {
   count = plan.built_on(task).size - 1
-  others = if count == 0 { "" } else { " and {count.with_noun("task", "tasks")} built on it" }
-  question = with_name(width, plan.matrix.names[task], name => "Take back {name}{others}?")
-  with_answers(question, "y takes it back, any other key keeps it.", width)
-}
-
-// How to answer goes on a second line if it doesn't fit.
-fn with_answers(question: Text, keys: Text, width: Size) -> (Text, Text) {
-  whole = "{question} {keys}"
-  if tui.display_width(whole) <= width { (whole, "") } else { (question, keys) }
+  if count == 0 { "" } else { " and {count.with_noun("task", "tasks")} built on it" }
 }
 
 // Why a key was refused, and what to do about it.

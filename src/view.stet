@@ -2,7 +2,7 @@
 import extra/term_ui as ui
 import extra/tui { Style }
 import ./app { App }
-import ./details
+import ./details { Question }
 import ./grid
 import ./matrix { Matrix, NameProblem, Strength }
 import ./progress { Refusal }
@@ -42,9 +42,7 @@ pub type Mode =
   | marking
   | refused(Refusal)
   | naming(Naming)
-  | deleting
-  | beginning
-  | taking_back
+  | asking(Question)
   | reading_plan
   | reading_help
 
@@ -57,21 +55,19 @@ pub fn show(edit app: App, edit mode: Mode, edit fragment: Fragment, warning: Te
     last ui.is_pressed(key: :char('y'), mods: :plain) returned true
   }
 
-  claim if old mode is not :deleting { Matrix.remove_task never called }
+  claim if old mode is not :asking(:delete) { Matrix.remove_task never called }
 
   // The same goes for taking a task back.
   claim before progress.take_back(_, _) {
     last ui.is_pressed(key: :char('y'), mods: :plain) returned true
   }
 
-  claim if old mode is not :taking_back { progress.take_back never called }
+  claim if old mode is not :asking(:take_back) { progress.take_back never called }
 
   split_keys.drop_leftovers(edit fragment)
   match mode {
     :marking | :refused(_) | :naming(_) => table_screen(edit app, edit mode)
-    :deleting => deletion_screen(edit app, edit mode)
-    :beginning => beginning_screen(edit app, edit mode)
-    :taking_back => taking_back_screen(edit app, edit mode)
+    :asking(question) => question_screen(edit app, edit mode, question)
     :reading_plan => plan_screen(edit app, edit mode)
     :reading_help => help_screen(app, edit mode)
   } catch refusal {
@@ -80,8 +76,9 @@ pub fn show(edit app: App, edit mode: Mode, edit fragment: Fragment, warning: Te
 
   if ui.is_pressed(:char('q')) { ui.quit() }
   if warning is some(text) { ui.text(text, style: Style { color: :red, bold: true }) }
-  if edit mode is :naming(naming) and is_naming_done(edit app, edit naming, edit fragment) {
-    mode = :marking
+  if edit mode is :naming(naming) {
+    outcome = naming_dialog(edit app, edit naming, edit fragment)
+    if outcome is :closed { mode = :marking }
   }
 }
 
@@ -149,56 +146,27 @@ fn detail_lines(words: fn(Size) -> (Text, Text)) {
   })
 }
 
-// Shows a question in place of the details, and returns whether y has answered it. Any key closes
-// it.
-fn is_confirmed(app: App, edit mode: Mode, keys: Str, question: fn(Size) -> (Text, Text)) -> Bool {
+// The table, with a question in place of the details. Any key closes it.
+fn question_screen(edit app: App, edit mode: Mode, question: Question) fails Refusal {
   title_bar(app, order_name(app))
   table_area(app)
-  detail_lines(question)
-  key_line(keys)
+  detail_lines(width => details.ask(app.plan.value, question, app.cursor.task, width))
+  key_line(question.keys)
 
-  // Any other key only closes the question, even q or Ctrl-Z.
+  // Any key but y only closes the question, even q or Ctrl-Z.
   ui.intercept_keys(event => {
     if event is :key(:char('y'), :plain) | :key(:char('c'), :ctrl) { return false }
     mode = :marking
     true
   })
 
-  if not ui.is_pressed(:char('y')) { return false }
-  mode = :marking
-  true
-}
-
-fn deletion_screen(edit app: App, edit mode: Mode) fails Refusal {
-  if is_confirmed(
-    app,
-    edit mode,
-    "y delete  Esc keep",
-    width => details.deletion_question(app.plan.matrix, app.cursor.task, width),
-  ) {
-    app.remove_task()
-  }
-}
-
-fn beginning_screen(edit app: App, edit mode: Mode) fails Refusal {
-  if is_confirmed(
-    app,
-    edit mode,
-    "y begin  Esc wait",
-    width => details.beginning_question(app.plan.value, app.cursor.task, width),
-  ) {
-    app.begin_task()
-  }
-}
-
-fn taking_back_screen(edit app: App, edit mode: Mode) fails Refusal {
-  if is_confirmed(
-    app,
-    edit mode,
-    "y take back  Esc keep",
-    width => details.taking_back_question(app.plan.value, app.cursor.task, width),
-  ) {
-    app.take_back_task()
+  if ui.is_pressed(:char('y')) {
+    mode = :marking
+    match question {
+      :delete => app.remove_task()
+      :begin => app.begin_task()
+      :take_back => app.take_back_task()
+    }
   }
 }
 
@@ -261,7 +229,7 @@ fn editing_keys(edit app: App, edit mode: Mode) fails Refusal {
 
   if ui.is_pressed(:char('D')) {
     progress.check_can_remove(app.plan.value, app.cursor.task)
-    mode = :deleting
+    mode = :asking(:delete)
   }
 }
 
@@ -271,7 +239,7 @@ fn progress_keys(edit app: App, edit mode: Mode) fails Refusal {
     if progress.is_ready(app.plan.value, app.cursor.task) {
       app.begin_task()
     } else {
-      mode = :beginning
+      mode = :asking(:begin)
     }
   }
 
@@ -279,17 +247,19 @@ fn progress_keys(edit app: App, edit mode: Mode) fails Refusal {
   if ui.is_pressed(:char('c')) { app.hold_assumption() }
   if ui.is_pressed(:char('w')) {
     progress.check_can_take_back(app.plan.value, app.cursor.task)
-    mode = :taking_back
+    mode = :asking(:take_back)
   }
 }
 
-// Draws the dialog that asks for a name. It stays open after a new task, for the next one.
-fn is_naming_done(edit app: App, edit naming: Naming, edit fragment: Fragment) -> Bool {
-  var is_done = false
+type Dialog = still_open | closed
+
+// Draws the dialog that asks for a name, and takes its keys.
+fn naming_dialog(edit app: App, edit naming: Naming, edit fragment: Fragment) -> Dialog {
+  var outcome = Dialog.still_open
   ui.dialog("naming", if naming.is_new_task { "Add tasks" } else { "Rename the task" }, () => {
     split_keys.notice_unknown(edit fragment)
-    if ui.text_input("name", edit naming.typed) { is_done = submit_name(edit app, edit naming) }
-    if ui.is_pressed(:escape) { is_done = true }
+    if ui.text_input("name", edit naming.typed) { outcome = submit_name(edit app, edit naming) }
+    if ui.is_pressed(:escape) { outcome = :closed }
     if naming.problem is some(problem) {
       ui.text("Sorry, {problem.message}.", style: Style { color: :red })
     }
@@ -303,21 +273,21 @@ fn is_naming_done(edit app: App, edit naming: Naming, edit fragment: Fragment) -
     ui.label(hint, style: Style { dim: true })
   })
 
-  is_done
+  outcome
 }
 
-// Returns whether the dialog should close.
-fn submit_name(edit app: App, edit naming: Naming) -> Bool {
-  if naming.is_new_task and naming.typed.is_empty() { return true }
+// The dialog stays open after a new task, for the next one.
+fn submit_name(edit app: App, edit naming: Naming) -> Dialog {
+  if naming.is_new_task and naming.typed.is_empty() { return :closed }
   (if naming.is_new_task {
     app.add_task(naming.typed)
   } else {
     app.rename_task(naming.typed)
   }) catch problem {
     naming.problem = problem
-    return false
+    return :still_open
   }
 
   naming = Naming { is_new_task: naming.is_new_task }
-  not naming.is_new_task
+  if naming.is_new_task { :still_open } else { :closed }
 }

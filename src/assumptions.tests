@@ -2,7 +2,8 @@ import graph
 import ./matrix { Link, Strength }
 import ./plan { Plan }
 import ./samples {
-  closure, do_task, matrix_of, project_matrix, random_matrix, shuffled, table_a, table_b,
+  closure, do_task, matrix_of, project_matrix, random_matrix, shuffled, box_that_single_moves_miss,
+  box_entered_in_a_good_order,
 }
 
 fn chosen(size: Size, marks: Str) -> List<Text> {
@@ -171,11 +172,11 @@ test "in a large box too, each assumption is the weakest guessable link of its o
 fn chosen_tally(sample: Matrix) -> List<Int> { tally(sample, Plan.of(sample).suggested.keys()) }
 
 test "a box of 15 tasks that two strong assumptions can open gets two" {
-  expect chosen_tally(table_a()) == [2, 0, 0]
+  expect chosen_tally(box_that_single_moves_miss()) == [2, 0, 0]
 }
 
 test "a box of 16 tasks whose order of entry needs three assumptions gets three" {
-  expect chosen_tally(table_b()) == [0, 3, 0]
+  expect chosen_tally(box_entered_in_a_good_order()) == [0, 3, 0]
 }
 
 const strong_link = Link { strength: :strong }
@@ -190,7 +191,7 @@ const mostly_strong: [Link] = [
 ]
 
 test "a box gets its fewest strong assumptions in any order of entry" (seed: u16) {
-  expect chosen_tally(shuffled(table_a(), seed)) == [2, 0, 0]
+  expect chosen_tally(shuffled(box_that_single_moves_miss(), seed)) == [2, 0, 0]
 }
 
 test "60 tasks with four strong links on later ones get at most four assumptions" {

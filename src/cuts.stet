@@ -1,4 +1,5 @@
 // Finds the fewest links to cut so that no circle is left, if a few will do. The search is exact.
+// proposal.stet says when it runs.
 import masks
 
 // A set of items is a number with a bit for each.
@@ -9,7 +10,7 @@ const max_cuts = 4
 
 // `counts[a][b]` is how many links a has on b. This returns an order with the fewest links on later
 // items, if that's at most `max_cuts`, and fewer than `order` has. It stays close to `order`.
-pub fn better_order(order: [Size], counts: [List<Count>]) -> List<Size>? {
+pub fn order_with_fewest_cuts(order: [Size], counts: [List<Count>]) -> List<Size>? {
   require counts.size <= max_size
 
   var late = 0, graph = Graph {}

@@ -20,9 +20,9 @@ test "it finds the fewest cuts if there are at most four, and they beat the give
   size = each(1, 4, 7, 10)
   counts = random_counts(size, seed)
   costs = counts.map(row => row.map(count => Cost(count)))
-  fewest = sequence.total_cost(sequence.cheap_order(costs), costs)
+  fewest = sequence.total_cost(sequence.exact_order(costs), costs)
   given = List<Size>.filled_by(size, item => item)
-  found = better_order(given, counts)
+  found = order_with_fewest_cuts(given, counts)
   expect (found is not none) == (fewest <= 4 and fewest < sequence.total_cost(given, costs))
   if found is some(order) {
     expect order.sorted() == given and sequence.total_cost(order, costs) == fewest
@@ -40,7 +40,8 @@ test "it opens the longest circles, and knows when five cuts are needed" {
   given = List<Size>.filled_by(60, item => item)
   (leap, fewest) = each((1, Cost(1)), (2, 3), (3, 4))
   costs = ring(60, leap).map(row => row.map(count => Cost(count)))
-  expect better_order(given, ring(60, leap)).map(order => sequence.total_cost(order, costs))
+  expect order_with_fewest_cuts(given, ring(60, leap))
+      .map(order => sequence.total_cost(order, costs))
     == fewest
-  expect better_order(given, ring(60, 4)) is none
+  expect order_with_fewest_cuts(given, ring(60, 4)) is none
 }

@@ -1,7 +1,7 @@
 import ./matrix { Link }
 import ./samples {
   closure, do_task, in_progress, is_assumed, matrix_of, numbered_matrix, random_matrix, ready_tasks,
-  table_a, table_b,
+  box_that_single_moves_miss, box_entered_in_a_good_order,
 }
 
 pub fn all_lines(plan: Plan, width: Size, hides_done: Bool = false) -> List<Text> {
@@ -359,8 +359,8 @@ test "long lists of tasks are printed whole" {
 
 test "the plan for a box of more than 14 tasks ends by saying that a better set may exist" {
   (sample, heading, box) = each(
-    (table_a(), "16 tasks, 1 box, 2 assumptions", "1–15"),
-    (table_b(), "16 tasks, 1 box, 3 assumptions", "1–16"),
+    (box_that_single_moves_miss(), "16 tasks, 1 box, 2 assumptions", "1–15"),
+    (box_entered_in_a_good_order(), "16 tasks, 1 box, 3 assumptions", "1–16"),
   )
   printed = all_lines(Plan.of(sample), 80)
   expect printed[0] == heading
@@ -369,7 +369,7 @@ test "the plan for a box of more than 14 tasks ends by saying that a better set 
 }
 
 test "that's no longer said once the box's suggestions have all been taken up" {
-  var sample = table_a()
+  var sample = box_that_single_moves_miss()
   for task in Plan.of(sample).order { do_task(edit sample, task) }
   printed = all_lines(Plan.of(sample), 80)
   expect printed[0] == "16 tasks, 1 box, 2 assumptions"

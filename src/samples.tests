@@ -89,7 +89,7 @@ fn matrix_of_rows(rows: Str, strength: Strength) -> Matrix {
 }
 
 // Two strong assumptions open its box of 15 tasks, but moving one task at a time doesn't find them.
-pub fn table_a() -> Matrix {
+pub fn box_that_single_moves_miss() -> Matrix {
   rows = """
     1: 3 4; 2: 3 4; 3: 5 6; 4: 6 7; 5: 7 8; 6: 8 9; 7: 8 10; 8: 9 11; 9: 10 11; 10: 12 13;
     11: 13 14; 12: 14 15; 13: 14 16; 14: 2 15 16; 15: 16; 16: 5
@@ -98,7 +98,7 @@ pub fn table_a() -> Matrix {
 }
 
 // A box of 16 tasks, whose order of entry needs only three assumptions.
-pub fn table_b() -> Matrix {
+pub fn box_entered_in_a_good_order() -> Matrix {
   rows = """
     1: 8 13; 2: 1; 3: 1 2 16; 4: 1 2 3; 5: 2 4; 6: 3 5; 7: 4 6; 8: 6 7; 9: 6 7 8; 10: 7 8 9;
     11: 9 10; 12: 9 11; 13: 10 11 12; 14: 11 13; 15: 13 14; 16: 13 14 15

@@ -1,15 +1,12 @@
 // Searches for the order that costs least, where `costs[a][b]` is paid if a comes before b. This is
-// the minimum feedback arc set problem, so only a small case can be solved exactly.
+// the minimum feedback arc set problem, so only a small case can be solved exactly. proposal.stet
+// says which search runs when.
 import random
 
 pub type Cost = i128
 
 // The exact search takes a few milliseconds at this size, and each further item doubles that.
 pub const max_exact_size = 14
-
-pub fn cheap_order(costs: [List<Cost>]) -> List<Size> {
-  if costs.size <= max_exact_size { cheapest_order(costs) } else { improved_order(costs) }
-}
 
 pub fn total_cost(order: [Size], costs: [List<Cost>]) -> Cost {
   var total = Cost(0)
@@ -19,7 +16,7 @@ pub fn total_cost(order: [Size], costs: [List<Cost>]) -> Cost {
 
 // The best way to begin with a set of items doesn't depend on how the rest are ordered, so this
 // works it out once for each set. A set is a number with a bit for each item.
-fn cheapest_order(costs: [List<Cost>]) -> List<Size> {
+pub fn exact_order(costs: [List<Cost>]) -> List<Size> {
   set_count = 1 << costs.size
   var least = List.filled(set_count, Cost(0)), last_of = List<Size>.filled(set_count, 0)
   for set in 1..set_count {
@@ -50,7 +47,7 @@ fn cheapest_order(costs: [List<Cost>]) -> List<Size> {
 fn is_in(set: Int, item: Size) -> Bool { (set & (1 << item)) != 0 }
 
 // Starts from a greedy order, and moves one item at a time until no such move saves anything.
-fn improved_order(costs: [List<Cost>]) -> List<Size> {
+pub fn order_by_single_moves(costs: [List<Cost>]) -> List<Size> {
   shifts = shifts_of(costs)
   var order = greedy_order(costs)
   loop {
@@ -79,7 +76,7 @@ fn greedy_order(costs: [List<Cost>]) -> List<Size> {
 // Looks for a cheaper order than `start`, and keeps that one if there's none. Each try swaps two
 // neighboring stretches, and then moves single items for as long as that saves anything. The work
 // is limited by a count of rounds and not by the clock, so the answer is always the same.
-pub fn polished_order(start: [Size], costs: [List<Cost>], rounds: Int) -> List<Size> {
+pub fn order_by_swaps(start: [Size], costs: [List<Cost>], rounds: Int) -> List<Size> {
   shifts = shifts_of(costs)
   var best = copy start, least = total_cost(start, costs)
   var base = copy start, order = copy start, rng = random.new(0)

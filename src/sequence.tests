@@ -32,14 +32,14 @@ fn least_of_every_order(start: [Size], costs: [List<Cost>]) -> Cost {
 
 test "a small case costs no more than any other order" (seed: u8) {
   costs = random_costs(seed % 7, seed)
-  order = cheap_order(costs)
+  order = exact_order(costs)
   expect order.sorted() == List<Size>.filled_by(costs.size, item => item)
   expect total(order, costs) == least_of_every_order([], costs)
 }
 
 test "a large case can't be improved by moving one item" {
   costs = random_costs(20, u8(each(0..5)))
-  order = cheap_order(costs)
+  order = order_by_single_moves(costs)
   expect order.sorted() == List<Size>.filled_by(20, item => item)
   for from in 0..20 {
     for to in 0..20 {
@@ -54,20 +54,20 @@ test "the search for large cases comes within 5% of the best, on average" {
   var found = Cost(0), best = Cost(0)
   for seed in 0..30 {
     costs = random_costs(12, u8(seed))
-    found += total(improved_order(costs), costs)
-    best += total(cheapest_order(costs), costs)
+    found += total(order_by_single_moves(costs), costs)
+    best += total(exact_order(costs), costs)
   }
 
   expect found * 100 <= best * 105
 }
 
-test "polishing never makes an order dearer, and keeps it unless it finds a cheaper one" (
+test "swapping never makes an order dearer, and keeps it unless it finds a cheaper one" (
   seed: u8,
   rounds: u8,
 ) {
   costs = random_costs(16, seed)
-  start = cheap_order(costs)
-  order = polished_order(start, costs, rounds % 20)
+  start = order_by_single_moves(costs)
+  order = order_by_swaps(start, costs, rounds % 20)
   expect order.sorted() == start.sorted() and total_cost(order, costs) == total(order, costs)
   expect order == start or total(order, costs) < total(start, costs)
 }

@@ -70,20 +70,22 @@ pub fn App.task_at(self, position: Size) -> Size {
 
 pub fn App.position_of(self, task: Size) -> Size { @plan.position_of(task, @is_reordered) }
 
-// The positions of the tasks that have a row and a column on the screen.
+// The tasks that have a row and a column, from the top.
+pub fn App.shown_tasks(self) -> List<Size> { @plan.shown_tasks(@hides_done, @is_reordered) }
+
 pub fn App.shown_positions(self) -> List<Size> {
   claim every position in result { position < @size() }
   claim every position in 0..@size() {
     result.has(position) == (not @hides_done or is_not_done(@task_at(position), @plan.matrix))
   }
 
-  @plan.shown_tasks(@hides_done, @is_reordered).map(task => @position_of(task))
+  @shown_tasks().map(task => @position_of(task))
 }
 
 // How many rows are shown before this task's, which is also how many columns are.
 pub fn App.row_of(self, task: Size) -> Size {
-  @plan.shown_tasks(@hides_done, @is_reordered)
-    .count(other => @position_of(other) < @position_of(task))
+  position = @position_of(task)
+  @shown_tasks().partition_point(other => @position_of(other) < position)
 }
 
 pub fn App.toggle_hiding(edit self) {
@@ -124,11 +126,11 @@ pub fn App.toggle_order(edit self) {
 
 // The cursor passes over hidden tasks, and stops at the table's edges.
 pub fn App.move_by(edit self, rows: Int, columns: Int) {
-  shown = @shown_positions()
+  shown = @shown_tasks()
   if shown.is_empty() { return }
   @cursor = Cell {
-    task: @task_at(shown[(@row_of(@cursor.task) + rows).clamp(0, shown.size - 1)]),
-    source: @task_at(shown[(@row_of(@cursor.source) + columns).clamp(0, shown.size - 1)]),
+    task: shown[(@row_of(@cursor.task) + rows).clamp(0, shown.size - 1)],
+    source: shown[(@row_of(@cursor.source) + columns).clamp(0, shown.size - 1)],
   }
 }
 
@@ -209,8 +211,8 @@ pub fn App.rename_task(edit self, name: Str) fails NameProblem {
 pub fn App.remove_task(edit self) fails Refusal {
   removed = @cursor.task
   progress.check_can_remove(@plan.value, removed)
-  (row, shown) = (@row_of(removed), @shown_positions())
-  neighbor = shown.get(if row > 0 { row - 1 } else { 1 }).map(position => @task_at(position)) else 0
+  (row, shown) = (@row_of(removed), @shown_tasks())
+  neighbor = shown.get(if row > 0 { row - 1 } else { 1 }) else 0
   task = if neighbor > removed { neighbor - 1 } else { neighbor }
   var matrix = @plan.matrix
   matrix.remove_task(removed)

@@ -91,7 +91,7 @@ fn table_screen(edit app: App, edit mode: Mode) fails Refusal {
 
   title_bar(app, order_name(app))
   table_area(app)
-  if not app.shown_positions().is_empty() {
+  if not app.shown_tasks().is_empty() {
     detail_lines(width => if mode is :refused(refusal) {
       details.refusal_reason(app.plan.matrix, refusal, width)
     } else {
@@ -115,7 +115,7 @@ fn table_screen(edit app: App, edit mode: Mode) fails Refusal {
 
 // The grid, or why there's none, and then how many tasks are hidden.
 fn table_area(app: App) {
-  if app.shown_positions().is_empty() {
+  if app.shown_tasks().is_empty() {
     reason = if app.size() == 0 {
       "There are no tasks yet. Press a to add some."
     } else {

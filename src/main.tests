@@ -42,6 +42,17 @@ test "the plan is printed after q, or at once with --print" with scenarios {
   })
 }
 
+const readme: [u8] = embed "../README.md"
+const annex: [u8] = embed "../examples/annex.csv"
+
+test "README.md has the table of its example, and the plan that's printed for it" with scenarios {
+  with_files(() => {
+    write_file("annex.csv", annex)
+    plan = run_command("--print annex.csv").stdout
+    for text in [annex.utf8_lossy(), plan] { expect readme.contains("```\n{text.trim()}\n```") }
+  })
+}
+
 test "the example's boxes are small, so its plan says nothing of a better set" with scenarios {
   with_files(() => {
     write_file("ministry.csv", ministry)

@@ -53,7 +53,7 @@ None.
   tasks that began together it's a plain link, and one can be cleared if the rest still join them.
 
 ### Hiding
-- `z` works on the table and under `p`, and `q` prints what the screen showed. It isn't saved, and
+- `z` works on the table and under `p`, and holds for the plan that `q` prints. It isn't saved, and
   isn't a step of undo. A task goes as soon as it's done, and comes back as soon as it isn't.
 - Numbers, the summary and the words below the table count hidden tasks and their links too. A box
   goes around its shown tasks if there are two or more, and an empty working order has no heading.

@@ -125,8 +125,8 @@ may be out of date, and so does the plan that `q` prints. Open the file again to
 
 **Stopping.** A kill or a power cut can lose about the last quarter of a second of changes. A stop
 that another program sends, as by `kill -STOP`, doesn't wait for a save either. A hang-up ends the
-program after five seconds, and loses any keys that it hasn't caught up with. So does closing a
-terminal that has stopped taking output.
+program after five seconds, and loses any keys that it hasn't caught up with. Keys that you type while
+the terminal takes no output wait until it does, and are lost if it's then closed.
 
 **Slow lines.** A slow line can split a key such as Delete or an arrow into pieces. That key is lost,
 so press it again. It may close a question, the plan, the help or a dialog, with any name that you
@@ -135,7 +135,7 @@ task, but only `y` deletes one.
 
 ## What's proved
 `stet prove` proves these statements for every table. They're about what the program works out, and
-what each command does to the table, and not about the keys, the screen or the file's text.
+what each command does to the table. They don't cover what's drawn or printed, or the file's text.
 
 - **Boxes.** Two tasks share a box exactly when each depends on the other, directly or indirectly.
   They're worked out together exactly when that's so by links that can't be guessed.
